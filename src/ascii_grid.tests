@@ -1,0 +1,69 @@
+const header = "ncols 3\nnrows 2\nxllcorner 100\nyllcorner 200\ncellsize 10\n"
+
+fn refusal(contents: Str) -> Text {
+  _ = parse(contents) catch e { return e.message }
+  "accepted"
+}
+
+test "reads the heights from the northwest, in millimetres" {
+  terrain = parse("{header}1 2 3\n4.5 -6 1e3\n")
+  expect terrain.shape == Shape { columns: 3, rows: 2 }
+  expect terrain.placement == Placement { west: 100.0, north: 220.0, cell_size: 10.0 }
+  expect terrain.heights == [1000, 2000, 3000, 4500, -6000, 1_000_000]
+  expect terrain.at(0, 1) == 4500
+  expect terrain.at(3, 0) is none
+}
+
+test "accepts capitals, cell centers, Windows text and rows that wrap" {
+  terrain = parse(
+    "\u{feff}NCOLS 3\r\nNROWS 2\r\nXLLCENTER 105\r\nYLLCENTER 205\r\nCellSize 10\r\n\r\n 1 2\r\n3 4 5 6"
+  )
+
+  expect terrain == parse("{header}1 2 3\n4 5 6\n")
+}
+
+test "each usual mark for a gap is read as missing" {
+  (declared, mark) = each(
+    ("", "-9999"),
+    ("", "NaN"),
+    ("NODATA_value 0", "0.0"),
+    ("NODATA_value 0", "-9999"),
+    ("NODATA_value nan", "-nan"),
+    ("NODATA_value -32768", "-32768"),
+    ("NODATA_value -3.4028234663852886e+38", "-3.4028235e+38"),
+  )
+
+  terrain = parse("{header}{declared}\n{mark} 2 3\n4 {mark} 6\n")
+  expect terrain.heights == [none, 2000, 3000, 4000, none, 6000]
+}
+
+test "a mark that wasn't declared is refused, and not drawn as a pit" {
+  expect refusal("{header}1 2 3\n4 {each("-32768", "65535", "-3.4e38", "inf")} 6")
+    .starts_with("line 7: a height is over 30 km from sea level")
+}
+
+test "says what's wrong with the heights" {
+  expect refusal("{header}1 2 3\n4 5") == "expected 3 by 2 heights, but found 5"
+  expect refusal("{header}1 2 3\n4 5 6 7") == "expected 3 by 2 heights, but found 7"
+  expect refusal("{header}1 2 3\nx 5 6") == "line 7: a height isn't a number"
+}
+
+test "says what's wrong with the header" {
+  expect refusal("") == "the header has no ncols"
+  expect refusal("II*").starts_with("line 1: expected a header line")
+  expect refusal("{header}dx 10").starts_with("line 6: expected one of ncols, nrows,")
+  expect refusal("{header}ncols 3") == "line 6: ncols is given twice"
+  expect refusal("ncols many") == "line 1: ncols isn't a number"
+  expect refusal("ncols {each("0", "2.5", "1e30", "nan")}")
+    == "ncols must be a whole number from 1 to 16,777,216"
+  expect refusal("{header}xllcenter 105") == "the header has both xllcorner and xllcenter"
+  expect refusal(header.replace("100", "nan")) == "xllcorner is out of range"
+  expect refusal(header.replace("size 10", "size 0")) == "cellsize must be from 1e-9 to 1e9"
+}
+
+test "a damaged file is read or refused, and never panics" (position: u16, new_byte: u8?) {
+  var contents = copy "{header}NODATA_value -1\n1 2 3\n4.5 -1 1e3\n".bytes
+  at = Int(position) % contents.size
+  if new_byte is some(byte) { contents[at] = byte } else { contents.truncate(at) }
+  _ = parse(contents) catch _ { return }
+}

@@ -1,0 +1,51 @@
+// The height grid. Its cells are numbered row by row from the northwest corner, so x runs east and
+// y runs south. Every other layer of the map is a list in the same order.
+
+// Heights are whole millimetres, so that "the same height" is exact and sums don't round.
+pub type Height = i32 where -30_000_000 <= it <= 30_000_000
+
+pub const millimetres_per_metre = 1000.0
+
+// The upper limit only keeps the arithmetic on cell numbers from overflowing.
+pub type Side = Int where 1 <= it <= 1 << 24
+
+// The ranges keep positions and slopes finite.
+pub type Coordinate = F64 where -1e12 <= it <= 1e12
+pub type CellSize = F64 where 1e-9 <= it <= 1e9
+
+pub data Shape { columns: Side, rows: Side }
+
+pub fn Shape.size(self) -> Size { @columns * @rows }
+
+pub fn Shape.has(self, x: Int, y: Int) -> Bool { 0 <= x < @columns and 0 <= y < @rows }
+
+pub fn Shape.cell(self, x: Int, y: Int) -> Size {
+  require @has(x, y)
+  claim result < @size()
+
+  y * @columns + x
+}
+
+pub fn Shape.x(self, cell: Size) -> Size { cell % @columns }
+
+pub fn Shape.y(self, cell: Size) -> Size { cell / @columns }
+
+// Where the grid lies on the map, in metres.
+pub data Placement { west: F64, north: F64, cell_size: CellSize }
+
+pub data Grid { shape: Shape, placement: Placement, heights: List<Height?> }
+  where heights.size == shape.size()
+
+// Returns none for a missing height, and for any place outside the grid.
+pub fn Grid.at(self, x: Int, y: Int) -> Height? {
+  if @shape.has(x, y) { @heights[@shape.cell(x, y)] } else { none }
+}
+
+// Returns none if the number can't be the height of any ground.
+pub fn height_from_metres(metres: F64) -> Height? {
+  Height.of(try (metres * millimetres_per_metre).round().to_int())
+}
+
+expect height_from_metres(1234.5678) == 1_234_568
+expect height_from_metres(-32768.0) is none
+expect height_from_metres(1e308) is none
