@@ -1,5 +1,6 @@
 // Made-up ground for the tests.
 import ./grid { Grid, Placement, Shape, Side }
+import ./picture { Pixel }
 
 // Returns a grid of 10 m cells whose southwest corner is at 0, 0.
 pub fn ground(columns: Side, rows: Side, metres_at: fn(F64, F64) -> F64?) -> Grid {
@@ -18,3 +19,5 @@ pub fn with_gaps(take terrain: Grid, gaps: [u16]) -> Grid {
   for gap in gaps { terrain.heights[Int(gap) % terrain.heights.size] = none }
   terrain
 }
+
+pub fn brightness(pixel: Pixel) -> Int { Int(pixel.red) + pixel.green + pixel.blue }

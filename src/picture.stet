@@ -1,0 +1,40 @@
+// A picture made of pixels, and how it's saved.
+import ./grid { Shape }
+
+pub data Pixel { red: u8, green: u8, blue: u8 }
+
+pub data Picture { shape: Shape, pixels: List<Pixel> } where pixels.size == shape.size()
+
+// Returns the picture as a binary PPM file.
+pub fn Picture.ppm(self) -> List<u8> {
+  // The file ends with every pixel, in order.
+  claim result.size > 3 * @pixels.size
+  claim holds_pixels(result, result.size - 3 * @pixels.size, @pixels)
+
+  var file = "P6\n{@shape.columns} {@shape.rows}\n255\n".into_bytes()
+  spec start = file.size
+  for at, pixel in @pixels {
+    invariant file.size == start + 3 * at and holds_pixels(file, start, @pixels[..at])
+
+    file.extend([pixel.red, pixel.green, pixel.blue])
+  }
+
+  file
+}
+
+spec fn holds_pixels(file: [u8], start: Int, pixels: [Pixel]) -> Bool {
+  0 <= start and start + 3 * pixels.size <= file.size and every at, pixel in pixels {
+    file[start + 3 * at] == pixel.red
+      and file[start + 3 * at + 1] == pixel.green
+      and file[start + 3 * at + 2] == pixel.blue
+  }
+}
+
+test "a PPM file has its header, and then three bytes for each pixel" {
+  pixels: List<Pixel> = [
+    Pixel { red: 'a', green: 'b', blue: 'c' },
+    Pixel { red: 0, green: 9, blue: 10 },
+  ]
+  expect Picture { shape: Shape { columns: 2, rows: 1 }, pixels }.ppm()
+    == "P6\n2 1\n255\nabc\0\t\n".bytes
+}
