@@ -41,6 +41,12 @@ pub fn Grid.at(self, x: Int, y: Int) -> Height? {
   if @shape.has(x, y) { @heights[@shape.cell(x, y)] } else { none }
 }
 
+// Returns the lowest and the highest known height, or none if every height is missing.
+pub fn Grid.height_range(self) -> (Height, Height)? {
+  known = @heights.filter_map(height => height)
+  (try known.min(), try known.max())
+}
+
 // Returns none if the number can't be the height of any ground.
 pub fn height_from_metres(metres: F64) -> Height? {
   Height.of(try (metres * millimetres_per_metre).round().to_int())

@@ -1,0 +1,70 @@
+// These tests run the real main on a simulated machine.
+import server/scenarios { CommandResult, read_file, read_file_bytes, run_command, write_file }
+
+const header = "ncols 5\nnrows 1\nxllcorner 0\nyllcorner 0\ncellsize 10\n"
+
+// Two lakes at different heights, with a gap between them.
+const lakes = "{header}500 500 -9999 900 900\n"
+
+const lowland: List<u8> = [190, 209, 184]
+const midland: List<u8> = [224, 222, 196]
+const highland: List<u8> = [232, 227, 219]
+const gap: List<u8> = [255, 0, 255]
+
+fn with_tool(scene: fn()) {
+  scenarios.run(main, autostart: false, files: [("lakes.asc", lakes)], scene)
+}
+
+fn row_of(pixels: [List<u8>]) -> List<u8> { concat(["P6\n5 1\n255\n", pixels.flat_map(it => it)]) }
+
+fn refused(message: Str) -> CommandResult {
+  CommandResult { exit_code: 2, stderr: "relief: {message}\n" }
+}
+
+test "saves the relief with a pixel for each cell" with scenarios {
+  with_tool(() => {
+    expect run_command("lakes.asc").exit_code == 0
+    expect read_file_bytes("relief.ppm") == row_of([lowland, lowland, gap, highland, highland])
+  })
+}
+
+test "the user can choose the file, and the heights that the tints span" with scenarios {
+  with_tool(() => {
+    expect run_command("lakes.asc -o map.ppm --lowland 100 --highland 900").exit_code == 0
+    expect read_file_bytes("map.ppm") == row_of([midland, midland, gap, highland, highland])
+  })
+}
+
+test "a grid with no heights at all is drawn as one gap" with scenarios {
+  with_tool(() => {
+    write_file("void.asc", "{header}nan nan nan nan nan")
+    expect run_command("void.asc").exit_code == 0
+    expect read_file_bytes("relief.ppm") == row_of([gap, gap, gap, gap, gap])
+  })
+}
+
+test "bad input is refused, and nothing is saved" with scenarios {
+  with_tool(() => {
+    write_file("short.asc", "{header}1 2 3")
+    expect run_command("short.asc") == refused("short.asc: expected 5 by 1 heights, but found 3")
+    expect run_command("absent.asc") == refused("absent.asc: no such file or folder")
+    expect run_command("lakes.asc --azimuth 361").exit_code == 2
+    expect run_command("lakes.asc --lowland 900 --highland 500").exit_code == 2
+    expect read_file_bytes("relief.ppm") is none
+  })
+}
+
+test "an input is never overwritten" with scenarios {
+  with_tool(() => {
+    expect run_command("lakes.asc -o ./lakes.asc")
+      == refused("saving ./lakes.asc would overwrite lakes.asc")
+    expect read_file("lakes.asc") == lakes
+  })
+}
+
+test "a picture that can't be saved ends with 3" with scenarios {
+  with_tool(() => {
+    expect run_command("lakes.asc -o absent/map.ppm")
+      == CommandResult { exit_code: 3, stderr: "relief: absent/map.ppm: no such file or folder\n" }
+  })
+}
