@@ -1,0 +1,58 @@
+// Works out what covers each cell, from the outlines of ice and forest.
+import ./geojson { Point, Polygon }
+import ./grid { Grid }
+
+pub type Cover = bare | forest | ice
+
+// A cell is covered if its center is inside an outline. Where the two overlap, ice wins.
+pub fn from_outlines(terrain: Grid, ice: [Polygon], forest: [Polygon]) -> List<Cover> {
+  var covers = List.filled(terrain.heights.size, Cover.bare)
+  for polygon in forest { fill(edit covers, terrain, polygon, :forest) }
+  for polygon in ice { fill(edit covers, terrain, polygon, :ice) }
+  covers
+}
+
+// A place where an outline crosses the line through a row's centers.
+data Crossing { y: Int, x: F64 }
+
+fn fill(edit covers: [Cover], terrain: Grid, polygon: Polygon, cover: Cover) {
+  var crossings = List<Crossing>()
+  for ring in polygon.rings {
+    for at, start in ring {
+      add_crossings(edit crossings, terrain, start, ring[(at + 1) % ring.size])
+    }
+  }
+
+  // Each ring crosses a row an even number of times, so the crossings pair up as a way in and a way
+  // out.
+  crossings.sort_by(crossing => (crossing.y, crossing.x))
+  shape = terrain.shape
+  for pair in crossings.chunks(2) {
+    for x in first_center(pair[0].x, shape.columns)..first_center(pair[1].x, shape.columns) {
+      covers[shape.cell(x, pair[0].y)] = cover
+    }
+  }
+}
+
+fn add_crossings(edit crossings: List<Crossing>, terrain: Grid, start: Point, end: Point) {
+  // Working from the north end gives two polygons that share this edge exactly the same crossings.
+  (top_x, top_y) = position(terrain, if start.north > end.north { start } else { end })
+  (bottom_x, bottom_y) = position(terrain, if start.north > end.north { end } else { start })
+  rows = terrain.shape.rows
+  for y in first_center(top_y, rows)..first_center(bottom_y, rows) {
+    x = top_x + (bottom_x - top_x) * (F64(y) - top_y) / (bottom_y - top_y)
+    crossings.push(Crossing { y, x })
+  }
+}
+
+// Returns a point's x and y in cells, such that each cell's center has whole numbers.
+fn position(terrain: Grid, point: Point) -> (F64, F64) {
+  placement = terrain.placement
+  (
+    (point.east - placement.west) / placement.cell_size - 0.5,
+    (placement.north - point.north) / placement.cell_size - 0.5,
+  )
+}
+
+// Returns the first of `count` cells whose center is at or past `edge`, or `count` if there's none.
+fn first_center(edge: F64, count: Size) -> Int { edge.ceil().to_int_clamped(0, count) }
