@@ -12,6 +12,10 @@ pub fn from_outlines(terrain: Grid, ice: [Polygon], forest: [Polygon]) -> List<C
   covers
 }
 
+pub fn covers_any_cell(terrain: Grid, polygons: [Polygon]) -> Bool {
+  from_outlines(terrain, polygons, []).has(:ice)
+}
+
 // A place where an outline crosses the line through a row's centers.
 data Crossing { y: Int, x: F64 }
 

@@ -3,6 +3,8 @@ import cli
 import io
 import system
 import ./ascii_grid
+import ./cover
+import ./geojson { Polygon }
 import ./grid { Grid, Height }
 import ./palette { Palette }
 import ./relief
@@ -10,6 +12,8 @@ import ./relief
 // Shades mountain terrain as a background for trail maps.
 data Options {
   heights: cli.File,              // an Esri ASCII grid, in metres
+  ice: List<cli.File>,            // outlines of ice, as GeoJSON in the grid's coordinates
+  forest: List<cli.File>,         // outlines of forest, likewise
   out: cli.File?,                 // where to save the relief, as PPM (default: relief.ppm)
   azimuth: relief.Azimuth = 315,  // where the light comes from, clockwise from north
   lowland: Metres?,               // the height with the softest contrast (default: the lowest)
@@ -18,6 +22,8 @@ data Options {
 
 Options is cli.Cli {
   heights as "HEIGHTS"
+  ice as "--ice FILE"
+  forest as "--forest FILE"
   out as "-o --out FILE"
   azimuth as "--azimuth DEGREES"
   lowland as "--lowland METRES"
@@ -46,11 +52,17 @@ fn main() -> u8 {
 
 fn run(options: Options) {
   relief_path = options.out?.path() else "relief.ppm"
-  refuse_overwriting(options.heights.path(), relief_path)
+  for input in [options.heights] + options.ice + options.forest {
+    refuse_overwriting(input.path(), relief_path)
+  }
 
   terrain = read_heights(options.heights.path())
+  ice = options.ice.flat_map(file => read_outlines(file.path(), terrain))
+  forest = options.forest.flat_map(file => read_outlines(file.path(), terrain))
+  covers = cover.from_outlines(terrain, ice, forest)
+
   settings = relief.Settings { azimuth: options.azimuth, palette: options.palette(terrain) }
-  save(relief_path, relief.draw(terrain, settings).ppm())
+  save(relief_path, relief.draw(terrain, covers, settings).ppm())
 }
 
 fn Options.palette(self, terrain: Grid) -> Palette {
@@ -78,6 +90,18 @@ fn read_heights(path: Path) -> Grid {
   contents = read_input(path)
   ascii_grid.parse(contents) catch e { fail Failure.bad_input("{path}: {e.message}") }
 }
+
+fn read_outlines(path: Path, terrain: Grid) -> List<Polygon> {
+  contents = read_input(path)
+  polygons = geojson.parse(contents) catch e { fail Failure.bad_input("{path}: {e}") }
+  if not cover.covers_any_cell(terrain, polygons) {
+    warn("{path} covers no cell. Are its coordinates in the same system as the grid's?")
+  }
+
+  polygons
+}
+
+fn warn(message: Str) { io.print_error("relief: warning: {message}") }
 
 fn save(path: Path, contents: [u8]) {
   io.save(path, contents) catch e { fail Failure.not_saved(e.unquoted()) }

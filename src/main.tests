@@ -9,6 +9,8 @@ const lakes = "{header}500 500 -9999 900 900\n"
 const lowland: List<u8> = [190, 209, 184]
 const midland: List<u8> = [224, 222, 196]
 const highland: List<u8> = [232, 227, 219]
+const low_forest: List<u8> = [150, 188, 146]
+const ice: List<u8> = [226, 240, 250]
 const gap: List<u8> = [255, 0, 255]
 
 fn with_tool(scene: fn()) {
@@ -16,6 +18,10 @@ fn with_tool(scene: fn()) {
 }
 
 fn row_of(pixels: [List<u8>]) -> List<u8> { concat(["P6\n5 1\n255\n", pixels.flat_map(it => it)]) }
+
+fn outline(west: Int, east: Int) -> Text {
+  `{"type":"Polygon","coordinates":` + "[[[{west},0],[{east},0],[{east},10],[{west},10]]]}"
+}
 
 fn refused(message: Str) -> CommandResult {
   CommandResult { exit_code: 2, stderr: "relief: {message}\n" }
@@ -35,6 +41,24 @@ test "the user can choose the file, and the heights that the tints span" with sc
   })
 }
 
+test "ice and forest are tinted, but a gap under them stays marked" with scenarios {
+  with_tool(() => {
+    write_file("ice.json", outline(20, 40))
+    write_file("forest.json", outline(10, 30))
+    expect run_command("lakes.asc --ice ice.json --forest forest.json").stderr == ""
+    expect read_file_bytes("relief.ppm") == row_of([lowland, low_forest, gap, ice, highland])
+  })
+}
+
+test "outlines that miss the grid get a warning" with scenarios {
+  with_tool(() => {
+    write_file("far.json", outline(700, 800))
+    outcome = run_command("lakes.asc --ice far.json")
+    expect outcome.exit_code == 0
+    expect outcome.stderr.starts_with("relief: warning: far.json covers no cell.")
+  })
+}
+
 test "a grid with no heights at all is drawn as one gap" with scenarios {
   with_tool(() => {
     write_file("void.asc", "{header}nan nan nan nan nan")
@@ -48,6 +72,7 @@ test "bad input is refused, and nothing is saved" with scenarios {
     write_file("short.asc", "{header}1 2 3")
     expect run_command("short.asc") == refused("short.asc: expected 5 by 1 heights, but found 3")
     expect run_command("absent.asc") == refused("absent.asc: no such file or folder")
+    expect run_command("lakes.asc --forest short.asc").stderr.starts_with("relief: short.asc: ")
     expect run_command("lakes.asc --azimuth 361").exit_code == 2
     expect run_command("lakes.asc --lowland 900 --highland 500").exit_code == 2
     expect read_file_bytes("relief.ppm") is none
@@ -59,6 +84,10 @@ test "an input is never overwritten" with scenarios {
     expect run_command("lakes.asc -o ./lakes.asc")
       == refused("saving ./lakes.asc would overwrite lakes.asc")
     expect read_file("lakes.asc") == lakes
+
+    write_file("relief.ppm", outline(0, 50))
+    expect run_command("lakes.asc {each("--ice", "--forest")} relief.ppm").exit_code == 2
+    expect read_file("relief.ppm") == outline(0, 50)
   })
 }
 

@@ -1,5 +1,6 @@
-// Chooses the color of the ground from its height and from how brightly it's lit.
+// Chooses the color of the ground from its height, its cover and how brightly it's lit.
 import shading { Rgb, rgb }
+import ./cover { Cover }
 import ./grid { Height }
 import ./picture { Pixel }
 
@@ -13,7 +14,7 @@ const darkest_channel = 24
 pub data Palette { lowland: Height, highland: Height }
 
 // These are sRGB values from 0 to 255, and they're mixed as such, as inks are on a press.
-const tints = [
+const bare_tints = [
   rgb(190, 209, 184),
   rgb(208, 218, 188),
   rgb(224, 222, 196),
@@ -21,22 +22,44 @@ const tints = [
   rgb(232, 227, 219),
 ]
 
-const sunlight = rgb(255, 251, 226)
+const low_forest_tint = rgb(150, 188, 146)
+const high_forest_tint = rgb(168, 196, 150)
+const ice_tint = rgb(226, 240, 250)
 
-// The share of each channel that's left in full shadow, which makes shadows a cool blue-gray.
-const shadow_filter = rgb(0.27, 0.33, 0.46)
+// Returns the color that full sun turns the ground.
+table sunlit(cover: Cover) -> Rgb {
+  :bare   => rgb(255, 251, 226)
+  :forest => rgb(222, 236, 172)
+  :ice    => rgb(255, 255, 255)
+}
+
+// Returns the share of each channel that's left in full shadow. Shadows are cool, most of all on
+// ice.
+table shadow_filter(cover: Cover) -> Rgb {
+  :bare   => rgb(0.22, 0.28, 0.40)
+  :forest => rgb(0.18, 0.31, 0.44)
+  :ice    => rgb(0.28, 0.50, 0.72)
+}
 
 // The share of the contrast that's left in the lowlands, as if they were seen through haze.
 const lowland_contrast: F32 = 0.4
 
 // `tone` goes from -1 in full shadow, through 0 for the light on level ground, to 1 in full sun.
-pub fn Palette.color(self, height: Height, tone: F32) -> Pixel {
+pub fn Palette.color(self, height: Height, cover: Cover, tone: F32) -> Pixel {
   claim result != missing_mark
 
   altitude = @altitude(height)
-  tint = bare_tint(altitude)
+  tint = match cover {
+    :bare => bare_tint(altitude)
+    :forest => low_forest_tint.mix(high_forest_tint, altitude)
+    :ice => ice_tint
+  }
+
   strength = tone.abs() * shading.mix(lowland_contrast, 1.0, altitude.sqrt())
-  lit = tint.mix(if tone < 0.0 { tint.times(shadow_filter) } else { sunlight }, strength)
+  lit = tint.mix(
+    if tone < 0.0 { tint.times(shadow_filter(cover)) } else { sunlit(cover) },
+    strength,
+  )
   Pixel { red: channel(lit.r), green: channel(lit.g), blue: channel(lit.b) }
 }
 
@@ -48,9 +71,9 @@ fn Palette.altitude(self, height: Height) -> F32 {
 }
 
 fn bare_tint(altitude: F32) -> Rgb {
-  position = altitude * F32(tints.size - 1)
-  below = position.to_int_clamped(0, tints.size - 2)
-  tints[below].mix(tints[below + 1], position - F32(below))
+  position = altitude * F32(bare_tints.size - 1)
+  below = position.to_int_clamped(0, bare_tints.size - 2)
+  bare_tints[below].mix(bare_tints[below + 1], position - F32(below))
 }
 
 fn channel(value: F32) -> u8 { u8(value.round().to_int_clamped(darkest_channel, 255)) }

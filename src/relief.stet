@@ -1,5 +1,6 @@
 // Paints the shaded and tinted relief.
 import parallel
+import ./cover { Cover }
 import ./grid { Grid }
 import ./palette { Palette, missing_mark }
 import ./picture { Picture, Pixel }
@@ -24,7 +25,9 @@ pub spec fn is_level_ground(terrain: Grid, cell: Size) -> Bool {
   }
 }
 
-pub fn draw(terrain: Grid, settings: Settings) -> Picture {
+pub fn draw(terrain: Grid, covers: [Cover], settings: Settings) -> Picture {
+  require covers.size == terrain.heights.size
+
   claim result.shape == terrain.shape
 
   // Every missing height is marked, and nothing else looks like one.
@@ -32,10 +35,10 @@ pub fn draw(terrain: Grid, settings: Settings) -> Picture {
     (result.pixels[cell] == missing_mark) == (height is none)
   }
 
-  // Level ground's color depends on its height alone.
+  // Level ground's color depends on its height and its cover alone.
   claim every cell, height in terrain.heights {
     if height is some(known) and is_level_ground(terrain, cell) {
-      result.pixels[cell] == settings.palette.color(known, 0.0)
+      result.pixels[cell] == settings.palette.color(known, covers[cell], 0.0)
     }
   }
 
@@ -49,7 +52,7 @@ pub fn draw(terrain: Grid, settings: Settings) -> Picture {
       0.0
     }
 
-    settings.palette.color(height, tone)
+    settings.palette.color(height, covers[cell], tone)
   })
 
   Picture { shape: terrain.shape, pixels }

@@ -3,8 +3,12 @@ import ./samples { brightness, ground, with_gaps }
 // All of the tests' ground lies above the highland height, so that only the light sets its color.
 const plain = Settings { azimuth: 315, palette: Palette { lowland: 0, highland: 1000 } }
 
+fn draw_bare(terrain: Grid, settings: Settings) -> Picture {
+  draw(terrain, List.filled(terrain.heights.size, Cover.bare), settings)
+}
+
 fn hillside_brightness(east: F64, south: F64, settings: Settings) -> Int {
-  brightness(draw(ground(3, 3, (x, y) => 1000.0 + east * x + south * y), settings).pixels[4])
+  brightness(draw_bare(ground(3, 3, (x, y) => 1000.0 + east * x + south * y), settings).pixels[4])
 }
 
 test "a hillside is bright if it faces the light, and dark if it faces away" {
@@ -17,16 +21,16 @@ test "a hillside is bright if it faces the light, and dark if it faces away" {
 
 test "gaps are marked, and leave the rest of a hillside as it was" {
   hillside = ground(20, 20, (x, y) => 2000.0 + 5.0 * x - 2.0 * y)
-  color = draw(hillside, plain).pixels[0]
+  color = draw_bare(hillside, plain).pixels[0]
   gaps: List<u16> = [0, 105, 106, 107, 126, 250, 399]
-  for cell, pixel in draw(with_gaps(hillside, gaps), plain).pixels {
+  for cell, pixel in draw_bare(with_gaps(hillside, gaps), plain).pixels {
     expect pixel == if gaps.has(u16(cell)) { missing_mark } else { color }
   }
 }
 
 test "two lakes at one height have one color, on either side of a mountain" (azimuth: Azimuth) {
   terrain = ground(30, 4, (x, _) => 500.0 + max(0.0, 90.0 - 15.0 * (x - 15.0).abs()))
-  pixels = draw(terrain, Settings { ..plain, azimuth }).pixels
+  pixels = draw_bare(terrain, Settings { ..plain, azimuth }).pixels
   for cell, pixel in pixels {
     if (terrain.shape.x(cell) - 15).abs() > 6 { expect pixel == pixels[0] }
   }
