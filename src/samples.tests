@@ -21,3 +21,17 @@ pub fn with_gaps(take terrain: Grid, gaps: [u16]) -> Grid {
 }
 
 pub fn brightness(pixel: Pixel) -> Int { Int(pixel.red) + pixel.green + pixel.blue }
+
+// Returns how many cells a place lies to the right of a line through the cell 30, 30, for someone
+// who looks along that bearing.
+pub fn offset(x: F64, y: F64, bearing: F64) -> F64 {
+  (x - 30.0) * bearing.to_radians().cos() + (y - 30.0) * bearing.to_radians().sin()
+}
+
+// Returns a straight ridge through the middle of 61 by 61 cells. A negative grade makes a valley.
+pub fn roof(bearing: F64, grade: F64) -> Grid {
+  ground(61, 61, (x, y) => 2000.0 - 10.0 * grade * offset(x, y, bearing).abs())
+}
+
+// Returns bumps of up to a metre either way, each a few cells wide.
+pub fn bumps(x: F64, y: F64) -> F64 { (1.3 * x + 0.4 * y).sin() * (1.1 * y - 0.3 * x).cos() }

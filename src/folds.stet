@@ -1,0 +1,98 @@
+// Looks at the ground with its small bumps blurred away, and finds the cells that lie on the crest
+// of a ridge or the floor of a valley.
+import parallel
+import shading { Vec2, vec2 }
+import ./blur
+import ./grid { Grid, Shape }
+import ./slopes { Slope }
+
+// A valley is a ridge upside down. `sign` turns the ground so that either one bends upward.
+pub table Kind | sign: F32 {
+  ridge        | -1.0
+  valley       | 1.0
+}
+
+// Folds that are much narrower than this many cells count as bumps.
+pub type Scale = Int where 1 <= it <= 200
+
+// `across` is a unit vector at right angles to the fold. `sharpness` is about the grade of its two
+// flanks, so 0.1 is a gentle fold and 1 is a knife edge.
+pub data Fold { across: Vec2, sharpness: F32 }
+
+// The grades toward the east and the south, for each cell that has a slope.
+pub type BroadGround { shape: Shape, scale: Scale, grades: List<Vec2?> }
+
+// Only known slopes are averaged, so the rim of a gap or of the grid isn't taken for a fold.
+pub fn BroadGround.new(terrain: Grid, measured: [Slope?], scale: Scale) -> BroadGround {
+  shape = terrain.shape
+  weights = blurred_layer(shape, measured, scale, _ => 1.0)
+  east = blurred_layer(shape, measured, scale, slope => F32(slope.east))
+  south = blurred_layer(shape, measured, scale, slope => F32(slope.south))
+  grade_per_rise = slopes.grade_per_rise(terrain)
+  grades = parallel.filled_by(shape.size(), cell => {
+    measured[cell].map(_ => vec2(east[cell], south[cell]).scale(grade_per_rise / weights[cell]))
+  })
+
+  BroadGround { shape, scale, grades }
+}
+
+fn blurred_layer(
+  shape: Shape,
+  measured: [Slope?],
+  scale: Scale,
+  part: fn(Slope) -> F32,
+) -> List<F32> {
+  blur.blurred(shape, measured.map(slope => slope.map(part) else 0.0), scale)
+}
+
+// Returns the fold at each cell on its center line, if it's at least that sharp.
+pub fn BroadGround.center_lines(self, kind: Kind, min_sharpness: F32) -> List<Fold?> {
+  parallel.filled_by(@shape.size(), cell => {
+    (x, y) = (@shape.x(cell), @shape.y(cell))
+    fold = try @fold_at(x, y, kind)
+    if fold.sharpness >= min_sharpness and @is_center(x, y, kind, fold) { some(fold) } else { none }
+  })
+}
+
+fn BroadGround.grade_at(self, x: Int, y: Int) -> Vec2? {
+  if @shape.has(x, y) { @grades[@shape.cell(x, y)] } else { none }
+}
+
+// Finds the direction in which the ground bends most, as an eigenvector of its second derivatives.
+fn BroadGround.fold_at(self, x: Int, y: Int, kind: Kind) -> Fold? {
+  eastward = (try @grade_at(x + 1, y) - try @grade_at(x - 1, y)).scale(kind.sign / 2.0)
+  southward = (try @grade_at(x, y + 1) - try @grade_at(x, y - 1)).scale(kind.sign / 2.0)
+  twist = vec2(eastward.x - southward.y, eastward.y + southward.x)
+  bend = (eastward.x + southward.y + twist.length()) / 2.0
+  Fold { across: shading.direction(twist.y.atan2(twist.x) / 2.0), sharpness: bend * @half_width() }
+}
+
+// The blur spreads a sharp fold's change of grade over twice this many cells.
+fn BroadGround.half_width(self) -> F32 { 1.25 * (F32(@scale) + 0.5) }
+
+// On the center line, the grade across the fold passes through zero. On a cone it's zero all over,
+// so it also has to change from one side to the other by a fair share of what the bend suggests.
+fn BroadGround.is_center(self, x: Int, y: Int, kind: Kind, fold: Fold) -> Bool {
+  (dx, dy) = nearest_step(fold.across)
+  here = @cross_grade(x, y, kind, fold.across) else return false
+  before = @cross_grade(x - dx, y - dy, kind, fold.across) else return false
+  after = @cross_grade(x + dx, y + dy, kind, fold.across) else return false
+  change = (after - before) / 2.0
+  change >= 0.3 * fold.sharpness / @half_width() and here.abs() <= 0.6 * change
+}
+
+// Returns the grade across a cell's own fold, in the sense that's nearer to `toward`.
+fn BroadGround.cross_grade(self, x: Int, y: Int, kind: Kind, toward: Vec2) -> F32? {
+  across = (try @fold_at(x, y, kind)).across
+  kind.sign * shading.sign(across.dot(toward)) * (try @grade_at(x, y)).dot(across)
+}
+
+// Returns the step to the one of a cell's eight neighbors that lies most nearly in this direction.
+pub fn nearest_step(direction: Vec2) -> (Int, Int) {
+  (step_along(direction.x), step_along(direction.y))
+}
+
+fn step_along(part: F32) -> Int {
+  sine_of_half_an_octant: F32 = 0.3827
+  if part > sine_of_half_an_octant { 1 } else if part < -sine_of_half_an_octant { -1 } else { 0 }
+}
