@@ -1,0 +1,32 @@
+import ./samples { bumps, ground, offset, roof }
+
+fn lines_of(terrain: Grid) -> List<Line> { find(terrain, slopes.measure(terrain), 4) }
+
+test "a straight ridge or valley is one line, whichever way it runs" {
+  bearing = F64(each(-89, -60, -45, -22, 0, 10, 23, 45, 68, 90))
+  kind = each(Kind.all)
+  [line] = lines_of(roof(bearing, -0.5 * F64(kind.sign))) else panic("expected one line")
+  expect line.kind == kind and line.stations.size >= 55
+  for station in line.stations[8..line.stations.size - 8] {
+    expect offset(F64(station.x), F64(station.y), bearing).abs() < 1.0
+    expect (F64(station.bearing()) - bearing).to_radians().sin().abs() < 0.05
+  }
+}
+
+test "a crater's rim is followed all the way around" {
+  crater = ground(81, 81, (x, y) => 2000.0 - 5.0 * ((x - 40.0).hypot(y - 40.0) - 25.0).abs())
+  [rim] = lines_of(crater).filter(line => line.kind == :ridge) else panic("expected one ridge")
+  expect rim.stations.size >= 135
+  expect rim.stations.all(it => (F64(it.x - 40).hypot(F64(it.y - 40)) - 25.0).abs() < 1.5)
+}
+
+test "bumps don't break a ridge, or add any" {
+  rough = ground(61, 61, (x, y) => 2000.0 - 5.0 * offset(x, y, 30.0).abs() + 4.0 * bumps(x, y))
+  expect lines_of(rough).map(line => line.kind) == [:ridge]
+}
+
+test "a cone, a faint swell and a single cell have no main lines" {
+  expect lines_of(ground(61, 61, (x, y) => 2000.0 - 6.0 * (x - 30.0).hypot(y - 30.0))).is_empty()
+  expect lines_of(roof(0.0, 0.05)).is_empty()
+  expect lines_of(ground(1, 1, (_, _) => 5.0)).is_empty()
+}
