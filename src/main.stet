@@ -4,20 +4,24 @@ import io
 import system
 import ./ascii_grid
 import ./cover
+import ./folds
 import ./geojson { Polygon }
 import ./grid { Grid, Height }
+import ./light
 import ./palette { Palette }
 import ./relief
 
 // Shades mountain terrain as a background for trail maps.
 data Options {
-  heights: cli.File,              // an Esri ASCII grid, in metres
-  ice: List<cli.File>,            // outlines of ice, as GeoJSON in the grid's coordinates
-  forest: List<cli.File>,         // outlines of forest, likewise
-  out: cli.File?,                 // where to save the relief, as PPM (default: relief.ppm)
-  azimuth: relief.Azimuth = 315,  // where the light comes from, clockwise from north
-  lowland: Metres?,               // the height with the softest contrast (default: the lowest)
-  highland: Metres?,              // the height with full contrast (default: the highest)
+  heights: cli.File,             // an Esri ASCII grid, in metres
+  ice: List<cli.File>,           // outlines of ice, as GeoJSON in the grid's coordinates
+  forest: List<cli.File>,        // outlines of forest, likewise
+  out: cli.File?,                // where to save the relief, as PPM (default: relief.ppm)
+  azimuth: light.Azimuth = 315,  // where the light comes from, clockwise from north
+  max_turn: light.MaxTurn = 35,  // how far the light may swing from there
+  ridge_scale: folds.Scale = 4,  // ridges much narrower than this count as bumps
+  lowland: Metres?,              // the height with the softest contrast (default: the lowest)
+  highland: Metres?,             // the height with full contrast (default: the highest)
 } where is_rising(lowland, highland), "--lowland must be below --highland"
 
 Options is cli.Cli {
@@ -26,6 +30,8 @@ Options is cli.Cli {
   forest as "--forest FILE"
   out as "-o --out FILE"
   azimuth as "--azimuth DEGREES"
+  max_turn as "--max-turn DEGREES"
+  ridge_scale as "--ridge-scale CELLS"
   lowland as "--lowland METRES"
   highland as "--highland METRES"
 }
@@ -61,8 +67,16 @@ fn run(options: Options) {
   forest = options.forest.flat_map(file => read_outlines(file.path(), terrain))
   covers = cover.from_outlines(terrain, ice, forest)
 
-  settings = relief.Settings { azimuth: options.azimuth, palette: options.palette(terrain) }
-  save(relief_path, relief.draw(terrain, covers, settings).ppm())
+  save(relief_path, relief.draw(terrain, covers, options.settings(terrain)).picture.ppm())
+}
+
+fn Options.settings(self, terrain: Grid) -> relief.Settings {
+  relief.Settings {
+    azimuth: @azimuth,
+    max_turn: @max_turn,
+    scale: @ridge_scale,
+    palette: @palette(terrain),
+  }
 }
 
 fn Options.palette(self, terrain: Grid) -> Palette {

@@ -1,15 +1,18 @@
 // Paints the shaded and tinted relief.
 import parallel
 import ./cover { Cover }
+import ./folds { Scale }
 import ./grid { Grid }
+import ./light { Azimuth, Light, MaxTurn, steps_per_degree }
 import ./palette { Palette, missing_mark }
 import ./picture { Picture, Pixel }
+import ./skeleton { Line }
 import ./slopes { Slope }
 
-// The direction that light comes from, in degrees clockwise from north.
-pub type Azimuth = Int where 0 <= it <= 360
+pub data Settings { azimuth: Azimuth, max_turn: MaxTurn, scale: Scale, palette: Palette }
 
-pub data Settings { azimuth: Azimuth, palette: Palette }
+// The picture, with the lines that were found and the slopes and light that it was painted from.
+pub data Relief { picture: Picture, lines: List<Line>, slopes: List<Slope?>, light: Light }
 
 // The sun stands 45 degrees high, so this is both its sine and its cosine.
 const sun_height: F32 = 0.70710678
@@ -25,37 +28,61 @@ pub spec fn is_level_ground(terrain: Grid, cell: Size) -> Bool {
   }
 }
 
-pub fn draw(terrain: Grid, covers: [Cover], settings: Settings) -> Picture {
+pub fn draw(terrain: Grid, covers: [Cover], settings: Settings) -> Relief {
   require covers.size == terrain.heights.size
 
-  claim result.shape == terrain.shape
+  claim result.picture.shape == terrain.shape
+  claim result.slopes.size == covers.size and result.light.turns.size == covers.size
 
   // Every missing height is marked, and nothing else looks like one.
   claim every cell, height in terrain.heights {
-    (result.pixels[cell] == missing_mark) == (height is none)
+    (result.picture.pixels[cell] == missing_mark) == (height is none)
   }
 
   // Level ground's color depends on its height and its cover alone.
   claim every cell, height in terrain.heights {
     if height is some(known) and is_level_ground(terrain, cell) {
-      result.pixels[cell] == settings.palette.color(known, covers[cell], 0.0)
+      result.picture.pixels[cell] == settings.palette.color(known, covers[cell], 0.0)
     }
   }
 
-  ground = slopes.measure(terrain)
-  grade_per_rise = slopes.grade_per_rise(terrain)
+  // The light never swings farther than the user allows.
+  claim every cell in 0..covers.size {
+    (result.light.azimuth_at(cell) - settings.azimuth * steps_per_degree).abs()
+      <= settings.max_turn * steps_per_degree
+  }
+
+  // Gaps create no cliffs: a slope is only steep if two known heights are that far apart.
+  claim every step: Int {
+    if slopes.has_no_step_over(terrain, step) {
+      every slope in result.slopes { slopes.is_within(slope, step) }
+    }
+  }
+
+  // Those are the light and the slopes that each pixel is shaded by.
+  claim every cell, height in terrain.heights {
+    if height is some(known) {
+      tone = tone_at(terrain, cell, result.slopes[cell], result.light.azimuth_at(cell))
+      identical(result.picture.pixels[cell], settings.palette.color(known, covers[cell], tone))
+    }
+  }
+
+  measured = slopes.measure(terrain)
+  lines = skeleton.find(terrain, measured, settings.scale)
+  light = Light(terrain.shape, lines, settings.scale, settings.azimuth, settings.max_turn)
   pixels = parallel.filled_by(terrain.heights.size, cell => {
     height = terrain.heights[cell] else return missing_mark
-    tone = if ground[cell] is some(slope) and not is_level(terrain, cell) {
-      tone_of(slope, grade_per_rise, F32(settings.azimuth))
-    } else {
-      0.0
-    }
-
+    tone = tone_at(terrain, cell, measured[cell], light.azimuth_at(cell))
     settings.palette.color(height, covers[cell], tone)
   })
 
-  Picture { shape: terrain.shape, pixels }
+  Relief { picture: Picture { shape: terrain.shape, pixels }, lines, slopes: measured, light }
+}
+
+fn tone_at(terrain: Grid, cell: Size, slope: Slope?, azimuth_steps: Int) -> F32 {
+  known = slope else return 0.0
+  if is_level(terrain, cell) { return 0.0 }
+  tone_of(known, slopes.grade_per_rise(terrain), F32(azimuth_steps) / F32(steps_per_degree))
 }
 
 fn is_level(terrain: Grid, cell: Size) -> Bool {

@@ -1,10 +1,15 @@
-import ./samples { brightness, ground, with_gaps }
+import ./samples { brightness, ground, roof, with_gaps }
 
 // All of the tests' ground lies above the highland height, so that only the light sets its color.
-const plain = Settings { azimuth: 315, palette: Palette { lowland: 0, highland: 1000 } }
+const plain = Settings {
+  azimuth: 315,
+  max_turn: 35,
+  scale: 4,
+  palette: Palette { lowland: 0, highland: 1000 },
+}
 
 fn draw_bare(terrain: Grid, settings: Settings) -> Picture {
-  draw(terrain, List.filled(terrain.heights.size, Cover.bare), settings)
+  draw(terrain, List.filled(terrain.heights.size, Cover.bare), settings).picture
 }
 
 fn hillside_brightness(east: F64, south: F64, settings: Settings) -> Int {
@@ -34,4 +39,22 @@ test "two lakes at one height have one color, on either side of a mountain" (azi
   for cell, pixel in pixels {
     if (terrain.shape.x(cell) - 15).abs() > 6 { expect pixel == pixels[0] }
   }
+}
+
+test "a ridge that runs toward the light is hidden by plain shading, and shown by turned light" {
+  ridge = roof(315.0, 0.5)
+  (southwest, northeast) = (ridge.shape.cell(28, 32), ridge.shape.cell(32, 28))
+  fixed = draw_bare(ridge, Settings { ..plain, max_turn: 0 }).pixels
+  expect fixed[southwest] == fixed[northeast]
+
+  turned = draw_bare(ridge, plain).pixels
+  expect brightness(turned[southwest]) > brightness(turned[northeast]) + 150
+}
+
+test "the slope that faces the main light stays the brighter one, however far the light may turn" {
+  grade = each(0.5, -0.5)
+  ridge = roof(45.0, grade)
+  pixels = draw_bare(ridge, Settings { ..plain, max_turn: 90 }).pixels
+  (northwest, southeast) = (ridge.shape.cell(28, 28), ridge.shape.cell(32, 32))
+  expect (brightness(pixels[northwest]) > brightness(pixels[southeast])) == (grade > 0.0)
 }
