@@ -8,20 +8,22 @@ import ./folds
 import ./geojson { Polygon }
 import ./grid { Grid, Height }
 import ./light
+import ./light_map
 import ./palette { Palette }
 import ./relief
 
 // Shades mountain terrain as a background for trail maps.
 data Options {
-  heights: cli.File,             // an Esri ASCII grid, in metres
-  ice: List<cli.File>,           // outlines of ice, as GeoJSON in the grid's coordinates
-  forest: List<cli.File>,        // outlines of forest, likewise
-  out: cli.File?,                // where to save the relief, as PPM (default: relief.ppm)
+  heights: cli.File,  // an Esri ASCII grid, in metres
+  ice: List<cli.File>,  // outlines of ice, as GeoJSON in the grid's coordinates
+  forest: List<cli.File>,  // outlines of forest, likewise
+  out: cli.File?,  // where to save the relief, as PPM (default: relief.ppm)
+  light_map: cli.File?,  // where to save the picture of the turns, as SVG (default: light.svg)
   azimuth: light.Azimuth = 315,  // where the light comes from, clockwise from north
   max_turn: light.MaxTurn = 35,  // how far the light may swing from there
   ridge_scale: folds.Scale = 4,  // ridges much narrower than this count as bumps
-  lowland: Metres?,              // the height with the softest contrast (default: the lowest)
-  highland: Metres?,             // the height with full contrast (default: the highest)
+  lowland: Metres?,  // the height with the softest contrast (default: the lowest)
+  highland: Metres?,  // the height with full contrast (default: the highest)
 } where is_rising(lowland, highland), "--lowland must be below --highland"
 
 Options is cli.Cli {
@@ -29,6 +31,7 @@ Options is cli.Cli {
   ice as "--ice FILE"
   forest as "--forest FILE"
   out as "-o --out FILE"
+  light_map as "--light-map FILE"
   azimuth as "--azimuth DEGREES"
   max_turn as "--max-turn DEGREES"
   ridge_scale as "--ridge-scale CELLS"
@@ -58,8 +61,11 @@ fn main() -> u8 {
 
 fn run(options: Options) {
   relief_path = options.out?.path() else "relief.ppm"
+  light_map_path = options.light_map?.path() else "light.svg"
+  refuse_overwriting(relief_path, light_map_path)
   for input in [options.heights] + options.ice + options.forest {
     refuse_overwriting(input.path(), relief_path)
+    refuse_overwriting(input.path(), light_map_path)
   }
 
   terrain = read_heights(options.heights.path())
@@ -67,7 +73,9 @@ fn run(options: Options) {
   forest = options.forest.flat_map(file => read_outlines(file.path(), terrain))
   covers = cover.from_outlines(terrain, ice, forest)
 
-  save(relief_path, relief.draw(terrain, covers, options.settings(terrain)).picture.ppm())
+  drawn = relief.draw(terrain, covers, options.settings(terrain))
+  save(relief_path, drawn.picture.ppm())
+  save(light_map_path, light_map.svg(terrain, drawn.lines, drawn.light))
 }
 
 fn Options.settings(self, terrain: Grid) -> relief.Settings {
@@ -89,8 +97,12 @@ fn Options.palette(self, terrain: Grid) -> Palette {
 
 fn height_of(metres: Metres) -> Height { i32(metres * 1000) }
 
+// `is_within` also catches two names for a file that doesn't exist yet.
 fn refuse_overwriting(kept: Path, output: Path) {
-  is_same = io.is_same_file(kept, output) catch e { fail Failure.bad_input(e.unquoted()) }
+  is_same = (io.is_same_file(kept, output) or io.is_within(output, kept)) catch e {
+    fail Failure.bad_input(e.unquoted())
+  }
+
   if is_same {
     fail Failure.bad_input("saving {output} would overwrite {kept}")
   }

@@ -34,6 +34,24 @@ test "saves the relief with a pixel for each cell" with scenarios {
   })
 }
 
+test "saves a picture of the light, with the direction and the limit that were asked for"
+    with scenarios {
+  with_tool(() => {
+    expect run_command("lakes.asc").exit_code == 0
+    expect read_file("light.svg")?.contains("from 315°, and may turn 35° either way") == true
+    expect run_command("lakes.asc --azimuth 300 --max-turn 20 --light-map l.svg").exit_code == 0
+    expect read_file("l.svg")?.contains("from 300°, and may turn 20° either way") == true
+  })
+}
+
+test "the two pictures can't share a file" with scenarios {
+  with_tool(() => {
+    expect run_command("lakes.asc -o map --light-map ./map")
+      == refused("saving ./map would overwrite map")
+    expect read_file_bytes("map") is none
+  })
+}
+
 test "the user can choose the file, and the heights that the tints span" with scenarios {
   with_tool(() => {
     expect run_command("lakes.asc -o map.ppm --lowland 100 --highland 900").exit_code == 0
@@ -73,6 +91,7 @@ test "bad input is refused, and nothing is saved" with scenarios {
     expect run_command("short.asc") == refused("short.asc: expected 5 by 1 heights, but found 3")
     expect run_command("absent.asc") == refused("absent.asc: no such file or folder")
     expect run_command("lakes.asc --forest short.asc").stderr.starts_with("relief: short.asc: ")
+    expect run_command("lakes.asc --max-turn 91").exit_code == 2
     expect run_command("lakes.asc --azimuth 361").exit_code == 2
     expect run_command("lakes.asc --lowland 900 --highland 500").exit_code == 2
     expect read_file_bytes("relief.ppm") is none
@@ -81,7 +100,7 @@ test "bad input is refused, and nothing is saved" with scenarios {
 
 test "an input is never overwritten" with scenarios {
   with_tool(() => {
-    expect run_command("lakes.asc -o ./lakes.asc")
+    expect run_command("lakes.asc {each("-o", "--light-map")} ./lakes.asc")
       == refused("saving ./lakes.asc would overwrite lakes.asc")
     expect read_file("lakes.asc") == lakes
 
