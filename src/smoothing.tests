@@ -1,0 +1,30 @@
+import ./grid { Grid }
+import ./samples { bumps, ground, with_gaps }
+
+fn smoothed_freely(terrain: Grid, reach: Reach) -> List<Slope?> {
+  firmness = List<Firmness>.filled(terrain.heights.size, 0)
+  smoothed(terrain.shape, slopes.measure(terrain), firmness, reach)
+}
+
+test "bumps fade, and the hillside under them stays" {
+  rough = ground(30, 30, (x, y) => 5.0 * x + bumps(x, y))
+  errors = List.filled_by(3, reach => {
+    smoothed_freely(rough, reach).sum(slope => (Int(slope?.east else 0) - 10_000).abs())
+  })
+
+  expect errors[0] > 3 * errors[1] and errors[0] > 10 * errors[2]
+}
+
+test "a hillside is left exactly as it is, whatever gaps it has" (gaps: List<u16>) {
+  hillside = with_gaps(ground(9, 7, (x, y) => 2000.0 + 5.001 * x - 2.003 * y), gaps)
+  expect smoothed_freely(hillside, 3) == slopes.measure(hillside)
+}
+
+fn eastward(rises: [Rise]) -> List<Slope?> { rises.map(east => some(Slope { east, south: 0 })) }
+
+test "nothing passes through a firm cell, or around the end of a row" {
+  row: List<Rise> = [10, 10, 9000, 500, 500]
+  firm_row: List<Firmness> = [0, 0, fully_firm, 0, 0]
+  before = eastward(row + row)
+  expect smoothed(Shape { columns: 5, rows: 2 }, before, firm_row + firm_row, 3) == before
+}
