@@ -4,6 +4,7 @@ import io
 import system
 import ./ascii_grid
 import ./cover
+import ./crispness
 import ./folds
 import ./geojson { Polygon }
 import ./grid { Grid, Height }
@@ -11,6 +12,7 @@ import ./light
 import ./light_map
 import ./palette { Palette }
 import ./relief
+import ./smoothing
 
 // Shades mountain terrain as a background for trail maps.
 data Options {
@@ -22,6 +24,8 @@ data Options {
   azimuth: light.Azimuth = 315,  // where the light comes from, clockwise from north
   max_turn: light.MaxTurn = 35,  // how far the light may swing from there
   ridge_scale: folds.Scale = 4,  // ridges much narrower than this count as bumps
+  smooth: smoothing.Reach = 2,  // how far to smooth minor bumps
+  cliff: crispness.CliffAngle = 50,  // ground this steep isn't smoothed
   lowland: Metres?,  // the height with the softest contrast (default: the lowest)
   highland: Metres?,  // the height with full contrast (default: the highest)
 } where is_rising(lowland, highland), "--lowland must be below --highland"
@@ -35,6 +39,8 @@ Options is cli.Cli {
   azimuth as "--azimuth DEGREES"
   max_turn as "--max-turn DEGREES"
   ridge_scale as "--ridge-scale CELLS"
+  smooth as "--smooth CELLS"
+  cliff as "--cliff DEGREES"
   lowland as "--lowland METRES"
   highland as "--highland METRES"
 }
@@ -83,6 +89,8 @@ fn Options.settings(self, terrain: Grid) -> relief.Settings {
     azimuth: @azimuth,
     max_turn: @max_turn,
     scale: @ridge_scale,
+    reach: @smooth,
+    cliff_angle: @cliff,
     palette: @palette(terrain),
   }
 }

@@ -1,6 +1,7 @@
 // Paints the shaded and tinted relief.
 import parallel
 import ./cover { Cover }
+import ./crispness { CliffAngle }
 import ./folds { Scale }
 import ./grid { Grid }
 import ./light { Azimuth, Light, MaxTurn, steps_per_degree }
@@ -8,8 +9,16 @@ import ./palette { Palette, missing_mark }
 import ./picture { Picture, Pixel }
 import ./skeleton { Line }
 import ./slopes { Slope }
+import ./smoothing { Reach }
 
-pub data Settings { azimuth: Azimuth, max_turn: MaxTurn, scale: Scale, palette: Palette }
+pub data Settings {
+  azimuth: Azimuth,
+  max_turn: MaxTurn,
+  scale: Scale,
+  reach: Reach,
+  cliff_angle: CliffAngle,
+  palette: Palette,
+}
 
 // The picture, with the lines that were found and the slopes and light that it was painted from.
 pub data Relief { picture: Picture, lines: List<Line>, slopes: List<Slope?>, light: Light }
@@ -59,6 +68,13 @@ pub fn draw(terrain: Grid, covers: [Cover], settings: Settings) -> Relief {
     }
   }
 
+  // Ice and cliffs keep exactly the slopes that were measured.
+  claim every cell, slope in slopes.measure(terrain) {
+    if covers[cell] == :ice or crispness.is_cliff(terrain, slope, settings.cliff_angle) {
+      result.slopes[cell] == slope
+    }
+  }
+
   // Those are the light and the slopes that each pixel is shaded by.
   claim every cell, height in terrain.heights {
     if height is some(known) {
@@ -69,14 +85,17 @@ pub fn draw(terrain: Grid, covers: [Cover], settings: Settings) -> Relief {
 
   measured = slopes.measure(terrain)
   lines = skeleton.find(terrain, measured, settings.scale)
+  nearness = crispness.nearness_to_lines(terrain, lines, settings.scale)
+  firmness = crispness.firmness(terrain, covers, measured, nearness, settings.cliff_angle)
+  smooth = smoothing.smoothed(terrain.shape, measured, firmness, settings.reach)
   light = Light(terrain.shape, lines, settings.scale, settings.azimuth, settings.max_turn)
   pixels = parallel.filled_by(terrain.heights.size, cell => {
     height = terrain.heights[cell] else return missing_mark
-    tone = tone_at(terrain, cell, measured[cell], light.azimuth_at(cell))
+    tone = tone_at(terrain, cell, smooth[cell], light.azimuth_at(cell))
     settings.palette.color(height, covers[cell], tone)
   })
 
-  Relief { picture: Picture { shape: terrain.shape, pixels }, lines, slopes: measured, light }
+  Relief { picture: Picture { shape: terrain.shape, pixels }, lines, slopes: smooth, light }
 }
 
 fn tone_at(terrain: Grid, cell: Size, slope: Slope?, azimuth_steps: Int) -> F32 {

@@ -1,10 +1,12 @@
-import ./samples { brightness, ground, roof, with_gaps }
+import ./samples { brightness, bumps, ground, roof, with_gaps }
 
 // All of the tests' ground lies above the highland height, so that only the light sets its color.
 const plain = Settings {
   azimuth: 315,
   max_turn: 35,
   scale: 4,
+  reach: 2,
+  cliff_angle: 50,
   palette: Palette { lowland: 0, highland: 1000 },
 }
 
@@ -57,4 +59,48 @@ test "the slope that faces the main light stays the brighter one, however far th
   pixels = draw_bare(ridge, Settings { ..plain, max_turn: 90 }).pixels
   (northwest, southeast) = (ridge.shape.cell(28, 28), ridge.shape.cell(32, 32))
   expect (brightness(pixels[northwest]) > brightness(pixels[southeast])) == (grade > 0.0)
+}
+
+// Returns the difference between the brightest and the darkest of these cells.
+fn mottling(picture: Picture, is_counted: fn(Int) -> Bool) -> Int {
+  var values = List<Int>()
+  for cell, pixel in picture.pixels {
+    if is_counted(picture.shape.x(cell)) and 4 <= picture.shape.y(cell) < picture.shape.rows - 4 {
+      values.push(brightness(pixel))
+    }
+  }
+
+  values.sort()
+  values[values.size - 1] - values[0]
+}
+
+test "bumps are smoothed away on bare ground, and kept on a glacier" {
+  rough = ground(40, 20, (x, y) => 1000.0 + 2.0 * bumps(x, y))
+  covers =
+    List.filled_by(800, cell => if rough.shape.x(cell) < 20 { Cover.bare } else { Cover.ice })
+  raw = draw(rough, covers, Settings { ..plain, reach: 0 }).picture
+  smooth = draw(rough, covers, plain).picture
+  expect 5 * mottling(smooth, x => 4 <= x < 16) < mottling(raw, x => 4 <= x < 16)
+  for cell, cover in covers {
+    if cover == :ice { expect smooth.pixels[cell] == raw.pixels[cell] }
+  }
+}
+
+test "a cliff stays two cells wide, and doesn't bleed into the slopes beside it" {
+  terrain = ground(30, 20, (x, _) => 1000.0 - x - if x >= 15.0 { 80.0 } else { 0.0 })
+  pixels = draw_bare(terrain, Settings { ..plain, reach: 4, max_turn: 0 }).pixels
+  for cell, pixel in pixels {
+    if terrain.shape.x(cell) is 14 | 15 {
+      expect brightness(pixel) < brightness(pixels[0]) - 200
+    } else {
+      expect pixel == pixels[0]
+    }
+  }
+}
+
+test "a main crest stays sharp through smoothing" {
+  ridge = roof(0.0, 0.5)
+  (start, end) = (ridge.shape.cell(0, 30), ridge.shape.cell(0, 31))
+  raw = draw_bare(ridge, Settings { ..plain, reach: 0 }).pixels
+  expect draw_bare(ridge, plain).pixels[start..end] == raw[start..end]
 }

@@ -35,7 +35,10 @@ pub fn smoothed(
     current = averaged(shape, current, firmness)
   }
 
-  current
+  // A partly firm cell gets that part of its own slope back, so crisp ground fades into smooth.
+  parallel.filled_by(measured.size, cell => {
+    some(blend(try current[cell], try measured[cell], firmness[cell]))
+  })
 }
 
 pub spec fn all_within(ground: [Slope?], step: Int) -> Bool {
@@ -89,10 +92,13 @@ inline fn share(
   neighbor: Int,
 ) -> Slope {
   some(some(there)) = ground.get(neighbor) else return here
-  resistance = max(firmness[cell], firmness[neighbor])
+  blend(there, here, max(firmness[cell], firmness[neighbor]))
+}
+
+fn blend(soft: Slope, firm: Slope, firmness: Firmness) -> Slope {
   Slope {
-    east: between(there.east, here.east, resistance),
-    south: between(there.south, here.south, resistance),
+    east: between(soft.east, firm.east, firmness),
+    south: between(soft.south, firm.south, firmness),
   }
 }
 

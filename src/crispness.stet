@@ -1,0 +1,88 @@
+// Decides what smoothing has to leave crisp: ice, cliffs, and the main crests and valley floors.
+import parallel
+import shading
+import ./blur
+import ./cover { Cover }
+import ./folds { Kind, Scale }
+import ./grid { Grid }
+import ./skeleton { Line, Station }
+import ./slopes { Slope }
+import ./smoothing { Firmness, fully_firm }
+
+// Ground that's at least this many degrees steep is a cliff.
+pub type CliffAngle = Int where 1 <= it <= 89
+
+// Firmness sets in at this share of a cliff's grade, so that cliffs don't get a ragged fringe.
+const cliff_onset: F32 = 0.8
+
+// The blur leaves a quarter of this on a line, and a little less beside it.
+const line_mark: F32 = 4.5
+
+pub fn is_cliff(terrain: Grid, slope: Slope?, cliff_angle: CliffAngle) -> Bool {
+  share_of_cliff(terrain, slope, cliff_angle) >= 1.0
+}
+
+// Returns the slope's grade as a share of the least that a cliff has.
+fn share_of_cliff(terrain: Grid, slope: Slope?, cliff_angle: CliffAngle) -> F32 {
+  known = slope else return 0.0
+  grade = shading.vec2(F32(known.east), F32(known.south)).length() * slopes.grade_per_rise(terrain)
+  grade / F32(cliff_angle).to_radians().tan()
+}
+
+pub fn firmness(
+  terrain: Grid,
+  covers: [Cover],
+  measured: [Slope?],
+  nearness: [F32],
+  cliff_angle: CliffAngle,
+) -> List<Firmness> {
+  require covers.size == measured.size, nearness.size == measured.size
+
+  claim result.size == measured.size
+  claim every cell in 0..measured.size {
+    if covers[cell] == :ice or is_cliff(terrain, measured[cell], cliff_angle) {
+      result[cell] == fully_firm
+    }
+  }
+
+  parallel.filled_by(measured.size, cell => {
+    steepness = share_of_cliff(terrain, measured[cell], cliff_angle)
+    if covers[cell] == :ice or steepness >= 1.0 { return fully_firm }
+    share = max(shading.smoothstep(cliff_onset, 1.0, steepness), nearness[cell])
+    u8((share * F32(fully_firm)).to_int_clamped(0, fully_firm))
+  })
+}
+
+// Returns how near each cell is to a main crest or valley floor: 1 or more on it, fading to 0 over
+// three cells. A hard edge here would show as a stitched seam along every ridge.
+pub fn nearness_to_lines(terrain: Grid, lines: [Line], scale: Scale) -> List<F32> {
+  var marks = List.filled(terrain.heights.size, F32(0.0))
+  for line in lines {
+    for station in line.stations {
+      (x, y) = true_center(terrain, station, line.kind, scale) else continue
+      marks[terrain.shape.cell(x, y)] = line_mark
+    }
+  }
+
+  blur.blurred(terrain.shape, marks, 1)
+}
+
+// Lines are found on blurred ground, where a lopsided ridge's crest shifts toward its gentler
+// flank. This looks to either side for the highest cell, or a valley's lowest. It returns none if
+// the ground is still climbing at the end of that search, as there's no crest to keep.
+fn true_center(terrain: Grid, station: Station, kind: Kind, scale: Scale) -> (Int, Int)? {
+  reach = scale + 1
+  var section = List<(Int, Int, F32)>()
+  for distance in -reach..=reach {
+    across = station.fold.across.scale(F32(distance))
+    (x, y) = (station.x + whole(across.x), station.y + whole(across.y))
+    if terrain.at(x, y) is some(height) { section.push((x, y, kind.sign * F32(height))) }
+  }
+
+  at = try section.find_min_by(((_, _, depth)) => depth)
+  if 0 < at < section.size - 1 { (section[at].0, section[at].1) } else { none }
+}
+
+fn whole(cells: F32) -> Int {
+  cells.round().to_int() else panic("a fold's direction is finite")
+}

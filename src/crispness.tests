@@ -1,0 +1,26 @@
+import ./samples { ground }
+
+test "ground is a cliff from the angle that the user gives, whichever way it faces" {
+  bearing = F64(each(0, 45, 200)).to_radians()
+  (degrees, expected) =
+    each((30.0, 0), (47.1, fully_firm / 2), (50.1, fully_firm), (80.0, fully_firm))
+  step = 10.0 * degrees.to_radians().tan()
+  terrain = ground(3, 3, (x, y) => step * (x * bearing.sin() - y * bearing.cos()))
+  measured = slopes.measure(terrain)
+  expect is_cliff(terrain, measured[4], 50) == (degrees > 50.0)
+
+  firm = firmness(terrain, [Cover.forest; 9], measured, [0.0; 9], 50)
+  expect firm[4] == expected
+}
+
+test "a lopsided ridge or valley is kept along its true center" {
+  sign = each(1.0, -1.0)
+  terrain = ground(61, 40, (x, _) => 2000.0 + sign * min(2.0 * (x - 30.0), 7.0 * (30.0 - x)))
+  lines = skeleton.find(terrain, slopes.measure(terrain), 4)
+  expect lines[0].stations[0].x < 29
+  for cell, nearness in nearness_to_lines(terrain, lines, 4) {
+    if 3 < terrain.shape.y(cell) < 36 {
+      expect (nearness >= 0.99) == (29 <= terrain.shape.x(cell) <= 31)
+    }
+  }
+}
