@@ -50,3 +50,27 @@ test "no request hides its own line more, or asks for more than is allowed" (
   expect turn.abs() <= F32(max_turn)
   expect F32(angle).abs() <= (F32(angle) - turn).abs() <= 90.0
 }
+
+// Crowded ridges that fork, wind and run every way.
+fn mountains(seed: Int) -> Grid {
+  ground(150, 150, (x, y) => {
+    place = shading.vec2(F32(0.8 * x + 0.6 * y) + F32(100 * seed), F32(0.8 * y - 0.6 * x))
+    large = (shading.noise(place.scale(0.03)) - 0.5).abs()
+    2000.0 - 300.0 * F64(large) + 40.0 * F64(shading.noise(place.scale(0.09)))
+  })
+}
+
+// Some stretches stay hidden, where two ridges that want opposite turns meet.
+test "among crowded ridges, over four fifths of the hidden length is revealed" {
+  terrain = mountains(each(0..6))
+  lines = skeleton.find(terrain, slopes.measure(terrain), 4)
+  light = Light(terrain.shape, lines, 4, 315, 35)
+  stations = lines.filter(line => line.kind == :ridge).flat_map(line => line.stations)
+  hidden_before = stations.count(station => angle_to_light(station, 315).abs() < 15.0)
+  hidden_after = stations.count(station => {
+    turn = F32(light.turns[terrain.shape.cell(station.x, station.y)]) / 100.0
+    (angle_to_light(station, 315) - turn).abs() < 15.0
+  })
+
+  expect hidden_before > 50 and 5 * hidden_after < hidden_before
+}
