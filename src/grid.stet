@@ -41,6 +41,12 @@ pub fn Grid.at(self, x: Int, y: Int) -> Height? {
   if @shape.has(x, y) { @heights[@shape.cell(x, y)] } else { none }
 }
 
+// Heights often come on a grid of longitude and latitude, whose tiny cells would make every slope a
+// cliff if they were taken as metres.
+pub fn Placement.looks_like_degrees(self) -> Bool {
+  @cell_size < 0.05 and @west.abs() <= 360.0 and @north.abs() <= 91.0
+}
+
 // Returns the lowest and the highest known height, or none if every height is missing.
 pub fn Grid.height_range(self) -> (Height, Height)? {
   known = @heights.filter_map(height => height)

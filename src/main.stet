@@ -122,7 +122,12 @@ fn read_input(path: Path) -> List<u8> {
 
 fn read_heights(path: Path) -> Grid {
   contents = read_input(path)
-  ascii_grid.parse(contents) catch e { fail Failure.bad_input("{path}: {e.message}") }
+  terrain = ascii_grid.parse(contents) catch e { fail Failure.bad_input("{path}: {e.message}") }
+  if terrain.placement.looks_like_degrees() {
+    warn("{path} seems to be in degrees, so slopes will be far too steep. Project it to metres.")
+  }
+
+  terrain
 }
 
 fn read_outlines(path: Path, terrain: Grid) -> List<Polygon> {

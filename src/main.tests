@@ -77,6 +77,29 @@ test "outlines that miss the grid get a warning" with scenarios {
   })
 }
 
+test "a grid in degrees gets a warning" with scenarios {
+  with_tool(() => {
+    write_file("srtm.asc", "ncols 2\nnrows 1\nxllcorner 7.5\nyllcorner 46\ncellsize 0.000833\n1 2")
+    outcome = run_command("srtm.asc")
+    expect outcome.exit_code == 0
+    expect outcome.stderr.starts_with("relief: warning: srtm.asc seems to be in degrees")
+  })
+}
+
+test "the options for ridges, smoothing and cliffs each change the relief" with scenarios {
+  with_tool(() => {
+    heights = List.filled_by(1600, at => "{900 - 5 * (at % 40 - at / 40).abs() + at * at % 7}")
+    write_file(
+      "ridge.asc",
+      header.replace("5", "40").replace("rows 1", "rows 40") + heights.join(" "),
+    )
+    expect run_command("ridge.asc") == CommandResult {}
+    option = each("--max-turn 0", "--azimuth 270", "--ridge-scale 30", "--smooth 0", "--cliff 20")
+    expect run_command("ridge.asc -o other.ppm {option}") == CommandResult {}
+    expect read_file_bytes("other.ppm") != read_file_bytes("relief.ppm")
+  })
+}
+
 test "a grid with no heights at all is drawn as one gap" with scenarios {
   with_tool(() => {
     write_file("void.asc", "{header}nan nan nan nan nan")
