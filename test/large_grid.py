@@ -1,0 +1,56 @@
+#!/usr/bin/env python3
+"""Runs the built program on a whole map sheet, and checks the saved pictures from the outside."""
+import json
+import math
+import os
+import subprocess
+import sys
+import xml.etree.ElementTree as xml
+
+SIDE = int(sys.argv[1]) if len(sys.argv) > 1 else 2000
+LAKE = 900
+MISSING = -9999
+MARK = bytes([255, 0, 255])
+
+# Winding ridges that run from the northwest, with lakes between them and scattered gaps.
+ribs = [1300 + 500 * math.sin(at / 31) + 90 * math.sin(at / 7.3) for at in range(2 * SIDE + 40)]
+swell = [120 * math.sin(x / 53) for x in range(SIDE)]
+rows = []
+for y in range(SIDE):
+    shift = SIDE + 20 - y + round(15 * math.sin(y / 40))
+    row = [max(LAKE, round(rib + lift)) for rib, lift in zip(ribs[shift:], swell)]
+    gap = y * y % SIDE
+    row[gap : gap + 5] = [MISSING] * len(row[gap : gap + 5])
+    rows.append(row)
+
+with open("sheet.asc", "w") as file:
+    file.write(f"ncols {SIDE}\nnrows {SIDE}\nxllcorner 0\nyllcorner 0\ncellsize 25\n")
+    file.writelines(" ".join(map(str, row)) + "\n" for row in rows)
+
+# Forest covers the western half.
+middle, top = 25 * (SIDE // 2), 25 * SIDE
+with open("forest.json", "w") as file:
+    json.dump({"type": "Polygon", "coordinates": [[[0, 0], [middle, 0], [middle, top], [0, top]]]}, file)
+
+subprocess.run([os.environ["PROGRAM"], "sheet.asc", "--forest", "forest.json"], check=True)
+
+with open("relief.ppm", "rb") as file:
+    kind, size, depth, pixels = file.read().split(b"\n", 3)
+assert (kind, size, depth) == (b"P6", b"%d %d" % (SIDE, SIDE), b"255")
+assert len(pixels) == 3 * SIDE * SIDE
+
+lake_colors = set()
+for y, row in enumerate(rows):
+    for x, height in enumerate(row):
+        pixel = pixels[3 * (y * SIDE + x) : 3 * (y * SIDE + x + 1)]
+        assert (pixel == MARK) == (height == MISSING), (x, y)
+        if height == LAKE:
+            around = (near[max(x - 1, 0) : x + 2] for near in rows[max(y - 1, 0) : y + 2])
+            if max(map(max, around)) == LAKE:
+                lake_colors.add((x < SIDE // 2, pixel))
+
+# Level ground has one color in the forest, and another outside it.
+assert lake_colors == {(True, bytes([150, 188, 146])), (False, bytes([190, 209, 184]))}, lake_colors
+
+paths = {part.get("id"): part.get("d") for part in xml.parse("light.svg").iter()}
+assert all(paths[name] for name in ["ridges", "valleys", "arrows", "gaps"])
