@@ -38,7 +38,7 @@ table sunlit(cover: Cover) -> Rgb {
 table shadow_filter(cover: Cover) -> Rgb {
   :bare   => rgb(0.22, 0.28, 0.40)
   :forest => rgb(0.18, 0.31, 0.44)
-  :ice    => rgb(0.28, 0.50, 0.72)
+  :ice    => rgb(0.38, 0.53, 0.68)
 }
 
 // The share of the contrast that's left in the lowlands, as if they were seen through haze.
