@@ -34,7 +34,7 @@ pub fn svg(terrain: Grid, lines: [Line], light: Light) -> Text {
   zoom = F64(map_size) / F64(longer_side(shape))
   legend_top = 2 * margin + (map_size * shape.rows).ceil_div(longer_side(shape))
   (width, height) = (map_size + 2 * margin, legend_top + legend_height)
-  stroke = min(0.45 * zoom + 0.2, 1.6) / zoom
+  stroke = (0.6 * zoom).clamp(0.7, 1.6) / zoom
   picture: Html = """
     <svg xmlns="http://www.w3.org/2000/svg" width="{width}" height="{height}" viewBox="0 0 {width} {height}">
     <title>Where the light was turned</title>
