@@ -105,9 +105,8 @@ fn Options.palette(self, terrain: Grid) -> Palette {
 
 fn height_of(metres: Metres) -> Height { i32(metres * 1000) }
 
-// `is_within` also catches two names for a file that doesn't exist yet.
 fn refuse_overwriting(kept: Path, output: Path) {
-  is_same = (io.is_same_file(kept, output) or io.is_within(output, kept)) catch e {
+  is_same = (io.is_same_file(kept, output) or is_same_place(kept, output)) catch e {
     fail Failure.bad_input(e.unquoted())
   }
 
@@ -115,6 +114,9 @@ fn refuse_overwriting(kept: Path, output: Path) {
     fail Failure.bad_input("saving {output} would overwrite {kept}")
   }
 }
+
+// Unlike `io.is_same_file`, this catches two names for a file that doesn't exist yet.
+fn is_same_place(a: Path, b: Path) -> Bool { io.is_within(a, b) and io.is_within(b, a) }
 
 fn read_input(path: Path) -> List<u8> {
   io.read(path) catch e { fail Failure.bad_input(e.unquoted()) }

@@ -135,6 +135,7 @@ test "an input is never overwritten" with scenarios {
 
 test "a picture that can't be saved ends with 3" with scenarios {
   with_tool(() => {
+    expect run_command("lakes.asc -o .").exit_code == 3
     expect run_command("lakes.asc -o absent/map.ppm")
       == CommandResult { exit_code: 3, stderr: "relief: absent/map.ppm: no such file or folder\n" }
   })
