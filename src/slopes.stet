@@ -17,15 +17,18 @@ spec fn differ_at_most(a: Height?, b: Height?, step: Int) -> Bool {
   if a is some(first) and b is some(second) { -step <= first - second <= step } else { true }
 }
 
+// True if no known height beside this cell differs from its own by more than `step`.
+spec fn has_no_step_at(terrain: Grid, x: Size, y: Size, step: Int) -> Bool {
+  differ_at_most(terrain.at(x, y), terrain.at(x - 1, y), step)
+    and differ_at_most(terrain.at(x, y), terrain.at(x + 1, y), step)
+    and differ_at_most(terrain.at(x, y), terrain.at(x, y - 1), step)
+    and differ_at_most(terrain.at(x, y), terrain.at(x, y + 1), step)
+}
+
 // True if no two known heights that lie side by side differ by more than `step`.
 pub spec fn has_no_step_over(terrain: Grid, step: Int) -> Bool {
   every x in 0..terrain.shape.columns {
-    every y in 0..terrain.shape.rows {
-      differ_at_most(terrain.at(x, y), terrain.at(x - 1, y), step)
-        and differ_at_most(terrain.at(x, y), terrain.at(x + 1, y), step)
-        and differ_at_most(terrain.at(x, y), terrain.at(x, y - 1), step)
-        and differ_at_most(terrain.at(x, y), terrain.at(x, y + 1), step)
-    }
+    every y in 0..terrain.shape.rows { has_no_step_at(terrain, x, y, step) }
   }
 }
 
@@ -44,6 +47,15 @@ pub fn measure(terrain: Grid) -> List<Slope?> {
   claim every step: Int {
     if has_no_step_over(terrain, step) {
       every slope in result { is_within(slope, step) }
+    }
+  }
+
+  // That holds cell by cell too, so a real cliff elsewhere doesn't excuse a false one here.
+  claim every step: Int {
+    every cell, slope in result {
+      if has_no_step_at(terrain, terrain.shape.x(cell), terrain.shape.y(cell), step) {
+        is_within(slope, step)
+      }
     }
   }
 
