@@ -6,6 +6,9 @@
 - **What is level ground?** We take it to be a cell whose known neighbors, of the eight around it,
   all have its height. So the outermost cells of a lake are shaded as its shore. Otherwise a cliff
   between two terraces would have no cell to be drawn in.
+- **Must every stretch of every ridge be revealed?** Where neighboring ridges want opposite turns,
+  or one winds far to both sides of the light, the light has to pass through the ridge's own
+  direction somewhere. We keep the light smooth, and accept short stretches that stay faint.
 
 ## Rules that must always hold
 1. The light never swings farther from its main direction than I allow.
@@ -13,5 +16,25 @@
 3. Missing heights never create false cliffs.
 4. All level ground at one height and of one cover gets exactly the same color.
 5. Smoothing leaves my cliffs and glaciers crisp.
-6. A main ridge that runs toward the light still shows.
+6. A main ridge that runs toward the light still shows, as far as my limit and its neighbors allow.
 7. My input files are never overwritten.
+
+## Other rules
+- A height is missing if it's the grid's NODATA_value, NaN or -9999, even when another mark is
+  declared. Any other height over 30 km from sea level is refused, as a mark that wasn't declared.
+- Heights are rounded to the millimetre.
+- A cell with no known neighbor to its east or west, or none to its north or south, has no slope,
+  and gets the color of level ground.
+- A cell is covered if its center is inside an outline and outside that outline's holes. Ice wins
+  over forest, and the mark for a missing height wins over both.
+- Lines and points in an outline file are refused. A feature with no geometry is skipped.
+- A grid that seems to be in degrees, or an outline file that covers no cell, gets a warning, and
+  the pictures are still drawn.
+- The sun stands 45° high, and casts no shadows.
+- The light is turned until it's 50° off a ridge or a valley, or reaches the limit. A ridge counts
+  for more than a valley, and a close call goes counterclockwise.
+- A main ridge or valley has flanks of about 8% somewhere, and is at least three times as long as
+  one more than `--ridge-scale`.
+- The lowlands keep 40% of the highlands' contrast.
+- Each picture is replaced whole or not at all. The relief is saved first, and stays if the picture
+  of the light then can't be saved.
