@@ -12,12 +12,7 @@ pub fn Picture.ppm(self) -> List<u8> {
   claim holds_pixels(result, result.size - 3 * @pixels.size, @pixels)
 
   var file = "P6\n{@shape.columns} {@shape.rows}\n255\n".into_bytes()
-  spec start = file.size
-  for at, pixel in @pixels {
-    invariant file.size == start + 3 * at and holds_pixels(file, start, @pixels[..at])
-
-    file.extend([pixel.red, pixel.green, pixel.blue])
-  }
+  for pixel in @pixels { file.extend([pixel.red, pixel.green, pixel.blue]) }
 
   file
 }

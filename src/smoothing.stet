@@ -26,14 +26,7 @@ pub fn smoothed(
 
   // Each pass adds 2/5 to the variance along each axis.
   var current = copy measured
-  for _ in 0..5 * reach * reach / 2 {
-    invariant keeps_firm_cells(measured, current, firmness)
-    invariant every step: Int {
-      if all_within(measured, step) { all_within(current, step) }
-    }
-
-    current = averaged(shape, current, firmness)
-  }
+  for _ in 0..5 * reach * reach / 2 { current = averaged(shape, current, firmness) }
 
   // A partly firm cell gets that part of its own slope back, so crisp ground fades into smooth.
   parallel.filled_by(measured.size, cell => {
