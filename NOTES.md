@@ -35,6 +35,8 @@
   for more than a valley, and a close call goes counterclockwise.
 - A main ridge or valley has flanks of about 8% somewhere, and is at least three times as long as
   one more than `--ridge-scale`.
+- A ridge or a valley is followed through missing heights that are at most twice `--ridge-scale`
+  across, along a row or a column. A wider gap cuts it, and each piece has to be long enough.
 - The lowlands keep 40% of the highlands' contrast.
 - Each picture is replaced whole or not at all. The relief is saved first, and stays if the picture
   of the light then can't be saved.

@@ -19,18 +19,20 @@ pub type Scale = Int where 1 <= it <= 200
 // flanks, so 0.1 is a gentle fold and 1 is a knife edge.
 pub data Fold { across: Vec2, sharpness: F32 }
 
-// The grades toward the east and the south, for each cell that has a slope.
+// The grades toward the east and the south, for each cell that has a slope or is in a narrow gap.
 pub type BroadGround { shape: Shape, scale: Scale, grades: List<Vec2?> }
 
-// Only known slopes are averaged, so the rim of a gap or of the grid isn't taken for a fold.
+// Wide gaps are left out of the average, so the rim of one or of the grid isn't taken for a fold.
 pub fn BroadGround.new(terrain: Grid, measured: [Slope?], scale: Scale) -> BroadGround {
   shape = terrain.shape
-  weights = blurred_layer(shape, measured, scale, _ => 1.0)
-  east = blurred_layer(shape, measured, scale, slope => F32(slope.east))
-  south = blurred_layer(shape, measured, scale, slope => F32(slope.south))
+  bridges = bridges_over_gaps(shape, measured, 2 * scale)
+  weights = blurred_layer(shape, measured, bridges, scale, _ => 1.0)
+  east = blurred_layer(shape, measured, bridges, scale, slope => F32(slope.east))
+  south = blurred_layer(shape, measured, bridges, scale, slope => F32(slope.south))
   grade_per_rise = slopes.grade_per_rise(terrain)
   grades = parallel.filled_by(shape.size(), cell => {
-    measured[cell].map(_ => vec2(east[cell], south[cell]).scale(grade_per_rise / weights[cell]))
+    if measured[cell] is none and not bridges.has(cell) { return none }
+    some(vec2(east[cell], south[cell]).scale(grade_per_rise / weights[cell]))
   })
 
   BroadGround { shape, scale, grades }
@@ -39,10 +41,52 @@ pub fn BroadGround.new(terrain: Grid, measured: [Slope?], scale: Scale) -> Broad
 fn blurred_layer(
   shape: Shape,
   measured: [Slope?],
+  bridges: Map<Int, Slope>,
   scale: Scale,
   part: fn(Slope) -> F32,
 ) -> List<F32> {
-  blur.blurred(shape, measured.map(slope => slope.map(part) else 0.0), scale)
+  var values = measured.map(slope => slope.map(part) else 0.0)
+  for cell, slope in bridges { values[cell] = part(slope) }
+  blur.blurred(shape, values, scale)
+}
+
+// Returns a slope for each cell in a gap that's at most `widest` cells across, along its row or its
+// column. Without these, a few missing heights would cut a ridge into pieces too short to count.
+// They only guide the search for folds, and are never shaded.
+fn bridges_over_gaps(shape: Shape, measured: [Slope?], widest: Int) -> Map<Int, Slope> {
+  var bridges = Map<Int, Slope>()
+  for y in 0..shape.rows {
+    for x in 0..shape.columns {
+      cell = shape.cell(x, y)
+      bridge_back(edit bridges, measured, cell, 1, min(x, widest + 1))
+      bridge_back(edit bridges, measured, cell, shape.columns, min(y, widest + 1))
+    }
+  }
+
+  bridges
+}
+
+// Looks back from a known slope for the one before it, and fills any cells between them. The slope
+// changes evenly across the gap, since an average of the ground around it would add a bend.
+inline fn bridge_back(
+  edit bridges: Map<Int, Slope>,
+  measured: [Slope?],
+  cell: Size,
+  stride: Int,
+  farthest: Int,
+) {
+  near = measured[cell] else return
+  for span in 1..=farthest {
+    far = measured[cell - span * stride] else continue
+    for back in 1..span {
+      bridges[cell - back * stride] = Slope {
+        east: i32(near.east + (Int(far.east) - near.east) * back / span),
+        south: i32(near.south + (Int(far.south) - near.south) * back / span),
+      }
+    }
+
+    return
+  }
 }
 
 // Returns the fold at each cell on its center line, if it's at least that sharp.

@@ -1,4 +1,4 @@
-import ./samples { brightness, bumps, ground, roof, with_gaps }
+import ./samples { ahead, brightness, bumps, ground, offset, roof, with_gaps }
 
 // All of the tests' ground lies above the highland height, so that only the light sets its color.
 const plain = Settings {
@@ -51,6 +51,67 @@ test "a ridge that runs toward the light is hidden by plain shading, and shown b
 
   turned = draw_bare(ridge, plain).pixels
   expect brightness(turned[southwest]) > brightness(turned[northeast]) + 150
+}
+
+// How a spur's crest runs toward the light.
+type Crest = level | climbing | falling | steeply_climbing | steeply_falling | over_a_summit
+
+table crest_metres(crest: Crest, cells_ahead: F64) -> F64 {
+  :level            | _ => 0.0
+  :climbing         | _ => 4.0 * cells_ahead
+  :falling          | _ => -4.0 * cells_ahead
+  :steeply_climbing | _ => 10.0 * cells_ahead
+  :steeply_falling  | _ => -10.0 * cells_ahead
+  :over_a_summit    | _ => -0.1 * cells_ahead * cells_ahead
+}
+
+type Gaps = no_gaps | dots_on_crest | whole_crest | scan_lines | hole | scattered
+
+fn is_gap(gaps: Gaps, x: F64, y: F64, bearing: F64) -> Bool {
+  is_on_crest = offset(x, y, bearing).abs() < 0.6
+  match gaps {
+    :no_gaps => false
+    :dots_on_crest => is_on_crest and (ahead(x, y, bearing) + 60.0) % 12.0 < 1.5
+    :whole_crest => is_on_crest
+    :scan_lines => y % 10.0 == 0.0
+    :hole => (x - 31.0).hypot(y - 30.0) < 4.0
+    :scattered => (7.0 * x * x + 13.0 * y * y + 3.0 * x * y + x) % 101.0 < 8.0
+  }
+}
+
+// Returns how much brighter the left flank is than the right, at each place along a spur through
+// the middle of the grid where both have a slope.
+fn flank_contrasts(terrain: Grid, settings: Settings) -> List<Int> {
+  drawn = draw(terrain, List.filled(terrain.heights.size, Cover.bare), settings)
+  bearing = F64(settings.azimuth).to_radians()
+  List.filled_by(41, at => F64(at - 20)).filter_map(along => {
+    [left, right] = [-3.0, 3.0].map(across => {
+      x = 30.0 + along * bearing.sin() + across * bearing.cos()
+      y = 30.0 - along * bearing.cos() + across * bearing.sin()
+      terrain.shape.cell(x.round().to_int_clamped(0, 60), y.round().to_int_clamped(0, 60))
+    }) else panic("expected two flanks")
+
+    if drawn.slopes[left] is none or drawn.slopes[right] is none { return none }
+    some(brightness(drawn.picture.pixels[left]) - brightness(drawn.picture.pixels[right]))
+  })
+}
+
+test "a spur shows all along its length, however it climbs and whatever gaps it has" {
+  set_time_limit(120s)
+
+  (crest, gaps, azimuth) = (each(Crest.all), each(Gaps.all), each(0, 290, 315))
+  bearing = F64(azimuth)
+  spur = ground(61, 61, (x, y) => {
+    if is_gap(gaps, x, y, bearing) { return none }
+    some(2000.0 + crest_metres(crest, ahead(x, y, bearing)) - 5.0 * offset(x, y, bearing).abs())
+  })
+
+  hidden = flank_contrasts(spur, Settings { ..plain, azimuth, max_turn: 0, reach: 0 })
+  expect hidden.count(contrast => contrast.abs() > 15) == 0
+
+  // A steep fall into shadow leaves the least contrast, which is 47 with no gaps.
+  shown = flank_contrasts(spur, Settings { ..plain, azimuth })
+  expect shown.size >= 25 and shown.all(contrast => contrast >= 40)
 }
 
 test "the slope that faces the main light stays the brighter one, however far the light may turn" {

@@ -28,6 +28,9 @@ pub fn offset(x: F64, y: F64, bearing: F64) -> F64 {
   (x - 30.0) * bearing.to_radians().cos() + (y - 30.0) * bearing.to_radians().sin()
 }
 
+// Returns how many cells a place lies ahead of the cell 30, 30, along that bearing.
+pub fn ahead(x: F64, y: F64, bearing: F64) -> F64 { offset(x, y, bearing - 90.0) }
+
 // Returns a straight ridge through the middle of 61 by 61 cells. A negative grade makes a valley.
 pub fn roof(bearing: F64, grade: F64) -> Grid {
   ground(61, 61, (x, y) => 2000.0 - 10.0 * grade * offset(x, y, bearing).abs())

@@ -30,3 +30,26 @@ test "a cone, a faint swell and a single cell have no main lines" {
   expect lines_of(roof(0.0, 0.05)).is_empty()
   expect lines_of(ground(1, 1, (_, _) => 5.0)).is_empty()
 }
+
+test "a ridge is followed through a narrow gap, but not through a wide one" {
+  (rows_missing, pieces) = each((1, 1), (8, 1), (9, 2))
+  ridge = ground(61, 61, (x, y) => {
+    if 26.0 <= y < F64(26 + rows_missing) { return none }
+    some(2000.0 - 5.0 * (x - 30.0).abs())
+  })
+
+  lines = lines_of(ridge)
+  expect lines.size == pieces
+  expect lines.flat_map(line => line.stations).all(it => it.x == 30)
+}
+
+test "a hole in a cone's flank makes no line" {
+  (center_x, center_y) = each((15.0, 20.0), (45.0, 30.0), (38.0, 52.0))
+  (half_width, half_height) = (each(2.0, 6.0, 14.0), each(2.0, 6.0, 14.0))
+  cone = ground(61, 61, (x, y) => {
+    if (x - center_x).abs() < half_width and (y - center_y).abs() < half_height { return none }
+    some(2000.0 - 6.0 * (x - 30.0).hypot(y - 30.0))
+  })
+
+  expect lines_of(cone).is_empty()
+}
