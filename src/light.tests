@@ -1,5 +1,5 @@
 import ./grid { Grid }
-import ./samples { ground, offset, roof }
+import ./samples { ground, mountains, offset, roof }
 import ./slopes
 
 fn light_on(terrain: Grid, main: Azimuth, max_turn: MaxTurn) -> Light {
@@ -49,15 +49,6 @@ test "no request hides its own line more, or asks for more than is allowed" (
   turn = wanted_turn(F32(angle), side, max_turn)
   expect turn.abs() <= F32(max_turn)
   expect F32(angle).abs() <= (F32(angle) - turn).abs() <= 90.0
-}
-
-// Crowded ridges that fork, wind and run every way.
-fn mountains(seed: Int) -> Grid {
-  ground(150, 150, (x, y) => {
-    place = shading.vec2(F32(0.8 * x + 0.6 * y) + F32(100 * seed), F32(0.8 * y - 0.6 * x))
-    large = (shading.noise(place.scale(0.03)) - 0.5).abs()
-    2000.0 - 300.0 * F64(large) + 40.0 * F64(shading.noise(place.scale(0.09)))
-  })
 }
 
 // Some stretches stay hidden, where two ridges that want opposite turns meet.

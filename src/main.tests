@@ -1,5 +1,9 @@
 // These tests run the real main on a simulated machine.
+import arrays
 import server/scenarios { CommandResult, read_file, read_file_bytes, run_command, write_file }
+import ./model
+import ./picture { Pixel }
+import ./samples { ascii_file, brightness, offset, roof }
 
 const header = "ncols 5\nnrows 1\nxllcorner 0\nyllcorner 0\ncellsize 10\n"
 
@@ -41,6 +45,43 @@ test "saves a picture of the light, with the direction and the limit that were a
     expect read_file("light.svg")?.contains("from 315°, and may turn 35° either way") == true
     expect run_command("lakes.asc --azimuth 300 --max-turn 20 --light-map l.svg").exit_code == 0
     expect read_file("l.svg")?.contains("from 300°, and may turn 20° either way") == true
+  })
+}
+
+// Runs the command on this ground with full contrast everywhere, and returns the saved pixels.
+fn saved_pixels(terrain: Grid, options: Str) -> List<Pixel> {
+  write_file("in.asc", ascii_file(terrain))
+  expect run_command("in.asc --lowland 0 --highland 1 {options}") == CommandResult {}
+  file = read_file_bytes("relief.ppm") else panic("expected a relief")
+  pixels = file.strip_prefix("P6\n{terrain.shape.columns} {terrain.shape.rows}\n255\n")
+    else panic("expected a header")
+
+  pixels.chunks(3).map(it => Pixel { red: it[0], green: it[1], blue: it[2] })
+}
+
+test "the saved pixels are lit from within --max-turn of --azimuth, and use that room"
+    with scenarios {
+  with_tool(() => {
+    (azimuth, max_turn) = each((315, 35), (300, 20), (11, 3), (350, 40), (128, 0))
+    bearing = F64(azimuth)
+    ridge = roof(bearing, 0.8)
+    pixels = saved_pixels(ridge, "--azimuth {azimuth} --max-turn {max_turn} --smooth 0")
+    for cell, pixel in pixels {
+      across = offset(F64(cell % 61), F64(cell / 61), bearing)
+      if across.abs() < 1.5 { continue }
+
+      // Each flank is a plane, and the farther the light turns its way, the brighter it is.
+      fall = if across > 0.0 { 0.8 } else { -0.8 }
+      (east, south) = (-fall * bearing.to_radians().cos(), -fall * bearing.to_radians().sin())
+      [first, last, most_of_the_way] = arrays.map([-1.0, 1.0, -0.9], share => {
+        brightness(model.color(east, south, bearing + share * F64(max_turn)))
+      })
+
+      expect min(first, last) - 1 <= brightness(pixel) <= max(first, last) + 1
+      if across.abs() < 3.0 and 20 <= cell % 61 <= 40 and 20 <= cell / 61 <= 40 {
+        expect (brightness(pixel) - first).abs() <= (most_of_the_way - first).abs() + 1
+      }
+    }
   })
 }
 

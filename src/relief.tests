@@ -1,4 +1,6 @@
-import ./samples { ahead, brightness, bumps, ground, offset, roof, with_gaps }
+import arrays
+import ./model
+import ./samples { ahead, brightness, bumps, ground, mountains, offset, roof, with_gaps }
 
 // All of the tests' ground lies above the highland height, so that only the light sets its color.
 const plain = Settings {
@@ -24,6 +26,62 @@ test "a hillside is bright if it faces the light, and dark if it faces away" {
   expect hillside_brightness(-east, -south, settings) + 50
     < hillside_brightness(0.0, 0.0, settings)
     < hillside_brightness(east, south, settings) - 30
+}
+
+// The tolerance is less than a hundredth of a degree makes on the first two slopes.
+test "a slope's tone is the textbook's, for every direction that the light can have" {
+  hillside = ground(3, 3, (x, _) => x)
+  (east, south) = each((0.9, 0.0), (0.0, -0.9), (-0.1, 0.2), (6.0, 3.0))
+  slope = Slope { east: i32(rise_of(east)), south: i32(rise_of(south)) }
+  for steps in -90 * 100..=450 * 100 {
+    expected = model.tone(east, south, F64(steps) / 100.0)
+    expect (F64(tone_at(hillside, 4, slope, steps)) - expected).abs() < 1e-5
+  }
+}
+
+fn rise_of(grade: F64) -> Int {
+  (20_000.0 * grade).round().to_int() else panic("a finite grade")
+}
+
+test "each pixel of a mountain range is shaded by its own cell's light" {
+  terrain = with_gaps(mountains(1), [700, 701, 9000, 15_000])
+  (azimuth, max_turn) = each((315, 35), (292, 10), (7, 90), (360, 61))
+  covers = List.filled_by(terrain.heights.size, cell => Cover.all[cell / 50 % 3])
+  drawn = draw(terrain, covers, Settings { ..plain, azimuth, max_turn })
+  for cell, slope in drawn.slopes {
+    known = slope else continue
+    light = F64(azimuth) + F64(drawn.light.turns[cell]) / 100.0
+    expected = model.color(F64(known.east) / 2e4, F64(known.south) / 2e4, light, covers[cell])
+    expect model.is_alike(drawn.picture.pixels[cell], expected)
+  }
+}
+
+// This needs no formula: two hillsides can only match if the light comes from between them.
+test "hillsides that face equally far to either side of the light have one color" {
+  azimuth = each(0..=360)
+  [left, right] = arrays.map([-60.0, 60.0], aside => {
+    facing = (F64(azimuth) + aside).to_radians()
+    hillside_brightness(-9.0 * facing.sin(), 9.0 * facing.cos(), Settings { ..plain, azimuth })
+  })
+
+  expect left == right
+}
+
+test "however the light is turned, ground that faces it never looks as if it faced away" {
+  terrain = mountains(each(2, 3))
+  (azimuth, max_turn) = each((315, 35), (100, 60))
+  drawn = draw(terrain, List.filled(22_500, Cover.bare), Settings { ..plain, azimuth, max_turn })
+  (sine, cosine) = (F64(azimuth).to_radians().sin(), F64(azimuth).to_radians().cos())
+  for cell, slope in drawn.slopes {
+    known = slope else continue
+    (east, south) = (F64(known.east) / 2e4, F64(known.south) / 2e4)
+    toward = south * cosine - east * sine
+
+    // No allowed turn takes the light across ground that falls this directly toward or from it.
+    if toward.abs() <= east.hypot(south) * F64(max_turn).to_radians().sin() { continue }
+    sidelit = brightness(model.color(east.hypot(south), 0.0, 0.0))
+    expect toward * F64(brightness(drawn.picture.pixels[cell]) - sidelit) >= 0.0
+  }
 }
 
 test "gaps are marked, and leave the rest of a hillside as it was" {
@@ -85,11 +143,11 @@ fn flank_contrasts(terrain: Grid, settings: Settings) -> List<Int> {
   drawn = draw(terrain, List.filled(terrain.heights.size, Cover.bare), settings)
   bearing = F64(settings.azimuth).to_radians()
   List.filled_by(41, at => F64(at - 20)).filter_map(along => {
-    [left, right] = [-3.0, 3.0].map(across => {
+    [left, right] = arrays.map([-3.0, 3.0], across => {
       x = 30.0 + along * bearing.sin() + across * bearing.cos()
       y = 30.0 - along * bearing.cos() + across * bearing.sin()
       terrain.shape.cell(x.round().to_int_clamped(0, 60), y.round().to_int_clamped(0, 60))
-    }) else panic("expected two flanks")
+    })
 
     if drawn.slopes[left] is none or drawn.slopes[right] is none { return none }
     some(brightness(drawn.picture.pixels[left]) - brightness(drawn.picture.pixels[right]))

@@ -1,4 +1,5 @@
 // Made-up ground for the tests.
+import shading
 import ./grid { Grid, Placement, Shape, Side }
 import ./picture { Pixel }
 
@@ -38,3 +39,26 @@ pub fn roof(bearing: F64, grade: F64) -> Grid {
 
 // Returns bumps of up to a metre either way, each a few cells wide.
 pub fn bumps(x: F64, y: F64) -> F64 { (1.3 * x + 0.4 * y).sin() * (1.1 * y - 0.3 * x).cos() }
+
+// Returns crowded ridges that fork, wind and run every way.
+pub fn mountains(seed: Int) -> Grid {
+  ground(150, 150, (x, y) => {
+    place = shading.vec2(F32(0.8 * x + 0.6 * y) + F32(100 * seed), F32(0.8 * y - 0.6 * x))
+    large = (shading.noise(place.scale(0.03)) - 0.5).abs()
+    2000.0 - 300.0 * F64(large) + 40.0 * F64(shading.noise(place.scale(0.09)))
+  })
+}
+
+// Returns the ground as an Esri ASCII grid.
+pub fn ascii_file(terrain: Grid) -> Text {
+  (shape, placement) = (terrain.shape, terrain.placement)
+  heights = terrain.heights.map(height => "{height.map(it => F64(it) / 1000.0) else -9999.0}")
+  """
+    ncols {shape.columns}
+    nrows {shape.rows}
+    xllcorner {placement.west}
+    yllcorner {placement.north - F64(shape.rows) * placement.cell_size}
+    cellsize {placement.cell_size}
+    {heights.join(" ")}
+    """
+}
