@@ -22,6 +22,11 @@ test "accepts capitals, cell centers, Windows text and rows that wrap" {
   expect terrain == parse("{header}1 2 3\n4 5 6\n")
 }
 
+test "the cell size is read, and places the edges" {
+  terrain = parse("ncols 1\nnrows 2\nxllcenter 100\nyllcenter 200\ncellsize 2.5\n1 2")
+  expect terrain.placement == Placement { west: 98.75, north: 203.75, cell_size: 2.5 }
+}
+
 test "each usual mark for a gap is read as missing" {
   (declared, mark) = each(
     ("", "-9999"),

@@ -1,3 +1,4 @@
+import ./grid { Placement }
 import ./samples { ground }
 
 fn box(west: F64, south: F64, east: F64, north: F64) -> List<Point> {
@@ -15,6 +16,13 @@ test "ice lies over forest, and north is at the top" {
   ice = Polygon { rings: [box(20.0, 10.0, 40.0, 30.0)] }
   forest = Polygon { rings: [box(0.0, 0.0, 30.0, 20.0)] }
   expect sketch([ice], [forest]) == "bbiibb ffiibb fffbbb"
+}
+
+test "outlines are placed by the grid's own corner and cell size" {
+  var terrain = ground(6, 3, (_, _) => 0.0)
+  terrain.placement = Placement { west: 400_000.0, north: 5_100_000.0, cell_size: 25.0 }
+  ice = Polygon { rings: [box(400_060.0, 5_099_960.0, 400_110.0, 5_099_985.0)] }
+  for cell, cover in from_outlines(terrain, [ice], []) { expect (cover == :ice) == (cell is 8 | 9) }
 }
 
 test "a hole stays bare, and an outline may reach past the grid" {

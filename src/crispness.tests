@@ -1,4 +1,4 @@
-import ./samples { ground }
+import ./samples { ground, resized }
 
 test "ground is a cliff from the angle that the user gives, whichever way it faces" {
   bearing = F64(each(0, 45, 200)).to_radians()
@@ -11,6 +11,18 @@ test "ground is a cliff from the angle that the user gives, whichever way it fac
 
   firm = firmness(terrain, [Cover.forest; 9], measured, [0.0; 9], 50)
   expect firm[4] == expected
+}
+
+test "every cliff angle is met to a tenth of a degree, on fine grids and coarse ones" {
+  (cell_size, bearing) = (each(2.0, 25.0, 90.0), F64(each(0, 90, 200)).to_radians())
+  for angle in 1..=89 {
+    for excess in [-0.1, 0.1] {
+      step = 10.0 * (F64(angle) + excess).to_radians().tan()
+      hillside = ground(3, 3, (x, y) => step * (x * bearing.sin() - y * bearing.cos()))
+      terrain = resized(hillside, cell_size)
+      expect is_cliff(terrain, slopes.measure(terrain)[4], angle) == (excess > 0.0)
+    }
+  }
 }
 
 test "a lopsided ridge or valley is kept along its true center" {

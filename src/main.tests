@@ -3,7 +3,7 @@ import arrays
 import server/scenarios { CommandResult, read_file, read_file_bytes, run_command, write_file }
 import ./model
 import ./picture { Pixel }
-import ./samples { ascii_file, brightness, offset, roof }
+import ./samples { ascii_file, brightness, ground, offset, resized, roof }
 
 const header = "ncols 5\nnrows 1\nxllcorner 0\nyllcorner 0\ncellsize 10\n"
 
@@ -81,6 +81,15 @@ test "the saved pixels are lit from within --max-turn of --azimuth, and use that
       if across.abs() < 3.0 and 20 <= cell % 61 <= 40 and 20 <= cell / 61 <= 40 {
         expect (brightness(pixel) - first).abs() <= (most_of_the_way - first).abs() + 1
       }
+    }
+  })
+}
+
+test "a hillside is shaded by its true steepness, whatever the cell size" with scenarios {
+  with_tool(() => {
+    hillside = ground(4, 4, (x, y) => 100.0 + 3.0 * x - 7.0 * y)
+    for pixel in saved_pixels(resized(hillside, each(0.5, 10.0, 25.0, 90.0)), "") {
+      expect model.is_alike(pixel, model.color(0.3, -0.7, 315.0))
     }
   })
 }

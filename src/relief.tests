@@ -1,6 +1,6 @@
 import arrays
 import ./model
-import ./samples { ahead, brightness, bumps, ground, mountains, offset, roof, with_gaps }
+import ./samples { ahead, brightness, bumps, ground, mountains, offset, resized, roof, with_gaps }
 
 // All of the tests' ground lies above the highland height, so that only the light sets its color.
 const plain = Settings {
@@ -53,6 +53,19 @@ test "each pixel of a mountain range is shaded by its own cell's light" {
     light = F64(azimuth) + F64(drawn.light.turns[cell]) / 100.0
     expected = model.color(F64(known.east) / 2e4, F64(known.south) / 2e4, light, covers[cell])
     expect model.is_alike(drawn.picture.pixels[cell], expected)
+  }
+}
+
+test "a landform has the same ridges, light and shading at any cell size" {
+  terrain = mountains(4)
+  covers = List.filled(terrain.heights.size, Cover.bare)
+
+  // Multiplying by eight rounds nothing, so the lines have to be the very same.
+  (small, large) = (draw(terrain, covers, plain), draw(resized(terrain, 80.0), covers, plain))
+  expect small.lines.size > 10 and large.lines == small.lines
+  expect large.light.turns == small.light.turns
+  for cell, pixel in large.picture.pixels {
+    expect model.is_alike(pixel, small.picture.pixels[cell])
   }
 }
 

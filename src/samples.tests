@@ -1,6 +1,6 @@
 // Made-up ground for the tests.
 import shading
-import ./grid { Grid, Placement, Shape, Side }
+import ./grid { CellSize, Grid, Placement, Shape, Side }
 import ./picture { Pixel }
 
 // Returns a grid of 10 m cells whose southwest corner is at 0, 0.
@@ -13,6 +13,18 @@ pub fn ground(columns: Side, rows: Side, metres_at: fn(F64, F64) -> F64?) -> Gri
 
   placement = Placement { west: 0.0, north: 10.0 * F64(rows), cell_size: 10.0 }
   Grid { shape, placement, heights }
+}
+
+// Returns the same landform at another size, with the heights scaled as the cells are.
+pub fn resized(terrain: Grid, cell_size: CellSize) -> Grid {
+  factor = cell_size / terrain.placement.cell_size
+  heights = terrain.heights.map(height => {
+    metres = factor * F64(try height) / 1000.0
+    some(grid.height_from_metres(metres) else panic("the sample's height is out of range"))
+  })
+
+  placement = Placement { west: 0.0, north: cell_size * F64(terrain.shape.rows), cell_size }
+  Grid { shape: terrain.shape, placement, heights }
 }
 
 // Returns the same ground, with the heights at these positions missing. They wrap around.

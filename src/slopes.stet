@@ -10,6 +10,9 @@ pub data Slope { east: Rise, south: Rise }
 
 // Multiplying a Rise by this gives metres of climb for each metre of distance.
 pub fn grade_per_rise(terrain: Grid) -> F32 {
+  // Ground that climbs by one cell's width from each cell to the next has a grade of 1.
+  claim (F64(result) * 2000.0 * terrain.placement.cell_size - 1.0).abs() <= 1e-6
+
   F32(1.0 / (2.0 * terrain.placement.cell_size * grid.millimetres_per_metre))
 }
 
