@@ -97,9 +97,13 @@ fn Options.settings(self, terrain: Grid) -> relief.Settings {
 
 fn Options.palette(self, terrain: Grid) -> Palette {
   (lowest, highest) = terrain.height_range() else (0, 0)  // With no heights, no tint is used.
+  highland = @highland.map(height_of) else highest
+
+  // A sheet may lie wholly above --highland, and its lowest ground is then no lowland.
+  below_highland = @highland.map(metres => height_of(max(metres - 1, -30_000))) else lowest
   Palette {
-    lowland: @lowland.map(height_of) else lowest,
-    highland: @highland.map(height_of) else highest,
+    lowland: @lowland.map(height_of) else if lowest < highland { lowest } else { below_highland },
+    highland,
   }
 }
 

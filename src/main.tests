@@ -109,6 +109,16 @@ test "the user can choose the file, and the heights that the tints span" with sc
   })
 }
 
+test "a sheet that's all above --highland, or all below --lowland, has just that look"
+    with scenarios {
+  with_tool(() => {
+    expect run_command("lakes.asc --highland {each(-30_000, 400, 500)}").exit_code == 0
+    expect read_file_bytes("relief.ppm") == row_of([highland, highland, gap, highland, highland])
+    expect run_command("lakes.asc --lowland {each(900, 1000)}").exit_code == 0
+    expect read_file_bytes("relief.ppm") == row_of([lowland, lowland, gap, lowland, lowland])
+  })
+}
+
 test "ice and forest are tinted, but a gap under them stays marked" with scenarios {
   with_tool(() => {
     write_file("ice.json", outline(20, 40))
