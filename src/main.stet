@@ -85,6 +85,12 @@ fn run(options: Options) {
 }
 
 fn Options.settings(self, terrain: Grid) -> relief.Settings {
+  // Each option means what the user typed.
+  claim result.azimuth == @azimuth and result.max_turn == @max_turn
+  claim result.scale == @ridge_scale and result.reach == @smooth and result.cliff_angle == @cliff
+  claim if @lowland is some(metres) { result.palette.lowland == 1000 * metres }
+  claim if @highland is some(metres) { result.palette.highland == 1000 * metres }
+
   relief.Settings {
     azimuth: @azimuth,
     max_turn: @max_turn,

@@ -3,7 +3,7 @@ import arrays
 import server/scenarios { CommandResult, read_file, read_file_bytes, run_command, write_file }
 import ./model
 import ./picture { Pixel }
-import ./samples { ascii_file, brightness, ground, offset, resized, roof }
+import ./samples { ascii_file, brightness, bumps, ground, offset, resized, roof }
 
 const header = "ncols 5\nnrows 1\nxllcorner 0\nyllcorner 0\ncellsize 10\n"
 
@@ -157,6 +157,55 @@ test "the options for ridges, smoothing and cliffs each change the relief" with 
     option = each("--max-turn 0", "--azimuth 270", "--ridge-scale 30", "--smooth 0", "--cliff 20")
     expect run_command("ridge.asc -o other.ppm {option}") == CommandResult {}
     expect read_file_bytes("other.ppm") != read_file_bytes("relief.ppm")
+  })
+}
+
+test "ground steeper than --cliff isn't smoothed, and gentler ground is" with scenarios {
+  with_tool(() => {
+    (option, cliff) =
+      each(("", 50.0), ("--cliff 20", 20.0), ("--cliff 35", 35.0), ("--cliff 70", 70.0))
+    for excess in [-4.0, 4.0] {
+      // The bumps tilt the hillside by up to three degrees.
+      step = 10.0 * (cliff + excess).to_radians().tan()
+      rough = resized(ground(12, 12, (x, y) => 100.0 + step * (x + 0.08 * bumps(x, y))), 25.0)
+      (smooth, raw) = (saved_pixels(rough, option), saved_pixels(rough, "{option} --smooth 0"))
+      expect (smooth == raw) == (excess > 0.0)
+    }
+  })
+}
+
+test "the saved pictures are the ones that the options ask for" with scenarios {
+  with_tool(() => {
+    palette = Palette { lowland: 0, highland: 1000 }
+    (options, settings) = each(
+      (
+        "",
+        relief.Settings {
+          azimuth: 315,
+          max_turn: 35,
+          scale: 4,
+          reach: 2,
+          cliff_angle: 50,
+          palette,
+        },
+      ),
+      (
+        "--azimuth 283 --max-turn 17 --ridge-scale 3 --smooth 1 --cliff 28",
+        relief.Settings {
+          azimuth: 283,
+          max_turn: 17,
+          scale: 3,
+          reach: 1,
+          cliff_angle: 28,
+          palette,
+        },
+      ),
+    )
+
+    terrain = ground(40, 30, (x, y) => 900.0 - 8.0 * (x - y).abs() + 3.0 * bumps(x, y))
+    drawn = relief.draw(terrain, List.filled(1200, cover.Cover.bare), settings)
+    expect saved_pixels(terrain, options) == drawn.picture.pixels
+    expect read_file("light.svg") == light_map.svg(terrain, drawn.lines, drawn.light)
   })
 }
 
