@@ -59,6 +59,14 @@ fn longer_side(shape: Shape) -> Int { max(shape.columns, shape.rows) }
 
 // Returns the nearest shade to a turn, from -`shades` at the counterclockwise limit to `shades`.
 fn shade_of(light: Light, cell: Size) -> Int {
+  require cell < light.turns.size
+
+  claim -shades <= result <= shades
+
+  // The turn that the legend gives this shade is within half a shade of the cell's own.
+  claim 2 * (result * light.max_turn * steps_per_degree - shades * Int(light.turns[cell])).abs()
+    <= light.max_turn * steps_per_degree
+
   if light.max_turn == 0 { return 0 }
   limit = light.max_turn * steps_per_degree
   (2 * shades * Int(light.turns[cell]) + limit).floor_div(2 * limit)

@@ -1,5 +1,5 @@
-import ./light { MaxTurn }
-import ./samples { ground, roof, with_gaps }
+import ./light { Azimuth, MaxTurn }
+import ./samples { ground, mountains, roof, with_gaps }
 import ./slopes
 
 fn picture_of(terrain: Grid, max_turn: MaxTurn) -> Text {
@@ -37,4 +37,127 @@ test "with no turn allowed, it's all one shade and every arrow points away from 
 test "every gap is marked, even in a grid that's finer than the tiles" {
   picture = picture_of(with_gaps(ground(1001, 2, (_, _) => 5.0), [0, 1, 2001]), 30)
   expect path_of(picture, "gaps") == "M0 0H2V1H0zM1000 1H1001V2H1000z"
+}
+
+// The tests below read the picture back as a viewer would, and compare it with the light.
+
+// Returns an attribute of each tag of this kind that has it, along with the tag.
+fn attributes(picture: Str, kind: Str, name: Str) -> List<(Text, Text)> {
+  picture.replace("'", "\"").split('<').filter_map(tag => {
+    if not tag.starts_with("{kind} ") { return none }
+    some((copy (try tag.cut_text(" {name}=\"").1).cut('"').0, copy tag))
+  })
+}
+
+// Returns the numbers in each piece of a path.
+fn pieces(path: Str) -> List<List<F64>> {
+  path.split('M').filter(piece => not piece.is_empty()).map(piece => {
+    piece.split_in(ascii_set(" LHVz")).filter_map(word => word.to_float())
+  })
+}
+
+fn whole(number: F64) -> Int {
+  number.floor().to_int() else panic("expected a finite number")
+}
+
+// The light turns both ways on each. The second is too wide for a tile to each cell.
+fn turned_both_ways(is_wide: Bool, main: Azimuth) -> (Grid, List<Line>, Light) {
+  terrain = if is_wide {
+    ground(1000, 100, (x, y) => {
+      across = samples.offset(x, y, F64(main) + if x < 500.0 { 25.0 } else { -25.0 })
+      2000.0 + 30.0 * (across / 6.0).cos()
+    })
+  } else {
+    mountains(0)
+  }
+
+  lines = skeleton.find(terrain, slopes.measure(terrain), 4)
+  (terrain, lines, Light(terrain.shape, lines, 4, main, 30))
+}
+
+test "every arrow points the way that the light travels in its own cell" {
+  main = each(315, 20)
+  (terrain, lines, light) = turned_both_ways(each(false, true), main)
+  path = path_of(svg(terrain, lines, light), "arrows") else panic("expected a path")
+  var turns = List<Int>()
+  for arrow in pieces(path).chunks(2) {
+    [tail_x, tail_y, tip_x, tip_y] = arrow[0] else panic("expected a shaft")
+    cell = terrain.shape.cell(whole((tail_x + tip_x) / 2.0), whole((tail_y + tip_y) / 2.0))
+    turns.push(Int(light.turns[cell]))
+
+    // The tail is toward the sun, and north is up.
+    drawn = (tail_x - tip_x).atan2(tip_y - tail_y).to_degrees()
+    error = drawn - F64(main) - F64(light.turns[cell]) / 100.0
+    expect error.to_radians().cos() > 0.5.to_radians().cos()
+
+    // The head is at the tip, and its barbs trail behind.
+    [left_x, left_y, head_x, head_y, right_x, right_y] = arrow[1] else panic("expected a head")
+    expect (head_x, head_y) == (tip_x, tip_y)
+    for (x, y) in [(left_x, left_y), (right_x, right_y)] {
+      expect (x - tail_x).hypot(y - tail_y) < (tip_x - tail_x).hypot(tip_y - tail_y)
+    }
+  }
+
+  expect turns.any(turn => turn < -1500) and turns.any(turn => turn > 1500)
+}
+
+test "each cell is painted once, in the color that the legend gives its turn" {
+  is_wide = each(false, true)
+  (terrain, lines, light) = turned_both_ways(is_wide, 315)
+  picture = svg(terrain, lines, light)
+
+  // The swatches run from 30 degrees counterclockwise at the left to 30 clockwise at the right.
+  labels = attributes(picture, "text", "y").map(((_, tag)) => copy tag)
+  expect labels.has(`text y="58">30° counterclockwise`)
+  expect labels.has(`text x="408" y="58" text-anchor="end">30° clockwise`)
+  swatches = attributes(picture, "rect", "fill").filter(((_, tag)) => tag.contains(`y="22"`))
+  expect swatches.size == 17 and Set.of(swatches.map(((color, _)) => copy color)).size == 17
+  for at, (_, tag) in swatches { expect tag.starts_with("rect x=\"{24 * at}\"") }
+
+  var shown = List.filled(terrain.shape.size(), List<F64>())
+  for at, (color, _) in swatches {
+    for piece in pieces(path_of(picture, color) else "") {
+      [left, top, right, bottom, _] = piece.map(whole) else panic("expected a rectangle")
+      for y in top..bottom {
+        for x in left..right { shown[terrain.shape.cell(x, y)].push(-30.0 + 3.75 * F64(at)) }
+      }
+    }
+  }
+
+  for cell, degrees in shown {
+    expect degrees.size == 1
+
+    // A wide grid's tiles are three cells across, and show the turn at their middle.
+    (x, y) = (terrain.shape.x(cell), terrain.shape.y(cell))
+    middle = if is_wide {
+      terrain.shape.cell(min(x / 3 * 3 + 1, 999), min(y / 3 * 3 + 1, 99))
+    } else {
+      cell
+    }
+
+    expect (degrees[0] - F64(light.turns[middle]) / 100.0).abs() <= 3.75 / 2.0
+  }
+}
+
+test "each ridge and valley is drawn from end to end, through its own cells" {
+  (terrain, lines, light) = turned_both_ways(false, 315)
+  (kind, id) = each((Kind.ridge, "ridges"), (Kind.valley, "valleys"))
+  drawn = pieces(path_of(svg(terrain, lines, light), id) else "")
+  found = lines.filter(line => line.kind == kind)
+  expect found.size > 5 and drawn.size == found.size
+  for at, line in found {
+    centers = line.stations.map(station => (F64(station.x) + 0.5, F64(station.y) + 0.5))
+    points = drawn[at].chunks(2).map(point => (point[0], point[1]))
+    expect points.first() == centers.first() and points.last() == centers.last()
+    expect 3 * points.size >= centers.size and points.all(point => centers.has(point))
+  }
+}
+
+test "the whole grid fits above the legend, and the legend's arrow is the main light's" {
+  (columns, rows, zoom, legend_top) = each((30, 10, 30, 340), (10, 45, 20, 940))
+  picture = picture_of(ground(columns, rows, (_, _) => 5.0), 30)
+  expect attributes(picture, "g", "transform").map(((transform, _)) => copy transform)
+    == ["translate(20 20) scale({zoom})", "translate(20 {legend_top})"]
+  expect picture.contains("viewBox=\"0 0 940 {legend_top + 80}\"")
+  expect picture.contains(`d="M632.00 22.00L632.00 40.00M`)
 }
