@@ -23,6 +23,7 @@
 - A height is missing if it's the grid's NODATA_value, NaN or -9999, even when another mark is
   declared. Any other height over 30 km from sea level is refused, as a mark that wasn't declared.
 - Heights are rounded to the millimetre.
+- Beside a gap or the grid's edge, a cell's slope is the step to its known neighbor.
 - A cell with no known neighbor to its east or west, or none to its north or south, has no slope,
   and gets the color of level ground.
 - A cell is covered if its center is inside an outline and outside that outline's holes. Ice wins

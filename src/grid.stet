@@ -30,6 +30,11 @@ pub fn Shape.x(self, cell: Size) -> Size { cell % @columns }
 
 pub fn Shape.y(self, cell: Size) -> Size { cell / @columns }
 
+// How many steps along rows and columns lead from one cell to the other.
+pub spec fn Shape.distance(self, from: Size, to: Size) -> Int {
+  (@x(from) - @x(to)).abs() + (@y(from) - @y(to)).abs()
+}
+
 // Where the grid lies on the map, in metres.
 pub data Placement { west: F64, north: F64, cell_size: CellSize }
 

@@ -8,7 +8,7 @@ import ./light { Azimuth, Light, MaxTurn, steps_per_degree }
 import ./palette { Palette, missing_mark }
 import ./picture { Picture, Pixel }
 import ./skeleton { Line }
-import ./slopes { Slope }
+import ./slopes { Bounds, Slope }
 import ./smoothing { Reach }
 
 pub data Settings {
@@ -37,6 +37,35 @@ pub spec fn is_level_ground(terrain: Grid, cell: Size) -> Bool {
   }
 }
 
+spec fn is_crisp(
+  terrain: Grid,
+  covers: [Cover],
+  measured: [Slope?],
+  settings: Settings,
+  cell: Size,
+) -> Bool {
+  cell < covers.size
+    and cell < measured.size
+    and (covers[cell] == :ice or crispness.is_cliff(terrain, measured[cell], settings.cliff_angle))
+}
+
+// True if the bounds hold as far from `center` as smoothing reaches, leaving out ice and cliffs.
+spec fn holds_around(
+  terrain: Grid,
+  covers: [Cover],
+  measured: [Slope?],
+  settings: Settings,
+  bounds: Bounds,
+  center: Size,
+) -> Bool {
+  every cell, slope in measured {
+    if terrain.shape.distance(center, cell) <= 5 * settings.reach * settings.reach / 2
+        and not is_crisp(terrain, covers, measured, settings, cell) {
+      slopes.is_within(slope, bounds)
+    }
+  }
+}
+
 pub fn draw(terrain: Grid, covers: [Cover], settings: Settings) -> Relief {
   require covers.size == terrain.heights.size
 
@@ -61,12 +90,18 @@ pub fn draw(terrain: Grid, covers: [Cover], settings: Settings) -> Relief {
       <= settings.max_turn * steps_per_degree
   }
 
-  // Gaps create no cliffs: a slope is only steep if two known heights are that far apart.
-  claim every step: Int {
-    if slopes.has_no_step_over(terrain, step) {
-      every slope in result.slopes { slopes.is_within(slope, step) }
+  // Smoothing creates no cliffs either. Each slope stays between those that were measured near it,
+  // and a real cliff or a glacier there is no excuse.
+  claim every bounds: Bounds {
+    every cell in 0..covers.size {
+      if not is_crisp(terrain, covers, slopes.measure(terrain), settings, cell)
+          and holds_around(terrain, covers, slopes.measure(terrain), settings, bounds, cell) {
+        slopes.is_within(result.slopes[cell], bounds)
+      }
     }
   }
+
+  claim smoothing.keeps_gaps(slopes.measure(terrain), result.slopes)
 
   // Ice and cliffs keep exactly the slopes that were measured.
   claim every cell, slope in slopes.measure(terrain) {

@@ -230,6 +230,37 @@ test "a cliff stays two cells wide, and doesn't bleed into the slopes beside it"
   }
 }
 
+test "on a sheet with one real cliff, no gaps make another" (gaps: List<u16>, reach: FewCells) {
+  terrain = with_gaps(
+    ground(16, 9, (x, y) => 3000.0 - x + 2.0 * y - if x >= 8.0 { 900.0 } else { 0.0 }),
+    gaps,
+  )
+  drawn = draw(terrain, List.filled(144, Cover.bare), Settings { ..plain, reach })
+  for cell, slope in drawn.slopes {
+    if slope is none or slope == Slope { east: -2000, south: 4000 } { continue }
+
+    // The cliff is only drawn where both its top and its foot are known.
+    (x, y) = (terrain.shape.x(cell), terrain.shape.y(cell))
+    expect x is 7 | 8 and terrain.at(7, y) is not none and terrain.at(8, y) is not none
+  }
+}
+
+type FewCells = Int where 0 <= it <= 4
+
+// The claims bound a slope eastward and southward. This covers the directions between.
+test "smoothing makes no cliff among rough mountains, whichever way the ground faces" {
+  (cliff_angle, reach) = each((25, 2), (35, 4))
+  gaps = List.filled_by(900, at => u16(at * at % 22_500))
+  terrain = with_gaps(mountains(5), gaps)
+  measured = slopes.measure(terrain)
+  drawn = draw(terrain, List.filled(22_500, Cover.bare), Settings { ..plain, cliff_angle, reach })
+  expect measured.count(slope => crispness.is_cliff(terrain, slope, cliff_angle)) > 1000
+  for cell, slope in drawn.slopes {
+    expect crispness.is_cliff(terrain, slope, cliff_angle)
+      == crispness.is_cliff(terrain, measured[cell], cliff_angle)
+  }
+}
+
 test "a main crest stays sharp through smoothing" {
   ridge = roof(0.0, 0.5)
   (start, end) = (ridge.shape.cell(0, 30), ridge.shape.cell(0, 31))

@@ -16,48 +16,46 @@ pub fn grade_per_rise(terrain: Grid) -> F32 {
   F32(1.0 / (2.0 * terrain.placement.cell_size * grid.millimetres_per_metre))
 }
 
-spec fn differ_at_most(a: Height?, b: Height?, step: Int) -> Bool {
-  if a is some(first) and b is some(second) { -step <= first - second <= step } else { true }
-}
+// The least and the most that ground may climb, eastward and southward. Only claims use it.
+pub data Bounds { low: Slope, high: Slope }
 
-// True if no known height beside this cell differs from its own by more than `step`.
-spec fn has_no_step_at(terrain: Grid, x: Size, y: Size, step: Int) -> Bool {
-  differ_at_most(terrain.at(x, y), terrain.at(x - 1, y), step)
-    and differ_at_most(terrain.at(x, y), terrain.at(x + 1, y), step)
-    and differ_at_most(terrain.at(x, y), terrain.at(x, y - 1), step)
-    and differ_at_most(terrain.at(x, y), terrain.at(x, y + 1), step)
-}
-
-// True if no two known heights that lie side by side differ by more than `step`.
-pub spec fn has_no_step_over(terrain: Grid, step: Int) -> Bool {
-  every x in 0..terrain.shape.columns {
-    every y in 0..terrain.shape.rows { has_no_step_at(terrain, x, y, step) }
-  }
-}
-
-// True if the slope climbs or falls by at most `step` from one cell to the next.
-pub spec fn is_within(slope: Slope?, step: Int) -> Bool {
+pub spec fn is_within(slope: Slope?, bounds: Bounds) -> Bool {
   some(known) = slope else return true
-  -2 * step <= known.east <= 2 * step and -2 * step <= known.south <= 2 * step
+  bounds.low.east <= known.east <= bounds.high.east
+    and bounds.low.south <= known.south <= bounds.high.south
+}
+
+// True if either height is missing, or two such steps would make a rise from `low` to `high`.
+spec fn is_step_between(from: Height?, to: Height?, low: Rise, high: Rise) -> Bool {
+  if from is some(start) and to is some(end) { low <= 2 * (end - start) <= high } else { true }
+}
+
+spec fn has_steps_within(terrain: Grid, x: Size, y: Size, bounds: Bounds) -> Bool {
+  is_step_between(terrain.at(x - 1, y), terrain.at(x, y), bounds.low.east, bounds.high.east)
+    and is_step_between(terrain.at(x, y), terrain.at(x + 1, y), bounds.low.east, bounds.high.east)
+    and is_step_between(terrain.at(x, y - 1), terrain.at(x, y), bounds.low.south, bounds.high.south)
+    and is_step_between(terrain.at(x, y), terrain.at(x, y + 1), bounds.low.south, bounds.high.south)
+}
+
+spec fn can_be_measured(terrain: Grid, x: Size, y: Size) -> Bool {
+  terrain.at(x, y) is not none
+    and (terrain.at(x - 1, y) is not none or terrain.at(x + 1, y) is not none)
+    and (terrain.at(x, y - 1) is not none or terrain.at(x, y + 1) is not none)
 }
 
 // Returns each cell's slope. It's none where the height is missing, and where both neighbors to
 // the east and west are, or both to the north and south.
 pub fn measure(terrain: Grid) -> List<Slope?> {
   claim result.size == terrain.heights.size
-
-  // Gaps create no cliffs: a slope is only steep if two known heights are that far apart.
-  claim every step: Int {
-    if has_no_step_over(terrain, step) {
-      every slope in result { is_within(slope, step) }
-    }
+  claim every cell, slope in result {
+    (slope is not none) == can_be_measured(terrain, terrain.shape.x(cell), terrain.shape.y(cell))
   }
 
-  // That holds cell by cell too, so a real cliff elsewhere doesn't excuse a false one here.
-  claim every step: Int {
+  // Gaps create no cliffs: each slope lies between the steps to its own cell's known neighbors.
+  claim every bounds: Bounds {
     every cell, slope in result {
-      if has_no_step_at(terrain, terrain.shape.x(cell), terrain.shape.y(cell), step) {
-        is_within(slope, step)
+      if has_steps_within(terrain, terrain.shape.x(cell), terrain.shape.y(cell), bounds) {
+        is_within(slope, bounds)
       }
     }
   }

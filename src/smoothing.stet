@@ -2,7 +2,7 @@
 // stops at firm cells, so they neither blur nor bleed into the ground around them.
 import parallel
 import ./grid { Shape }
-import ./slopes { Rise, Slope, is_within }
+import ./slopes { Bounds, Rise, Slope, is_within }
 
 // A cell at 0 is smoothed freely, and one that's fully firm isn't touched.
 pub const fully_firm = 16
@@ -20,13 +20,34 @@ pub fn smoothed(
   require measured.size == shape.size(), firmness.size == shape.size()
 
   claim keeps_firm_cells(measured, result, firmness)
-  claim every step: Int {
-    if all_within(measured, step) { all_within(result, step) }
+  claim keeps_gaps(measured, result)
+
+  // A slope only takes after the ground near it, and never after firm ground, however steep that
+  // is.
+  claim every bounds: Bounds {
+    every cell in 0..measured.size {
+      if firmness[cell] < fully_firm
+          and holds_near(shape, measured, firmness, bounds, cell, 5 * reach * reach / 2) {
+        is_within(result[cell], bounds)
+      }
+    }
   }
 
   // Each pass adds 2/5 to the variance along each axis.
+  passes = 5 * reach * reach / 2
   var current = copy measured
-  for _ in 0..5 * reach * reach / 2 { current = averaged(shape, current, firmness) }
+  for done in 0..passes {
+    invariant keeps_firm_cells(measured, current, firmness) and keeps_gaps(measured, current)
+    invariant every bounds: Bounds {
+      every cell in 0..measured.size {
+        if holds_near(shape, measured, firmness, bounds, cell, passes) {
+          holds_near(shape, current, firmness, bounds, cell, passes - done)
+        }
+      }
+    }
+
+    current = averaged(shape, current, firmness)
+  }
 
   // A partly firm cell gets that part of its own slope back, so crisp ground fades into smooth.
   parallel.filled_by(measured.size, cell => {
@@ -34,8 +55,25 @@ pub fn smoothed(
   })
 }
 
-pub spec fn all_within(ground: [Slope?], step: Int) -> Bool {
-  every slope in ground { is_within(slope, step) }
+// True if the bounds hold for all the ground within `radius` of `center` that isn't fully firm.
+pub spec fn holds_near(
+  shape: Shape,
+  ground: [Slope?],
+  firmness: [Firmness],
+  bounds: Bounds,
+  center: Size,
+  radius: Int,
+) -> Bool {
+  firmness.size == ground.size and every cell in 0..ground.size {
+    if firmness[cell] < fully_firm and shape.distance(center, cell) <= radius {
+      is_within(ground[cell], bounds)
+    }
+  }
+}
+
+pub spec fn keeps_gaps(before: [Slope?], after: [Slope?]) -> Bool {
+  after.size == before.size
+    and every cell in 0..before.size { (after[cell] is none) == (before[cell] is none) }
 }
 
 pub spec fn keeps_firm_cells(before: [Slope?], after: [Slope?], firmness: [Firmness]) -> Bool {
@@ -48,19 +86,29 @@ fn averaged(shape: Shape, ground: [Slope?], firmness: [Firmness]) -> List<Slope?
   require ground.size == shape.size(), firmness.size == shape.size()
 
   claim keeps_firm_cells(ground, result, firmness)
-  claim every step: Int {
-    if all_within(ground, step) { all_within(result, step) }
+  claim keeps_gaps(ground, result)
+  claim every bounds: Bounds {
+    every center in 0..ground.size {
+      every radius: Int {
+        if holds_near(shape, ground, firmness, bounds, center, radius) {
+          holds_near(shape, result, firmness, bounds, center, radius - 1)
+        }
+      }
+    }
   }
 
   parallel.filled_by(ground.size, cell => average_at(shape, ground, firmness, cell))
 }
 
 fn average_at(shape: Shape, ground: [Slope?], firmness: [Firmness], cell: Size) -> Slope? {
-  require cell < ground.size, firmness.size == ground.size
+  require cell < ground.size, firmness.size == ground.size, ground.size == shape.size()
 
   claim if firmness[cell] == fully_firm { result == ground[cell] }
-  claim every step: Int {
-    if all_within(ground, step) { is_within(result, step) }
+  claim (result is none) == (ground[cell] is none)
+  claim every bounds: Bounds {
+    if firmness[cell] < fully_firm and holds_near(shape, ground, firmness, bounds, cell, 1) {
+      is_within(result, bounds)
+    }
   }
 
   here = try ground[cell]
