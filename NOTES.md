@@ -40,4 +40,4 @@
   across, along a row or a column. A wider gap cuts it, and each piece has to be long enough.
 - The lowlands keep 40% of the highlands' contrast.
 - Each picture is replaced whole or not at all. The relief is saved first, and stays if the picture
-  of the light then can't be saved.
+  of the light then can't be saved, or turns out to lead to the same file.

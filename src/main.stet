@@ -81,6 +81,9 @@ fn run(options: Options) {
 
   drawn = relief.draw(terrain, covers, options.settings(terrain))
   save(relief_path, drawn.picture.ppm())
+
+  // A link to a file that didn't exist yet only shows where it leads now.
+  refuse_overwriting(relief_path, light_map_path)
   save(light_map_path, light_map.svg(terrain, drawn.lines, drawn.light))
 }
 

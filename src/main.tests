@@ -1,5 +1,6 @@
 // These tests run the real main on a simulated machine.
 import arrays
+import file_details
 import server/scenarios { CommandResult, read_file, read_file_bytes, run_command, write_file }
 import ./model
 import ./picture { Pixel }
@@ -239,6 +240,41 @@ test "an input is never overwritten" with scenarios {
     write_file("relief.ppm", outline(0, 50))
     expect run_command("lakes.asc {each("--ice", "--forest")} relief.ppm").exit_code == 2
     expect read_file("relief.ppm") == outline(0, 50)
+  })
+}
+
+test "an input isn't overwritten through a link, or when it's one of several" with scenarios {
+  with_tool(() => {
+    write_file("first.json", outline(0, 10))
+    write_file("second.json", outline(10, 20))
+    files: List<Path> = ["lakes.asc", "first.json", "second.json"]
+    path = files[each(0..3)]
+    link("alias", path)
+    target = path.display()
+    before = read_file(target)
+    (cover, output) = (each("--ice", "--forest"), each("-o", "--light-map"))
+    expect run_command("lakes.asc {cover} first.json {cover} second.json {output} alias")
+      == refused("saving alias would overwrite {target}")
+    expect read_file(target) == before
+  })
+}
+
+test "a link to a file that doesn't exist yet doesn't let one picture replace the other"
+    with scenarios {
+  with_tool(() => {
+    link("alias", "map")
+    (relief_name, light_name) = each(("alias", "map"), ("map", "alias"))
+    expect run_command("lakes.asc -o {relief_name} --light-map {light_name}")
+      == refused("saving {light_name} would overwrite {relief_name}")
+    expect read_file_bytes("map") == row_of([lowland, lowland, gap, highland, highland])
+  })
+}
+
+fn link(name: Path, target: Path) {
+  scenarios.main_host().edit_disk(disk => {
+    with Fs, Disk, FileInfo, FileControl = edit disk {
+      file_details.make_symlink(target, name) catch e { panic("can't link: {e}") }
+    }
   })
 }
 
