@@ -51,11 +51,20 @@ fn is_rising(low: Metres?, high: Metres?) -> Bool {
   if low is some(start) and high is some(end) { start < end } else { true }
 }
 
+data Outputs { relief: Path, light_map: Path }
+
 type Failure = bad_input(Text) | not_saved(Text)
+
+claim never uses files except [run]
 
 fn main() -> u8 {
   options = cli.read<Options>("relief") catch e { return cli.report(e) }
-  run(options) catch failure {
+  outputs = Outputs {
+    relief: options.out?.path() else "relief.ppm",
+    light_map: options.light_map?.path() else "light.svg",
+  }
+
+  run(options, outputs) catch failure {
     return match failure {
       :bad_input(message) => io.report(2, "relief: {system.unquoted_line(message)}")
       :not_saved(message) => io.report(3, "relief: {system.unquoted_line(message)}")
@@ -65,26 +74,30 @@ fn main() -> u8 {
   0
 }
 
-fn run(options: Options) {
-  relief_path = options.out?.path() else "relief.ppm"
-  light_map_path = options.light_map?.path() else "light.svg"
-  refuse_overwriting(relief_path, light_map_path)
-  for input in [options.heights] + options.ice + options.forest {
-    refuse_overwriting(input.path(), relief_path)
-    refuse_overwriting(input.path(), light_map_path)
+fn run(options: Options, outputs: Outputs) {
+  // An input is never overwritten: only the outputs are saved, and neither is a file that's read.
+  claim never uses files except [io.read, io.save, io.is_same_file, io.is_within]
+  claim before io.save(path, _, _) { path == outputs.relief or path == outputs.light_map }
+  claim before io.read(input, _) {
+    io.is_same_file(input, outputs.relief) returned false
+      and io.is_same_file(input, outputs.light_map) returned false
   }
 
-  terrain = read_heights(options.heights.path())
-  ice = options.ice.flat_map(file => read_outlines(file.path(), terrain))
-  forest = options.forest.flat_map(file => read_outlines(file.path(), terrain))
+  // Nor is anything saved until all of the inputs have been read.
+  claim before io.read(_, _) { io.save never called }
+
+  refuse_overwriting(outputs.relief, outputs.light_map)
+  terrain = read_heights(options.heights.path(), outputs)
+  ice = options.ice.flat_map(file => read_outlines(file.path(), outputs, terrain))
+  forest = options.forest.flat_map(file => read_outlines(file.path(), outputs, terrain))
   covers = cover.from_outlines(terrain, ice, forest)
 
   drawn = relief.draw(terrain, covers, options.settings(terrain))
-  save(relief_path, drawn.picture.ppm())
+  save(outputs.relief, drawn.picture.ppm())
 
   // A link to a file that didn't exist yet only shows where it leads now.
-  refuse_overwriting(relief_path, light_map_path)
-  save(light_map_path, light_map.svg(terrain, drawn.lines, drawn.light))
+  refuse_overwriting(outputs.relief, outputs.light_map)
+  save(outputs.light_map, light_map.svg(terrain, drawn.lines, drawn.light))
 }
 
 fn Options.settings(self, terrain: Grid) -> relief.Settings {
@@ -131,12 +144,14 @@ fn refuse_overwriting(kept: Path, output: Path) {
 // Unlike `io.is_same_file`, this catches two names for a file that doesn't exist yet.
 fn is_same_place(a: Path, b: Path) -> Bool { io.is_within(a, b) and io.is_within(b, a) }
 
-fn read_input(path: Path) -> List<u8> {
+fn read_input(path: Path, outputs: Outputs) -> List<u8> {
+  refuse_overwriting(path, outputs.relief)
+  refuse_overwriting(path, outputs.light_map)
   io.read(path) catch e { fail Failure.bad_input(e.unquoted()) }
 }
 
-fn read_heights(path: Path) -> Grid {
-  contents = read_input(path)
+fn read_heights(path: Path, outputs: Outputs) -> Grid {
+  contents = read_input(path, outputs)
   terrain = ascii_grid.parse(contents) catch e { fail Failure.bad_input("{path}: {e.message}") }
   if terrain.placement.looks_like_degrees() {
     warn("{path} seems to be in degrees, so slopes will be far too steep. Project it to metres.")
@@ -145,8 +160,8 @@ fn read_heights(path: Path) -> Grid {
   terrain
 }
 
-fn read_outlines(path: Path, terrain: Grid) -> List<Polygon> {
-  contents = read_input(path)
+fn read_outlines(path: Path, outputs: Outputs, terrain: Grid) -> List<Polygon> {
+  contents = read_input(path, outputs)
   polygons = geojson.parse(contents) catch e { fail Failure.bad_input("{path}: {e}") }
   if not cover.covers_any_cell(terrain, polygons) {
     warn("{path} covers no cell. Are its coordinates in the same system as the grid's?")
