@@ -285,3 +285,23 @@ test "a picture that can't be saved ends with 3" with scenarios {
       == CommandResult { exit_code: 3, stderr: "relief: absent/map.ppm: no such file or folder\n" }
   })
 }
+
+test "the relief stays if the picture of the light can't be saved" with scenarios {
+  with_tool(() => {
+    expect run_command("lakes.asc --light-map absent/light.svg") == CommandResult {
+      exit_code: 3,
+      stderr: "relief: absent/light.svg: no such file or folder\n",
+    }
+
+    expect read_file_bytes("relief.ppm") == row_of([lowland, lowland, gap, highland, highland])
+  })
+}
+
+// The two are saved one after the other, so each is checked by itself.
+test "a kill, a power cut or a failing disk never leaves part of a picture" with scenarios {
+  other = each("light.svg", "relief.ppm")
+  with_tool(() => {
+    expect run_command("lakes.asc --lowland 100 --max-turn 5").exit_code == 0
+    scenarios.check_all_or_nothing("lakes.asc", ignored_files: [other])
+  })
+}

@@ -7,8 +7,10 @@ pub data Picture { shape: Shape, pixels: List<Pixel> } where pixels.size == shap
 
 // Returns the picture as a binary PPM file.
 pub fn Picture.ppm(self) -> List<u8> {
-  // The file ends with every pixel, in order.
+  // The file is its header and then every pixel, in order.
   claim result.size > 3 * @pixels.size
+  claim result[..result.size - 3 * @pixels.size]
+    == "P6\n{@shape.columns} {@shape.rows}\n255\n".bytes
   claim holds_pixels(result, result.size - 3 * @pixels.size, @pixels)
 
   var file = "P6\n{@shape.columns} {@shape.rows}\n255\n".into_bytes()
