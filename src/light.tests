@@ -65,3 +65,18 @@ test "among crowded ridges, over four fifths of the hidden length is revealed" {
 
   expect hidden_before > 50 and 5 * hidden_after < hidden_before
 }
+
+test "a lone ridge or valley ends up well off the light, wherever that comes from" {
+  (main, aside) = (each(17, 100, 203, 292), F64(each(-30, -12, -9, -8, 0, 9, 30)))
+
+  // A gentle ridge pulls less than a steep one, and a valley less than a ridge.
+  (grade, least) = each((0.5, 24.0), (0.1, 22.0), (-0.5, 22.0))
+  light = light_on(roof(F64(main) + aside, grade), main, 35)
+  expect (aside - degrees_turned(light, 30, 30)).abs() > max(aside.abs(), least)
+}
+
+test "with room to spare, the light stops about 50 degrees off a ridge" {
+  aside = F64(each(-40, 0, 20, 45))
+  light = light_on(roof(315.0 + aside, 0.5), 315, 90)
+  expect 48.0 < (aside - degrees_turned(light, 30, 30)).abs() < 51.0
+}

@@ -161,3 +161,25 @@ test "the whole grid fits above the legend, and the legend's arrow is the main l
   expect picture.contains("viewBox=\"0 0 940 {legend_top + 80}\"")
   expect picture.contains(`d="M632.00 22.00L632.00 40.00M`)
 }
+
+test "lines, arrows and gaps can be seen, in the colors that the legend gives them" {
+  picture = picture_of(with_gaps(roof(0.0, 0.5), [0]), 30).replace("'", "\"")
+  (id, paint, label) = each(
+    ("ridges", `stroke="#5a2d14"`, "main ridge"),
+    ("valleys", `stroke="#2f6fd0"`, "main valley"),
+    ("arrows", `stroke="#555555"`, "the way the light travels"),
+    ("gaps", `fill="#ff00ff"`, "missing heights"),
+  )
+
+  expect picture.contains("<path id=\"{id}\" {paint} ")
+
+  // Each label comes just after its sample.
+  tags = picture.split('<').list()
+  at = tags.find_where(tag => tag.ends_with(">{label}")) else panic("expected a label")
+  expect tags[at - 1].contains(paint)
+
+  for (width, _) in attributes(picture, "g", "stroke-width")
+      + attributes(picture, "path", "stroke-width") {
+    expect width.to_float() is some(cells) and cells * 900.0 / 61.0 >= 0.7
+  }
+}

@@ -185,6 +185,26 @@ test "a spur shows all along its length, however it climbs and whatever gaps it 
   expect shown.size >= 25 and shown.all(contrast => contrast >= 40)
 }
 
+test "narrow ribs count as ridges at a small scale, and as bumps at a large one" {
+  ribs = ground(61, 61, (x, _) => 2000.0 + 6.0 * (x / 2.0).cos())
+  (scale, is_turned) = each((2, true), (4, false), (10, false))
+  drawn = draw(ribs, List.filled(3721, Cover.bare), Settings { ..plain, azimuth: 0, scale })
+  expect (drawn.light.turns[ribs.shape.cell(25, 30)] < -2500) == is_turned
+}
+
+test "at a large scale, the turn reaches down a broad ridge, and its lopsided crest stays sharp" {
+  ridge = ground(161, 61, (x, _) => 2000.0 + min(2.0 * (x - 80.0), 7.0 * (80.0 - x)))
+  drawn = draw(ridge, List.filled(9821, Cover.bare), Settings { ..plain, azimuth: 0, scale: 14 })
+
+  // The blurred crest is at 72, and two thirds of the turn reaches twice the scale from there.
+  for x in 44..=100 {
+    expect drawn.light.turns[ridge.shape.cell(x, 30)] < -3500 * 2 / 3
+  }
+
+  crest = ridge.shape.cell(80, 30)
+  expect drawn.slopes[crest - 1..crest + 2] == slopes.measure(ridge)[crest - 1..crest + 2]
+}
+
 test "the slope that faces the main light stays the brighter one, however far the light may turn" {
   grade = each(0.5, -0.5)
   ridge = roof(45.0, grade)
@@ -216,6 +236,15 @@ test "bumps are smoothed away on bare ground, and kept on a glacier" {
   for cell, cover in covers {
     if cover == :ice { expect smooth.pixels[cell] == raw.pixels[cell] }
   }
+}
+
+test "a longer reach smooths wider bumps" {
+  swells = ground(60, 20, (x, _) => 1000.0 + 0.5 * (x / 3.0).sin())
+  [short, long] = arrays.map(
+    [2, 5],
+    reach => mottling(draw_bare(swells, Settings { ..plain, reach }), x => 15 <= x < 45),
+  )
+  expect 2 * long < short
 }
 
 test "a cliff stays two cells wide, and doesn't bleed into the slopes beside it" {

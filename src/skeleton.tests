@@ -32,13 +32,13 @@ test "a cone, a faint swell and a single cell have no main lines" {
 }
 
 test "a ridge is followed through a narrow gap, but not through a wide one" {
-  (rows_missing, pieces) = each((1, 1), (8, 1), (9, 2))
+  (scale, rows_missing, pieces) = each((4, 1, 1), (4, 8, 1), (4, 9, 2), (2, 4, 1), (2, 5, 2))
   ridge = ground(61, 61, (x, y) => {
     if 26.0 <= y < F64(26 + rows_missing) { return none }
     some(2000.0 - 5.0 * (x - 30.0).abs())
   })
 
-  lines = lines_of(ridge)
+  lines = find(ridge, slopes.measure(ridge), scale)
   expect lines.size == pieces
   expect lines.flat_map(line => line.stations).all(it => it.x == 30)
 }
@@ -52,4 +52,12 @@ test "a hole in a cone's flank makes no line" {
   })
 
   expect lines_of(cone).is_empty()
+}
+
+test "a main line needs flanks of about 8%, and a length of 15 cells at a scale of 4" {
+  expect lines_of(roof(0.0, 0.07)).is_empty() and lines_of(roof(0.0, 0.09)).size == 1
+
+  // A line stops one cell short of each edge.
+  (rows, count) = each((16, 0), (17, 1))
+  expect lines_of(ground(41, rows, (x, _) => 2000.0 - 5.0 * (x - 20.0).abs())).size == count
 }
