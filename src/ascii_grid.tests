@@ -42,6 +42,17 @@ test "each usual mark for a gap is read as missing" {
   expect terrain.heights == [none, 2000, 3000, 4000, none, 6000]
 }
 
+test "a height beside the mark for a gap, or below sea level, is still a height" {
+  terrain = parse("{header}NODATA_value 0\n0.001 -0.001 -430\n-9998.999 -9999.001 -10994")
+  expect terrain.heights == [1, -1, -430_000, -9_998_999, -9_999_001, -10_994_000]
+}
+
+test "any heights and gaps are read back as they were written" (heights: [Height?; 6]) {
+  words = heights.map(height => height.map(it => (F64(it) / 1000.0).to_fixed(3)) else "-32768")
+  terrain = parse("{header}NODATA_value -32768\n{words.join(" ")}")
+  expect terrain.heights == heights.map(height => if height == -9_999_000 { none } else { height })
+}
+
 test "a mark that wasn't declared is refused, and not drawn as a pit" {
   expect refusal("{header}1 2 3\n4 {each("-32768", "65535", "-3.4e38", "inf")} 6")
     .starts_with("line 7: a height is over 30 km from sea level")

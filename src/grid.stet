@@ -54,6 +54,13 @@ pub fn Placement.looks_like_degrees(self) -> Bool {
 
 // Returns the lowest and the highest known height, or none if every height is missing.
 pub fn Grid.height_range(self) -> (Height, Height)? {
+  claim (result is none) == @heights.all(height => height is none)
+  claim if result is some((lowest, highest)) {
+    @heights.has(lowest) and @heights.has(highest) and every height in @heights {
+      if height is some(known) { lowest <= known <= highest }
+    }
+  }
+
   known = @heights.filter_map(height => height)
   (try known.min(), try known.max())
 }

@@ -26,6 +26,11 @@ test "contrast is softer in the lowlands" (cover: Cover) {
   expect 2 * contrast(500_000, cover) < contrast(3_000_000, cover)
 }
 
+test "the lowlands keep 40% of the contrast" {
+  // Ice has one tint at every height, so nothing else differs.
+  expect (10 * contrast(500_000, :ice) - 4 * contrast(3_000_000, :ice)).abs() <= 30
+}
+
 test "forest is greener than bare ground, and ice is bluer" (height: Height) {
   bare = palette.color(height, :bare, 0.0)
   forest = palette.color(height, :forest, 0.0)

@@ -140,7 +140,9 @@ fn tone_at(terrain: Grid, cell: Size, slope: Slope?, azimuth_steps: Int) -> F32 
 }
 
 fn is_level(terrain: Grid, cell: Size) -> Bool {
-  claim if is_level_ground(terrain, cell) { result }
+  claim if terrain.at(terrain.shape.x(cell), terrain.shape.y(cell)) is not none {
+    result == is_level_ground(terrain, cell)
+  }
 
   x = terrain.shape.x(cell)
   y = terrain.shape.y(cell)
