@@ -9,6 +9,9 @@
 - **Must every stretch of every ridge be revealed?** Where neighboring ridges want opposite turns,
   or one winds far to both sides of the light, the light has to pass through the ridge's own
   direction somewhere. We keep the light smooth, and accept short stretches that stay faint.
+- **How should a cell look that gaps hem in?** It has a height but no slope, and we give it the
+  color of level ground and don't guess one. On a steep hillside with many gaps, such cells show as
+  light or dark specks.
 
 ## Rules that must always hold
 1. The light never swings farther from its main direction than I allow.
@@ -39,5 +42,7 @@
 - A ridge or a valley is followed through missing heights that are at most twice `--ridge-scale`
   across, along a row or a column. A wider gap cuts it, and each piece has to be long enough.
 - The lowlands keep 40% of the highlands' contrast.
+- A sheet that's wholly at or above `--highland` has the highland look all over, and one that's
+  wholly at or below `--lowland` has the lowland look.
 - Each picture is replaced whole or not at all. The relief is saved first, and stays if the picture
   of the light then can't be saved, or turns out to lead to the same file.

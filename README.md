@@ -39,30 +39,49 @@ by 6,000 takes about 10 seconds on four cores, and 1.4 GB of memory.
 
 ## What's proved
 
-These hold for every grid and all options, from the heights and covers as they were read to the
-pixels. The claims are on `draw` in src/relief.stet, `measure` in src/slopes.stet and `ppm` in
-src/picture.stet.
+These hold for every grid and all options. They start from the heights, covers and options as they
+were read, and each says where it stops. Most of the claims are on `draw` in src/relief.stet, and
+the rest are in slopes.stet, picture.stet and main.stet.
 
-- No cell is lit from farther off the main direction than `--max-turn`. The formula that turns a
-  direction and a slope into a shade is only tested.
-- A pixel is magenta if its height is missing, and never otherwise.
-- Missing heights create no cliffs. Eastward or southward, a cell's measured slope is never steeper
-  than the steepest step to its known neighbors, and no smoothed slope is steeper than the steepest
-  step between known neighbors in the grid.
-- Level ground's color depends only on its height and its cover. A cell is level if all of the
+- **The light.** The direction that each pixel is shaded from is within `--max-turn` of `--azimuth`.
+  The formula that turns a direction and a slope into a shade is only tested.
+- **Gaps are marked.** A pixel is magenta if its height is missing, and never otherwise.
+- **Gaps create no cliffs.** A cell's measured slope lies between the steps to its own known
+  neighbors. Its smoothed slope lies between the slopes measured within 2.5 × `--smooth`² cells of
+  it, leaving out ice and cliffs, so a real cliff can't excuse a false one even beside it. Both
+  hold eastward and southward. The directions between are only tested.
+- **Level ground's** color depends only on its height and its cover. A cell is level if all of the
   known heights around it equal its own.
-- Smoothing doesn't change the slope of ice or of a cliff. Telling a cliff by its angle is only
-  tested.
-- The PPM file ends with exactly those pixels, in order.
+- **Ice and cliffs** keep exactly their measured slopes. Telling a cliff by its angle is only tested.
+- **The cell size** gives the factor from heights to steepness, to one part in a million. That the
+  shading, the cliffs and the ridges apply this factor is only tested.
+- **The options** for the light, the ridges, smoothing, cliffs and tints become the drawing's
+  settings unchanged, and a PPM file is its header and then exactly its pixels. That the command
+  passes those settings on and saves that file is only tested.
+- **Inputs aren't overwritten.** Only the two outputs are ever written, and every input is first
+  found to be a different file from both. That trusts the system's answer, and assumes that no
+  other program moves the files during the run.
 
 ## What's only tested
 
-- Reading the grid, the outlines and the options, and finding the cells that an outline covers.
-- Finding the ridges and valleys, and revealing them. With the default limit, a lone straight ridge
-  ends up at least 24° off the light. Among crowded ridges, over four fifths of the hidden length is
-  revealed. All of the test terrain is made up.
-- That bumps fade, that main crests stay sharp, and that the lowlands have less contrast.
-- The picture of the light, and the PPM file's header.
+All of the test terrain is made up.
 
-Each run checks that neither picture would overwrite an input or the other picture. Indexes and
-arithmetic that aren't proved safe are checked as it runs.
+- The shading formula agrees with a textbook model at every hundredth of a degree, on four slopes.
+  The saved pixels of a ridge are lit from within the limit, and a hillside looks the same with
+  cells of 0.5 m to 90 m.
+- Every `--cliff` angle is met to a tenth of a degree, at three cell sizes. Smoothing makes no new
+  cliff among rough mountains with gaps.
+- Finding the ridges and valleys, and revealing them. With the default limit, a lone straight ridge
+  with flanks of 50% ends up at least 24° off the light, and a gentle one or a valley 22°. Among
+  crowded ridges, over four fifths of the hidden length is revealed. A spur shows in the pixels
+  whether it climbs or falls along the light, by up to 45°, and with gaps on or across its crest.
+- That bumps fade, that main crests stay sharp, and that the lowlands have less contrast.
+- The picture of the light. Its arrows, colors, lines and legend are read back and compared with the
+  light. Only the choice of the nearest shade for a turn is proved.
+- Reading the grid, the outlines and the options, and finding the cells that an outline covers.
+- That a kill, a power cut or a failing disk leaves each picture whole, on a simulated disk.
+
+## What's checked as it runs
+
+Each run checks that neither picture would overwrite the other. Indexes and arithmetic that aren't
+proved safe are checked too, and the proofs say nothing of a run that such a check stops.
