@@ -1,5 +1,4 @@
 // These tests run the real main on a simulated machine.
-import arrays
 import file_details
 import server/scenarios { CommandResult, read_file, read_file_bytes, run_command, write_file }
 import ./model
@@ -74,9 +73,9 @@ test "the saved pixels are lit from within --max-turn of --azimuth, and use that
       // Each flank is a plane, and the farther the light turns its way, the brighter it is.
       fall = if across > 0.0 { 0.8 } else { -0.8 }
       (east, south) = (-fall * bearing.to_radians().cos(), -fall * bearing.to_radians().sin())
-      [first, last, most_of_the_way] = arrays.map([-1.0, 1.0, -0.9], share => {
+      [first, last, most_of_the_way] = [-1.0, 1.0, -0.9].map(share => {
         brightness(model.color(east, south, bearing + share * F64(max_turn)))
-      })
+      }) else panic("a map keeps its size")
 
       expect min(first, last) - 1 <= brightness(pixel) <= max(first, last) + 1
       if across.abs() < 3.0 and 20 <= cell % 61 <= 40 and 20 <= cell / 61 <= 40 {

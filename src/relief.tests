@@ -1,4 +1,3 @@
-import arrays
 import ./model
 import ./samples { ahead, brightness, bumps, ground, mountains, offset, resized, roof, with_gaps }
 
@@ -72,10 +71,10 @@ test "a landform has the same ridges, light and shading at any cell size" {
 // This needs no formula: two hillsides can only match if the light comes from between them.
 test "hillsides that face equally far to either side of the light have one color" {
   azimuth = each(0..=360)
-  [left, right] = arrays.map([-60.0, 60.0], aside => {
+  [left, right] = [-60.0, 60.0].map(aside => {
     facing = (F64(azimuth) + aside).to_radians()
     hillside_brightness(-9.0 * facing.sin(), 9.0 * facing.cos(), Settings { ..plain, azimuth })
-  })
+  }) else panic("a map keeps its size")
 
   expect left == right
 }
@@ -156,11 +155,11 @@ fn flank_contrasts(terrain: Grid, settings: Settings) -> List<Int> {
   drawn = draw(terrain, List.filled(terrain.heights.size, Cover.bare), settings)
   bearing = F64(settings.azimuth).to_radians()
   List.filled_by(41, at => F64(at - 20)).filter_map(along => {
-    [left, right] = arrays.map([-3.0, 3.0], across => {
+    [left, right] = [-3.0, 3.0].map(across => {
       x = 30.0 + along * bearing.sin() + across * bearing.cos()
       y = 30.0 - along * bearing.cos() + across * bearing.sin()
       terrain.shape.cell(x.round().to_int_clamped(0, 60), y.round().to_int_clamped(0, 60))
-    })
+    }) else panic("a map keeps its size")
 
     if drawn.slopes[left] is none or drawn.slopes[right] is none { return none }
     some(brightness(drawn.picture.pixels[left]) - brightness(drawn.picture.pixels[right]))
@@ -240,10 +239,10 @@ test "bumps are smoothed away on bare ground, and kept on a glacier" {
 
 test "a longer reach smooths wider bumps" {
   swells = ground(60, 20, (x, _) => 1000.0 + 0.5 * (x / 3.0).sin())
-  [short, long] = arrays.map(
-    [2, 5],
-    reach => mottling(draw_bare(swells, Settings { ..plain, reach }), x => 15 <= x < 45),
-  )
+  [short, long] = [2, 5].map(reach => {
+    mottling(draw_bare(swells, Settings { ..plain, reach }), x => 15 <= x < 45)
+  }) else panic("a map keeps its size")
+
   expect 2 * long < short
 }
 
