@@ -258,6 +258,14 @@ test "a cliff stays two cells wide, and doesn't bleed into the slopes beside it"
   }
 }
 
+test "a cliff that drops within one cell isn't smoothed away" {
+  // The cells are 10 m wide, so these are from 52 to 66 degrees steep.
+  drop = each(13.0, 18.0, 22.0)
+  terrain = ground(30, 20, (x, _) => 1000.0 - 0.5 * x - if x >= 15.0 { drop } else { 0.0 })
+  unturned = Settings { ..plain, max_turn: 0 }
+  expect draw_bare(terrain, unturned) == draw_bare(terrain, Settings { ..unturned, reach: 0 })
+}
+
 test "on a sheet with one real cliff, no gaps make another" (gaps: List<u16>, reach: FewCells) {
   terrain = with_gaps(
     ground(16, 9, (x, y) => 3000.0 - x + 2.0 * y - if x >= 8.0 { 900.0 } else { 0.0 }),
