@@ -3,6 +3,7 @@
 import ./cover { Cover }
 import ./palette { Palette }
 import ./picture { Pixel }
+import ./slopes { Slope }
 
 // Returns the tone of ground that climbs by these grades, lit from this many degrees east of north.
 pub fn tone(east_grade: F64, south_grade: F64, azimuth: F64) -> F64 {
@@ -20,6 +21,11 @@ pub fn tone(east_grade: F64, south_grade: F64, azimuth: F64) -> F64 {
 // Returns the color of that ground in the highlands.
 pub fn color(east_grade: F64, south_grade: F64, azimuth: F64, cover: Cover = :bare) -> Pixel {
   Palette { lowland: 0, highland: 1 }.color(1, cover, F32(tone(east_grade, south_grade, azimuth)))
+}
+
+// Returns the angle of a slope on a grid of 10 m cells.
+pub fn degrees_steep(slope: Slope) -> F64 {
+  (F64(slope.east).hypot(F64(slope.south)) / 20_000.0).atan().to_degrees()
 }
 
 // True if two colors differ by no more than rounding can explain.

@@ -266,6 +266,49 @@ test "a cliff that drops within one cell isn't smoothed away" {
   expect draw_bare(terrain, unturned) == draw_bare(terrain, Settings { ..unturned, reach: 0 })
 }
 
+// Heights in metres for five by four cells, whose steps range from level to 76 degrees.
+type Crags = [CragHeight; 20]
+type CragHeight = Int where 100 <= it <= 140
+
+fn crags(heights: Crags) -> Grid {
+  ground(5, 4, (x, y) => F64(heights[(5.0 * y + x).to_int_clamped(0, 19)]))
+}
+
+// This goes by the heights alone, so it doesn't depend on how the program tells a cliff.
+test "the top and the foot of any step that's as steep as a cliff are left unsmoothed" (
+  heights: Crags,
+  gap: u16,
+  cliff_angle: CliffAngle,
+) {
+  terrain = with_gaps(crags(heights), [gap])
+  smooth = draw_bare(terrain, Settings { ..plain, cliff_angle }).pixels
+  raw = draw_bare(terrain, Settings { ..plain, cliff_angle, reach: 0 }).pixels
+  for cell, height in terrain.heights {
+    here = height else continue
+    for (dx, dy) in [(-1, 0), (1, 0), (0, -1), (0, 1)] {
+      there = terrain.at(cell % 5 + dx, cell / 5 + dy) else continue
+      if (F64(there - here).abs() / 10_000.0).atan().to_degrees() > F64(cliff_angle) + 0.01 {
+        expect smooth[cell] == raw[cell]
+      }
+    }
+  }
+}
+
+test "where a sheet with gaps shows a cliff, the whole sheet has one too" (
+  heights: Crags,
+  gaps: [u16; 3],
+  cliff_angle: CliffAngle,
+) {
+  whole = crags(heights)
+  (covers, settings) = (List.filled(20, Cover.bare), Settings { ..plain, cliff_angle })
+  (smooth, raw) = (draw(whole, covers, settings).slopes, slopes.measure(whole))
+  for cell, slope in draw(with_gaps(whole, gaps), covers, settings).slopes {
+    if model.degrees_steep(slope else continue) > F64(cliff_angle) + 0.01 {
+      expect smooth[cell] == raw[cell]
+    }
+  }
+}
+
 test "on a sheet with one real cliff, no gaps make another" (gaps: List<u16>, reach: FewCells) {
   terrain = with_gaps(
     ground(16, 9, (x, y) => 3000.0 - x + 2.0 * y - if x >= 8.0 { 900.0 } else { 0.0 }),
