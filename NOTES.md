@@ -27,6 +27,8 @@
   declared. Any other height over 30 km from sea level is refused, as a mark that wasn't declared.
 - Heights are rounded to the millimetre.
 - Beside a gap or the grid's edge, a cell's slope is the step to its known neighbor.
+- A cell is a cliff by its steepest steps to its known neighbors, the east-west one and the
+  north-south one taken together. So a wall that drops within one cell counts, at its top and foot.
 - A cell with no known neighbor to its east or west, or none to its north or south, has no slope,
   and gets the color of level ground.
 - A cell is covered if its center is inside an outline and outside that outline's holes. Ice wins

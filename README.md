@@ -52,7 +52,8 @@ the rest are in slopes.stet, picture.stet and main.stet.
   hold eastward and southward. The directions between are only tested.
 - **Level ground's** color depends only on its height and its cover. A cell is level if all of the
   known heights around it equal its own.
-- **Ice and cliffs** keep exactly their measured slopes. Telling a cliff by its angle is only tested.
+- **Ice and cliffs** keep exactly their measured slopes, and a cell's steepest steps to its known
+  neighbors are found exactly. Telling a cliff by the angle of those steps is only tested.
 - **The cell size** gives the factor from heights to steepness, to one part in a million. That the
   shading, the cliffs and the ridges apply this factor is only tested.
 - **The options** for the light, the ridges, smoothing, cliffs and tints become the drawing's
@@ -70,7 +71,8 @@ All of the test terrain is made up.
   The saved pixels of a ridge are lit from within the limit, and a hillside looks the same with
   cells of 0.5 m to 90 m.
 - Every `--cliff` angle is met to a tenth of a degree, at three cell sizes. Smoothing makes no new
-  cliff among rough mountains with gaps.
+  cliff among rough mountains with gaps. On generated crags, every step that's as steep as a cliff
+  stays crisp, and gaps show no cliff where the whole sheet has none.
 - Finding the ridges and valleys, and revealing them. With the default limit, a lone straight ridge
   with flanks of 50% ends up at least 24° off the light, and a gentle one or a valley 22°. Among
   crowded ridges, over four fifths of the hidden length is revealed. A spur shows in the pixels

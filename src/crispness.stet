@@ -6,7 +6,7 @@ import ./cover { Cover }
 import ./folds { Kind, Scale }
 import ./grid { Grid }
 import ./skeleton { Line, Station }
-import ./slopes { Slope }
+import ./slopes
 import ./smoothing { Firmness, fully_firm }
 
 // Ground that's at least this many degrees steep is a cliff.
@@ -18,35 +18,33 @@ const cliff_onset: F32 = 0.8
 // The blur leaves a quarter of this on a line, and a little less beside it.
 const line_mark: F32 = 4.5
 
-pub fn is_cliff(terrain: Grid, slope: Slope?, cliff_angle: CliffAngle) -> Bool {
-  share_of_cliff(terrain, slope, cliff_angle) >= 1.0
+pub fn is_cliff(terrain: Grid, cell: Size, cliff_angle: CliffAngle) -> Bool {
+  share_of_cliff(terrain, cell, cliff_angle) >= 1.0
 }
 
-// Returns the slope's grade as a share of the least that a cliff has.
-fn share_of_cliff(terrain: Grid, slope: Slope?, cliff_angle: CliffAngle) -> F32 {
-  known = slope else return 0.0
-  grade = shading.vec2(F32(known.east), F32(known.south)).length() * slopes.grade_per_rise(terrain)
+// Returns the steepest grade at a cell, as a share of the least that a cliff has. A gap only takes
+// steps away, so it can't raise this.
+fn share_of_cliff(terrain: Grid, cell: Size, cliff_angle: CliffAngle) -> F32 {
+  steps = slopes.steepest_steps(terrain, terrain.shape.x(cell), terrain.shape.y(cell))
+  grade = shading.vec2(F32(steps.east), F32(steps.south)).length() * slopes.grade_per_rise(terrain)
   grade / F32(cliff_angle).to_radians().tan()
 }
 
 pub fn firmness(
   terrain: Grid,
   covers: [Cover],
-  measured: [Slope?],
   nearness: [F32],
   cliff_angle: CliffAngle,
 ) -> List<Firmness> {
-  require covers.size == measured.size, nearness.size == measured.size
+  require nearness.size == covers.size
 
-  claim result.size == measured.size
-  claim every cell in 0..measured.size {
-    if covers[cell] == :ice or is_cliff(terrain, measured[cell], cliff_angle) {
-      result[cell] == fully_firm
-    }
+  claim result.size == covers.size
+  claim every cell in 0..covers.size {
+    if covers[cell] == :ice or is_cliff(terrain, cell, cliff_angle) { result[cell] == fully_firm }
   }
 
-  parallel.filled_by(measured.size, cell => {
-    steepness = share_of_cliff(terrain, measured[cell], cliff_angle)
+  parallel.filled_by(covers.size, cell => {
+    steepness = share_of_cliff(terrain, cell, cliff_angle)
     if covers[cell] == :ice or steepness >= 1.0 { return fully_firm }
     share = max(shading.smoothstep(cliff_onset, 1.0, steepness), nearness[cell])
     u8((share * F32(fully_firm)).to_int_clamped(0, fully_firm))

@@ -6,10 +6,9 @@ test "ground is a cliff from the angle that the user gives, whichever way it fac
     each((30.0, 0), (47.1, fully_firm / 2), (50.1, fully_firm), (80.0, fully_firm))
   step = 10.0 * degrees.to_radians().tan()
   terrain = ground(3, 3, (x, y) => step * (x * bearing.sin() - y * bearing.cos()))
-  measured = slopes.measure(terrain)
-  expect is_cliff(terrain, measured[4], 50) == (degrees > 50.0)
+  expect is_cliff(terrain, 4, 50) == (degrees > 50.0)
 
-  firm = firmness(terrain, [Cover.forest; 9], measured, [0.0; 9], 50)
+  firm = firmness(terrain, [Cover.forest; 9], [0.0; 9], 50)
   expect firm[4] == expected
 }
 
@@ -20,7 +19,7 @@ test "every cliff angle is met to a tenth of a degree, on fine grids and coarse 
       step = 10.0 * (F64(angle) + excess).to_radians().tan()
       hillside = ground(3, 3, (x, y) => step * (x * bearing.sin() - y * bearing.cos()))
       terrain = resized(hillside, cell_size)
-      expect is_cliff(terrain, slopes.measure(terrain)[4], angle) == (excess > 0.0)
+      expect is_cliff(terrain, 4, angle) == (excess > 0.0)
     }
   }
 }

@@ -37,16 +37,9 @@ pub spec fn is_level_ground(terrain: Grid, cell: Size) -> Bool {
   }
 }
 
-spec fn is_crisp(
-  terrain: Grid,
-  covers: [Cover],
-  measured: [Slope?],
-  settings: Settings,
-  cell: Size,
-) -> Bool {
+spec fn is_crisp(terrain: Grid, covers: [Cover], settings: Settings, cell: Size) -> Bool {
   cell < covers.size
-    and cell < measured.size
-    and (covers[cell] == :ice or crispness.is_cliff(terrain, measured[cell], settings.cliff_angle))
+    and (covers[cell] == :ice or crispness.is_cliff(terrain, cell, settings.cliff_angle))
 }
 
 // True if the bounds hold as far from `center` as smoothing reaches, leaving out ice and cliffs.
@@ -60,7 +53,7 @@ spec fn holds_around(
 ) -> Bool {
   every cell, slope in measured {
     if terrain.shape.distance(center, cell) <= 5 * settings.reach * settings.reach / 2
-        and not is_crisp(terrain, covers, measured, settings, cell) {
+        and not is_crisp(terrain, covers, settings, cell) {
       slopes.is_within(slope, bounds)
     }
   }
@@ -94,7 +87,7 @@ pub fn draw(terrain: Grid, covers: [Cover], settings: Settings) -> Relief {
   // and a real cliff or a glacier there is no excuse.
   claim every bounds: Bounds {
     every cell in 0..covers.size {
-      if not is_crisp(terrain, covers, slopes.measure(terrain), settings, cell)
+      if not is_crisp(terrain, covers, settings, cell)
           and holds_around(terrain, covers, slopes.measure(terrain), settings, bounds, cell) {
         slopes.is_within(result.slopes[cell], bounds)
       }
@@ -105,7 +98,7 @@ pub fn draw(terrain: Grid, covers: [Cover], settings: Settings) -> Relief {
 
   // Ice and cliffs keep exactly the slopes that were measured.
   claim every cell, slope in slopes.measure(terrain) {
-    if covers[cell] == :ice or crispness.is_cliff(terrain, slope, settings.cliff_angle) {
+    if covers[cell] == :ice or crispness.is_cliff(terrain, cell, settings.cliff_angle) {
       result.slopes[cell] == slope
     }
   }
@@ -121,7 +114,7 @@ pub fn draw(terrain: Grid, covers: [Cover], settings: Settings) -> Relief {
   measured = slopes.measure(terrain)
   lines = skeleton.find(terrain, measured, settings.scale)
   nearness = crispness.nearness_to_lines(terrain, lines, settings.scale)
-  firmness = crispness.firmness(terrain, covers, measured, nearness, settings.cliff_angle)
+  firmness = crispness.firmness(terrain, covers, nearness, settings.cliff_angle)
   smooth = smoothing.smoothed(terrain.shape, measured, firmness, settings.reach)
   light = Light(terrain.shape, lines, settings.scale, settings.azimuth, settings.max_turn)
   pixels = parallel.filled_by(terrain.heights.size, cell => {

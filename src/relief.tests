@@ -333,11 +333,14 @@ test "smoothing makes no cliff among rough mountains, whichever way the ground f
   terrain = with_gaps(mountains(5), gaps)
   measured = slopes.measure(terrain)
   drawn = draw(terrain, List.filled(22_500, Cover.bare), Settings { ..plain, cliff_angle, reach })
-  expect measured.count(slope => crispness.is_cliff(terrain, slope, cliff_angle)) > 1000
+  expect measured.count(slope => is_as_steep(slope, cliff_angle)) > 1000
   for cell, slope in drawn.slopes {
-    expect crispness.is_cliff(terrain, slope, cliff_angle)
-      == crispness.is_cliff(terrain, measured[cell], cliff_angle)
+    expect is_as_steep(slope, cliff_angle) == is_as_steep(measured[cell], cliff_angle)
   }
+}
+
+fn is_as_steep(slope: Slope?, degrees: Int) -> Bool {
+  slope is some(known) and model.degrees_steep(known) >= F64(degrees)
 }
 
 test "a main crest stays sharp through smoothing" {

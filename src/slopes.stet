@@ -81,3 +81,31 @@ fn rise(before: Height?, here: Height, after: Height?) -> Rise? {
     (none, none) => none
   }
 }
+
+// True if `steepest` is the largest rise that a step to either neighbor makes, up or down. A step
+// to or from a gap counts as level.
+spec fn is_steepest(steepest: Rise, before: Height?, here: Height?, after: Height?) -> Bool {
+  steepest >= 0
+    and is_step_between(before, here, -steepest, steepest)
+    and is_step_between(here, after, -steepest, steepest)
+    and (steepest == 0
+      or not is_step_between(before, here, 1 - steepest, steepest - 1)
+      or not is_step_between(here, after, 1 - steepest, steepest - 1))
+}
+
+// Returns the rises of a cell's steepest steps to its known neighbors, without their signs. Its
+// slope is the mean of two steps, which would halve a wall that drops within one cell.
+pub fn steepest_steps(terrain: Grid, x: Size, y: Size) -> Slope {
+  claim is_steepest(result.east, terrain.at(x - 1, y), terrain.at(x, y), terrain.at(x + 1, y))
+  claim is_steepest(result.south, terrain.at(x, y - 1), terrain.at(x, y), terrain.at(x, y + 1))
+
+  here = terrain.at(x, y)
+  Slope {
+    east: max(step(here, terrain.at(x - 1, y)), step(here, terrain.at(x + 1, y))),
+    south: max(step(here, terrain.at(x, y - 1)), step(here, terrain.at(x, y + 1))),
+  }
+}
+
+fn step(from: Height?, to: Height?) -> Rise {
+  if from is some(start) and to is some(end) { i32(2 * (end - start).abs()) } else { 0 }
+}
