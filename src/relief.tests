@@ -113,6 +113,16 @@ test "two lakes at one height have one color, on either side of a mountain" (azi
   }
 }
 
+test "a round lake has one color wherever there's lake on all four sides" {
+  bowl = ground(41, 41, (x, y) => 1000.0 + max(0.0, 6.0 * ((x - 20.0).hypot(y - 20.0) - 10.0)))
+  pixels = draw_bare(bowl, plain).pixels
+  for cell in 41..40 * 41 {
+    if [0, -1, 1, -41, 41].all(step => bowl.heights[cell + step] == 1_000_000) {
+      expect pixels[cell] == pixels[bowl.shape.cell(20, 20)]
+    }
+  }
+}
+
 test "a ridge that runs toward the light is hidden by plain shading, and shown by turned light" {
   ridge = roof(315.0, 0.5)
   (southwest, northeast) = (ridge.shape.cell(28, 32), ridge.shape.cell(32, 28))
