@@ -26,13 +26,16 @@ pub data Relief { picture: Picture, lines: List<Line>, slopes: List<Slope?>, lig
 // The sun stands 45 degrees high, so this is both its sine and its cosine.
 const sun_height: F32 = 0.70710678
 
-// Ground is level where every known height around it is the same as its own.
+// Ground is level where every known height beside it is the same as its own. Heights at its corners
+// don't count, as no slope is measured to them.
 pub spec fn is_level_ground(terrain: Grid, cell: Size) -> Bool {
   x = terrain.shape.x(cell)
   y = terrain.shape.y(cell)
   terrain.at(x, y) is not none and every dx in -1..=1 {
     every dy in -1..=1 {
-      terrain.at(x + dx, y + dy) is none or terrain.at(x + dx, y + dy) == terrain.at(x, y)
+      if (dx == 0 or dy == 0) and terrain.at(x + dx, y + dy) is not none {
+        terrain.at(x + dx, y + dy) == terrain.at(x, y)
+      }
     }
   }
 }

@@ -45,8 +45,8 @@ for y, row in enumerate(rows):
         pixel = pixels[3 * (y * SIDE + x) : 3 * (y * SIDE + x + 1)]
         assert (pixel == MARK) == (height == MISSING), (x, y)
         if height == LAKE:
-            around = (near[max(x - 1, 0) : x + 2] for near in rows[max(y - 1, 0) : y + 2])
-            if max(map(max, around)) == LAKE:
+            beside = row[max(x - 1, 0) : x + 2] + [near[x] for near in rows[max(y - 1, 0) : y + 2]]
+            if max(beside) == LAKE:
                 lake_colors.add((x < SIDE // 2, pixel))
 
 # Level ground has one color in the forest, and another outside it.
