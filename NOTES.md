@@ -3,9 +3,10 @@
 ## Open questions about the spec
 - **Which files does she supply?** The spec names no formats. We take an Esri ASCII grid in metres
   and GeoJSON polygons, which GIS programs export.
-- **What is level ground?** We take it to be a cell whose known neighbors, of the eight around it,
-  all have its height. So the outermost cells of a lake are shaded as its shore. Otherwise a cliff
-  between two terraces would have no cell to be drawn in.
+- **What is level ground?** We take it to be a cell whose known neighbors, of the four beside it,
+  all have its height. So the outermost cells of a lake are shaded as its shore, and so is all of a
+  river that's two cells wide. Otherwise a cliff between two terraces would have no cell to be drawn
+  in. An outline of the water would let us paint it level up to its edge.
 - **Must every stretch of every ridge be revealed?** Where neighboring ridges want opposite turns,
   or one winds far to both sides of the light, the light has to pass through the ridge's own
   direction somewhere. We keep the light smooth, and accept short stretches that stay faint.

@@ -50,8 +50,8 @@ the rest are in slopes.stet, picture.stet and main.stet.
   neighbors. Its smoothed slope lies between the slopes measured within 2.5 × `--smooth`² cells of
   it, leaving out ice and cliffs, so a real cliff can't excuse a false one even beside it. Both
   hold eastward and southward. The directions between are only tested.
-- **Level ground's** color depends only on its height and its cover. A cell is level if all of the
-  known heights around it equal its own.
+- **Level ground's** color depends only on its height and its cover. A cell is level if the known
+  heights on its four sides equal its own.
 - **Ice and cliffs** keep exactly their measured slopes, and a cell's steepest steps to its known
   neighbors are found exactly. Telling a cliff by the angle of those steps is only tested.
 - **The cell size** gives the factor from heights to steepness, to one part in a million. That the

@@ -140,16 +140,8 @@ fn is_level(terrain: Grid, cell: Size) -> Bool {
     result == is_level_ground(terrain, cell)
   }
 
-  x = terrain.shape.x(cell)
-  y = terrain.shape.y(cell)
-  here = terrain.at(x, y)
-  for dy in -1..2 {
-    for dx in -1..2 {
-      if terrain.at(x + dx, y + dy) is some(height) and here != height { return false }
-    }
-  }
-
-  true
+  steps = slopes.steepest_steps(terrain, terrain.shape.x(cell), terrain.shape.y(cell))
+  steps.east == 0 and steps.south == 0
 }
 
 // Returns how brightly a slope is lit, from -1 in full shadow, through 0 for level ground, to 1.
