@@ -30,6 +30,15 @@ test "a hole stays bare, and an outline may reach past the grid" {
   expect sketch([], [forest]) == "ffffff fbbfff ffffff"
 }
 
+test "a hole covers nothing, even where it pokes out of its outline or overlaps another" {
+  outline = box(0.0, 0.0, 40.0, 30.0)
+  poking = Polygon { rings: [outline, box(30.0, 10.0, 60.0, 20.0)] }
+  expect sketch([poking], []) == "iiiibb iiibbb iiiibb"
+
+  overlapping = [outline, box(10.0, 10.0, 30.0, 20.0), box(20.0, 10.0, 40.0, 20.0)]
+  expect sketch([Polygon { rings: overlapping }], []) == "iiiibb ibbbbb iiiibb"
+}
+
 test "outlines that overlap don't cancel, and those that meet leave no seam" {
   woods = [box(0.0, 0.0, 25.0, 30.0), box(25.0, 0.0, 50.0, 30.0), box(10.0, 0.0, 40.0, 30.0)]
   expect sketch([], woods.map(ring => Polygon { rings: [ring] })) == "fffffb fffffb fffffb"
