@@ -68,3 +68,17 @@ test "agrees with testing each cell by itself" (corners: List<(Metres, Metres)>)
     expect (cover == :ice) == expected
   }
 }
+
+type Corners = List<(Metres, Metres)>
+
+test "a cell is covered if it's inside the first ring and no other" (rings: List<Corners>) {
+  polygon = Polygon {
+    rings: rings.map(ring => ring.map(((x, y)) => Point { east: F64(x), north: F64(y) })),
+  }
+
+  for cell, cover in from_outlines(ground(6, 6, (_, _) => 0.0), [polygon], []) {
+    answers = rings.filter_map(ring => is_inside(ring, 5 + cell % 6 * 10, 55 - cell / 6 * 10))
+    if answers.size < rings.size { continue }
+    expect (cover == :ice) == (answers.first() == true and not answers[1..].has(true))
+  }
+}
