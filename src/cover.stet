@@ -16,36 +16,51 @@ pub fn covers_any_cell(terrain: Grid, polygons: [Polygon]) -> Bool {
   from_outlines(terrain, polygons, []).has(:ice)
 }
 
-// A place where an outline crosses the line through a row's centers.
-data Crossing { y: Int, x: F64 }
+// A place where one of a polygon's rings crosses the line through a row's centers.
+data Crossing { y: Int, x: F64, ring: Size }
 
 fn fill(edit covers: [Cover], terrain: Grid, polygon: Polygon, cover: Cover) {
   var crossings = List<Crossing>()
-  for ring in polygon.rings {
-    for at, start in ring {
-      add_crossings(edit crossings, terrain, start, ring[(at + 1) % ring.size])
+  for ring, points in polygon.rings {
+    for at, start in points {
+      add_crossings(edit crossings, terrain, ring, start, points[(at + 1) % points.size])
     }
   }
 
-  // Each ring crosses a row an even number of times, so the crossings pair up as a way in and a way
-  // out.
+  // Each ring crosses a row an even number of times, so every way in has a way out in the same row.
   crossings.sort_by(crossing => (crossing.y, crossing.x))
   shape = terrain.shape
-  for pair in crossings.chunks(2) {
-    for x in first_center(pair[0].x, shape.columns)..first_center(pair[1].x, shape.columns) {
-      covers[shape.cell(x, pair[0].y)] = cover
+  var entered = Set<Size>()
+  for at, crossing in crossings {
+    if entered.has(crossing.ring) {
+      _ = entered.swap_remove(crossing.ring)
+    } else {
+      entered.add(crossing.ring)
+    }
+
+    // Only ground that's in the outline, which is ring 0, and in no hole is covered.
+    if not entered.has(0) or entered.size > 1 { continue }
+    next = crossings[at + 1]
+    for x in first_center(crossing.x, shape.columns)..first_center(next.x, shape.columns) {
+      covers[shape.cell(x, crossing.y)] = cover
     }
   }
 }
 
-fn add_crossings(edit crossings: List<Crossing>, terrain: Grid, start: Point, end: Point) {
+fn add_crossings(
+  edit crossings: List<Crossing>,
+  terrain: Grid,
+  ring: Size,
+  start: Point,
+  end: Point,
+) {
   // Working from the north end gives two polygons that share this edge exactly the same crossings.
   (top_x, top_y) = position(terrain, if start.north > end.north { start } else { end })
   (bottom_x, bottom_y) = position(terrain, if start.north > end.north { end } else { start })
   rows = terrain.shape.rows
   for y in first_center(top_y, rows)..first_center(bottom_y, rows) {
     x = top_x + (bottom_x - top_x) * (F64(y) - top_y) / (bottom_y - top_y)
-    crossings.push(Crossing { y, x })
+    crossings.push(Crossing { y, x, ring })
   }
 }
 
