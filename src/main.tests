@@ -280,6 +280,9 @@ fn link(name: Path, target: Path) {
 test "a picture that can't be saved ends with 3" with scenarios {
   with_tool(() => {
     expect run_command("lakes.asc -o .").exit_code == 3
+    write_file("maps", "a file, and not a folder")
+    expect run_command("lakes.asc -o maps/map.ppm")
+      == CommandResult { exit_code: 3, stderr: "relief: maps/map.ppm: it isn't a folder\n" }
     expect run_command("lakes.asc -o absent/map.ppm")
       == CommandResult { exit_code: 3, stderr: "relief: absent/map.ppm: no such file or folder\n" }
   })
