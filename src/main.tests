@@ -288,6 +288,25 @@ test "a picture that can't be saved ends with 3" with scenarios {
   })
 }
 
+test "a path that can't be used ends with 2 for any input, and with 3 for either picture"
+    with scenarios {
+  with_tool(() => {
+    write_file("plain", "a file, and not a folder")
+    link("loop", "loop")
+    path = each("absent/name", "plain/name", "loop", ".")
+    (before_path, exit_code) = each(
+      ("", 2),
+      ("lakes.asc --ice", 2),
+      ("lakes.asc --forest", 2),
+      ("lakes.asc -o", 3),
+      ("lakes.asc --light-map", 3),
+    )
+
+    outcome = run_command("{before_path} {path}")
+    expect outcome.exit_code == exit_code and outcome.stderr.starts_with("relief: {path}: ")
+  })
+}
+
 test "the relief stays if the picture of the light can't be saved" with scenarios {
   with_tool(() => {
     expect run_command("lakes.asc --light-map absent/light.svg") == CommandResult {
