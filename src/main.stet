@@ -86,7 +86,7 @@ fn run(options: Options, outputs: Outputs) {
   // Nor is anything saved until all of the inputs have been read.
   claim before io.read(_, _) { io.save never called }
 
-  refuse_overwriting(outputs.relief, outputs.light_map)
+  refuse_sharing_a_file(outputs)
   terrain = read_heights(options.heights.path(), outputs)
   ice = options.ice.flat_map(file => read_outlines(file.path(), outputs, terrain))
   forest = options.forest.flat_map(file => read_outlines(file.path(), outputs, terrain))
@@ -96,7 +96,7 @@ fn run(options: Options, outputs: Outputs) {
   save(outputs.relief, drawn.picture.ppm())
 
   // A link to a file that didn't exist yet only shows where it leads now.
-  refuse_overwriting(outputs.relief, outputs.light_map)
+  refuse_sharing_a_file(outputs)
   save(outputs.light_map, light_map.svg(terrain, drawn.lines, drawn.light))
 }
 
@@ -131,14 +131,26 @@ fn Options.palette(self, terrain: Grid) -> Palette {
 
 fn height_of(metres: Metres) -> Height { i32(metres * 1000) }
 
-fn refuse_overwriting(kept: Path, output: Path) {
-  is_same = (io.is_same_file(kept, output) or is_same_place(kept, output)) catch e {
+// This runs before the inputs are checked, so that a bad output path isn't blamed on them.
+fn refuse_sharing_a_file(outputs: Outputs) {
+  (first, second) = (outputs.relief, outputs.light_map)
+  is_same = (io.is_same_file(first, second) or is_same_place(first, second)) catch e {
+    fail Failure.not_saved(e.unquoted())
+  }
+
+  if is_same { fail would_overwrite(first, second) }
+}
+
+fn refuse_overwriting(input: Path, output: Path) {
+  is_same = (io.is_same_file(input, output) or is_same_place(input, output)) catch e {
     fail Failure.bad_input(e.unquoted())
   }
 
-  if is_same {
-    fail Failure.bad_input("saving {output} would overwrite {kept}")
-  }
+  if is_same { fail would_overwrite(input, output) }
+}
+
+fn would_overwrite(kept: Path, output: Path) -> Failure {
+  :bad_input("saving {output} would overwrite {kept}")
 }
 
 // Unlike `io.is_same_file`, this catches two names for a file that doesn't exist yet.
