@@ -141,20 +141,17 @@ fn refuse_sharing_a_file(outputs: Outputs) {
   if is_same { fail would_overwrite(first, second) }
 }
 
-fn refuse_overwriting(input: Path, output: Path) {
-  is_same = (io.is_same_file(input, output) or is_same_place(input, output)) catch e {
-    fail Failure.bad_input(e.unquoted())
-  }
+// Unlike `io.is_same_file`, this catches two names for a file that doesn't exist yet.
+fn is_same_place(a: Path, b: Path) -> Bool { io.is_within(a, b) and io.is_within(b, a) }
 
+fn refuse_overwriting(input: Path, output: Path) {
+  is_same = io.is_same_file(input, output) catch e { fail Failure.bad_input(e.unquoted()) }
   if is_same { fail would_overwrite(input, output) }
 }
 
 fn would_overwrite(kept: Path, output: Path) -> Failure {
   :bad_input("saving {output} would overwrite {kept}")
 }
-
-// Unlike `io.is_same_file`, this catches two names for a file that doesn't exist yet.
-fn is_same_place(a: Path, b: Path) -> Bool { io.is_within(a, b) and io.is_within(b, a) }
 
 fn read_input(path: Path, outputs: Outputs) -> List<u8> {
   refuse_overwriting(path, outputs.relief)
