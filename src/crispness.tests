@@ -1,4 +1,4 @@
-import ./samples { ground, resized }
+import ./samples { ground, resized, roof }
 
 test "ground is a cliff from the angle that the user gives, whichever way it faces" {
   bearing = F64(each(0, 45, 200)).to_radians()
@@ -34,4 +34,11 @@ test "a lopsided ridge or valley is kept along its true center" {
       expect (nearness >= 0.99) == (29 <= terrain.shape.x(cell) <= 31)
     }
   }
+}
+
+test "no crest is kept where the ground climbs all the way across a line" {
+  lines = skeleton.find(roof(0.0, 0.5), slopes.measure(roof(0.0, 0.5)), 4)
+  grade = each(3.0, -3.0)
+  hillside = ground(61, 61, (x, _) => 2000.0 + grade * x)
+  expect lines.size == 1 and nearness_to_lines(hillside, lines, 4).all(nearness => nearness == 0.0)
 }

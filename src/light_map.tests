@@ -183,3 +183,7 @@ test "lines, arrows and gaps can be seen, in the colors that the legend gives th
     expect width.to_float() is some(cells) and cells * 900.0 / 61.0 >= 0.7
   }
 }
+
+test "a counterclockwise turn is orange, and a clockwise one is teal" {
+  expect [-shades, 0, shades].map(shade_color) == ["#f09632", "#f7f6f2", "#46afa5"]
+}

@@ -28,3 +28,13 @@ test "nothing passes through a firm cell, or around the end of a row" {
   before = eastward(row + row)
   expect smoothed(Shape { columns: 5, rows: 2 }, before, firm_row + firm_row, 3) == before
 }
+
+// Rounding always one way would add about 18 mm to every cell's rise here.
+test "a thousand passes don't tilt rough ground as a whole" {
+  rough = ground(20, 20, (x, y) => 0.05 * bumps(x, y))
+  [before, after] = [0, 20].map(reach => {
+    smoothed_freely(rough, reach).sum(slope => Int(slope?.east else panic("there are no gaps")))
+  }) else panic("a map keeps its size")
+
+  expect (after - before).abs() < rough.heights.size
+}
