@@ -22,6 +22,7 @@ pub fn Shape.has(self, x: Int, y: Int) -> Bool { 0 <= x < @columns and 0 <= y < 
 pub fn Shape.cell(self, x: Int, y: Int) -> Size {
   require @has(x, y)
   claim result < @size()
+  claim @x(result) == x and @y(result) == y
 
   y * @columns + x
 }
@@ -43,6 +44,12 @@ pub data Grid { shape: Shape, placement: Placement, heights: List<Height?> }
 
 // Returns none for a missing height, and for any place outside the grid.
 pub fn Grid.at(self, x: Int, y: Int) -> Height? {
+  claim every cell, height in @heights {
+    if @shape.x(cell) == x and @shape.y(cell) == y { result == height }
+  }
+
+  claim if not @shape.has(x, y) { result is none }
+
   if @shape.has(x, y) { @heights[@shape.cell(x, y)] } else { none }
 }
 
