@@ -29,7 +29,7 @@ GeoJSON polygons in the same coordinates as the grid.
 | `-o FILE`, `--light-map FILE` | relief.ppm, light.svg | Where to save the pictures. |
 | `--azimuth DEGREES` | 315 | Where the light comes from, clockwise from north. |
 | `--max-turn DEGREES` | 35 | How far it may swing either way, from 0 to 90. |
-| `--ridge-scale CELLS` | 4 | Ridges much narrower than this count as bumps, from 1 to 200. Raise it for a fine grid. |
+| `--ridge-scale CELLS` | 4 | From 1 to 200. Ridges much narrower than this count as bumps, and those with a far broader top are missed. Raise it for a fine grid, or for rounded or flat-topped hills. |
 | `--smooth CELLS` | 2 | How far to smooth, from 0 to 20. The time that it takes grows with the square of this. |
 | `--cliff DEGREES` | 50 | Ground this steep isn't smoothed. |
 | `--lowland METRES`, `--highland METRES` | the grid's lowest and highest | The heights that the tints and the contrast span. Give adjoining sheets the same ones. |
@@ -41,7 +41,7 @@ by 6,000 takes about 10 seconds on four cores, and 1.4 GB of memory.
 
 These hold for every grid and all options. They start from the heights, covers and options as they
 were read, and each says where it stops. Most of the claims are on `draw` in src/relief.stet, and
-the rest are in slopes.stet, picture.stet and main.stet.
+the rest are in grid.stet, slopes.stet, picture.stet and main.stet.
 
 - **The light.** The direction that each pixel is shaded from is within `--max-turn` of `--azimuth`.
   The formula that turns a direction and a slope into a shade is only tested.
@@ -49,7 +49,8 @@ the rest are in slopes.stet, picture.stet and main.stet.
 - **Gaps create no cliffs.** A cell's measured slope lies between the steps to its own known
   neighbors. Its smoothed slope lies between the slopes measured within 2.5 × `--smooth`² cells of
   it, leaving out ice and cliffs, so a real cliff can't excuse a false one even beside it. Both
-  hold eastward and southward. The directions between are only tested.
+  hold eastward and southward. The directions between are only tested. A cell that gaps hem in has
+  no slope, so this says nothing of it.
 - **Level ground's** color depends only on its height and its cover. A cell is level if the known
   heights on its four sides equal its own.
 - **Ice and cliffs** keep exactly their measured slopes, and a cell's steepest steps to its known
@@ -77,6 +78,8 @@ All of the test terrain is made up.
   with flanks of 50% ends up at least 24° off the light, and a gentle one or a valley 22°. Among
   crowded ridges, over four fifths of the hidden length is revealed. A spur shows in the pixels
   whether it climbs or falls along the light, by up to 45°, and with gaps on or across its crest.
+  A broad ridge with a rounded or a flat top stays hidden at the default `--ridge-scale`, and shows
+  at 10.
 - That bumps fade, that main crests stay sharp, and that the lowlands have less contrast.
 - The picture of the light. Its arrows, colors, lines and legend are read back and compared with the
   light. Only the choice of the nearest shade for a turn is proved.

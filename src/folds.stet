@@ -16,7 +16,7 @@ pub table Kind | sign: F32 {
 pub type Scale = Int where 1 <= it <= 200
 
 // `across` is a unit vector at right angles to the fold. `sharpness` is about the grade of its two
-// flanks, so 0.1 is a gentle fold and 1 is a knife edge.
+// flanks at `half_width` from its center, so 0.1 is a gentle fold and 1 is a knife edge.
 pub data Fold { across: Vec2, sharpness: F32 }
 
 // The grades toward the east and the south, for each cell that has a slope or is in a narrow gap.

@@ -201,6 +201,19 @@ test "narrow ribs count as ridges at a small scale, and as bumps at a large one"
   expect (drawn.light.turns[ribs.shape.cell(25, 30)] < -2500) == is_turned
 }
 
+test "a broad ridge with a rounded or a flat top only shows at a larger scale" {
+  is_rounded = each(true, false)
+  ridge = ground(161, 61, (x, _) => {
+    across = (x - 80.0).abs()
+    2000.0 + if is_rounded { 100.0 * (across / 32.0).cos() } else { -6.0 * max(across - 10.0, 0.0) }
+  })
+
+  (scale, is_shown) = each((4, false), (10, true))
+  pixels = draw_bare(ridge, Settings { ..plain, azimuth: 0, scale }).pixels
+  (west, east) = (pixels[ridge.shape.cell(60, 30)], pixels[ridge.shape.cell(100, 30)])
+  expect if is_shown { brightness(west) > brightness(east) + 40 } else { west == east }
+}
+
 test "at a large scale, the turn reaches down a broad ridge, and its lopsided crest stays sharp" {
   ridge = ground(161, 61, (x, _) => 2000.0 + min(2.0 * (x - 80.0), 7.0 * (80.0 - x)))
   drawn = draw(ridge, List.filled(9821, Cover.bare), Settings { ..plain, azimuth: 0, scale: 14 })
