@@ -58,4 +58,5 @@
   wholly at or below `--lowland` has the lowland look.
 - An input may be a pipe. A picture may go to /dev/stdout or /dev/null, but not to a named pipe.
 - Each picture is replaced whole or not at all. The relief is saved first, and stays if the picture
-  of the light then can't be saved, or turns out to lead to the same file.
+  of the light then can't be saved, or turns out to lead to the same file. But nothing is saved if
+  either path can't be followed, as when it leads through a file.
