@@ -3,7 +3,7 @@ import file_details
 import server/scenarios { CommandResult, read_file, read_file_bytes, run_command, write_file }
 import ./model
 import ./picture { Pixel }
-import ./samples { ascii_file, brightness, bumps, ground, offset, resized, roof }
+import ./samples { Profile, ascii_file, brightness, bumps, ground, offset, resized, roof }
 
 const header = "ncols 5\nnrows 1\nxllcorner 0\nyllcorner 0\ncellsize 10\n"
 
@@ -50,8 +50,12 @@ test "saves a picture of the light, with the direction and the limit that were a
 
 // Runs the command on this ground with full contrast everywhere, and returns the saved pixels.
 fn saved_pixels(terrain: Grid, options: Str) -> List<Pixel> {
+  pixels_from(terrain, "--lowland 0 --highland 1 {options}")
+}
+
+fn pixels_from(terrain: Grid, options: Str) -> List<Pixel> {
   write_file("in.asc", ascii_file(terrain))
-  expect run_command("in.asc --lowland 0 --highland 1 {options}") == CommandResult {}
+  expect run_command("in.asc {options}") == CommandResult {}
   file = read_file_bytes("relief.ppm") else panic("expected a relief")
   pixels = file.strip_prefix("P6\n{terrain.shape.columns} {terrain.shape.rows}\n255\n")
     else panic("expected a header")
@@ -82,6 +86,81 @@ test "the saved pixels are lit from within --max-turn of --azimuth, and use that
         expect (brightness(pixel) - first).abs() <= (most_of_the_way - first).abs() + 1
       }
     }
+  })
+}
+
+// Returns a sheet whose heights are rounded to a tenth of a metre.
+fn sheet(columns: Int, rows: Int, cell_size: F64, metres_at: fn(F64, F64) -> F64?) -> Grid {
+  terrain = ground(columns, rows, (x, y) => metres_at(x, y).map(it => (10.0 * it).round() / 10.0))
+  Grid { ..terrain, placement: grid.Placement { ..terrain.placement, cell_size } }
+}
+
+// Returns how much brighter the first pixel is than the second, with the light from the north.
+fn contrast(terrain: Grid, first: (Int, Int), second: (Int, Int), options: Str = "") -> Int {
+  pixels = pixels_from(terrain, "--azimuth 0 {options}")
+  brightness(pixels[terrain.shape.cell(first.0, first.1)])
+    - brightness(pixels[terrain.shape.cell(second.0, second.1)])
+}
+
+test "a rounded ridge that's 2 km wide shows, as far as the limit allows" with scenarios {
+  with_tool(() => {
+    ridge = sheet(221, 201, 10.0, (x, _) => 100.0 + 200.0 * Profile.rounded.height(x / 100.0 - 1.1))
+    expect contrast(ridge, (60, 100), (160, 100)) >= 51
+    expect 18 <= contrast(ridge, (60, 100), (160, 100), "--max-turn 10") <= 38
+  })
+}
+
+test "a ridge with a flat top of 200 m shows" with scenarios {
+  with_tool(() => {
+    ridge = sheet(121, 101, 10.0, (x, _) => (350.0 - 5.0 * (x - 60.0).abs()).clamp(100.0, 300.0))
+    expect contrast(ridge, (30, 50), (90, 50)) >= 78
+  })
+}
+
+test "a sharp ridge that's 600 m high shows far down its flanks" with scenarios {
+  with_tool(() => {
+    ridge = sheet(131, 121, 20.0, (x, _) => max(700.0 - 10.0 * (x - 65.0).abs(), 100.0))
+    expect contrast(ridge, (35, 60), (95, 60)) >= 78
+  })
+}
+
+test "a broad valley shows, with a gap in its floor" with scenarios {
+  with_tool(() => {
+    valley = sheet(121, 101, 20.0, (x, y) => {
+      if 57.0 <= x <= 63.0 and 20.0 <= y <= 25.0 { return none }
+      some(300.0 - 200.0 * Profile.rounded.height(x / 50.0 - 1.2))
+    })
+
+    expect contrast(valley, (85, 50), (35, 50)) >= 50
+  })
+}
+
+test "a broad ridge shows, and so does a spur that its turn would hide" with scenarios {
+  with_tool(() => {
+    terrain = sheet(121, 101, 20.0, (x, y) => {
+      across = offset(x - 60.0, y - 5.0, -35.0).abs()
+      along = samples.ahead(x - 60.0, y - 5.0, -35.0).abs()
+      spur = max(120.0 - 15.0 * across, 0.0) * (2.8 - along / 10.0).clamp(0.0, 1.0)
+      100.0 + 200.0 * Profile.rounded.height(x / 50.0 - 1.2) + spur
+    })
+
+    expect contrast(terrain, (93, 33), (87, 37)) >= 140
+    expect contrast(terrain, (35, 90), (85, 90)).abs() >= 49
+  })
+}
+
+test "an even hillside with a wide gap has no ridge or valley, and its light isn't turned"
+    with scenarios {
+  with_tool(() => {
+    hillside = sheet(101, 101, 20.0, (x, y) => {
+      if 35.0 <= x <= 64.0 and 20.0 <= y <= 79.0 { return none }
+      some(100.0 + 6.0 * x + 2.0 * y)
+    })
+
+    expect pixels_from(hillside, "--azimuth 0 --max-turn 0") == pixels_from(hillside, "--azimuth 0")
+    picture = read_file("light.svg") else panic("expected a picture of the light")
+    expect picture.count(" d=''/>") == 2  // Only the ridges and the valleys are empty.
+    expect picture.count("<path fill=") == 1 and picture.contains("<path fill='#f7f6f2'")
   })
 }
 

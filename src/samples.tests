@@ -1,4 +1,5 @@
 // Made-up ground for the tests.
+import math { pi }
 import shading
 import ./grid { CellSize, Grid, Placement, Shape, Side }
 import ./picture { Pixel }
@@ -47,6 +48,22 @@ pub fn ahead(x: F64, y: F64, bearing: F64) -> F64 { offset(x, y, bearing - 90.0)
 // Returns a straight ridge through the middle of 61 by 61 cells. A negative grade makes a valley.
 pub fn roof(bearing: F64, grade: F64) -> Grid {
   ground(61, 61, (x, y) => 2000.0 - 10.0 * grade * offset(x, y, bearing).abs())
+}
+
+// The shapes that a ridge can have from side to side. A `rounded` one eases into the plain, a
+// `domed` one is steepest at its foot, and a flat top takes up a quarter of the width.
+pub type Profile = sharp | rounded | domed | flat_topped
+
+// Returns the share of its full height that a ridge has, `out` of the way from its middle to a
+// foot.
+pub fn Profile.height(self, out: F64) -> F64 {
+  way = min(out.abs(), 1.0)
+  match self {
+    :sharp => 1.0 - way
+    :rounded => (1.0 + (pi * way).cos()) / 2.0
+    :domed => 1.0 - way * way
+    :flat_topped => min((1.0 - way) / 0.75, 1.0)
+  }
 }
 
 // Returns bumps of up to a metre either way, each a few cells wide.
