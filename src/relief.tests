@@ -1,5 +1,7 @@
 import ./model
-import ./samples { ahead, brightness, bumps, ground, mountains, offset, resized, roof, with_gaps }
+import ./samples {
+  Landform, ahead, brightness, bumps, ground, mountains, offset, resized, roof, with_gaps,
+}
 
 // All of the tests' ground lies above the highland height, so that only the light sets its color.
 const plain = Settings {
@@ -212,6 +214,32 @@ test "a broad ridge with a rounded or a flat top only shows at a larger scale" {
   pixels = draw_bare(ridge, Settings { ..plain, azimuth: 0, scale }).pixels
   (west, east) = (pixels[ridge.shape.cell(60, 30)], pixels[ridge.shape.cell(100, 30)])
   expect if is_shown { brightness(west) > brightness(east) + 40 } else { west == east }
+}
+
+// With less than this, the contrast of a gentle ridge is lost in the rounding of its colors.
+type VisibleTurn = Int where 5 <= it <= 90
+
+test "halfway down any lone ridge or valley, there's half the contrast that the limit allows" (
+  landform: Landform,
+  max_turn: VisibleTurn,
+) {
+  set_time_limit(120s)
+
+  terrain = landform.terrain()
+  settings = Settings { ..plain, azimuth: landform.bearing, max_turn }
+  turned = draw_bare(terrain, settings).pixels
+  edge = Settings { ..settings, azimuth: (landform.bearing - max_turn).floor_mod(360), max_turn: 0 }
+  from_edge = draw_bare(terrain, edge).pixels
+
+  // Halfway is from 0.5 to 0.71 of the way out, as the profile and the way of measuring have it.
+  for out in [0.5, 0.625, 0.71] {
+    for forward in [-0.75, 0.0, 0.75] {
+      (left, right) = (landform.cell_at(-out, forward), landform.cell_at(out, forward))
+      contrast = brightness(turned[left]) - brightness(turned[right])
+      allowed = brightness(from_edge[left]) - brightness(from_edge[right])
+      expect 2 * contrast * allowed.sign() >= allowed.abs()
+    }
+  }
 }
 
 test "at a large scale, the turn reaches down a broad ridge, and its lopsided crest stays sharp" {

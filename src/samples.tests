@@ -1,7 +1,9 @@
 // Made-up ground for the tests.
 import math { pi }
 import shading
+import ./folds { Kind }
 import ./grid { CellSize, Grid, Placement, Shape, Side }
+import ./light { Azimuth }
 import ./picture { Pixel }
 
 // Returns a grid of 10 m cells whose southwest corner is at 0, 0.
@@ -64,6 +66,58 @@ pub fn Profile.height(self, out: F64) -> F64 {
     :domed => 1.0 - way * way
     :flat_topped => min((1.0 - way) / 0.75, 1.0)
   }
+}
+
+// Returns the grade of its steepest ground, if its height is half its width.
+fn Profile.steepest(self) -> F64 {
+  match self {
+    :sharp => 1.0
+    :rounded => pi / 2.0
+    :domed => 2.0
+    :flat_topped => 1.0 / 0.75
+  }
+}
+
+// A lone, straight ridge or valley on a plain. It's as long as it's wide, and then either slopes
+// back to the plain or is cut off, as by the edge of a survey.
+pub data Landform {
+  kind: Kind,
+  profile: Profile,
+  bearing: Azimuth,
+  cells_wide: CellsWide,
+  metres_wide: MetresWide,
+  percent_steep: PercentSteep,
+  is_cut_off: Bool,
+}
+
+// Narrower ones are near the default --ridge-scale, and the upper end only keeps the tests quick.
+type CellsWide = Int where 40 <= it <= 140
+type MetresWide = Int where 40 <= it <= 4000
+type PercentSteep = Int where 15 <= it <= 150
+
+pub fn Landform.terrain(self) -> Grid {
+  (side, half) = (2 * @cells_wide + 1, F64(@cells_wide) / 2.0)
+  cell_size = F64(@metres_wide) / F64(@cells_wide)
+  depth = F64(@metres_wide * @percent_steep) / 200.0 / @profile.steepest()
+  terrain = ground(side, side, (x, y) => {
+    (east, south) = (x + 30.0 - 2.0 * half, y + 30.0 - 2.0 * half)
+    past_end = max(ahead(east, south, F64(@bearing)).abs() / half - 1.0, 0.0)
+    if @is_cut_off and past_end > 0.0 { return none }
+    share = @profile.height(offset(east, south, F64(@bearing)) / half)
+    some(4000.0 - F64(@kind.sign) * depth * share * Profile.rounded.height(past_end))
+  })
+
+  Grid { ..terrain, placement: Placement { ..terrain.placement, cell_size } }
+}
+
+// Returns the cell that's this many half widths to the right of its middle, and ahead of it.
+pub fn Landform.cell_at(self, right: F64, forward: F64) -> Int {
+  (sine, cosine) = (F64(@bearing).to_radians().sin(), F64(@bearing).to_radians().cos())
+  [x, y] = [right * cosine + forward * sine, right * sine - forward * cosine].map(halves => {
+    (F64(@cells_wide) * (1.0 + halves / 2.0)).round().to_int() else panic("a finite place")
+  }) else panic("a map keeps its size")
+
+  y * (2 * @cells_wide + 1) + x
 }
 
 // Returns bumps of up to a metre either way, each a few cells wide.
