@@ -3,7 +3,7 @@
 import parallel
 import shading { Vec2, vec2 }
 import ./blur
-import ./grid { Grid, Shape }
+import ./grid { Grid, Shape, Side }
 import ./slopes { Slope }
 
 // A valley is a ridge upside down. `sign` turns the ground so that either one bends upward.
@@ -20,32 +20,81 @@ pub type Scale = Int where 1 <= it <= 200
 pub data Fold { across: Vec2, sharpness: F32 }
 
 // The grades toward the east and the south, for each cell that has a slope or is in a narrow gap.
-pub type BroadGround { shape: Shape, scale: Scale, grades: List<Vec2?> }
-
-// Wide gaps are left out of the average, so the rim of one or of the grid isn't taken for a fold.
-pub fn BroadGround.new(terrain: Grid, measured: [Slope?], scale: Scale) -> BroadGround {
-  shape = terrain.shape
-  bridges = bridges_over_gaps(shape, measured, 2 * scale)
-  weights = blurred_layer(shape, measured, bridges, scale, _ => 1.0)
-  east = blurred_layer(shape, measured, bridges, scale, slope => F32(slope.east))
-  south = blurred_layer(shape, measured, bridges, scale, slope => F32(slope.south))
-  grade_per_rise = slopes.grade_per_rise(terrain)
-  grades = parallel.filled_by(shape.size(), cell => {
-    if measured[cell] is none and not bridges.has(cell) { return none }
-    some(vec2(east[cell], south[cell]).scale(grade_per_rise / weights[cell]))
-  })
-
-  BroadGround { shape, scale, grades }
+// Each cell is `span` of the height grid's cells across, and `scale` counts these larger cells.
+pub type BroadGround {
+  pub readonly shape: Shape,
+  pub readonly span: Side,
+  pub readonly scale: Scale,
+  grades: List<Vec2?>,
 }
 
-fn blurred_layer(
+pub fn BroadGround.new(terrain: Grid, measured: [Slope?], scale: Scale) -> BroadGround {
+  shape = terrain.shape
+  bridges = bridges_over_gaps(shape, measured, 2 * scale, slope_between)
+  grades = blurred_grades(
+    shape,
+    measured,
+    bridges,
+    scale,
+    slopes.grade_per_rise(terrain),
+    slope => { vec2(F32(slope.east), F32(slope.south)) },
+  )
+
+  BroadGround { shape, span: 1, scale, grades }
+}
+
+// Returns the ground blurred twice as far, on cells that are twice as wide. It has a quarter as
+// many cells, so searching every coarser ground takes about a third as long as searching the first.
+pub fn BroadGround.coarser(self) -> BroadGround {
+  shape = @shape.coarser(2)
+  merged =
+    parallel.filled_by(shape.size(), cell => @mean_of_four(2 * shape.x(cell), 2 * shape.y(cell)))
+  bridges = bridges_over_gaps(shape, merged, 2 * @scale, (near, far, back, distance) => {
+    near.mix(far, F32(back) / F32(distance))
+  })
+
+  grades = blurred_grades(shape, merged, bridges, @scale, 1.0, grade => grade)
+  BroadGround { shape, span: 2 * @span, scale: @scale, grades }
+}
+
+fn BroadGround.mean_of_four(self, left: Int, top: Int) -> Vec2? {
+  var total = vec2(0.0, 0.0), count = 0
+  for y in top..top + 2 {
+    for x in left..left + 2 {
+      total += @grade_at(x, y) else continue
+      count += 1
+    }
+  }
+
+  if count > 0 { total / F32(count) } else { none }
+}
+
+// Wide gaps are left out of the average, so the rim of one or of the grid isn't taken for a fold.
+fn blurred_grades<T: Plain>(
   shape: Shape,
-  measured: [Slope?],
-  bridges: Map<Int, Slope>,
+  known: [T?],
+  bridges: Map<Int, T>,
   scale: Scale,
-  part: fn(Slope) -> F32,
+  grade_per_unit: F32,
+  as_vector: fn(T) -> Vec2,
+) -> List<Vec2?> {
+  weights = blurred_layer(shape, known, bridges, scale, _ => 1.0)
+  east = blurred_layer(shape, known, bridges, scale, slope => as_vector(slope).x)
+  south = blurred_layer(shape, known, bridges, scale, slope => as_vector(slope).y)
+  parallel.filled_by(shape.size(), cell => {
+    if known[cell] is none and not bridges.has(cell) { return none }
+    some(vec2(east[cell], south[cell]).scale(grade_per_unit / weights[cell]))
+  })
+}
+
+fn blurred_layer<T: Plain>(
+  shape: Shape,
+  known: [T?],
+  bridges: Map<Int, T>,
+  scale: Scale,
+  part: fn(T) -> F32,
 ) -> List<F32> {
-  var values = measured.map(slope => slope.map(part) else 0.0)
+  var values = known.map(slope => slope.map(part) else 0.0)
   for cell, slope in bridges { values[cell] = part(slope) }
   blur.blurred(shape, values, scale)
 }
@@ -53,13 +102,18 @@ fn blurred_layer(
 // Returns a slope for each cell in a gap that's at most `widest` cells across, along its row or its
 // column. Without these, a few missing heights would cut a ridge into pieces too short to count.
 // They only guide the search for folds, and are never shaded.
-fn bridges_over_gaps(shape: Shape, measured: [Slope?], widest: Int) -> Map<Int, Slope> {
-  var bridges = Map<Int, Slope>()
+fn bridges_over_gaps<T: Plain>(
+  shape: Shape,
+  known: [T?],
+  widest: Int,
+  between: fn(T, T, Int, Int) -> T,
+) -> Map<Int, T> {
+  var bridges = Map<Int, T>()
   for y in 0..shape.rows {
     for x in 0..shape.columns {
       cell = shape.cell(x, y)
-      bridge_back(edit bridges, measured, cell, 1, min(x, widest + 1))
-      bridge_back(edit bridges, measured, cell, shape.columns, min(y, widest + 1))
+      bridge_back(edit bridges, known, cell, 1, min(x, widest + 1), between)
+      bridge_back(edit bridges, known, cell, shape.columns, min(y, widest + 1), between)
     }
   }
 
@@ -68,24 +122,29 @@ fn bridges_over_gaps(shape: Shape, measured: [Slope?], widest: Int) -> Map<Int, 
 
 // Looks back from a known slope for the one before it, and fills any cells between them. The slope
 // changes evenly across the gap, since an average of the ground around it would add a bend.
-inline fn bridge_back(
-  edit bridges: Map<Int, Slope>,
-  measured: [Slope?],
+inline fn bridge_back<T: Plain>(
+  edit bridges: Map<Int, T>,
+  known: [T?],
   cell: Size,
   stride: Int,
   farthest: Int,
+  between: fn(T, T, Int, Int) -> T,
 ) {
-  near = measured[cell] else return
-  for span in 1..=farthest {
-    far = measured[cell - span * stride] else continue
-    for back in 1..span {
-      bridges[cell - back * stride] = Slope {
-        east: i32(near.east + (Int(far.east) - near.east) * back / span),
-        south: i32(near.south + (Int(far.south) - near.south) * back / span),
-      }
+  near = known[cell] else return
+  for distance in 1..=farthest {
+    far = known[cell - distance * stride] else continue
+    for back in 1..distance {
+      bridges[cell - back * stride] = between(near, far, back, distance)
     }
 
     return
+  }
+}
+
+fn slope_between(near: Slope, far: Slope, back: Int, distance: Int) -> Slope {
+  Slope {
+    east: i32(near.east + (Int(far.east) - near.east) * back / distance),
+    south: i32(near.south + (Int(far.south) - near.south) * back / distance),
   }
 }
 
@@ -98,7 +157,7 @@ pub fn BroadGround.center_lines(self, kind: Kind, min_sharpness: F32) -> List<Fo
   })
 }
 
-fn BroadGround.grade_at(self, x: Int, y: Int) -> Vec2? {
+pub fn BroadGround.grade_at(self, x: Int, y: Int) -> Vec2? {
   if @shape.has(x, y) { @grades[@shape.cell(x, y)] } else { none }
 }
 

@@ -28,6 +28,28 @@ test "a broad, rounded ridge is found too" {
   expect centers(terrain, :ridge).map(((cell, _)) => terrain.shape.x(cell)) == List.filled(18, 30)
 }
 
+test "coarser ground keeps a hillside's grade, up to its edges and around its gaps" (
+  gaps: List<u16>,
+) {
+  hillside = with_gaps(ground(17, 11, (x, y) => 9.0 * x - 4.0 * y), gaps)
+  coarse = BroadGround(hillside, slopes.measure(hillside), 2).coarser().coarser()
+  expect coarse.shape == Shape { columns: 5, rows: 3 } and coarse.span == 4
+  for grade in coarse.grades {
+    expect ((grade else continue) - vec2(0.9, -0.4)).length() < 1e-4
+  }
+}
+
+test "a ridge whose top is too broad for one scale is found on coarser ground" {
+  terrain = ground(162, 40, (x, _) => 2000.0 - 5.0 * max((x - 80.5).abs() - 20.0, 0.0))
+  fine = BroadGround(terrain, slopes.measure(terrain), 4)
+  expect fine.center_lines(:ridge, 0.03).all(fold => fold is none)
+
+  coarse = fine.coarser().coarser()
+  for cell, fold in coarse.center_lines(:ridge, 0.03) {
+    if 0 < coarse.shape.y(cell) < 9 { expect (fold is not none) == (coarse.shape.x(cell) == 20) }
+  }
+}
+
 test "small bumps aren't folds" {
   expect centers(ground(50, 50, (x, y) => 2.0 * bumps(x, y)), each(Kind.all)).is_empty()
 }

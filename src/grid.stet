@@ -31,6 +31,11 @@ pub fn Shape.x(self, cell: Size) -> Size { cell % @columns }
 
 pub fn Shape.y(self, cell: Size) -> Size { cell / @columns }
 
+// Returns the shape that has a cell for each square of `span` by `span` of these, or part of one.
+pub fn Shape.coarser(self, span: Side) -> Shape {
+  Shape { columns: @columns.ceil_div(span), rows: @rows.ceil_div(span) }
+}
+
 // How many steps along rows and columns lead from one cell to the other.
 pub spec fn Shape.distance(self, from: Size, to: Size) -> Int {
   (@x(from) - @x(to)).abs() + (@y(from) - @y(to)).abs()
