@@ -56,6 +56,7 @@ pub fn firmness(
 pub fn nearness_to_lines(terrain: Grid, lines: [Line], scale: Scale) -> List<F32> {
   var marks = List.filled(terrain.heights.size, F32(0.0))
   for line in lines {
+    if line.span > 1 { continue }  // If a broad line has a crest to keep, it has a narrow line too.
     for station in line.stations {
       (x, y) = true_center(terrain, station, line.kind, scale) else continue
       marks[terrain.shape.cell(x, y)] = line_mark
@@ -72,15 +73,10 @@ fn true_center(terrain: Grid, station: Station, kind: Kind, scale: Scale) -> (In
   reach = scale + 1
   var section = List<(Int, Int, F32)>()
   for distance in -reach..=reach {
-    across = station.fold.across.scale(F32(distance))
-    (x, y) = (station.x + whole(across.x), station.y + whole(across.y))
+    (x, y) = folds.cell_at(station.x, station.y, station.fold.across.scale(F32(distance)))
     if terrain.at(x, y) is some(height) { section.push((x, y, kind.sign * F32(height))) }
   }
 
   at = try section.find_min_by(((_, _, depth)) => depth)
   if 0 < at < section.size - 1 { (section[at].0, section[at].1) } else { none }
-}
-
-fn whole(cells: F32) -> Int {
-  cells.round().to_int() else panic("a fold's direction is finite")
 }

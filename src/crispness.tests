@@ -40,5 +40,6 @@ test "no crest is kept where the ground climbs all the way across a line" {
   lines = skeleton.find(roof(0.0, 0.5), slopes.measure(roof(0.0, 0.5)), 4)
   grade = each(3.0, -3.0)
   hillside = ground(61, 61, (x, _) => 2000.0 + grade * x)
-  expect lines.size == 1 and nearness_to_lines(hillside, lines, 4).all(nearness => nearness == 0.0)
+  expect lines.count(line => line.span == 1) == 1
+  expect nearness_to_lines(hillside, lines, 4).all(nearness => nearness == 0.0)
 }

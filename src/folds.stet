@@ -28,32 +28,38 @@ pub type BroadGround {
   grades: List<Vec2?>,
 }
 
+// Wide gaps are left out of the average, so the rim of one or of the grid isn't taken for a fold.
 pub fn BroadGround.new(terrain: Grid, measured: [Slope?], scale: Scale) -> BroadGround {
   shape = terrain.shape
-  bridges = bridges_over_gaps(shape, measured, 2 * scale, slope_between)
-  grades = blurred_grades(
-    shape,
-    measured,
-    bridges,
-    scale,
-    slopes.grade_per_rise(terrain),
-    slope => { vec2(F32(slope.east), F32(slope.south)) },
-  )
+  bridges = bridges_over_gaps(shape, measured, 2 * scale)
+  weights = blurred_layer(shape, measured, bridges, scale, _ => 1.0)
+  east = blurred_layer(shape, measured, bridges, scale, slope => F32(slope.east))
+  south = blurred_layer(shape, measured, bridges, scale, slope => F32(slope.south))
+  grade_per_rise = slopes.grade_per_rise(terrain)
+  grades = parallel.filled_by(shape.size(), cell => {
+    if measured[cell] is none and not bridges.has(cell) { return none }
+    some(vec2(east[cell], south[cell]).scale(grade_per_rise / weights[cell]))
+  })
 
   BroadGround { shape, span: 1, scale, grades }
 }
 
 // Returns the ground blurred twice as far, on cells that are twice as wide. It has a quarter as
 // many cells, so searching every coarser ground takes about a third as long as searching the first.
+// No more gaps are bridged, since a bridge that wide can make a ridge of its own.
 pub fn BroadGround.coarser(self) -> BroadGround {
   shape = @shape.coarser(2)
-  merged =
-    parallel.filled_by(shape.size(), cell => @mean_of_four(2 * shape.x(cell), 2 * shape.y(cell)))
-  bridges = bridges_over_gaps(shape, merged, 2 * @scale, (near, far, back, distance) => {
-    near.mix(far, F32(back) / F32(distance))
+  merged = parallel.filled_by(shape.size(), cell => {
+    @mean_of_four(2 * shape.x(cell), 2 * shape.y(cell))
   })
 
-  grades = blurred_grades(shape, merged, bridges, @scale, 1.0, grade => grade)
+  weights = blurred_part(shape, merged, @scale, _ => 1.0)
+  east = blurred_part(shape, merged, @scale, grade => grade.x)
+  south = blurred_part(shape, merged, @scale, grade => grade.y)
+  grades = parallel.filled_by(shape.size(), cell => {
+    merged[cell].map(_ => vec2(east[cell], south[cell]) / weights[cell])
+  })
+
   BroadGround { shape, span: 2 * @span, scale: @scale, grades }
 }
 
@@ -69,32 +75,18 @@ fn BroadGround.mean_of_four(self, left: Int, top: Int) -> Vec2? {
   if count > 0 { total / F32(count) } else { none }
 }
 
-// Wide gaps are left out of the average, so the rim of one or of the grid isn't taken for a fold.
-fn blurred_grades<T: Plain>(
-  shape: Shape,
-  known: [T?],
-  bridges: Map<Int, T>,
-  scale: Scale,
-  grade_per_unit: F32,
-  as_vector: fn(T) -> Vec2,
-) -> List<Vec2?> {
-  weights = blurred_layer(shape, known, bridges, scale, _ => 1.0)
-  east = blurred_layer(shape, known, bridges, scale, slope => as_vector(slope).x)
-  south = blurred_layer(shape, known, bridges, scale, slope => as_vector(slope).y)
-  parallel.filled_by(shape.size(), cell => {
-    if known[cell] is none and not bridges.has(cell) { return none }
-    some(vec2(east[cell], south[cell]).scale(grade_per_unit / weights[cell]))
-  })
+fn blurred_part(shape: Shape, grades: [Vec2?], scale: Scale, part: fn(Vec2) -> F32) -> List<F32> {
+  blur.blurred(shape, grades.map(grade => grade.map(part) else 0.0), scale)
 }
 
-fn blurred_layer<T: Plain>(
+fn blurred_layer(
   shape: Shape,
-  known: [T?],
-  bridges: Map<Int, T>,
+  measured: [Slope?],
+  bridges: Map<Int, Slope>,
   scale: Scale,
-  part: fn(T) -> F32,
+  part: fn(Slope) -> F32,
 ) -> List<F32> {
-  var values = known.map(slope => slope.map(part) else 0.0)
+  var values = measured.map(slope => slope.map(part) else 0.0)
   for cell, slope in bridges { values[cell] = part(slope) }
   blur.blurred(shape, values, scale)
 }
@@ -102,18 +94,13 @@ fn blurred_layer<T: Plain>(
 // Returns a slope for each cell in a gap that's at most `widest` cells across, along its row or its
 // column. Without these, a few missing heights would cut a ridge into pieces too short to count.
 // They only guide the search for folds, and are never shaded.
-fn bridges_over_gaps<T: Plain>(
-  shape: Shape,
-  known: [T?],
-  widest: Int,
-  between: fn(T, T, Int, Int) -> T,
-) -> Map<Int, T> {
-  var bridges = Map<Int, T>()
+fn bridges_over_gaps(shape: Shape, measured: [Slope?], widest: Int) -> Map<Int, Slope> {
+  var bridges = Map<Int, Slope>()
   for y in 0..shape.rows {
     for x in 0..shape.columns {
       cell = shape.cell(x, y)
-      bridge_back(edit bridges, known, cell, 1, min(x, widest + 1), between)
-      bridge_back(edit bridges, known, cell, shape.columns, min(y, widest + 1), between)
+      bridge_back(edit bridges, measured, cell, 1, min(x, widest + 1))
+      bridge_back(edit bridges, measured, cell, shape.columns, min(y, widest + 1))
     }
   }
 
@@ -122,29 +109,24 @@ fn bridges_over_gaps<T: Plain>(
 
 // Looks back from a known slope for the one before it, and fills any cells between them. The slope
 // changes evenly across the gap, since an average of the ground around it would add a bend.
-inline fn bridge_back<T: Plain>(
-  edit bridges: Map<Int, T>,
-  known: [T?],
+inline fn bridge_back(
+  edit bridges: Map<Int, Slope>,
+  measured: [Slope?],
   cell: Size,
   stride: Int,
   farthest: Int,
-  between: fn(T, T, Int, Int) -> T,
 ) {
-  near = known[cell] else return
-  for distance in 1..=farthest {
-    far = known[cell - distance * stride] else continue
-    for back in 1..distance {
-      bridges[cell - back * stride] = between(near, far, back, distance)
+  near = measured[cell] else return
+  for span in 1..=farthest {
+    far = measured[cell - span * stride] else continue
+    for back in 1..span {
+      bridges[cell - back * stride] = Slope {
+        east: i32(near.east + (Int(far.east) - near.east) * back / span),
+        south: i32(near.south + (Int(far.south) - near.south) * back / span),
+      }
     }
 
     return
-  }
-}
-
-fn slope_between(near: Slope, far: Slope, back: Int, distance: Int) -> Slope {
-  Slope {
-    east: i32(near.east + (Int(far.east) - near.east) * back / distance),
-    south: i32(near.south + (Int(far.south) - near.south) * back / distance),
   }
 }
 
@@ -170,6 +152,36 @@ fn BroadGround.fold_at(self, x: Int, y: Int, kind: Kind) -> Fold? {
   Fold { across: shading.direction(twist.y.atan2(twist.x) / 2.0), sharpness: bend * @half_width() }
 }
 
+// The blur is one-sided near the grid's edge or a wide gap, which makes a round hill seem to have
+// ridges that run out to there. A true fold goes on ahead and behind, and bends far less that way.
+pub fn BroadGround.is_elongated(self, x: Int, y: Int, kind: Kind) -> Bool {
+  fold = @fold_at(x, y, kind) else return false
+  lengthwise = @fold_at(x, y, if kind == :ridge { :valley } else { :ridge }) else return false
+  -lengthwise.sharpness <= fold.sharpness / 2.0 and @has_room(x, y, fold, 0.0)
+}
+
+// That blur also twists a cone's folds by a few degrees, most of all in a corner, so that some of
+// its grade seems to cross them. A true fold has more of a cross grade than that, on both sides.
+pub fn BroadGround.has_two_flanks(self, x: Int, y: Int, kind: Kind) -> Bool {
+  fold = @fold_at(x, y, kind) else return false
+  grade = @grade_at(x, y) else return false
+  least = 0.25 * fold.sharpness + 0.15 * grade.cross(fold.across).abs()
+  @has_room(x, y, fold, 1.0) and [fold.across, -fold.across].all(outward => {
+    (flank_x, flank_y) = cell_at(x, y, outward.scale(0.6 * @half_width()))
+    @cross_grade(flank_x, flank_y, kind, outward) is some(crossing) and crossing >= least
+  })
+}
+
+// True if there's ground well ahead of a cell and well behind it, this many half widths to each
+// side.
+fn BroadGround.has_room(self, x: Int, y: Int, fold: Fold, aside: F32) -> Bool {
+  (ahead, sideways) = (fold.across.perpendicular().scale(1.4), fold.across.scale(aside))
+  [ahead + sideways, ahead - sideways, sideways - ahead, -sideways - ahead].all(corner => {
+    (far_x, far_y) = cell_at(x, y, corner.scale(@half_width()))
+    @grade_at(far_x, far_y) is not none
+  })
+}
+
 // The blur spreads a sharp fold's change of grade over twice this many cells.
 fn BroadGround.half_width(self) -> F32 { 1.25 * (F32(@scale) + 0.5) }
 
@@ -188,6 +200,15 @@ fn BroadGround.is_center(self, x: Int, y: Int, kind: Kind, fold: Fold) -> Bool {
 fn BroadGround.cross_grade(self, x: Int, y: Int, kind: Kind, toward: Vec2) -> F32? {
   across = (try @fold_at(x, y, kind)).across
   kind.sign * shading.sign(across.dot(toward)) * (try @grade_at(x, y)).dot(across)
+}
+
+// Returns the column and the row that are this far from the middle of a cell.
+pub fn cell_at(x: Int, y: Int, offset: Vec2) -> (Int, Int) {
+  (x + whole(offset.x), y + whole(offset.y))
+}
+
+fn whole(cells: F32) -> Int {
+  cells.round().to_int() else panic("a fold's direction is finite")
 }
 
 // Returns the step to the one of a cell's eight neighbors that lies most nearly in this direction.

@@ -45,6 +45,7 @@ pub fn Light.new(
 
   var weights = List.filled(shape.size(), F32(0.0)), pulls = List.filled(shape.size(), F32(0.0))
   for line in lines {
+    if line.span > 1 { continue }
     side = line_side(line, main, max_turn)
     for station in line.stations {
       angle = angle_to_light(station, main)

@@ -56,7 +56,8 @@ test "among crowded ridges, over four fifths of the hidden length is revealed" {
   terrain = mountains(each(0..6))
   lines = skeleton.find(terrain, slopes.measure(terrain), 4)
   light = Light(terrain.shape, lines, 4, 315, 35)
-  stations = lines.filter(line => line.kind == :ridge).flat_map(line => line.stations)
+  stations =
+    lines.filter(line => line.kind == :ridge and line.span == 1).flat_map(line => line.stations)
   hidden_before = stations.count(station => angle_to_light(station, 315).abs() < 15.0)
   hidden_after = stations.count(station => {
     turn = F32(light.turns[terrain.shape.cell(station.x, station.y)]) / 100.0

@@ -137,19 +137,28 @@ fn gaps(terrain: Grid) -> Text {
 }
 
 fn line_layer(shape: Shape, lines: [Line], kind: Kind) -> Html {
-  // Leaving out stations hides the grid's stair steps.
-  stride = max(3, longer_side(shape).ceil_div(max_tiles))
   var path = ""
   for line in lines {
     if line.kind != kind { continue }
+
+    // Leaving out stations hides the grid's stair steps.
+    stride = max(3, longer_side(shape).ceil_div(max_tiles * line.span))
     for at, station in line.stations {
       if at % stride == 0 or at == line.stations.size - 1 {
-        path.add("{if at == 0 { "M" } else { "L" }}{station.x}.5 {station.y}.5")
+        x = middle(station.x, line.span, shape.columns)
+        y = middle(station.y, line.span, shape.rows)
+        path.add("{if at == 0 { "M" } else { "L" }}{x} {y}")
       }
     }
   }
 
   "<path id='{kind.name}s' stroke='{line_color(kind)}' d='{path}'/>\n"
+}
+
+// Returns the middle of a line's cell along one side of the grid, whose edge may cut the cell
+// short.
+fn middle(at: Int, span: Int, length: Int) -> F64 {
+  F64(at * span + min((at + 1) * span, length)) / 2.0
 }
 
 // Returns evenly spaced arrows that point the way that the light travels.

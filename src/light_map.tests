@@ -4,7 +4,8 @@ import ./slopes
 
 fn picture_of(terrain: Grid, max_turn: MaxTurn) -> Text {
   lines = skeleton.find(terrain, slopes.measure(terrain), 4)
-  svg(terrain, lines, Light(terrain.shape, lines, 4, 0, max_turn))
+  shown = skeleton.without_repeats(terrain.shape, lines, 4)
+  svg(terrain, shown, Light(terrain.shape, lines, 4, 0, max_turn))
 }
 
 // Returns the outlines of the path whose tag has this text in it, or none if there's no such path.
@@ -24,6 +25,20 @@ test "shows a ridge, and the turn along it" {
   expect path_of(picture, shade_color(-shades)) is not none
   for shade in 1..=shades { expect path_of(picture, shade_color(shade)) is none }
   expect picture.contains("The light comes from 0°, and may turn 30° either way.")
+}
+
+test "shows a broad ridge or valley once, from one edge of the sheet to the other" {
+  (sign, id, other) = each((1.0, "ridges", "valleys"), (-1.0, "valleys", "ridges"))
+  terrain = ground(
+    221,
+    201,
+    (x, _) => 500.0 + sign * 200.0 * samples.Profile.rounded.height(x / 100.0 - 1.1),
+  )
+  picture = picture_of(terrain, 30)
+  expect path_of(picture, other) == ""
+  [line] = pieces(path_of(picture, id) else "") else panic("expected one line")
+  expect line.chunks(2).all(point => (point[0] - 110.5).abs() <= 1.0)
+  expect line[1] > 195.0 and line[line.size - 1] < 5.0
 }
 
 test "with no turn allowed, it's all one shade and every arrow points away from the light" {
@@ -146,7 +161,8 @@ test "each ridge and valley is drawn from end to end, through its own cells" {
   found = lines.filter(line => line.kind == kind)
   expect found.size > 5 and drawn.size == found.size
   for at, line in found {
-    centers = line.stations.map(station => (F64(station.x) + 0.5, F64(station.y) + 0.5))
+    span = F64(line.span)
+    centers = line.stations.map(it => (span * (F64(it.x) + 0.5), span * (F64(it.y) + 0.5)))
     points = drawn[at].chunks(2).map(point => (point[0], point[1]))
     expect points.first() == centers.first() and points.last() == centers.last()
     expect 3 * points.size >= centers.size and points.all(point => centers.has(point))

@@ -126,7 +126,12 @@ pub fn draw(terrain: Grid, covers: [Cover], settings: Settings) -> Relief {
     settings.palette.color(height, covers[cell], tone)
   })
 
-  Relief { picture: Picture { shape: terrain.shape, pixels }, lines, slopes: smooth, light }
+  Relief {
+    picture: Picture { shape: terrain.shape, pixels },
+    lines: skeleton.without_repeats(terrain.shape, lines, settings.scale),
+    slopes: smooth,
+    light,
+  }
 }
 
 fn tone_at(terrain: Grid, cell: Size, slope: Slope?, azimuth_steps: Int) -> F32 {

@@ -1,22 +1,30 @@
 // Follows crests and valley floors from cell to cell, and keeps the long and sharp ones as the main
 // ridges and valleys.
+import parallel
 import shading { Vec2, vec2 }
+import ./flanks
 import ./folds { BroadGround, Fold, Kind, Scale }
-import ./grid { Grid, Shape }
+import ./grid { Grid, Shape, Side }
 import ./slopes { Slope }
 
 // One cell of a line.
 pub data Station { x: Int, y: Int, fold: Fold }
 
-// The stations are in order along the line.
-pub data Line { kind: Kind, stations: List<Station> }
+// The stations are in order along the line. They're cells of the ground that it was found on, which
+// are `span` of the grid's cells across. A line is narrow if that's 1, and otherwise broad.
+pub data Line { kind: Kind, span: Side, stations: List<Station> }
 
 // A line has to be this sharp somewhere, and is then followed while it's at least faint.
 const clear_sharpness: F32 = 0.08
 const faint_sharpness: F32 = 0.03
 
-// The shortest main line, in multiples of the scale.
+// The shortest main lines, in multiples of the scale. A broad one may be found on ground that's
+// blurred by a quarter of its width, and has to count if it's only as long as it's wide.
 const min_length = 3
+const min_broad_length = 2
+
+// The widest ridge or valley that has to be found, in metres. An eighth of it is scale enough.
+const widest = 4000.0
 
 // The cosine of the sharpest corner that a line turns between two stations, 40 degrees.
 const min_alignment: F32 = 0.766
@@ -24,12 +32,83 @@ const min_alignment: F32 = 0.766
 // How many cells ahead to look for the next station, so that a notch doesn't end a ridge.
 const max_stride = 3
 
+// Searches at the user's scale, then at twice that, and so on, and returns the lines in that order.
 pub fn find(terrain: Grid, measured: [Slope?], scale: Scale) -> List<Line> {
-  ground = BroadGround(terrain, measured, scale)
-  Kind.all.flat_map(kind => {
-    var tracer = Tracer { shape: terrain.shape, unused: ground.center_lines(kind, faint_sharpness) }
-    tracer.trace_all(min_length * (scale + 1)).map(stations => Line { kind, stations })
+  var ground = BroadGround(terrain, measured, scale)
+  var lines = Kind.all.flat_map(kind => narrow_lines(ground, kind))
+  while F64(ground.span * scale) * terrain.placement.cell_size < widest / 8.0
+      and min(ground.shape.columns, ground.shape.rows) > 2 * scale {
+    coarse = ground.coarser()
+    for kind in Kind.all { lines += broad_lines(coarse, ground, kind) }
+    ground = coarse
+  }
+
+  lines
+}
+
+fn narrow_lines(ground: BroadGround, kind: Kind) -> List<Line> {
+  var tracer = Tracer { shape: ground.shape, unused: ground.center_lines(kind, faint_sharpness) }
+  tracer.trace_all(min_length * (ground.scale + 1))
+    .map(stations => Line { kind, span: 1, stations })
+}
+
+fn broad_lines(ground: BroadGround, finer: BroadGround, kind: Kind) -> List<Line> {
+  centers = ground.center_lines(kind, faint_sharpness)
+  unused = parallel.filled_by(centers.size, cell => {
+    fold = try centers[cell]
+    grade = flanks.grade(finer, ground.shape.x(cell), ground.shape.y(cell), kind, fold.across)
+
+    // A line that started where the ground barely bends enough would keep breaking off.
+    sharpness = min(grade, 2.25 * fold.sharpness)
+    if sharpness >= faint_sharpness { some(Fold { ..fold, sharpness }) } else { none }
   })
+
+  var tracer = Tracer { shape: ground.shape, unused }
+  tracer.trace_all(min_broad_length * (ground.scale + 1))
+    .filter(stations => stations.any(it => {
+      ground.is_elongated(it.x, it.y, kind) and ground.has_two_flanks(it.x, it.y, kind)
+    }))
+    .map(stations => Line { kind, span: ground.span, stations })
+}
+
+// A ridge is found at every scale that suits it. This keeps only those stretches of a broad line
+// that no narrower one shows, if they're long enough. The lines have to be in `find`'s order.
+pub fn without_repeats(shape: Shape, lines: [Line], scale: Scale) -> List<Line> {
+  lines.chunks_by(line => (line.span, line.kind)).flat_map(group => {
+    (span, kind) = (group[0].span, group[0].kind)
+    if span == 1 { return copy group }
+
+    coarse = shape.coarser(span)
+    var narrower = Tracer { shape: coarse, unused: List.filled(coarse.size(), none) }
+    for line in lines {
+      if line.kind != kind or line.span >= span { continue }
+      for station in line.stations {
+        cell = coarse.cell(station.x * line.span / span, station.y * line.span / span)
+        narrower.unused[cell] = station.fold
+      }
+    }
+
+    group.flat_map(line => {
+      line.stations
+        .split_where(station => narrower.runs_beside(station, scale + 2))
+        .filter(stretch => stretch.size >= min_broad_length * (scale + 1))
+        .map(stretch => Line { kind, span, stations: copy stretch })
+    })
+  })
+}
+
+// Blurring moves a lopsided crest sideways, and merges two that are close, so this looks across.
+fn Tracer.runs_beside(self, station: Station, reach: Int) -> Bool {
+  for dy in -reach..=reach {
+    for dx in -reach..=reach {
+      other = @station_at(station.x + dx, station.y + dy) else continue
+      step = vec2(F32(dx), F32(dy))
+      is_beside = step.dot(station.along()).abs() <= 1.0 and step.length() <= F32(reach)
+      if is_beside and other.along().dot(station.along()).abs() >= min_alignment { return true }
+    }
+  }
+
+  false
 }
 
 // Returns the direction that the line runs in here, from -90 to 90 degrees clockwise from north.

@@ -1,6 +1,100 @@
-import ./samples { bumps, ground, offset, roof }
+import ./samples { Landform, Profile, bumps, ground, offset, roof }
 
-fn lines_of(terrain: Grid) -> List<Line> { find(terrain, slopes.measure(terrain), 4) }
+fn lines_of(terrain: Grid, scale: Scale = 4) -> List<Line> {
+  without_repeats(terrain.shape, find(terrain, slopes.measure(terrain), scale), scale)
+}
+
+// Returns where each station is, in the grid's own cells.
+fn places(line: Line) -> List<(F64, F64)> {
+  shift = F64(line.span - 1) / 2.0
+  line.stations.map(it => (F64(it.x * line.span) + shift, F64(it.y * line.span) + shift))
+}
+
+// Where it slopes back to the plain, its corners are ridges or valleys of their own.
+test "a lone ridge or valley of any width is one line, down its middle" (landform: Landform) {
+  set_time_limit(120s)
+
+  (width, bearing) = (F64(landform.cells_wide), F64(landform.bearing))
+  lines = lines_of(landform.terrain())
+  expect lines.size == 1 or not landform.is_cut_off
+  for forward in [-0.25, 0.0, 0.25] {
+    crossing = lines.filter(line => places(line).any(((x, y)) => {
+      (samples.ahead(x + 30.0 - width, y + 30.0 - width, bearing) - forward * width).abs()
+        < 0.04 * width
+    }))
+
+    [line] = crossing else panic("expected one line")
+    expect line.kind == landform.kind
+    expect places(line).any(((x, y)) => {
+      (east, south) = (x + 30.0 - width, y + 30.0 - width)
+      offset(east, south, bearing).hypot(samples.ahead(east, south, bearing) - forward * width)
+        < 0.06 * width
+    })
+  }
+}
+
+test "a ridge that's sharp in the north and flat-topped in the south is shown all along, once" {
+  ridge =
+    ground(161, 200, (x, y) => 2000.0 - 4.0 * max((x - 80.0).abs(), min(y - 60.0, 40.0) / 2.0))
+  lines = lines_of(ridge)
+  expect lines.size > 1 and lines.all(line => line.kind == :ridge)
+  for row in [10.0, 40.0, 130.0, 160.0, 190.0] {
+    expect lines.count(line => places(line).any(((_, y)) => (y - row).abs() < 4.0)) == 1
+  }
+}
+
+test "blurring doesn't add a line beside a lopsided ridge, or between two that are close" {
+  lopsided = ground(161, 161, (x, _) => 2000.0 + min(1.5 * (x - 110.0), 8.0 * (110.0 - x)))
+  expect lines_of(lopsided).map(line => line.kind) == [:ridge]
+
+  twins = ground(161, 161, (x, _) => 2000.0 - 5.0 * ((x - 80.0).abs() - 10.0).abs())
+  expect lines_of(twins).map(line => line.kind) == [:ridge, :ridge, :valley]
+}
+
+test "a broad ridge needs flanks of about 8% too" {
+  (profile, (percent_steep, count)) = (each(Profile.all), each((7, 0), (15, 1)))
+  landform = Landform {
+    kind: :ridge,
+    profile,
+    bearing: 0,
+    cells_wide: 120,
+    metres_wide: 2400,
+    percent_steep: 15,
+    is_cut_off: true,
+  }
+
+  terrain = landform.terrain()
+  cell_size = terrain.placement.cell_size * 15.0 / F64(percent_steep)
+  expect lines_of(Grid {
+    ..terrain,
+    placement: grid.Placement { ..terrain.placement, cell_size },
+  }).size == count
+}
+
+// The hill's top may be off the sheet. A hollow is the same hill upside down.
+test "neither the sheet's edge nor a wide gap makes a broad line on a round hill" {
+  set_time_limit(120s)
+
+  (profile, depth) = (each(Profile.sharp, Profile.domed), each(900.0, -450.0))
+  (top_x, top_y) = each((50.0, 40.0), (16.0, 12.0), (-10.0, 85.0), (84.0, 100.0), (0.0, 40.0))
+  (gap_x, gap_y, radius) = each((0.0, 0.0, 0.0), (60.0, 50.0, 12.0), (120.0, -20.0, 70.0))
+  hill = ground(100, 81, (x, y) => {
+    if (x - gap_x).hypot(y - gap_y) < radius { return none }
+    some(2000.0 + depth * profile.height((x - top_x).hypot(y - top_y) / 150.0))
+  })
+
+  expect find(hill, slopes.measure(hill), each(2, 4, 8)).all(line => line.span == 1)
+}
+
+test "the foot and the brow of a slope aren't broad lines" {
+  bearing = each(0.0, 30.0, 45.0)
+  terrace = ground(
+    150,
+    150,
+    (x, y) => 2000.0 + 8.0 * offset(x - 45.0, y - 45.0, bearing).clamp(-25.0, 25.0),
+  )
+  expect lines_of(terrace).is_empty()
+}
 
 test "a straight ridge or valley is one line, whichever way it runs" {
   bearing = F64(each(-89, -60, -45, -22, 0, 10, 23, 45, 68, 90))
@@ -38,7 +132,7 @@ test "a ridge is followed through a narrow gap, but not through a wide one" {
     some(2000.0 - 5.0 * (x - 30.0).abs())
   })
 
-  lines = find(ridge, slopes.measure(ridge), scale)
+  lines = lines_of(ridge, scale)
   expect lines.size == pieces
   expect lines.flat_map(line => line.stations).all(it => it.x == 30)
 }
