@@ -157,26 +157,28 @@ fn BroadGround.fold_at(self, x: Int, y: Int, kind: Kind) -> Fold? {
 pub fn BroadGround.is_elongated(self, x: Int, y: Int, kind: Kind) -> Bool {
   fold = @fold_at(x, y, kind) else return false
   lengthwise = @fold_at(x, y, if kind == :ridge { :valley } else { :ridge }) else return false
-  -lengthwise.sharpness <= fold.sharpness / 2.0 and @has_room(x, y, fold, 0.0)
+  -lengthwise.sharpness <= fold.sharpness / 2.0 and @has_room(x, y, fold, 1.4, 0.0)
 }
 
 // That blur also twists a cone's folds by a few degrees, most of all in a corner, so that some of
-// its grade seems to cross them. A true fold has more of a cross grade than that, on both sides.
+// its grade seems to cross them. A true fold gains more cross grade than that, toward both sides.
 pub fn BroadGround.has_two_flanks(self, x: Int, y: Int, kind: Kind) -> Bool {
   fold = @fold_at(x, y, kind) else return false
   grade = @grade_at(x, y) else return false
-  least = 0.25 * fold.sharpness + 0.15 * grade.cross(fold.across).abs()
-  @has_room(x, y, fold, 1.0) and [fold.across, -fold.across].all(outward => {
+  twist: F32 = if @has_room(x, y, fold, 2.5, 2.5) { 0.0 } else { 0.15 }
+  least = 0.25 * fold.sharpness + twist * grade.cross(fold.across).abs()
+  @has_room(x, y, fold, 1.4, 1.0) and [fold.across, -fold.across].all(outward => {
     (flank_x, flank_y) = cell_at(x, y, outward.scale(0.6 * @half_width()))
-    @cross_grade(flank_x, flank_y, kind, outward) is some(crossing) and crossing >= least
+    there = @cross_grade(flank_x, flank_y, kind, outward) else return false
+    there - kind.sign * grade.dot(outward) >= least
   })
 }
 
-// True if there's ground well ahead of a cell and well behind it, this many half widths to each
-// side.
-fn BroadGround.has_room(self, x: Int, y: Int, fold: Fold, aside: F32) -> Bool {
-  (ahead, sideways) = (fold.across.perpendicular().scale(1.4), fold.across.scale(aside))
-  [ahead + sideways, ahead - sideways, sideways - ahead, -sideways - ahead].all(corner => {
+// True if there's ground at the corners of a box around a fold, this many half widths along it and
+// across it.
+fn BroadGround.has_room(self, x: Int, y: Int, fold: Fold, along: F32, across: F32) -> Bool {
+  (ahead, aside) = (fold.across.perpendicular().scale(along), fold.across.scale(across))
+  [ahead + aside, ahead - aside, aside - ahead, -aside - ahead].all(corner => {
     (far_x, far_y) = cell_at(x, y, corner.scale(@half_width()))
     @grade_at(far_x, far_y) is not none
   })

@@ -29,11 +29,16 @@ pub fn Light.azimuth_at(self, cell: Size) -> Int { @main * steps_per_degree + @t
 // A line shows well enough once the light is this many degrees off it.
 const revealing_angle: F32 = 50.0
 
-// How hard the main direction pulls, where a typical line pulls with a weight of about 3.
-const main_weight: F32 = 0.1
+// How hard the broader light pulls, where a typical line pulls with a weight of about 3. It has to
+// give way even on the flanks of a gentle valley. Beyond all lines, it's the main light.
+const broader_weight: F32 = 0.03
 
-// Each line asks for a turn, and a cell gets the average of the requests around it. Those nearby
-// count most, so that a ridge gets its own turn, and a wider blur carries that down its flanks.
+// How much a broad line's request counts on each cell of its flanks, from its middle to its feet.
+const middle_share: F32 = 5.0
+const foot_share: F32 = 0.5
+
+// The broadest lines turn the light first. Narrower ones then take over where they're close, and
+// leave the broader light as it is elsewhere.
 pub fn Light.new(
   shape: Shape,
   lines: [Line],
@@ -43,30 +48,88 @@ pub fn Light.new(
 ) -> Light {
   claim result.main == main and result.max_turn == max_turn and result.turns.size == shape.size()
 
-  var weights = List.filled(shape.size(), F32(0.0)), pulls = List.filled(shape.size(), F32(0.0))
-  for line in lines {
-    if line.span > 1 { continue }
-    side = line_side(line, main, max_turn)
-    for station in line.stations {
-      angle = angle_to_light(station, main)
-      weight = request_weight(line, station, angle)
-      cell = shape.cell(station.x, station.y)
-      weights[cell] += weight
-      pulls[cell] += weight * wanted_turn(angle, side, max_turn)
-    }
+  var span = lines.map(line => line.span).max() else 1
+  beyond = shape.coarser(2 * span)
+  var asked = Turns { shape: beyond, degrees: List.filled(beyond.size(), F32(0.0)) }
+  while span >= 1 {
+    asked = asked.refined(shape.coarser(span), lines, span, scale, main, max_turn)
+    span /= 2
   }
-
-  weights = spread(shape, weights, scale)
-  pulls = spread(shape, pulls, scale)
 
   // An average of allowed turns is allowed too, so the clamp only takes up rounding.
   limit = max_turn * steps_per_degree
   turns = parallel.filled_by(shape.size(), cell => {
-    degrees = pulls[cell] / (weights[cell] + main_weight)
-    i16((degrees * F32(steps_per_degree)).round().to_int_clamped(-limit, limit))
+    i16((asked.degrees[cell] * F32(steps_per_degree)).round().to_int_clamped(-limit, limit))
   })
 
   Light { main, max_turn, turns }
+}
+
+// The clockwise turn of each cell, on one of the grounds that lines were found on.
+type Turns { shape: Shape, degrees: List<F32> }
+
+// Returns the turns on the ground that's twice as fine. Each of its lines asks for a turn, and a
+// cell gets the average of the requests around it.
+fn Turns.refined(
+  self,
+  shape: Shape,
+  lines: [Line],
+  span: Int,
+  scale: Scale,
+  main: Azimuth,
+  max_turn: MaxTurn,
+) -> Turns {
+  var weights = List.filled(shape.size(), F32(0.0)), pulls = List.filled(shape.size(), F32(0.0))
+  for line in lines {
+    if line.span != span { continue }
+    side = line_side(line, self, main, max_turn)
+    for station in line.stations {
+      angle = angle_to_light(station, main)
+      weight = request_weight(line, station, angle)
+      turn = wanted_turn(angle, side, max_turn, @under(station.x, station.y))
+      each_cell_asked(shape, line, station, (cell, share) => {
+        weights[cell] += share * weight
+        pulls[cell] += share * weight * turn
+      })
+    }
+  }
+
+  weights = spread(shape, weights, span, scale)
+  pulls = spread(shape, pulls, span, scale)
+  degrees = parallel.filled_by(shape.size(), cell => {
+    broader = @under(shape.x(cell), shape.y(cell))
+    (pulls[cell] + broader_weight * broader) / (weights[cell] + broader_weight)
+  })
+
+  Turns { shape, degrees }
+}
+
+// Returns the turn at a cell of the ground that's twice as fine, from the four nearest of these.
+fn Turns.under(self, x: Int, y: Int) -> F32 {
+  (near_x, near_y) = (x / 2, y / 2)
+  far_x = (near_x + 2 * (x % 2) - 1).clamp(0, @shape.columns - 1)
+  far_y = (near_y + 2 * (y % 2) - 1).clamp(0, @shape.rows - 1)
+  near = shading.mix(@at(near_x, near_y), @at(far_x, near_y), 0.25)
+  shading.mix(near, shading.mix(@at(near_x, far_y), @at(far_x, far_y), 0.25), 0.25)
+}
+
+fn Turns.at(self, x: Int, y: Int) -> F32 { @degrees[@shape.cell(x, y)] }
+
+// A narrow line asks at its own cell, and a broad one down its flanks. A short one doesn't ask far
+// out, where the slope belongs to the larger landform that it's a corner of.
+fn each_cell_asked(shape: Shape, line: Line, station: Station, ask: fn(Size, F32)) {
+  if line.span == 1 { return ask(shape.cell(station.x, station.y), 1.0) }
+
+  farthest = line.stations.size * 2 / 3
+  (behind, ahead) = (min(Int(station.feet.0), farthest), min(Int(station.feet.1), farthest))
+  for distance in -behind..=ahead {
+    (x, y) = folds.cell_at(station.x, station.y, station.fold.across.scale(F32(distance)))
+    foot = if distance < 0 { behind } else { ahead }
+    way_down = F32(distance.abs()) / F32(foot + 1)
+    if shape.has(x, y) {
+      ask(shape.cell(x, y), shading.mix(middle_share, foot_share, way_down))
+    }
+  }
 }
 
 table Side         | sign: F32 {
@@ -80,28 +143,31 @@ fn angle_to_light(station: Station, main: Azimuth) -> F32 {
 }
 
 // A line takes one side for its whole length, or its lit flank would swap at each wiggle. A close
-// call goes counterclockwise, so that parallel ridges and the valleys between them agree.
-fn line_side(line: Line, main: Azimuth, max_turn: MaxTurn) -> Side {
+// call goes counterclockwise, so that parallel ridges and the valleys between them agree. A still
+// closer one goes with the broader light, or a ridge's crest and its flanks could take two sides.
+fn line_side(line: Line, broader: Turns, main: Azimuth, max_turn: MaxTurn) -> Side {
   lean = line.stations.sum(station => {
     angle = angle_to_light(station, main)
-    max(revealing_angle - angle.abs(), 0.0) * (angle + F32(max_turn) / 4.0)
+    bias = F32(max_turn) / 4.0 - 0.15 * broader.under(station.x, station.y)
+    max(revealing_angle - angle.abs(), 0.0) * (angle + bias)
   })
 
   if lean >= 0.0 { :counterclockwise } else { :clockwise }
 }
 
 // Returns the clockwise turn, in degrees, that best reveals a stretch at this angle to the light.
-fn wanted_turn(angle: F32, line_side: Side, max_turn: MaxTurn) -> F32 {
-  if angle.abs() >= revealing_angle { return 0.0 }
-
+// If the broader turn reveals it from the same side, it asks for that, and so doesn't undo it.
+fn wanted_turn(angle: F32, line_side: Side, max_turn: MaxTurn, broader: F32) -> F32 {
   // Where the line swings well over to its own side, a turn that way would only hide it more.
   has_swung_over = line_side.sign * angle > 0.4 * F32(max_turn)
   sign = if has_swung_over { -line_side.sign } else { line_side.sign }
-  sign * min(revealing_angle + sign * angle, F32(max_turn))
+  least = min(revealing_angle + sign * angle, F32(max_turn))
+  most = 180.0 - revealing_angle + sign * angle
+  sign * (sign * broader).clamp(least, most)
 }
 
-// A line that already shows asks for no turn. The nearer it is to a right angle with the light, the
-// less a neighbor's turn could hide it, and the less it insists.
+// A line that already shows asks for no more turn. The nearer it is to a right angle with the
+// light, the less a neighbor's turn could hide it, and the less it insists.
 fn request_weight(line: Line, station: Station, angle: F32) -> F32 {
   importance: F32 = match line.kind {
     :ridge => 1.0
@@ -112,7 +178,11 @@ fn request_weight(line: Line, station: Station, angle: F32) -> F32 {
   importance * concern * station.fold.sharpness.sqrt()
 }
 
-fn spread(shape: Shape, values: [F32], scale: Scale) -> List<F32> {
+// Requests nearby count most, so that a narrow ridge gets its own turn, and a wider blur carries
+// that down its flanks. A broad one's are on its flanks already, and only have to fade out.
+fn spread(shape: Shape, values: [F32], span: Int, scale: Scale) -> List<F32> {
+  if span > 1 { return blur.blurred(shape, values, scale) }
+
   near = spread_by(shape, values, scale.ceil_div(2))
   far = spread_by(shape, values, 2 * scale)
   parallel.filled_by(values.size, cell => 4.0 * near[cell] + far[cell])

@@ -1,5 +1,5 @@
 import ./grid { Grid }
-import ./samples { ground, mountains, offset, roof }
+import ./samples { Profile, ground, mountains, offset, roof }
 import ./slopes
 
 fn light_on(terrain: Grid, main: Azimuth, max_turn: MaxTurn) -> Light {
@@ -9,9 +9,84 @@ fn light_on(terrain: Grid, main: Azimuth, max_turn: MaxTurn) -> Light {
 fn degrees_turned(light: Light, x: Int, y: Int) -> F64 { F64(light.turns[y * 61 + x]) / 100.0 }
 
 test "the light turns nearly as far as it may at a ridge that runs toward it, and not far away" {
-  light = light_on(roof(0.0, 0.5), each(0, 180, 360), 30)
+  ridge = ground(61, 61, (x, _) => 2000.0 + max(40.0 - 5.0 * (x - 30.0).abs(), 0.0))
+  light = light_on(ridge, each(0, 180, 360), 30)
   expect -30.0 <= degrees_turned(light, 30, 30) < -28.0
   expect degrees_turned(light, 0, 30) == 0.0 and degrees_turned(light, 60, 30) == 0.0
+}
+
+test "a broad ridge's turn goes on to its feet, and has ended a width beyond them" {
+  (profile, metres) = (each(Profile.all), each(80.0, -80.0, 500.0))
+  ridge = ground(401, 100, (x, _) => 2000.0 + metres * profile.height(x / 50.0 - 4.0))
+  for x, turn in light_on(ridge, 0, 30).turns[50 * 401..51 * 401] {
+    if (x - 200).abs() <= 45 { expect turn < -1500 }
+    if (x - 200).abs() >= 150 { expect turn == 0 }
+  }
+}
+
+// Near 9 degrees counterclockwise, either side would do.
+test "a ridge takes one side from its crest down its flanks, even if that's a close call" {
+  (main, aside) = (each(0, 20, 315), F64(each(-24..=-12)) / 2.0)
+  bearing = F64(main) + aside
+  ridge = ground(121, 121, (x, y) => 2000.0 - 4.0 * offset(x - 30.0, y - 30.0, bearing).abs())
+  turns = light_on(ridge, main, 35).turns
+  for cell, turn in turns {
+    if F64(cell % 121 - 60).hypot(F64(cell / 121 - 60)) <= 40.0 {
+      expect Int(turn) * Int(turns[60 * 121 + 60]).sign() > 2500
+    }
+  }
+}
+
+// Returns a rounded ridge that runs north, 2.4 km wide and 300 m high, with more on top of it.
+fn broad_ridge(more_metres: fn(F64, F64) -> F64) -> Grid {
+  ground(
+    241,
+    241,
+    (x, y) => 2000.0 + 300.0 * Profile.rounded.height(x / 120.0 - 1.0) + more_metres(x, y),
+  )
+}
+
+test "a narrow ridge gets its way close by, a broad one elsewhere, and the change is smooth" {
+  (bearing, wanted) = each((-35.0, 1500), (-20.0, 3000))
+  turns = light_on(
+    broad_ridge((x, y) => {
+      length = Profile.flat_topped.height(samples.ahead(x - 150.0, y - 90.0, bearing) / 40.0)
+      80.0 * Profile.sharp.height(offset(x - 150.0, y - 90.0, bearing) / 8.0) * length
+    }),
+    0,
+    35,
+  ).turns
+
+  expect (turns[120 * 241 + 180] - wanted).abs() < 500
+  for cell, turn in turns {
+    (x, y) = (cell % 241, cell / 241)
+    if 40 <= x <= 200 and F64(x - 180).hypot(F64(y - 120)) > 65.0 { expect turn < -2500 }
+    if x > 0 { expect (turn - turns[cell - 1]).abs() < 1000 }
+    if y > 0 { expect (turn - turns[cell - 241]).abs() < 1000 }
+  }
+}
+
+test "ribs that the broad ridge's light shows anyway don't undo its turn" {
+  ribbed = broad_ridge((_, y) => 15.0 * (y / 4.0).sin())
+  turns = light_on(ribbed, 0, 35).turns
+  for y in 20..220 {
+    expect turns[y * 241 + 60] < -2500 and turns[y * 241 + 180] < -2500
+  }
+}
+
+test "a broad ridge turns the light halfway down its flanks, though it's rough, climbs or has gaps" {
+  (roughness, climb, hole) =
+    each((4.0, 0.0, 0.0), (0.0, 4.0, 0.0), (0.0, -4.0, 0.0), (1.0, 0.0, 25.0))
+  var terrain = broad_ridge((x, y) => roughness * samples.bumps(x, y) + climb * y)
+  for cell, edit height in terrain.heights {
+    is_in_hole = F64(cell % 241 - 120).hypot(F64(cell / 241 - 120)) < hole
+    if is_in_hole or (hole > 0.0 and cell * cell % 101 < 5) { height = none }
+  }
+
+  turns = light_on(terrain, 0, 35).turns
+  for y in 0..241 {
+    expect turns[y * 241 + 60] < -2000 and turns[y * 241 + 180] < -2000
+  }
 }
 
 test "the light is left alone at a ridge that already shows, or if no turn is allowed" {
@@ -46,9 +121,22 @@ test "no request hides its own line more, or asks for more than is allowed" (
   side: Side,
   max_turn: MaxTurn,
 ) {
-  turn = wanted_turn(F32(angle), side, max_turn)
+  turn = wanted_turn(F32(angle), side, max_turn, 0.0)
   expect turn.abs() <= F32(max_turn)
   expect F32(angle).abs() <= (F32(angle) - turn).abs() <= 90.0
+}
+
+test "a request stays within the limit, and shows its line as well, whatever the broader turn" (
+  angle: Angle,
+  side: Side,
+  max_turn: MaxTurn,
+  broader: Angle,
+) {
+  turn = wanted_turn(F32(angle), side, max_turn, F32(broader.clamp(-max_turn, max_turn)))
+  alone = wanted_turn(F32(angle), side, max_turn, 0.0)
+  expect turn.abs() <= F32(max_turn)
+  expect min((F32(angle) - alone).abs(), 50.0) <= (F32(angle) - turn).abs() <= 130.0
+  expect (F32(angle) - turn) * (F32(angle) - alone) >= 0.0
 }
 
 // Some stretches stay hidden, where two ridges that want opposite turns meet.

@@ -57,17 +57,39 @@ test "each pixel of a mountain range is shaded by its own cell's light" {
   }
 }
 
-test "a landform has the same ridges, light and shading at any cell size" {
-  terrain = mountains(4)
+test "a landform has the same ridges, light and shading at any cell size, if it's within 4 km" {
+  terrain = resized(mountains(4), 2.5)
   covers = List.filled(terrain.heights.size, Cover.bare)
 
   // Multiplying by eight rounds nothing, so the lines have to be the very same.
-  (small, large) = (draw(terrain, covers, plain), draw(resized(terrain, 80.0), covers, plain))
+  (small, large) = (draw(terrain, covers, plain), draw(resized(terrain, 20.0), covers, plain))
   expect small.lines.size > 10 and large.lines == small.lines
   expect large.light.turns == small.light.turns
   for cell, pixel in large.picture.pixels {
     expect model.is_alike(pixel, small.picture.pixels[cell])
   }
+}
+
+test "narrow ridges are the same on a coarse grid, where the broadest are over 4 km wide" {
+  [small, large] = [10.0, 80.0].map(cell_size => {
+    drawn = draw(resized(mountains(4), cell_size), List.filled(22_500, Cover.bare), plain)
+    drawn.lines.filter(line => line.span == 1)
+  }) else panic("a map keeps its size")
+
+  expect small.size > 10 and large == small
+}
+
+test "smoothing goes by the narrow lines alone" {
+  terrain = mountains(each(0, 1))
+  (covers, measured) = (List.filled(22_500, Cover.bare), slopes.measure(terrain))
+  lines = skeleton.find(terrain, measured, 2)
+  narrow = lines.filter(line => line.span == 1)
+  expect lines.size > narrow.size
+
+  firmness =
+    crispness.firmness(terrain, covers, crispness.nearness_to_lines(terrain, narrow, 2), 50)
+  expect draw(terrain, covers, Settings { ..plain, scale: 2 }).slopes
+    == smoothing.smoothed(terrain.shape, measured, firmness, 2)
 }
 
 // This needs no formula: two hillsides can only match if the light comes from between them.
@@ -203,17 +225,17 @@ test "narrow ribs count as ridges at a small scale, and as bumps at a large one"
   expect (drawn.light.turns[ribs.shape.cell(25, 30)] < -2500) == is_turned
 }
 
-test "a broad ridge with a rounded or a flat top only shows at a larger scale" {
+test "a broad ridge with a rounded or a flat top shows at a small scale and a large one" {
   is_rounded = each(true, false)
   ridge = ground(161, 61, (x, _) => {
     across = (x - 80.0).abs()
     2000.0 + if is_rounded { 100.0 * (across / 32.0).cos() } else { -6.0 * max(across - 10.0, 0.0) }
   })
 
-  (scale, is_shown) = each((4, false), (10, true))
+  scale = each(1, 4, 10)
   pixels = draw_bare(ridge, Settings { ..plain, azimuth: 0, scale }).pixels
   (west, east) = (pixels[ridge.shape.cell(60, 30)], pixels[ridge.shape.cell(100, 30)])
-  expect if is_shown { brightness(west) > brightness(east) + 40 } else { west == east }
+  expect brightness(west) > brightness(east) + 40
 }
 
 // With less than this, the contrast of a gentle ridge is lost in the rounding of its colors.

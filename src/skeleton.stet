@@ -2,13 +2,14 @@
 // ridges and valleys.
 import parallel
 import shading { Vec2, vec2 }
-import ./flanks
+import ./flanks { Flanks }
 import ./folds { BroadGround, Fold, Kind, Scale }
 import ./grid { Grid, Shape, Side }
 import ./slopes { Slope }
 
-// One cell of a line.
-pub data Station { x: Int, y: Int, fold: Fold }
+// One cell of a line. On a broad line, `feet` says how many cells away its flanks end, against
+// `fold.across` and along it.
+pub data Station { x: Int, y: Int, fold: Fold, feet: (i32, i32) = (0, 0) }
 
 // The stations are in order along the line. They're cells of the ground that it was found on, which
 // are `span` of the grid's cells across. A line is narrow if that's 1, and otherwise broad.
@@ -56,7 +57,7 @@ fn broad_lines(ground: BroadGround, finer: BroadGround, kind: Kind) -> List<Line
   centers = ground.center_lines(kind, faint_sharpness)
   unused = parallel.filled_by(centers.size, cell => {
     fold = try centers[cell]
-    grade = flanks.grade(finer, ground.shape.x(cell), ground.shape.y(cell), kind, fold.across)
+    grade = Flanks(finer, ground.shape.x(cell), ground.shape.y(cell), kind, fold.across).grade()
 
     // A line that started where the ground barely bends enough would keep breaking off.
     sharpness = min(grade, 2.25 * fold.sharpness)
@@ -68,7 +69,16 @@ fn broad_lines(ground: BroadGround, finer: BroadGround, kind: Kind) -> List<Line
     .filter(stations => stations.any(it => {
       ground.is_elongated(it.x, it.y, kind) and ground.has_two_flanks(it.x, it.y, kind)
     }))
-    .map(stations => Line { kind, span: ground.span, stations })
+    .map(stations => Line {
+      kind,
+      span: ground.span,
+      stations: stations.map(it => it.with_flanks(finer, kind)),
+    })
+}
+
+fn Station.with_flanks(self, finer: BroadGround, kind: Kind) -> Station {
+  flanks = Flanks(finer, @x, @y, kind, @fold.across)
+  Station { ..self, fold: Fold { ..@fold, across: flanks.across() }, feet: flanks.feet() }
 }
 
 // A ridge is found at every scale that suits it. This keeps only those stretches of a broad line
