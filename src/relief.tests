@@ -218,6 +218,12 @@ test "a spur shows all along its length, however it climbs and whatever gaps it 
   expect shown.size >= 25 and shown.all(contrast => contrast >= 40)
 }
 
+test "the sheet's edge gives a round hill no ridges to turn the light" {
+  hill = ground(61, 61, (x, y) => 2000.0 - 0.15 * (x - 30.0).hypot(y - 30.0).powi(2))
+  drawn = draw(hill, List.filled(3721, Cover.bare), plain)
+  expect drawn.lines.size == 0 and drawn.light.turns.all(turn => turn == 0)
+}
+
 test "narrow ribs count as ridges at a small scale, and as bumps at a large one" {
   ribs = ground(61, 61, (x, _) => 2000.0 + 6.0 * (x / 2.0).cos())
   (scale, is_turned) = each((2, true), (4, false), (10, false))
