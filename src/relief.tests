@@ -224,6 +224,21 @@ test "the sheet's edge gives a round hill no ridges to turn the light" {
   expect drawn.lines.size == 0 and drawn.light.turns.all(turn => turn == 0)
 }
 
+test "a dome or a bowl has no ridge or valley, wherever the sheet or a wide gap cuts it" {
+  set_time_limit(120s)
+
+  (bend, scale) = (each(0.15, -0.08), each(2, 4, 8))
+  (top_x, top_y) = each((40.0, 30.0), (2.0, 44.0), (60.0, 20.0), (-10.0, 70.0))
+  (gap_x, gap_y, radius) = each((0.0, 0.0, 0.0), (40.0, 55.0, 12.0), (100.0, -20.0, 55.0))
+  hill = ground(81, 61, (x, y) => {
+    if (x - gap_x).hypot(y - gap_y) < radius { return none }
+    some(5000.0 - bend * (x - top_x).hypot(y - top_y).powi(2))
+  })
+
+  drawn = draw(hill, List.filled(4941, Cover.bare), Settings { ..plain, scale })
+  expect drawn.lines.size == 0 and drawn.light.turns.all(turn => turn == 0)
+}
+
 test "narrow ribs count as ridges at a small scale, and as bumps at a large one" {
   ribs = ground(61, 61, (x, _) => 2000.0 + 6.0 * (x / 2.0).cos())
   (scale, is_turned) = each((2, true), (4, false), (10, false))
