@@ -152,9 +152,14 @@ fn BroadGround.fold_at(self, x: Int, y: Int, kind: Kind) -> Fold? {
   Fold { across: shading.direction(twist.y.atan2(twist.x) / 2.0), sharpness: bend * @half_width() }
 }
 
+// True if there's a fold here that neither the grid's edge nor a wide gap can account for.
+pub fn BroadGround.is_beyond_doubt(self, x: Int, y: Int, kind: Kind) -> Bool {
+  @is_elongated(x, y, kind) and @has_two_flanks(x, y, kind)
+}
+
 // The blur is one-sided near the grid's edge or a wide gap, which makes a round hill seem to have
 // ridges that run out to there. A true fold goes on ahead and behind, and bends far less that way.
-pub fn BroadGround.is_elongated(self, x: Int, y: Int, kind: Kind) -> Bool {
+fn BroadGround.is_elongated(self, x: Int, y: Int, kind: Kind) -> Bool {
   fold = @fold_at(x, y, kind) else return false
   lengthwise = @fold_at(x, y, if kind == :ridge { :valley } else { :ridge }) else return false
   -lengthwise.sharpness <= fold.sharpness / 2.0 and @has_room(x, y, fold, 1.4, 0.0)
@@ -162,12 +167,16 @@ pub fn BroadGround.is_elongated(self, x: Int, y: Int, kind: Kind) -> Bool {
 
 // That blur also twists a cone's folds by a few degrees, most of all in a corner, so that some of
 // its grade seems to cross them. A true fold gains more cross grade than that, toward both sides.
-pub fn BroadGround.has_two_flanks(self, x: Int, y: Int, kind: Kind) -> Bool {
+fn BroadGround.has_two_flanks(self, x: Int, y: Int, kind: Kind) -> Bool {
   fold = @fold_at(x, y, kind) else return false
   grade = @grade_at(x, y) else return false
-  twist: F32 = if @has_room(x, y, fold, 2.5, 2.5) { 0.0 } else { 0.15 }
+
+  // On coarse ground, much of the sheet is near an edge, and a fold there has more to show.
+  is_near_edge = @span > 1 and not @has_room(x, y, fold, 2.5, 2.5)
+  if is_near_edge and not @has_room(x, y, fold, 1.4, 1.0) { return false }
+  twist: F32 = if is_near_edge { 0.15 } else { 0.0 }
   least = 0.25 * fold.sharpness + twist * grade.cross(fold.across).abs()
-  @has_room(x, y, fold, 1.4, 1.0) and [fold.across, -fold.across].all(outward => {
+  [fold.across, -fold.across].all(outward => {
     (flank_x, flank_y) = cell_at(x, y, outward.scale(0.6 * @half_width()))
     there = @cross_grade(flank_x, flank_y, kind, outward) else return false
     there - kind.sign * grade.dot(outward) >= least

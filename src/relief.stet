@@ -115,10 +115,14 @@ pub fn draw(terrain: Grid, covers: [Cover], settings: Settings) -> Relief {
   }
 
   measured = slopes.measure(terrain)
-  lines = skeleton.find(terrain, measured, settings.scale)
+  var lines = skeleton.find(terrain, measured, settings.scale)
   nearness = crispness.nearness_to_lines(terrain, lines, settings.scale)
   firmness = crispness.firmness(terrain, covers, nearness, settings.cliff_angle)
   smooth = smoothing.smoothed(terrain.shape, measured, firmness, settings.reach)
+
+  // It does no harm to keep a doubtful line's crest crisp, but it mustn't turn the light or be
+  // drawn.
+  lines.retain(line => not line.is_doubtful)
   light = Light(terrain.shape, lines, settings.scale, settings.azimuth, settings.max_turn)
   pixels = parallel.filled_by(terrain.heights.size, cell => {
     height = terrain.heights[cell] else return missing_mark

@@ -239,6 +239,24 @@ test "a dome or a bowl has no ridge or valley, wherever the sheet or a wide gap 
   expect drawn.lines.size == 0 and drawn.light.turns.all(turn => turn == 0)
 }
 
+test "a steep hill whose top is off the sheet has no ridge along the edge" {
+  hill = ground(
+    150,
+    150,
+    (x, y) => 2000.0 + 900.0 * samples.Profile.rounded.height((x - 80.0).hypot(y - 153.0) / 117.0),
+  )
+  expect draw(hill, List.filled(22_500, Cover.bare), plain).lines.size == 0
+}
+
+test "a real ridge shows though it runs close beside the sheet's edge" {
+  crest = each(6.0, 12.0)
+  ridge = ground(61, 61, (x, _) => 2000.0 - 5.0 * (x - crest).abs())
+  expect draw(ridge, List.filled(3721, Cover.bare), Settings { ..plain, azimuth: 0 }).light.turns[30
+        * 61
+      + 9]
+    < -3000
+}
+
 test "narrow ribs count as ridges at a small scale, and as bumps at a large one" {
   ribs = ground(61, 61, (x, _) => 2000.0 + 6.0 * (x / 2.0).cos())
   (scale, is_turned) = each((2, true), (4, false), (10, false))

@@ -13,7 +13,8 @@ pub data Station { x: Int, y: Int, fold: Fold, feet: (i32, i32) = (0, 0) }
 
 // The stations are in order along the line. They're cells of the ground that it was found on, which
 // are `span` of the grid's cells across. A line is narrow if that's 1, and otherwise broad.
-pub data Line { kind: Kind, span: Side, stations: List<Station> }
+// It's doubtful if it may only be an effect of the grid's edge or a gap.
+pub data Line { kind: Kind, span: Side, stations: List<Station>, is_doubtful: Bool = false }
 
 // A line has to be this sharp somewhere, and is then followed while it's at least faint.
 const clear_sharpness: F32 = 0.08
@@ -49,8 +50,10 @@ pub fn find(terrain: Grid, measured: [Slope?], scale: Scale) -> List<Line> {
 
 fn narrow_lines(ground: BroadGround, kind: Kind) -> List<Line> {
   var tracer = Tracer { shape: ground.shape, unused: ground.center_lines(kind, faint_sharpness) }
-  tracer.trace_all(min_length * (ground.scale + 1))
-    .map(stations => Line { kind, span: 1, stations })
+  tracer.trace_all(min_length * (ground.scale + 1)).map(stations => {
+    is_doubtful = not stations.any(it => ground.is_beyond_doubt(it.x, it.y, kind))
+    Line { kind, span: 1, stations, is_doubtful }
+  })
 }
 
 fn broad_lines(ground: BroadGround, finer: BroadGround, kind: Kind) -> List<Line> {
@@ -66,9 +69,7 @@ fn broad_lines(ground: BroadGround, finer: BroadGround, kind: Kind) -> List<Line
 
   var tracer = Tracer { shape: ground.shape, unused }
   tracer.trace_all(min_broad_length * (ground.scale + 1))
-    .filter(stations => stations.any(it => {
-      ground.is_elongated(it.x, it.y, kind) and ground.has_two_flanks(it.x, it.y, kind)
-    }))
+    .filter(stations => stations.any(it => ground.is_beyond_doubt(it.x, it.y, kind)))
     .map(stations => Line {
       kind,
       span: ground.span,
