@@ -1,5 +1,4 @@
 // Blurs a layer of numbers, in a time that doesn't depend on how far it reaches.
-import parallel
 import ./grid { Shape }
 
 // Three box blurs along each axis come close to a Gaussian whose deviation is `radius` + 1/2, and
@@ -14,8 +13,17 @@ pub fn blurred(shape: Shape, take values: List<F32>, radius: Size) -> List<F32> 
   transposed(by_column, Shape { columns: shape.rows, rows: shape.columns })
 }
 
+// Takes 16 columns at a time, which fill a line of the processor's cache.
 fn transposed(values: [F32], shape: Shape) -> List<F32> {
-  parallel.filled_by(values.size, at => values[shape.cell(at / shape.rows, at % shape.rows)])
+  var by_column = List.filled(values.size, F32(0.0))
+  by_column.parallel_chunks(16 * shape.rows, (start, edit band) => {
+    (left, width) = (start / shape.rows, band.size / shape.rows)
+    for y in 0..shape.rows {
+      for x in 0..width { band[x * shape.rows + y] = values[shape.cell(left + x, y)] }
+    }
+  })
+
+  by_column
 }
 
 fn blur_rows(edit values: [F32], length: Size, radius: Size) {

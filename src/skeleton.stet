@@ -68,13 +68,12 @@ fn broad_lines(ground: BroadGround, finer: BroadGround, kind: Kind) -> List<Line
   })
 
   var tracer = Tracer { shape: ground.shape, unused }
-  tracer.trace_all(min_broad_length * (ground.scale + 1))
+  traced = tracer.trace_all(min_broad_length * (ground.scale + 1))
     .filter(stations => stations.any(it => ground.is_beyond_doubt(it.x, it.y, kind)))
-    .map(stations => Line {
-      kind,
-      span: ground.span,
-      stations: stations.map(it => it.with_flanks(finer, kind)),
-    })
+
+  parallel.map(traced, stations => {
+    Line { kind, span: ground.span, stations: stations.map(it => it.with_flanks(finer, kind)) }
+  })
 }
 
 fn Station.with_flanks(self, finer: BroadGround, kind: Kind) -> Station {
