@@ -59,7 +59,7 @@ fn walk(finer: BroadGround, x: Int, y: Int, kind: Kind, outward: Vec2) -> Flank 
       flank = Flank { length: distance, steepest: here, fall }
     } else if here >= max(flank.steepest / 2.0, min_grade) {
       flank.length = distance
-    } else if distance > long_flank * finer.scale {
+    } else if flank.length > 0 and distance > long_flank * finer.scale {
       break
     }
   }

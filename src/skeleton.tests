@@ -33,6 +33,20 @@ test "a lone ridge or valley of any width is one line, down its middle" (landfor
   }
 }
 
+test "a flat floor that's barely narrow enough for one scale doesn't break its line into pieces" {
+  valley = Landform {
+    kind: :valley,
+    profile: :flat_topped,
+    bearing: each(1, 4),
+    cells_wide: each(124, 126),
+    metres_wide: 40,
+    percent_steep: 15,
+    is_cut_off: true,
+  }
+
+  expect lines_of(valley.terrain()).size == 1
+}
+
 test "a ridge that's sharp in the north and flat-topped in the south is shown all along, once" {
   ridge =
     ground(161, 200, (x, y) => 2000.0 - 4.0 * max((x - 80.0).abs(), min(y - 60.0, 40.0) / 2.0))
