@@ -29,6 +29,9 @@ pub fn Light.azimuth_at(self, cell: Size) -> Int { @main * steps_per_degree + @t
 // A line shows well enough once the light is this many degrees off it.
 const revealing_angle: F32 = 50.0
 
+// About how many degrees a line's direction can be off by, as it is near its ends.
+const bearing_error: F32 = 2.5
+
 // How hard the broader light pulls, where a typical line pulls with a weight of about 3. It has to
 // give way even on the flanks of a gentle valley. Beyond all lines, it's the main light.
 const broader_weight: F32 = 0.03
@@ -148,8 +151,11 @@ fn angle_to_light(station: Station, main: Azimuth) -> F32 {
 fn line_side(line: Line, broader: Turns, main: Azimuth, max_turn: MaxTurn) -> Side {
   lean = line.stations.sum(station => {
     angle = angle_to_light(station, main)
-    bias = F32(max_turn) / 4.0 - 0.15 * broader.under(station.x, station.y)
-    max(revealing_angle - angle.abs(), 0.0) * (angle + bias)
+    bias = max(F32(max_turn) / 4.0, bearing_error) - 0.15 * broader.under(station.x, station.y)
+
+    // Each station's say is limited, or an end that veers off could outvote the whole line.
+    say = angle.clamp(-F32(max_turn) / 2.0, F32(max_turn) / 2.0)
+    max(revealing_angle - angle.abs(), 0.0) * (say + bias)
   })
 
   if lean >= 0.0 { :counterclockwise } else { :clockwise }

@@ -286,15 +286,40 @@ test "halfway down any lone ridge or valley, there's half the contrast that the 
 ) {
   set_time_limit(120s)
 
+  expect_half_the_contrast(landform, max_turn)
+}
+
+test "an end that veers off into a corner doesn't change a ridge's side, even at a small limit" {
+  (kind, profile, bearing, cells_wide, percent_steep, max_turn) = each(
+    (folds.Kind.valley, samples.Profile.rounded, 5, 44, 15, 5),
+    (folds.Kind.valley, samples.Profile.flat_topped, 66, 58, 44, 5),
+    (folds.Kind.ridge, samples.Profile.domed, 3, 70, 15, 10),
+  )
+
+  landform = Landform {
+    kind,
+    profile,
+    bearing,
+    cells_wide,
+    metres_wide: 2000,
+    percent_steep,
+    is_cut_off: false,
+  }
+
+  expect_half_the_contrast(landform, max_turn)
+}
+
+fn expect_half_the_contrast(landform: Landform, max_turn: MaxTurn) {
   terrain = landform.terrain()
   settings = Settings { ..plain, azimuth: landform.bearing, max_turn }
   turned = draw_bare(terrain, settings).pixels
   edge = Settings { ..settings, azimuth: (landform.bearing - max_turn).floor_mod(360), max_turn: 0 }
   from_edge = draw_bare(terrain, edge).pixels
 
-  // Halfway is from 0.5 to 0.71 of the way out, as the profile and the way of measuring have it.
-  for out in [0.5, 0.625, 0.71] {
-    for forward in [-0.75, 0.0, 0.75] {
+  // Where it slopes back to the plain, its corners are narrower ridges, which get their own way.
+  end = if landform.is_cut_off { 0.75 } else { 0.25 }
+  for out in [0.5, landform.profile.halfway_down()] {
+    for forward in [-end, 0.0, end] {
       (left, right) = (landform.cell_at(-out, forward), landform.cell_at(out, forward))
       contrast = brightness(turned[left]) - brightness(turned[right])
       allowed = brightness(from_edge[left]) - brightness(from_edge[right])

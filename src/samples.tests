@@ -68,6 +68,15 @@ pub fn Profile.height(self, out: F64) -> F64 {
   }
 }
 
+// Returns how far out it has lost half of its height.
+pub fn Profile.halfway_down(self) -> F64 {
+  match self {
+    :sharp | :rounded => 0.5
+    :domed => 0.71
+    :flat_topped => 0.625
+  }
+}
+
 // Returns the grade of its steepest ground, if its height is half its width.
 fn Profile.steepest(self) -> F64 {
   match self {
