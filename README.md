@@ -1,8 +1,11 @@
 # Relief for Trail Maps
 
-Shades mountain terrain as a background for a hiking map. It finds the main ridges and valleys,
-smooths away minor bumps, turns the light locally so that ridges running toward it still show, and
-softens the contrast in the lowlands. Cliffs, glaciers and main crests stay crisp.
+Shades mountain terrain as a background for a hiking map. It finds the main ridges and valleys, up
+to 4 km wide, smooths away minor bumps, turns the light locally so that ridges running toward it
+still show, and softens the contrast in the lowlands. Cliffs, glaciers and main crests stay crisp.
+
+A broad ridge turns the light all the way down its flanks. Close to a narrower one, that one gets
+its way, and the light changes smoothly between them.
 
 ## Running it
 
@@ -14,7 +17,7 @@ That shades some made-up mountains, and saves two pictures:
 - **relief.ppm** is the tinted relief. It has one pixel for each cell, so it lies on the map exactly
   where the grid does. Missing heights are magenta.
 - **light.svg** shows where the light was turned and how far, with the ridges and valleys that were
-  found.
+  found, narrow and broad, each once.
 
 To compare it with plain shading:
 
@@ -29,13 +32,26 @@ GeoJSON polygons in the same coordinates as the grid.
 | `-o FILE`, `--light-map FILE` | relief.ppm, light.svg | Where to save the pictures. |
 | `--azimuth DEGREES` | 315 | Where the light comes from, clockwise from north. |
 | `--max-turn DEGREES` | 35 | How far it may swing either way, from 0 to 90. |
-| `--ridge-scale CELLS` | 4 | From 1 to 200. Ridges much narrower than this count as bumps, and those with a far broader top are missed. Raise it for a fine grid, or for rounded or flat-topped hills. |
+| `--ridge-scale CELLS` | 4 | From 1 to 200. Ridges much narrower than this count as bumps. Broader ones are found in the same run. Raise it for a fine grid. |
 | `--smooth CELLS` | 2 | How far to smooth, from 0 to 20. The time that it takes grows with the square of this. |
 | `--cliff DEGREES` | 50 | Ground this steep isn't smoothed. |
 | `--lowland METRES`, `--highland METRES` | the grid's lowest and highest | The heights that the tints and the contrast span. Give adjoining sheets the same ones. |
 
 It exits with 2 for a bad option or input, and with 3 if a picture can't be saved. A grid of 6,000
-by 6,000 takes about 10 seconds on four cores, and 1.4 GB of memory.
+by 6,000 takes about 12 to 15 seconds on four cores, and 1.4 GB of memory.
+
+## Its limits
+
+- Ridges and valleys are revealed up to 4 km wide, whatever the cell size. Wider ones may be missed,
+  or be lit only near their middle. Gentle ones that are under about 8 × (`--ridge-scale` + 1) cells
+  wide may count as bumps.
+- It reads only Esri ASCII grids and GeoJSON outlines.
+- Ground is level if its known neighbors on four sides equal it. So a lake's outermost cells are
+  shaded as its shore, and heights in whole metres leave stripes on gentle slopes, as each tread is
+  level.
+- A cell that gaps hem in, to its east and west or to its north and south, has no slope. It gets the
+  color of level ground, and may show as a speck on a steep hillside.
+- Short stretches of a ridge can stay faint where its neighbors want the opposite turn, as at a fork.
 
 ## What's proved
 
@@ -78,8 +94,15 @@ All of the test terrain is made up.
   with flanks of 50% ends up at least 24° off the light, and a gentle one or a valley 22°. Among
   crowded ridges, over four fifths of the hidden length is revealed. A spur shows in the pixels
   whether it climbs or falls along the light, by up to 45°, and with gaps on or across its crest.
-  A broad ridge with a rounded or a flat top stays hidden at the default `--ridge-scale`, and shows
-  at 10.
+- Broad ridges and valleys. A lone, straight one that runs toward the light, is as long as it's wide
+  and has flanks of 15% or more is drawn once. Halfway down, it has at least half the contrast that
+  plain shading gives from the edge of `--max-turn`. That's tried on sharp, rounded, domed and
+  flat-topped ones, from 40 cells to 4 km wide, with limits of 5° to 90°. Near an end that slopes
+  back to the plain, its corners get their own way. That a narrow ridge wins close by, that the light
+  changes smoothly, and that broad lines don't change the smoothing, are only tested too.
+- That the sheet's edge and wide gaps make no ridge or valley, on hillsides, cones, domes and bowls.
+  In a wider trial, 3 of 2,400 such sheets still got one false line, each on a round hill with
+  slopes of 60% or more.
 - That bumps fade, that main crests stay sharp, and that the lowlands have less contrast.
 - The picture of the light. Its arrows, colors, lines and legend are read back and compared with the
   light. Only the choice of the nearest shade for a turn is proved.

@@ -23,7 +23,7 @@ data Options {
   light_map: cli.File?,  // where to save the picture of the turns, as SVG (default: light.svg)
   azimuth: light.Azimuth = 315,  // where the light comes from, clockwise from north
   max_turn: light.MaxTurn = 35,  // how far the light may swing from there
-  ridge_scale: folds.Scale = 4,  // skip much narrower ridges, and miss far broader ones
+  ridge_scale: folds.Scale = 4,  // much narrower ridges count as bumps
   smooth: smoothing.Reach = 2,  // how far to smooth minor bumps
   cliff: crispness.CliffAngle = 50,  // ground this steep isn't smoothed
   lowland: Metres?,  // the height with the softest contrast (default: the lowest)
