@@ -43,8 +43,13 @@ by 6,000 takes about 12 to 15 seconds on four cores, and 1.4 GB of memory.
 ## Its limits
 
 - Ridges and valleys are revealed up to 4 km wide, whatever the cell size. Wider ones may be missed,
-  or be lit only near their middle. Gentle ones that are under about 8 × (`--ridge-scale` + 1) cells
-  wide may count as bumps.
+  or be lit only near their middle.
+- Half the contrast is promised for ridges and valleys that are at least 8 × (`--ridge-scale` + 1)
+  cells wide, which is 40 at the default. Most keep it down to half that width, but a gentle dome
+  there may count as a bump.
+- A wide gap over a whole crest hides the ridge, since a gap mustn't be taken for one. On a 10 m
+  grid, a ridge that's 2 km wide shows if 70 m along its crest are missing, and stays hidden if
+  210 m are. The same goes for a valley with a long, missing lake.
 - It reads only Esri ASCII grids and GeoJSON outlines.
 - Ground is level if its known neighbors on four sides equal it. So a lake's outermost cells are
   shaded as its shore, and heights in whole metres leave stripes on gentle slopes, as each tread is
