@@ -1,6 +1,10 @@
 // Reads an Esri ASCII grid: header lines such as `ncols 240`, and then the heights in metres, row
 // by row from the north.
-import ./grid { CellSize, Coordinate, Grid, Height, Placement, Shape, Side }
+import big { Integer }
+import ./exact
+import ./grid { CellSize, Coordinate, Height, Shape, Side }
+import ./lattice { Lattice }
+import ./tile { Tile }
 
 pub data InvalidGrid { message: Text }
 
@@ -10,7 +14,7 @@ type Header { fields: Map<Field, F64> }
 // The format's default. Files often use it without saying so, and no trail lies that deep.
 const usual_missing_mark = -9999.0
 
-pub fn parse(contents: [u8]) -> Grid {
+pub fn parse(contents: [u8]) -> Tile {
   var header = Header { fields: Map() }, heights = List<Height?>(), line_number = 0
   for line in without_byte_order_mark(contents).split('\n') {
     line_number += 1
@@ -24,14 +28,14 @@ pub fn parse(contents: [u8]) -> Grid {
   }
 
   shape = Shape { columns: header.side(:ncols), rows: header.side(:nrows) }
-  placement = header.placement(shape)
+  lattice = header.lattice(shape)
   if heights.size != shape.size() {
     fail InvalidGrid {
       message: "expected {shape.columns} by {shape.rows} heights, but found {heights.size}",
     }
   }
 
-  Grid { shape, placement, heights }
+  Tile(lattice, shape, heights)
 }
 
 fn without_byte_order_mark(contents: [u8]) -> [u8] {
@@ -96,20 +100,21 @@ fn Header.coordinate(self, field: Field) -> Coordinate {
 }
 
 // The west and south edges are each given either directly, or by the center of the corner cell.
-fn Header.edge(self, corner: Field, center: Field, cell_size: CellSize) -> F64 {
-  if not @fields.has(center) { return @coordinate(corner) }
+fn Header.edge(self, corner: Field, center: Field, cell_size: CellSize) -> Integer {
+  if not @fields.has(center) { return exact.of(@coordinate(corner)) }
   if @fields.has(corner) {
     fail InvalidGrid { message: "the header has both {corner.name} and {center.name}" }
   }
 
-  @coordinate(center) - cell_size / 2.0
+  exact.of(@coordinate(center)).sub(exact.half(exact.of(cell_size)))
 }
 
-fn Header.placement(self, shape: Shape) -> Placement {
+fn Header.lattice(self, shape: Shape) -> Lattice {
   cell_size = CellSize.of(@number(:cellsize))
     else fail InvalidGrid { message: "cellsize must be from 1e-9 to 1e9" }
 
   west = @edge(:xllcorner, :xllcenter, cell_size)
   south = @edge(:yllcorner, :yllcenter, cell_size)
-  Placement { west, north: south + F64(shape.rows) * cell_size, cell_size }
+  step = exact.of(cell_size)
+  Lattice { west, north: south.add(step.mul_int(shape.rows)), cell_size: step }
 }

@@ -1,3 +1,5 @@
+import ./grid { Placement }
+
 const header = "ncols 3\nnrows 2\nxllcorner 100\nyllcorner 200\ncellsize 10\n"
 
 fn refusal(contents: Str) -> Text {
@@ -6,7 +8,7 @@ fn refusal(contents: Str) -> Text {
 }
 
 test "reads the heights from the northwest, in millimetres" {
-  terrain = parse("{header}1 2 3\n4.5 -6 1e3\n")
+  terrain = parse("{header}1 2 3\n4.5 -6 1e3\n").terrain
   expect terrain.shape == Shape { columns: 3, rows: 2 }
   expect terrain.placement == Placement { west: 100.0, north: 220.0, cell_size: 10.0 }
   expect terrain.heights == [1000, 2000, 3000, 4500, -6000, 1_000_000]
@@ -17,14 +19,20 @@ test "reads the heights from the northwest, in millimetres" {
 test "accepts capitals, cell centers, Windows text and rows that wrap" {
   terrain = parse(
     "\u{feff}NCOLS 3\r\nNROWS 2\r\nXLLCENTER 105\r\nYLLCENTER 205\r\nCellSize 10\r\n\r\n 1 2\r\n3 4 5 6"
-  )
+  ).terrain
 
-  expect terrain == parse("{header}1 2 3\n4 5 6\n")
+  expect terrain == parse("{header}1 2 3\n4 5 6\n").terrain
 }
 
 test "the cell size is read, and places the edges" {
-  terrain = parse("ncols 1\nnrows 2\nxllcenter 100\nyllcenter 200\ncellsize 2.5\n1 2")
+  terrain = parse("ncols 1\nnrows 2\nxllcenter 100\nyllcenter 200\ncellsize 2.5\n1 2").terrain
   expect terrain.placement == Placement { west: 98.75, north: 203.75, cell_size: 2.5 }
+}
+
+test "a corner and its cell's center give the very same place, even if floats hold neither" {
+  by_corner = parse("ncols 1\nnrows 2\nxllcorner 0.1\nyllcorner -0.7\ncellsize 0.1\n1 2")
+  expect by_corner == parse("ncols 1\nnrows 2\nxllcenter 0.15\nyllcenter -0.65\ncellsize 0.1\n1 2")
+  expect by_corner.lattice.west == exact.of(0.1) and by_corner.lattice.north == exact.of(-0.5)
 }
 
 test "each usual mark for a gap is read as missing" {
@@ -38,18 +46,18 @@ test "each usual mark for a gap is read as missing" {
     ("NODATA_value -3.4028234663852886e+38", "-3.4028235e+38"),
   )
 
-  terrain = parse("{header}{declared}\n{mark} 2 3\n4 {mark} 6\n")
+  terrain = parse("{header}{declared}\n{mark} 2 3\n4 {mark} 6\n").terrain
   expect terrain.heights == [none, 2000, 3000, 4000, none, 6000]
 }
 
 test "a height beside the mark for a gap, or below sea level, is still a height" {
-  terrain = parse("{header}NODATA_value 0\n0.001 -0.001 -430\n-9998.999 -9999.001 -10994")
+  terrain = parse("{header}NODATA_value 0\n0.001 -0.001 -430\n-9998.999 -9999.001 -10994").terrain
   expect terrain.heights == [1, -1, -430_000, -9_998_999, -9_999_001, -10_994_000]
 }
 
 test "any heights and gaps are read back as they were written" (heights: [Height?; 6]) {
   words = heights.map(height => height.map(it => (F64(it) / 1000.0).to_fixed(3)) else "-32768")
-  terrain = parse("{header}NODATA_value -32768\n{words.join(" ")}")
+  terrain = parse("{header}NODATA_value -32768\n{words.join(" ")}").terrain
   expect terrain.heights == heights.map(height => if height == -9_999_000 { none } else { height })
 }
 

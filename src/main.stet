@@ -13,6 +13,7 @@ import ./light_map
 import ./palette { Palette }
 import ./relief
 import ./smoothing
+import ./tile { Tile }
 
 // Shades mountain terrain as a background for trail maps.
 data Options {
@@ -87,7 +88,8 @@ fn run(options: Options, outputs: Outputs) {
   claim before io.read(_, _) { io.save never called }
 
   refuse_sharing_a_file(outputs)
-  terrain = read_heights(options.heights.path(), outputs)
+  whole = read_heights(options.heights.path(), outputs)
+  terrain = whole.terrain
   ice = options.ice.flat_map(file => read_outlines(file.path(), outputs, terrain))
   forest = options.forest.flat_map(file => read_outlines(file.path(), outputs, terrain))
   covers = cover.from_outlines(terrain, ice, forest)
@@ -159,14 +161,14 @@ fn read_input(path: Path, outputs: Outputs) -> List<u8> {
   io.read(path) catch e { fail Failure.bad_input(e.unquoted()) }
 }
 
-fn read_heights(path: Path, outputs: Outputs) -> Grid {
+fn read_heights(path: Path, outputs: Outputs) -> Tile {
   contents = read_input(path, outputs)
-  terrain = ascii_grid.parse(contents) catch e { fail Failure.bad_input("{path}: {e.message}") }
-  if terrain.placement.looks_like_degrees() {
+  tile = ascii_grid.parse(contents) catch e { fail Failure.bad_input("{path}: {e.message}") }
+  if tile.terrain.placement.looks_like_degrees() {
     warn("{path} seems to be in degrees, so slopes will be far too steep. Project it to metres.")
   }
 
-  terrain
+  tile
 }
 
 fn read_outlines(path: Path, outputs: Outputs, terrain: Grid) -> List<Polygon> {
