@@ -14,3 +14,10 @@ pub fn Lattice.placement(self, shape: Shape) -> Placement {
   south = exact.to_float(@north.sub(@cell_size.mul_int(shape.rows)))
   Placement { west: exact.to_float(@west), north: south + F64(shape.rows) * cell_size, cell_size }
 }
+
+// Returns the six lines that place a picture whose top left pixel is the cell 0, 0.
+pub fn Lattice.world_file(self) -> Text {
+  (zero, half) = (exact.of(0.0), exact.half(@cell_size))
+  numbers = [@cell_size, zero, zero, @cell_size.neg(), @west.add(half), @north.sub(half)]
+  numbers.map(number => "{exact.to_fixed(number, 10)}\n").join("")
+}

@@ -22,6 +22,7 @@ data Options {
   forest: List<cli.File>,  // outlines of forest, likewise
   out: cli.File?,  // where to save the relief, as PPM (default: relief.ppm)
   light_map: cli.File?,  // where to save the picture of the turns, as SVG (default: light.svg)
+  world_file: cli.File?,  // where to save six lines that place the relief on a map
   azimuth: light.Azimuth = 315,  // where the light comes from, clockwise from north
   max_turn: light.MaxTurn = 35,  // how far the light may swing from there
   ridge_scale: folds.Scale = 4,  // much narrower ridges count as bumps
@@ -37,6 +38,7 @@ Options is cli.Cli {
   forest as "--forest FILE"
   out as "-o --out FILE"
   light_map as "--light-map FILE"
+  world_file as "--world-file FILE"
   azimuth as "--azimuth DEGREES"
   max_turn as "--max-turn DEGREES"
   ridge_scale as "--ridge-scale CELLS"
@@ -52,7 +54,7 @@ fn is_rising(low: Metres?, high: Metres?) -> Bool {
   if low is some(start) and high is some(end) { start < end } else { true }
 }
 
-data Outputs { relief: Path, light_map: Path }
+data Outputs { relief: Path, world_file: Path?, light_map: Path }
 
 type Failure = bad_input(Text) | not_saved(Text)
 
@@ -62,6 +64,7 @@ fn main() -> u8 {
   options = cli.read<Options>("relief") catch e { return cli.report(e) }
   outputs = Outputs {
     relief: options.out?.path() else "relief.ppm",
+    world_file: options.world_file?.path(),
     light_map: options.light_map?.path() else "light.svg",
   }
 
@@ -76,12 +79,19 @@ fn main() -> u8 {
 }
 
 fn run(options: Options, outputs: Outputs) {
-  // An input is never overwritten: only the outputs are saved, and neither is a file that's read.
+  // An input is never overwritten: only the outputs are saved, and none is a file that's read.
   claim never uses files except [io.read, io.save, io.is_same_file, io.is_within]
-  claim before io.save(path, _, _) { path == outputs.relief or path == outputs.light_map }
+  claim before io.save(path, _, _) {
+    path == outputs.relief or some(path) == outputs.world_file or path == outputs.light_map
+  }
+
   claim before io.read(input, _) {
     io.is_same_file(input, outputs.relief) returned false
       and io.is_same_file(input, outputs.light_map) returned false
+  }
+
+  claim before io.read(input, _) {
+    if outputs.world_file is some(path) { io.is_same_file(input, path) returned false }
   }
 
   // Nor is anything saved until all of the inputs have been read.
@@ -99,6 +109,11 @@ fn run(options: Options, outputs: Outputs) {
 
   // A link to a file that didn't exist yet only shows where it leads now.
   refuse_sharing_a_file(outputs)
+  if outputs.world_file is some(path) {
+    save(path, whole.lattice.world_file())
+    refuse_sharing_a_file(outputs)
+  }
+
   save(outputs.light_map, light_map.svg(terrain, drawn.lines, drawn.light))
 }
 
@@ -135,7 +150,14 @@ fn height_of(metres: Metres) -> Height { i32(metres * 1000) }
 
 // This runs before the inputs are checked, so that a bad output path isn't blamed on them.
 fn refuse_sharing_a_file(outputs: Outputs) {
-  (first, second) = (outputs.relief, outputs.light_map)
+  refuse_sharing(outputs.relief, outputs.light_map)
+  if outputs.world_file is some(path) {
+    refuse_sharing(outputs.relief, path)
+    refuse_sharing(path, outputs.light_map)
+  }
+}
+
+fn refuse_sharing(first: Path, second: Path) {
   is_same = (io.is_same_file(first, second) or is_same_place(first, second)) catch e {
     fail Failure.not_saved(e.unquoted())
   }
@@ -157,6 +179,7 @@ fn would_overwrite(kept: Path, output: Path) -> Failure {
 
 fn read_input(path: Path, outputs: Outputs) -> List<u8> {
   refuse_overwriting(path, outputs.relief)
+  if outputs.world_file is some(output) { refuse_overwriting(path, output) }
   refuse_overwriting(path, outputs.light_map)
   io.read(path) catch e { fail Failure.bad_input(e.unquoted()) }
 }

@@ -311,7 +311,7 @@ test "bad input is refused, and nothing is saved" with scenarios {
 
 test "an input is never overwritten" with scenarios {
   with_tool(() => {
-    expect run_command("lakes.asc {each("-o", "--light-map")} ./lakes.asc")
+    expect run_command("lakes.asc {each("-o", "--light-map", "--world-file")} ./lakes.asc")
       == refused("saving ./lakes.asc would overwrite lakes.asc")
     expect read_file("lakes.asc") == lakes
 
@@ -330,7 +330,7 @@ test "an input isn't overwritten through a link, or when it's one of several" wi
     link("alias", path)
     target = path.display()
     before = read_file(target)
-    (cover, output) = (each("--ice", "--forest"), each("-o", "--light-map"))
+    (cover, output) = (each("--ice", "--forest"), each("-o", "--light-map", "--world-file"))
     expect run_command("lakes.asc {cover} first.json {cover} second.json {output} alias")
       == refused("saving alias would overwrite {target}")
     expect read_file(target) == before
@@ -367,7 +367,7 @@ test "a picture that can't be saved ends with 3" with scenarios {
   })
 }
 
-test "a path that can't be used ends with 2 for any input, and with 3 for either picture"
+test "a path that can't be used ends with 2 for any input, and with 3 for any output"
     with scenarios {
   with_tool(() => {
     write_file("plain", "a file, and not a folder")
@@ -379,6 +379,7 @@ test "a path that can't be used ends with 2 for any input, and with 3 for either
       ("lakes.asc --forest", 2),
       ("lakes.asc -o", 3),
       ("lakes.asc --light-map", 3),
+      ("lakes.asc --world-file", 3),
     )
 
     outcome = run_command("{before_path} {path}")
@@ -397,11 +398,61 @@ test "the relief stays if the picture of the light can't be saved" with scenario
   })
 }
 
-// The two are saved one after the other, so each is checked by itself.
-test "a kill, a power cut or a failing disk never leaves part of a picture" with scenarios {
-  other = each("light.svg", "relief.ppm")
+// They're saved one after the other, so each is checked by itself.
+test "a kill, a power cut or a failing disk never leaves part of an output" with scenarios {
+  var others: List<Text> = ["relief.ppm", "relief.wld", "light.svg"]
+  _ = others.remove(each(0..3))
   with_tool(() => {
+    write_file("relief.wld", "an older world file")
     expect run_command("lakes.asc --lowland 100 --max-turn 5").exit_code == 0
-    scenarios.check_all_or_nothing("lakes.asc", ignored_files: [other])
+    scenarios.check_all_or_nothing("lakes.asc --world-file relief.wld", ignored_files: others)
+  })
+}
+
+// Returns the world file for a cell size, an x and a y, which each have their ten decimals.
+fn world_file(cell_size: Str, x: Str, y: Str) -> Text {
+  "{cell_size}\n0.0000000000\n0.0000000000\n-{cell_size}\n{x}\n{y}\n"
+}
+
+test "the world file places the top left pixel's center, with no stray digits" with scenarios {
+  with_tool(() => {
+    place = each("xllcorner -0.15\nyllcorner 5100000.1", "xllcenter 0\nyllcenter 5100000.25")
+    write_file("in.asc", "ncols 1\nnrows 3\n{place}\ncellsize 0.3\n1 2 3")
+    expect run_command("in.asc --world-file in.wld") == CommandResult {}
+    expect read_file("in.wld") == world_file("0.3000000000", "0.0000000000", "5100000.8500000000")
+  })
+}
+
+test "the world file can't share a file with either picture" with scenarios {
+  with_tool(() => {
+    expect run_command("lakes.asc --world-file ./relief.ppm")
+      == refused("saving ./relief.ppm would overwrite relief.ppm")
+    expect run_command("lakes.asc --world-file ./light.svg")
+      == refused("saving light.svg would overwrite ./light.svg")
+    expect read_file_bytes("relief.ppm") is none and read_file_bytes("light.svg") is none
+  })
+}
+
+test "nor can it through a link to a file that doesn't exist yet" with scenarios {
+  with_tool(() => {
+    link("alias", "map")
+    (first, second) = each(("alias", "map"), ("map", "alias"))
+    (first_option, second_option, start) =
+      each(("-o", "--world-file", "P6\n"), ("--world-file", "--light-map", "10.0000000000\n"))
+    expect run_command("lakes.asc {first_option} {first} {second_option} {second}")
+      == refused("saving {second} would overwrite {first}")
+    expect read_file_bytes("map")?.starts_with(start) == true
+  })
+}
+
+test "the world file is saved after the relief, and before the picture of the light"
+    with scenarios {
+  with_tool(() => {
+    expect run_command("lakes.asc -o absent/map.ppm --world-file map.wld").exit_code == 3
+    expect read_file("map.wld") is none
+    expect run_command("lakes.asc --world-file absent/map.wld").exit_code == 3
+    expect read_file_bytes("relief.ppm") is not none and read_file("light.svg") is none
+    expect run_command("lakes.asc --world-file map.wld --light-map absent/light.svg").exit_code == 3
+    expect read_file("map.wld") == world_file("10.0000000000", "5.0000000000", "5.0000000000")
   })
 }
