@@ -14,6 +14,9 @@ type Header { fields: Map<Field, F64> }
 // The format's default. Files often use it without saying so, and no trail lies that deep.
 const usual_missing_mark = -9999.0
 
+// Tiles that are joined may make a longer side than one file can have.
+const max_side = 1 << 24
+
 pub fn parse(contents: [u8]) -> Tile {
   var header = Header { fields: Map() }, heights = List<Height?>(), line_number = 0
   for line in without_byte_order_mark(contents).split('\n') {
@@ -88,9 +91,7 @@ fn Header.number(self, field: Field) -> F64 {
 
 fn Header.side(self, field: Field) -> Side {
   number = @number(field)
-  if number.to_int() is some(count) and F64(count) == number and Side.of(count) is some(side) {
-    return side
-  }
+  if number.to_int(1, max_side) is some(count) and F64(count) == number { return count }
 
   fail InvalidGrid { message: "{field.name} must be a whole number from 1 to 16,777,216" }
 }

@@ -7,7 +7,7 @@ pub type Height = i32 where -30_000_000 <= it <= 30_000_000
 pub const millimetres_per_metre = 1000.0
 
 // The upper limit only keeps the arithmetic on cell numbers from overflowing.
-pub type Side = Int where 1 <= it <= 1 << 24
+pub type Side = Int where 1 <= it <= 1 << 28
 
 // The ranges keep positions and slopes finite.
 pub type Coordinate = F64 where -1e12 <= it <= 1e12

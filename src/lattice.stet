@@ -7,6 +7,34 @@ import ./grid { CellSize, Placement, Shape }
 // the grid's edges in all directions.
 pub data Lattice { west: Integer, north: Integer, cell_size: Integer }
 
+// Returns the same cells, counted from this column and row.
+pub fn Lattice.from_cell(self, x: Int, y: Int) -> Lattice {
+  west = @west.add(@cell_size.mul_int(x))
+  Lattice { west, north: @north.sub(@cell_size.mul_int(y)), cell_size: @cell_size }
+}
+
+// Returns the column and the row that start where `other` does, to a hundredth of a cell each.
+pub fn Lattice.cell_at_corner_of(self, other: Lattice) -> (Int, Int)? {
+  (try @whole_cells(other.west.sub(@west)), try @whole_cells(@north.sub(other.north)))
+}
+
+fn Lattice.whole_cells(self, length: Integer) -> Int? {
+  cells = @cells(length, :half_even)
+  error = length.sub(cells.mul(@cell_size)).abs()
+  if error.mul_int(100).compare(@cell_size) <= 0 { some(within_reach(cells)) } else { none }
+}
+
+fn Lattice.cells(self, length: Integer, rounding: Round) -> Integer {
+  length.div_rounded(@cell_size, rounding) else panic("a cell has a size")
+}
+
+// A count may be too large for an Int. No grid reaches nearly this far, so whatever lies here or
+// beyond is refused just the same.
+fn within_reach(cells: Integer) -> Int {
+  farthest = 1 << 40
+  (cells.to_int() else cells.sign() * farthest).clamp(-farthest, farthest)
+}
+
 // Outlines are placed by floats. They're rounded the same way however the grid was given, or an
 // outline through a cell's center could cover it in one whole grid and not in its tiles.
 pub fn Lattice.placement(self, shape: Shape) -> Placement {
