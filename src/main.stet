@@ -10,6 +10,7 @@ import ./geojson { Polygon }
 import ./grid { Grid, Height }
 import ./light
 import ./light_map
+import ./mosaic { Misfit, Mosaic }
 import ./palette { Palette }
 import ./relief
 import ./smoothing
@@ -17,7 +18,7 @@ import ./tile { Tile }
 
 // Shades mountain terrain as a background for trail maps.
 data Options {
-  heights: cli.File,  // an Esri ASCII grid, in metres
+  heights: TileFiles,  // Esri ASCII grids in metres, which are drawn as one
   ice: List<cli.File>,  // outlines of ice, as GeoJSON in the grid's coordinates
   forest: List<cli.File>,  // outlines of forest, likewise
   out: cli.File?,  // where to save the relief, as PPM (default: relief.ppm)
@@ -48,6 +49,7 @@ Options is cli.Cli {
   highland as "--highland METRES"
 }
 
+type TileFiles = List<cli.File> where it.size > 0
 type Metres = Int where -30_000 <= it <= 30_000
 
 fn is_rising(low: Metres?, high: Metres?) -> Bool {
@@ -98,8 +100,8 @@ fn run(options: Options, outputs: Outputs) {
   claim before io.read(_, _) { io.save never called }
 
   refuse_sharing_a_file(outputs)
-  whole = read_heights(options.heights.path(), outputs)
-  terrain = whole.terrain
+  survey = read_survey(options.heights, outputs)
+  terrain = survey.whole.terrain
   ice = options.ice.flat_map(file => read_outlines(file.path(), outputs, terrain))
   forest = options.forest.flat_map(file => read_outlines(file.path(), outputs, terrain))
   covers = cover.from_outlines(terrain, ice, forest)
@@ -110,7 +112,7 @@ fn run(options: Options, outputs: Outputs) {
   // A link to a file that didn't exist yet only shows where it leads now.
   refuse_sharing_a_file(outputs)
   if outputs.world_file is some(path) {
-    save(path, whole.lattice.world_file())
+    save(path, survey.whole.lattice.world_file())
     refuse_sharing_a_file(outputs)
   }
 
@@ -184,14 +186,33 @@ fn read_input(path: Path, outputs: Outputs) -> List<u8> {
   io.read(path) catch e { fail Failure.bad_input(e.unquoted()) }
 }
 
-fn read_heights(path: Path, outputs: Outputs) -> Tile {
-  contents = read_input(path, outputs)
-  tile = ascii_grid.parse(contents) catch e { fail Failure.bad_input("{path}: {e.message}") }
-  if tile.terrain.placement.looks_like_degrees() {
+fn read_survey(files: TileFiles, outputs: Outputs) -> Mosaic {
+  tiles = files.map(file => read_tile(file.path(), outputs))
+  survey = mosaic.join(tiles) catch misfit { fail Failure.bad_input(explain(misfit, files)) }
+  if survey.whole.terrain.placement.looks_like_degrees() {
+    path = files[0].path()
     warn("{path} seems to be in degrees, so slopes will be far too steep. Project it to metres.")
   }
 
-  tile
+  if survey.disputed > 0 {
+    cells = if survey.disputed == 1 { "1 cell" } else { "{survey.disputed} cells" }
+    warn("the tiles differ by over a metre in {cells}. The first known height is drawn.")
+  }
+
+  survey
+}
+
+fn read_tile(path: Path, outputs: Outputs) -> Tile {
+  contents = read_input(path, outputs)
+  ascii_grid.parse(contents) catch e { fail Failure.bad_input("{path}: {e.message}") }
+}
+
+fn explain(misfit: Misfit, files: [cli.File]) -> Text {
+  match misfit {
+    :other_cell_size(at) => "{files[at].path()}: its cell size isn't the first tile's"
+    :out_of_line(at) => "{files[at].path()}: its cells don't line up with the first tile's"
+    :far_apart => "the tiles are too far apart, with over 50 million cells that none of them has"
+  }
 }
 
 fn read_outlines(path: Path, outputs: Outputs, terrain: Grid) -> List<Polygon> {

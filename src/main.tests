@@ -56,10 +56,12 @@ fn saved_pixels(terrain: Grid, options: Str) -> List<Pixel> {
 fn pixels_from(terrain: Grid, options: Str) -> List<Pixel> {
   write_file("in.asc", ascii_file(terrain))
   expect run_command("in.asc {options}") == CommandResult {}
-  file = read_file_bytes("relief.ppm") else panic("expected a relief")
-  pixels = file.strip_prefix("P6\n{terrain.shape.columns} {terrain.shape.rows}\n255\n")
-    else panic("expected a header")
+  relief_pixels(terrain.shape.columns, terrain.shape.rows)
+}
 
+fn relief_pixels(columns: Int, rows: Int) -> List<Pixel> {
+  file = read_file_bytes("relief.ppm") else panic("expected a relief")
+  pixels = file.strip_prefix("P6\n{columns} {rows}\n255\n") else panic("expected another header")
   pixels.chunks(3).map(it => Pixel { red: it[0], green: it[1], blue: it[2] })
 }
 
@@ -325,13 +327,14 @@ test "an input isn't overwritten through a link, or when it's one of several" wi
   with_tool(() => {
     write_file("first.json", outline(0, 10))
     write_file("second.json", outline(10, 20))
-    files: List<Path> = ["lakes.asc", "first.json", "second.json"]
-    path = files[each(0..3)]
+    write_file("more.asc", lakes)
+    files: List<Path> = ["lakes.asc", "more.asc", "first.json", "second.json"]
+    path = files[each(0..4)]
     link("alias", path)
     target = path.display()
     before = read_file(target)
     (cover, output) = (each("--ice", "--forest"), each("-o", "--light-map", "--world-file"))
-    expect run_command("lakes.asc {cover} first.json {cover} second.json {output} alias")
+    expect run_command("lakes.asc more.asc {cover} first.json {cover} second.json {output} alias")
       == refused("saving alias would overwrite {target}")
     expect read_file(target) == before
   })
@@ -454,5 +457,86 @@ test "the world file is saved after the relief, and before the picture of the li
     expect read_file_bytes("relief.ppm") is not none and read_file("light.svg") is none
     expect run_command("lakes.asc --world-file map.wld --light-map absent/light.svg").exit_code == 3
     expect read_file("map.wld") == world_file("10.0000000000", "5.0000000000", "5.0000000000")
+  })
+}
+
+// Returns a tile of 3 by 2 cells.
+fn small_tile(west: F64, south: F64, heights: Str, cell_size: F64 = 10.0) -> Text {
+  place = "xllcorner {west}\nyllcorner {south}\ncellsize {cell_size}"
+  "ncols 3\nnrows 2\n{place}\nNODATA_value -9999\n{heights}\n"
+}
+
+// Writes the two flanks of a ridge, as tiles whose headers have different styles.
+fn write_flanks() {
+  (size, west_place) = ("ncols 20\nnrows 24\ncellsize 10", "xllcorner 400000\nyllcorner 5100000")
+  rising = List.filled_by(480, at => "{800 + 5 * (at % 20)}")
+  write_file("west.asc", "{size}\n{west_place}\nNODATA_value -9999\n{rising.join(" ")}")
+
+  east_place = "xllcenter 400205\nyllcenter 5100005"
+  falling = List.filled_by(480, at => "{if at == 73 { -32_768 } else { 900 - 5 * (at % 20) }}")
+  write_file("east.asc", "{size}\n{east_place}\nNODATA_value -32768\n{falling.join(" ")}")
+}
+
+fn missing_cells(pixels: [Pixel]) -> List<Int> {
+  List.filled_by(pixels.size, at => at).filter(at => pixels[at] == palette.missing_mark)
+}
+
+test "a ridge along the join of two tiles shows" with scenarios {
+  with_tool(() => {
+    write_flanks()
+    expect run_command("east.asc west.asc --azimuth 0 --world-file map.wld") == CommandResult {}
+    expect read_file("map.wld")
+      == world_file("10.0000000000", "400005.0000000000", "5100235.0000000000")
+    pixels = relief_pixels(40, 24)
+    expect missing_cells(pixels) == [3 * 40 + 33]
+    expect brightness(pixels[12 * 40 + 15]) - brightness(pixels[12 * 40 + 25]) == 168
+  })
+}
+
+test "tiles that overlap fill each other's gaps, with one warning where they differ"
+    with scenarios {
+  with_tool(() => {
+    write_file("a.asc", small_tile(1000.0, 2000.0, "500 500 500 500 500 -9999", 2.5))
+    write_file("b.asc", small_tile(1002.51, 2000.0, "503 -9999 500 500 500 500", 2.5))
+    expect run_command("a.asc b.asc --world-file map.wld") == CommandResult {
+      stderr: "relief: warning: the tiles differ by over a metre in 1 cell. The first known height is drawn.\n",
+    }
+
+    expect read_file("map.wld") == world_file("2.5000000000", "1001.2500000000", "2003.7500000000")
+    pixels = relief_pixels(4, 2)
+    expect missing_cells(pixels).is_empty() and pixels.all(pixel => pixel == pixels[0])
+
+    write_file("c.asc", small_tile(1000.0, 2000.0, "500 510 500 498 501 500", 2.5))
+    warning = run_command("a.asc b.asc c.asc").stderr
+    expect warning.lines().size == 1 and warning.contains(" in 2 cells.")
+  })
+}
+
+test "a tile that doesn't fit is refused, and nothing is saved" with scenarios {
+  with_tool(() => {
+    (west, cell_size, message) = each(
+      (35.0, 10.0, "b.asc: its cells don't line up with the first tile's"),
+      (30.0, 5.0, "b.asc: its cell size isn't the first tile's"),
+      (4e8, 10.0, "the tiles are too far apart, with over 50 million cells that none of them has"),
+    )
+
+    write_file("a.asc", small_tile(0.0, 0.0, "100 101 102 103 104 105"))
+    write_file("b.asc", small_tile(west, 0.0, "103 104 105 106 107 108", cell_size))
+    expect run_command("a.asc b.asc --world-file map.wld") == refused(message)
+    expect ["relief.ppm", "map.wld", "light.svg"].all(name => read_file_bytes(name) is none)
+    expect run_command("--world-file map.wld").exit_code == 2
+  })
+}
+
+test "the warnings go by all the tiles together" with scenarios {
+  with_tool(() => {
+    write_file("east.asc", lakes.replace("xllcorner 0", "xllcorner 50"))
+    write_file("ice.json", outline(60, 70))
+    expect run_command("lakes.asc east.asc --ice ice.json") == CommandResult {}
+
+    write_file("a.asc", small_tile(7.5, 46.0, "1 2 3 4 5 6", 0.001))
+    write_file("b.asc", small_tile(7.503, 46.0, "1 2 3 4 5 6", 0.001))
+    warning = run_command("a.asc b.asc").stderr
+    expect warning.lines().size == 1 and warning.contains("a.asc seems to be in degrees")
   })
 }
