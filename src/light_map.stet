@@ -5,6 +5,7 @@ import ./folds { Kind }
 import ./grid { Grid, Shape }
 import ./light { Light, steps_per_degree }
 import ./skeleton { Line }
+import ./window { Window }
 
 // These are in the picture's pixels. The map's longer side is `map_size`.
 const map_size = 900
@@ -29,8 +30,9 @@ table line_color(kind: Kind) -> Str {
   :valley => "#2f6fd0"
 }
 
-pub fn svg(terrain: Grid, lines: [Line], light: Light) -> Text {
-  shape = terrain.shape
+// A sheet has the very tiles and lines that the whole grid's picture has, cut off at its edge.
+pub fn svg(terrain: Grid, lines: [Line], light: Light, sheet: Window) -> Text {
+  shape = sheet.shape
   zoom = F64(map_size) / F64(longer_side(shape))
   legend_top = 2 * margin + (map_size * shape.rows).ceil_div(longer_side(shape))
   (width, height) = (map_size + 2 * margin, legend_top + legend_height)
@@ -40,12 +42,12 @@ pub fn svg(terrain: Grid, lines: [Line], light: Light) -> Text {
     <title>Where the light was turned</title>
     <rect width="{width}" height="{height}" fill="white"/>
     <g transform="translate({margin} {margin}) scale({zoom})">
-    <g shape-rendering="crispEdges">{turn_layers(shape, light)}</g>
+    <g shape-rendering="crispEdges">{turn_layers(terrain.shape, light, sheet)}</g>
     <g fill="none" stroke-linejoin="round" stroke-linecap="round">
-    <g stroke-width="{stroke}">{Kind.all.map(kind => line_layer(shape, lines, kind))}</g>
-    <path id="arrows" stroke="{arrow_color}" stroke-width="{0.9 / zoom}" d="{arrows(terrain, light)}"/>
+    <g stroke-width="{stroke}">{Kind.all.map(kind => line_layer(terrain.shape, lines, kind, sheet))}</g>
+    <path id="arrows" stroke="{arrow_color}" stroke-width="{0.9 / zoom}" d="{arrows(terrain, light, sheet)}"/>
     </g>
-    <path id="gaps" fill="{gap_color}" d="{gaps(terrain)}"/>
+    <path id="gaps" fill="{gap_color}" d="{gaps(terrain, sheet)}"/>
     </g>
     <g transform="translate({margin} {legend_top})" font-family="sans-serif" font-size="13">{legend(light)}</g>
     </svg>
@@ -97,7 +99,7 @@ fn rectangle(left: Int, top: Int, right: Int, bottom: Int) -> Text {
 }
 
 // Returns a path for each shade, made of runs of square tiles.
-fn turn_layers(shape: Shape, light: Light) -> List<Html> {
+fn turn_layers(shape: Shape, light: Light, sheet: Window) -> List<Html> {
   tile = longer_side(shape).ceil_div(max_tiles)
   var paths: List<Text> = List.filled(2 * shades + 1, "")
   for top in 0..shape.rows by tile {
@@ -107,9 +109,11 @@ fn turn_layers(shape: Shape, light: Light) -> List<Html> {
     })
 
     each_run(row, (start, end, shade) => {
-      paths[shade + shades].add(
-        rectangle(start * tile, top, min(end * tile, shape.columns), bottom)
-      )
+      run = window.between(start * tile, top, min(end * tile, shape.columns), bottom)
+        else panic("a run has cells")
+      if sheet.part_in(run) is some(part) {
+        paths[shade + shades].add(rectangle(part.left, part.top, part.right(), part.bottom()))
+      }
     })
   }
 
@@ -124,35 +128,83 @@ fn turn_layers(shape: Shape, light: Light) -> List<Html> {
 }
 
 // Gaps aren't sampled as the turns are, so that none is left out.
-fn gaps(terrain: Grid) -> Text {
+fn gaps(terrain: Grid, sheet: Window) -> Text {
+  Shape { columns, rows } = sheet.shape
+  top = (-sheet.top).clamp(0, rows)
+  bottom = (terrain.shape.rows - sheet.top).clamp(top, rows)
   var path = ""
-  for y in 0..terrain.shape.rows {
-    row = List.filled_by(terrain.shape.columns, x => if terrain.at(x, y) is none { 1 } else { 0 })
+  if top > 0 { path.add(rectangle(0, 0, columns, top)) }
+  for y in top..bottom {
+    row = List.filled_by(columns, x => {
+      if terrain.at(sheet.left + x, sheet.top + y) is none { 1 } else { 0 }
+    })
+
     each_run(row, (start, end, missing) => if missing == 1 {
       path.add(rectangle(start, y, end, y + 1))
     })
   }
 
+  if bottom < rows { path.add(rectangle(0, bottom, columns, rows)) }
   path
 }
 
-fn line_layer(shape: Shape, lines: [Line], kind: Kind) -> Html {
+// A place on the sheet, in cells from its top left corner.
+data Spot { x: F64, y: F64 }
+
+fn line_layer(shape: Shape, lines: [Line], kind: Kind, sheet: Window) -> Html {
   var path = ""
   for line in lines {
     if line.kind != kind { continue }
 
     // Leaving out stations hides the grid's stair steps.
     stride = max(3, longer_side(shape).ceil_div(max_tiles * line.span))
+    var spots = List<Spot>()
     for at, station in line.stations {
       if at % stride == 0 or at == line.stations.size - 1 {
-        x = middle(station.x, line.span, shape.columns)
-        y = middle(station.y, line.span, shape.rows)
-        path.add("{if at == 0 { "M" } else { "L" }}{x} {y}")
+        x = middle(station.x, line.span, shape.columns) - F64(sheet.left)
+        y = middle(station.y, line.span, shape.rows) - F64(sheet.top)
+        spots.push(Spot { x, y })
       }
     }
+
+    path.add(path_within(sheet.shape, spots))
   }
 
   "<path id='{kind.name}s' stroke='{line_color(kind)}' d='{path}'/>\n"
+}
+
+// Returns a path through the spots, which breaks off wherever it leaves the sheet.
+fn path_within(shape: Shape, spots: [Spot]) -> Text {
+  var path = "", pen: Spot? = none
+  for at in 1..spots.size {
+    (start, end) = stretch_within(shape, spots[at - 1], spots[at]) else continue
+    if pen != start { path.add("M{start.x} {start.y}") }
+    path.add("L{end.x} {end.y}")
+    pen = end
+  }
+
+  path
+}
+
+fn stretch_within(shape: Shape, start: Spot, end: Spot) -> (Spot, Spot)? {
+  across = try shares_within(shape.columns, start.x, end.x)
+  down = try shares_within(shape.rows, start.y, end.y)
+  (enters, leaves) = (max(across.0, down.0), min(across.1, down.1))
+  if enters < leaves { some((start.toward(end, enters), start.toward(end, leaves))) } else { none }
+}
+
+// Returns the shares of the way from `start` to `end` between which it's within one side's length.
+fn shares_within(length: Int, start: F64, end: F64) -> (F64, F64)? {
+  if start == end {
+    return if 0.0 <= start <= F64(length) { some((0.0, 1.0)) } else { none }
+  }
+
+  (near, far) = (-start / (end - start), (F64(length) - start) / (end - start))
+  (max(min(near, far), 0.0), min(max(near, far), 1.0))
+}
+
+fn Spot.toward(self, end: Spot, share: F64) -> Spot {
+  Spot { x: (@x + share * (end.x - @x)).round_to(2), y: (@y + share * (end.y - @y)).round_to(2) }
 }
 
 // Returns the middle of a line's cell along one side of the grid, whose edge may cut the cell
@@ -162,13 +214,15 @@ fn middle(at: Int, span: Int, length: Int) -> F64 {
 }
 
 // Returns evenly spaced arrows that point the way that the light travels.
-fn arrows(terrain: Grid, light: Light) -> Text {
-  shape = terrain.shape
+fn arrows(terrain: Grid, light: Light, sheet: Window) -> Text {
+  shape = sheet.shape
   spacing = longer_side(shape).ceil_div(max_arrows)
   var path = ""
   for y in first_arrow(shape.rows, spacing)..shape.rows by spacing {
     for x in first_arrow(shape.columns, spacing)..shape.columns by spacing {
-      degrees = F32(light.azimuth_at(shape.cell(x, y))) / F32(steps_per_degree)
+      if not terrain.shape.has(sheet.left + x, sheet.top + y) { continue }
+      cell = terrain.shape.cell(sheet.left + x, sheet.top + y)
+      degrees = F32(light.azimuth_at(cell)) / F32(steps_per_degree)
       path.add(arrow(F32(x) + 0.5, F32(y) + 0.5, 0.45 * F32(spacing), degrees))
     }
   }

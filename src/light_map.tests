@@ -2,10 +2,14 @@ import ./light { Azimuth, MaxTurn }
 import ./samples { ground, mountains, roof, with_gaps }
 import ./slopes
 
+fn whole_svg(terrain: Grid, lines: [Line], light: Light) -> Text {
+  svg(terrain, lines, light, window.whole(terrain.shape))
+}
+
 fn picture_of(terrain: Grid, max_turn: MaxTurn) -> Text {
   lines = skeleton.find(terrain, slopes.measure(terrain), 4)
   shown = skeleton.without_repeats(terrain.shape, lines, 4)
-  svg(terrain, shown, Light(terrain.shape, lines, 4, 0, max_turn))
+  whole_svg(terrain, shown, Light(terrain.shape, lines, 4, 0, max_turn))
 }
 
 // Returns the outlines of the path whose tag has this text in it, or none if there's no such path.
@@ -93,11 +97,15 @@ fn turned_both_ways(is_wide: Bool, main: Azimuth) -> (Grid, List<Line>, Light) {
 test "every arrow points the way that the light travels in its own cell" {
   main = each(315, 20)
   (terrain, lines, light) = turned_both_ways(each(false, true), main)
-  path = path_of(svg(terrain, lines, light), "arrows") else panic("expected a path")
+  sheet = each(window.whole(terrain.shape), window_at(-20, 11, 900, 160))
+  path = path_of(svg(terrain, lines, light, sheet), "arrows") else panic("expected a path")
   var turns = List<Int>()
   for arrow in pieces(path).chunks(2) {
     [tail_x, tail_y, tip_x, tip_y] = arrow[0] else panic("expected a shaft")
-    cell = terrain.shape.cell(whole((tail_x + tip_x) / 2.0), whole((tail_y + tip_y) / 2.0))
+    cell = terrain.shape.cell(
+      sheet.left + whole((tail_x + tip_x) / 2.0),
+      sheet.top + whole((tail_y + tip_y) / 2.0),
+    )
     turns.push(Int(light.turns[cell]))
 
     // The tail is toward the sun, and north is up.
@@ -119,7 +127,7 @@ test "every arrow points the way that the light travels in its own cell" {
 test "each cell is painted once, in the color that the legend gives its turn" {
   is_wide = each(false, true)
   (terrain, lines, light) = turned_both_ways(is_wide, 315)
-  picture = svg(terrain, lines, light)
+  picture = whole_svg(terrain, lines, light)
 
   // The swatches run from 30 degrees counterclockwise at the left to 30 clockwise at the right.
   labels = attributes(picture, "text", "y").map(((_, tag)) => copy tag)
@@ -157,7 +165,7 @@ test "each cell is painted once, in the color that the legend gives its turn" {
 test "each ridge and valley is drawn from end to end, through its own cells" {
   (terrain, lines, light) = turned_both_ways(false, 315)
   (kind, id) = each((Kind.ridge, "ridges"), (Kind.valley, "valleys"))
-  drawn = pieces(path_of(svg(terrain, lines, light), id) else "")
+  drawn = pieces(path_of(whole_svg(terrain, lines, light), id) else "")
   found = lines.filter(line => line.kind == kind)
   expect found.size > 5 and drawn.size == found.size
   for at, line in found {
@@ -202,4 +210,88 @@ test "lines, arrows and gaps can be seen, in the colors that the legend gives th
 
 test "a counterclockwise turn is orange, and a clockwise one is teal" {
   expect [-shades, 0, shades].map(shade_color) == ["#f09632", "#f7f6f2", "#46afa5"]
+}
+
+fn window_at(left: Int, top: Int, columns: Int, rows: Int) -> Window {
+  Window { left, top, shape: Shape { columns, rows } }
+}
+
+// Returns the color that each cell is left with. It panics if any paint lies off the sheet.
+fn painted(picture: Str, shape: Shape) -> List<Text> {
+  var colors: List<Text> = List.filled(shape.size(), "")
+  for color in List.filled_by(2 * shades + 1, at => shade_color(at - shades)) + [gap_color] {
+    for piece in pieces(path_of(picture, color) else "") {
+      [left, top, right, bottom, _] = piece.map(whole) else panic("expected a rectangle")
+      for y in top..bottom {
+        for x in left..right { colors[shape.cell(x, y)] = color }
+      }
+    }
+  }
+
+  colors
+}
+
+test "a sheet's cells have the colors that they have in the whole, and are missing beyond it" {
+  (full, lines, light) = turned_both_ways(each(false, true), 315)
+  terrain = with_gaps(full, [0, 6050, 6051, 40_050])
+  all_colors = painted(whole_svg(terrain, lines, light), terrain.shape)
+  sheet = each(window_at(41, 31, 60, 50), window_at(-3, -2, 9, 160), window_at(140, 98, 870, 1))
+  for cell, color in painted(svg(terrain, lines, light, sheet), sheet.shape) {
+    (x, y) = (sheet.left + sheet.shape.x(cell), sheet.top + sheet.shape.y(cell))
+    if terrain.shape.has(x, y) {
+      expect color == all_colors[terrain.shape.cell(x, y)]
+    } else {
+      expect color == gap_color
+    }
+  }
+}
+
+test "a sheet is enlarged to fill the picture" {
+  (terrain, lines, light) = turned_both_ways(false, 315)
+  expect attributes(svg(terrain, lines, light, window_at(5, 7, 30, 10)), "g", "transform")
+      .map(((transform, _)) => copy transform)
+    == ["translate(20 20) scale(30)", "translate(20 340)"]
+}
+
+test "a line breaks off at the sheet's edge, and goes on where it comes back" {
+  (places, path) = each(
+    ([(1.0, 1.0), (7.0, 4.0), (1.0, 4.0)], "M1 1L4 2.5M4 4L1 4"),
+    ([(-1.0, 2.0), (2.0, -1.0), (9.0, -1.0)], "M0 1L1 0"),
+    ([(2.5, 9.0), (2.5, -9.0), (-0.7, -9.0)], "M2.5 5L2.5 0"),
+    ([(-1.0, 1.0), (1.0, -1.0), (9.0, 1.0)], ""),
+  )
+
+  spots = places.map(((x, y)) => Spot { x, y })
+  expect path_within(Shape { columns: 4, rows: 5 }, spots) == path
+}
+
+// Returns the start and the end of each straight stretch of the ridges, in the whole grid's cells.
+fn ridge_stretches(picture: Str, sheet: Window) -> List<(Spot, Spot)> {
+  pieces(path_of(picture, "ridges") else "").flat_map(piece => {
+    spots =
+      piece.chunks(2).map(it => Spot { x: it[0] + F64(sheet.left), y: it[1] + F64(sheet.top) })
+    List.filled_by(spots.size - 1, at => (spots[at], spots[at + 1]))
+  })
+}
+
+fn Spot.distance(self, other: Spot) -> F64 { (@x - other.x).hypot(@y - other.y) }
+
+test "adjoining sheets have all of the whole's lines between them, and no others" {
+  (terrain, all_lines, light) = turned_both_ways(each(false, true), 315)
+  lines = skeleton.without_repeats(terrain.shape, all_lines, 4)
+  expected = ridge_stretches(whole_svg(terrain, lines, light), window.whole(terrain.shape))
+  var length = 0.0
+  for (left, top) in [(-949, -157), (51, -157), (-949, 43), (51, 43)] {
+    sheet = window_at(left, top, 1000, 200)
+    for (start, end) in ridge_stretches(svg(terrain, lines, light, sheet), sheet) {
+      length += start.distance(end)
+      for spot in [start, end] {
+        expect F64(left) <= spot.x <= F64(sheet.right())
+          and F64(top) <= spot.y <= F64(sheet.bottom())
+        expect expected.any(((a, b)) => a.distance(spot) + spot.distance(b) < a.distance(b) + 0.01)
+      }
+    }
+  }
+
+  expect length > 300.0 and (length - expected.sum(((a, b)) => a.distance(b))).abs() < 0.1
 }

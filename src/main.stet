@@ -15,6 +15,7 @@ import ./palette { Palette }
 import ./relief
 import ./smoothing
 import ./tile { Tile }
+import ./window
 
 // Shades mountain terrain as a background for trail maps.
 data Options {
@@ -116,7 +117,10 @@ fn run(options: Options, outputs: Outputs) {
     refuse_sharing_a_file(outputs)
   }
 
-  save(outputs.light_map, light_map.svg(terrain, drawn.lines, drawn.light))
+  save(
+    outputs.light_map,
+    light_map.svg(terrain, drawn.lines, drawn.light, window.whole(terrain.shape)),
+  )
 }
 
 fn Options.settings(self, terrain: Grid) -> relief.Settings {

@@ -286,7 +286,8 @@ test "the saved pictures are the ones that the options ask for" with scenarios {
     terrain = ground(40, 30, (x, y) => 900.0 - 8.0 * (x - y).abs() + 3.0 * bumps(x, y))
     drawn = relief.draw(terrain, List.filled(1200, cover.Cover.bare), settings)
     expect saved_pixels(terrain, options) == drawn.picture.pixels
-    expect read_file("light.svg") == light_map.svg(terrain, drawn.lines, drawn.light)
+    expect read_file("light.svg")
+      == light_map.svg(terrain, drawn.lines, drawn.light, window.whole(terrain.shape))
   })
 }
 
