@@ -18,6 +18,16 @@ pub fn Lattice.cell_at_corner_of(self, other: Lattice) -> (Int, Int)? {
   (try @whole_cells(other.west.sub(@west)), try @whole_cells(@north.sub(other.north)))
 }
 
+// Returns the first column whose centers are at this place or east of it.
+pub fn Lattice.first_column_from(self, east: Integer) -> Int {
+  within_reach(@cells(east.sub(@west).sub(exact.half(@cell_size)), :ceiling))
+}
+
+// Returns the first row whose centers are south of this place.
+pub fn Lattice.first_row_below(self, north: Integer) -> Int {
+  within_reach(@cells(@north.sub(north).add(exact.half(@cell_size)), :floor))
+}
+
 fn Lattice.whole_cells(self, length: Integer) -> Int? {
   cells = @cells(length, :half_even)
   error = length.sub(cells.mul(@cell_size)).abs()

@@ -11,11 +11,12 @@ import ./grid { Grid, Height }
 import ./light
 import ./light_map
 import ./mosaic { Misfit, Mosaic }
-import ./palette { Palette }
+import ./palette { Palette, missing_mark }
 import ./relief
+import ./sheet
 import ./smoothing
 import ./tile { Tile }
-import ./window
+import ./window { Window }
 
 // Shades mountain terrain as a background for trail maps.
 data Options {
@@ -25,6 +26,7 @@ data Options {
   out: cli.File?,  // where to save the relief, as PPM (default: relief.ppm)
   light_map: cli.File?,  // where to save the picture of the turns, as SVG (default: light.svg)
   world_file: cli.File?,  // where to save six lines that place the relief on a map
+  sheet: sheet.Edges?,  // the rectangle to show, in the grid's coordinates (default: all of it)
   azimuth: light.Azimuth = 315,  // where the light comes from, clockwise from north
   max_turn: light.MaxTurn = 35,  // how far the light may swing from there
   ridge_scale: folds.Scale = 4,  // much narrower ridges count as bumps
@@ -41,6 +43,7 @@ Options is cli.Cli {
   out as "-o --out FILE"
   light_map as "--light-map FILE"
   world_file as "--world-file FILE"
+  sheet as "--sheet WEST,SOUTH,EAST,NORTH"
   azimuth as "--azimuth DEGREES"
   max_turn as "--max-turn DEGREES"
   ridge_scale as "--ridge-scale CELLS"
@@ -102,25 +105,29 @@ fn run(options: Options, outputs: Outputs) {
 
   refuse_sharing_a_file(outputs)
   survey = read_survey(options.heights, outputs)
+  shown = options.cells_shown(survey)
   terrain = survey.whole.terrain
   ice = options.ice.flat_map(file => read_outlines(file.path(), outputs, terrain))
   forest = options.forest.flat_map(file => read_outlines(file.path(), outputs, terrain))
   covers = cover.from_outlines(terrain, ice, forest)
 
+  // A sheet is only cut once the whole is drawn, so that nothing depends on where its edges lie.
   drawn = relief.draw(terrain, covers, options.settings(terrain))
-  save(outputs.relief, drawn.picture.ppm())
+  save(outputs.relief, drawn.picture.cut(shown, missing_mark).ppm())
 
   // A link to a file that didn't exist yet only shows where it leads now.
   refuse_sharing_a_file(outputs)
   if outputs.world_file is some(path) {
-    save(path, survey.whole.lattice.world_file())
+    save(path, survey.whole.lattice.from_cell(shown.left, shown.top).world_file())
     refuse_sharing_a_file(outputs)
   }
 
-  save(
-    outputs.light_map,
-    light_map.svg(terrain, drawn.lines, drawn.light, window.whole(terrain.shape)),
-  )
+  save(outputs.light_map, light_map.svg(terrain, drawn.lines, drawn.light, shown))
+}
+
+fn Options.cells_shown(self, survey: Mosaic) -> Window {
+  edges = @sheet else return window.whole(survey.whole.terrain.shape)
+  sheet.cells(edges, survey) catch refusal { fail Failure.bad_input("--sheet {refusal.message}") }
 }
 
 fn Options.settings(self, terrain: Grid) -> relief.Settings {
@@ -144,7 +151,7 @@ fn Options.palette(self, terrain: Grid) -> Palette {
   (lowest, highest) = terrain.height_range() else (0, 0)  // With no heights, no tint is used.
   highland = @highland.map(height_of) else highest
 
-  // A sheet may lie wholly above --highland, and its lowest ground is then no lowland.
+  // A grid may lie wholly above --highland, and its lowest ground is then no lowland.
   below_highland = @highland.map(metres => height_of(max(metres - 1, -30_000))) else lowest
   Palette {
     lowland: @lowland.map(height_of) else if lowest < highland { lowest } else { below_highland },

@@ -1,9 +1,21 @@
 // A picture made of pixels, and how it's saved.
+import parallel
 import ./grid { Shape }
+import ./window { Window }
 
 pub data Pixel { red: u8, green: u8, blue: u8 }
 
 pub data Picture { shape: Shape, pixels: List<Pixel> } where pixels.size == shape.size()
+
+// Returns the part of the picture that's on the sheet, which is `beyond` wherever it reaches past.
+pub fn Picture.cut(self, sheet: Window, beyond: Pixel) -> Picture {
+  pixels = parallel.filled_by(sheet.shape.size(), cell => {
+    (x, y) = (sheet.left + sheet.shape.x(cell), sheet.top + sheet.shape.y(cell))
+    if @shape.has(x, y) { @pixels[@shape.cell(x, y)] } else { beyond }
+  })
+
+  Picture { shape: sheet.shape, pixels }
+}
 
 // Returns the picture as a binary PPM file.
 pub fn Picture.ppm(self) -> List<u8> {
