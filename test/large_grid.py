@@ -1,5 +1,6 @@
 #!/usr/bin/env python3
 """Runs the built program on a whole map sheet, and checks the saved pictures from the outside."""
+import filecmp
 import json
 import math
 import os
@@ -54,3 +55,19 @@ assert lake_colors == {(True, bytes([150, 188, 146])), (False, bytes([190, 209, 
 
 paths = {part.get("id"): part.get("d") for part in xml.parse("light.svg").iter()}
 assert all(paths[name] for name in ["ridges", "valleys", "arrows", "gaps"])
+
+# The same ground in 400 tiles gives the same pictures.
+step = -(-SIDE // 20)
+tiles = []
+for top in range(0, SIDE, step):
+    for left in range(0, SIDE, step):
+        part = [row[left : left + step] for row in rows[top : top + step]]
+        tiles.append(f"{left}_{top}.asc")
+        with open(tiles[-1], "w") as file:
+            file.write(f"ncols {len(part[0])}\nnrows {len(part)}\ncellsize 25\n")
+            file.write(f"xllcorner {25 * left}\nyllcorner {25 * (SIDE - top - len(part))}\n")
+            file.writelines(" ".join(map(str, row)) + "\n" for row in part)
+
+outputs = ["-o", "tiled.ppm", "--light-map", "tiled.svg"]
+subprocess.run([os.environ["PROGRAM"], *reversed(tiles), "--forest", "forest.json", *outputs], check=True)
+assert filecmp.cmp("relief.ppm", "tiled.ppm", False) and filecmp.cmp("light.svg", "tiled.svg", False)
