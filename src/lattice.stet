@@ -5,7 +5,11 @@ import ./grid { CellSize, Placement, Shape }
 
 // The outer corner of the cell 0, 0, and the cells' size, as `exact` numbers. The cells go on past
 // the grid's edges in all directions.
-pub data Lattice { west: Integer, north: Integer, cell_size: Integer }
+pub data Lattice { west: Integer, north: Integer, cell_size: Integer } where cell_size.sign() > 0
+
+// No grid reaches nearly this many cells, so whatever lies there or beyond is refused just the
+// same.
+const farthest = 1 << 40
 
 // Returns the same cells, counted from this column and row.
 pub fn Lattice.from_cell(self, x: Int, y: Int) -> Lattice {
@@ -20,28 +24,39 @@ pub fn Lattice.cell_at_corner_of(self, other: Lattice) -> (Int, Int)? {
 
 // Returns the first column whose centers are at this place or east of it.
 pub fn Lattice.first_column_from(self, east: Integer) -> Int {
-  within_reach(@cells(east.sub(@west).sub(exact.half(@cell_size)), :ceiling))
+  claim every x in -farthest..farthest {
+    (x >= result) == (2 * @west.value() + (2 * x + 1) * @cell_size.value() >= 2 * east.value())
+  }
+
+  within_reach(@cells_from_center(east.sub(@west), :ceiling))
 }
 
 // Returns the first row whose centers are south of this place.
 pub fn Lattice.first_row_below(self, north: Integer) -> Int {
-  within_reach(@cells(@north.sub(north).add(exact.half(@cell_size)), :floor))
+  claim every y in -farthest..farthest {
+    (y >= result) == (2 * @north.value() - (2 * y + 1) * @cell_size.value() < 2 * north.value())
+  }
+
+  within_reach(@cells_from_center(@north.sub(north), :floor).add_int(1))
+}
+
+// Takes a distance from a cell's edge, and returns how many cells that is from its center.
+fn Lattice.cells_from_center(self, distance: Integer, rounding: Round) -> Integer {
+  divided(distance.mul_int(2).sub(@cell_size), @cell_size.mul_int(2), rounding)
 }
 
 fn Lattice.whole_cells(self, length: Integer) -> Int? {
-  cells = @cells(length, :half_even)
+  cells = divided(length, @cell_size, :half_even)
   error = length.sub(cells.mul(@cell_size)).abs()
   if error.mul_int(100).compare(@cell_size) <= 0 { some(within_reach(cells)) } else { none }
 }
 
-fn Lattice.cells(self, length: Integer, rounding: Round) -> Integer {
-  length.div_rounded(@cell_size, rounding) else panic("a cell has a size")
+fn divided(length: Integer, step: Integer, rounding: Round) -> Integer {
+  length.div_rounded(step, rounding) else panic("a cell has a size")
 }
 
-// A count may be too large for an Int. No grid reaches nearly this far, so whatever lies here or
-// beyond is refused just the same.
+// A count of cells may be too large for an Int.
 fn within_reach(cells: Integer) -> Int {
-  farthest = 1 << 40
   (cells.to_int() else cells.sign() * farthest).clamp(-farthest, farthest)
 }
 

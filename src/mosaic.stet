@@ -16,6 +16,25 @@ pub type Misfit = other_cell_size(Size) | out_of_line(Size) | far_apart
 pub fn join(take tiles: List<Tile>) -> Mosaic {
   require tiles.size > 0
 
+  // No tile is left out or cut short.
+  claim if succeeds {
+    result.parts.size == (old tiles).size and every at, part in result.parts {
+      part.shape == (old tiles)[at].terrain.shape
+        and 0 <= part.left
+        and part.left + part.shape.columns <= result.whole.terrain.shape.columns
+        and 0 <= part.top
+        and part.top + part.shape.rows <= result.whole.terrain.shape.rows
+    }
+  }
+
+  // Each cell has its first known height, and is missing if no tile has one.
+  claim if succeeds {
+    every cell, height in result.whole.terrain.heights {
+      height
+        == first_known(old tiles, result.parts, result.whole.terrain.shape, cell, (old tiles).size)
+    }
+  }
+
   // One grid needn't be copied.
   if tiles.size == 1 {
     only = tiles.remove(0)
@@ -43,11 +62,44 @@ fn lined_up(tiles: [Tile]) -> List<Window> {
   })
 }
 
+// Returns the height that a tile has for a cell of the whole, if it lies at `part`.
+spec fn height_in(terrain: Grid, part: Window, shape: Shape, cell: Size) -> Height? {
+  (x, y) = (shape.x(cell) - part.left, shape.y(cell) - part.top)
+  if 0 <= x < terrain.shape.columns and 0 <= y < terrain.shape.rows {
+    terrain.at(x, y)
+  } else {
+    none
+  }
+}
+
+// Goes by the first `count` tiles.
+spec fn first_known(
+  tiles: [Tile],
+  parts: [Window],
+  shape: Shape,
+  cell: Size,
+  count: Int,
+) -> Height? {
+  if not (0 < count <= tiles.size and count <= parts.size) { return none }
+  first_known(tiles, parts, shape, cell, count - 1)
+    else height_in(tiles[count - 1].terrain, parts[count - 1], shape, cell)
+}
+
 // Returns each cell's first known height, and the number of cells where another is too far from it.
 fn overlaid(shape: Shape, tiles: [Tile], parts: [Window]) -> (List<Height?>, Size) {
+  require parts.size == tiles.size
+  require every at, part in parts { part.shape == tiles[at].terrain.shape }
+
+  claim result.0.size == shape.size()
+  claim every cell, height in result.0 {
+    height == first_known(tiles, parts, shape, cell, tiles.size)
+  }
+
   var heights: List<Height?> = List.filled(shape.size(), none)
   var is_disputed = List.filled(shape.size(), false)
   for at, tile in tiles {
+    invariant every cell, height in heights { height == first_known(tiles, parts, shape, cell, at) }
+
     lay(edit heights, edit is_disputed, shape, tile.terrain, parts[at])
   }
 
@@ -61,8 +113,30 @@ fn lay(
   terrain: Grid,
   part: Window,
 ) {
+  require heights.size == shape.size() and part.shape == terrain.shape
+
+  claim every cell, height in heights {
+    height == ((old heights)[cell] else height_in(terrain, part, shape, cell))
+  }
+
   for y in part.top..part.bottom() {
+    invariant every cell, height in heights {
+      height
+        == ((old heights)[cell]
+          else if shape.y(cell) < y { height_in(terrain, part, shape, cell) } else { none })
+    }
+
     for x in part.left..part.right() {
+      invariant every cell, height in heights {
+        height
+          == ((old heights)[cell]
+            else if shape.y(cell) < y or (shape.y(cell) == y and shape.x(cell) < x) {
+              height_in(terrain, part, shape, cell)
+            } else {
+              none
+            })
+      }
+
       height = terrain.at(x - part.left, y - part.top) else continue
       cell = shape.cell(x, y)
       if heights[cell] is some(first) {

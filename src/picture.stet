@@ -9,6 +9,24 @@ pub data Picture { shape: Shape, pixels: List<Pixel> } where pixels.size == shap
 
 // Returns the part of the picture that's on the sheet, which is `beyond` wherever it reaches past.
 pub fn Picture.cut(self, sheet: Window, beyond: Pixel) -> Picture {
+  claim result.shape == sheet.shape
+
+  // No seam shows: a cell keeps its color, whichever sheet it's on.
+  claim every at, pixel in result.pixels {
+    every cell, color in @pixels {
+      if sheet.shape.x(at) + sheet.left == @shape.x(cell)
+          and sheet.shape.y(at) + sheet.top == @shape.y(cell) {
+        pixel == color
+      }
+    }
+  }
+
+  claim every at, pixel in result.pixels {
+    if not @shape.has(sheet.shape.x(at) + sheet.left, sheet.shape.y(at) + sheet.top) {
+      pixel == beyond
+    }
+  }
+
   pixels = parallel.filled_by(sheet.shape.size(), cell => {
     (x, y) = (sheet.left + sheet.shape.x(cell), sheet.top + sheet.shape.y(cell))
     if @shape.has(x, y) { @pixels[@shape.cell(x, y)] } else { beyond }
