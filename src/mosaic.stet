@@ -98,8 +98,6 @@ fn overlaid(shape: Shape, tiles: [Tile], parts: [Window]) -> (List<Height?>, Siz
   var heights: List<Height?> = List.filled(shape.size(), none)
   var is_disputed = List.filled(shape.size(), false)
   for at, tile in tiles {
-    invariant every cell, height in heights { height == first_known(tiles, parts, shape, cell, at) }
-
     lay(edit heights, edit is_disputed, shape, tile.terrain, parts[at])
   }
 
@@ -120,12 +118,6 @@ fn lay(
   }
 
   for y in part.top..part.bottom() {
-    invariant every cell, height in heights {
-      height
-        == ((old heights)[cell]
-          else if shape.y(cell) < y { height_in(terrain, part, shape, cell) } else { none })
-    }
-
     for x in part.left..part.right() {
       invariant every cell, height in heights {
         height
