@@ -15,7 +15,7 @@ its way, and the light changes smoothly between them.
 That shades some made-up mountains, and saves two pictures:
 
 - **relief.ppm** is the tinted relief. It has one pixel for each cell, so it lies on the map exactly
-  where the grid does. Missing heights are magenta.
+  where the grid or the sheet does. Missing heights are magenta.
 - **light.svg** shows where the light was turned and how far, with the ridges and valleys that were
   found, narrow and broad, each once.
 
@@ -23,22 +23,43 @@ To compare it with plain shading:
 
     tmp/main examples/heights.asc --max-turn 0 --smooth 0 -o plain.ppm --light-map plain.svg
 
-The heights are an Esri ASCII grid, with both heights and cell size in metres. The outlines are
-GeoJSON polygons in the same coordinates as the grid.
+The heights are one or more Esri ASCII grids, with both heights and cell size in metres. The
+outlines are GeoJSON polygons in the same coordinates as the grid.
 
 | Option | Default | |
 |-|-|-|
 | `--ice FILE`, `--forest FILE` | none | Outlines. Each can be given more than once. |
 | `-o FILE`, `--light-map FILE` | relief.ppm, light.svg | Where to save the pictures. |
+| `--sheet WEST,SOUTH,EAST,NORTH` | all the tiles | The rectangle that both pictures show, in the grid's coordinates. |
+| `--world-file FILE` | none | Where to save six lines that place the relief on a map. |
 | `--azimuth DEGREES` | 315 | Where the light comes from, clockwise from north. |
 | `--max-turn DEGREES` | 35 | How far it may swing either way, from 0 to 90. |
 | `--ridge-scale CELLS` | 4 | From 1 to 200. Ridges much narrower than this count as bumps. Broader ones are found in the same run. Raise it for a fine grid. |
 | `--smooth CELLS` | 2 | How far to smooth, from 0 to 20. The time that it takes grows with the square of this. |
 | `--cliff DEGREES` | 50 | Ground this steep isn't smoothed. |
-| `--lowland METRES`, `--highland METRES` | the grid's lowest and highest | The heights that the tints and the contrast span. Give adjoining sheets the same ones. |
+| `--lowland METRES`, `--highland METRES` | the grid's lowest and highest | The heights that the tints and the contrast span. The defaults go by all the tiles. |
 
-It exits with 2 for a bad option or input, and with 3 if a picture can't be saved. A grid of 6,000
-by 6,000 takes about 12 to 15 seconds on four cores, and 1.4 GB of memory.
+It exits with 2 for a bad option or input, and with 3 if an output can't be saved. A grid of 6,000
+by 6,000 takes about 12 to 15 seconds on four cores, and 1.4 GB of memory, whether it's one
+file or 10,000 tiles.
+
+## Tiles and sheets
+
+    tmp/main tiles/*.asc --sheet 400000,5100000,403000,5103000 -o sheet.ppm --world-file sheet.wld
+
+The tiles are drawn as one grid, the smallest rectangle that holds them all, and the sheet is then
+cut from that. So sheets join without a seam, as long as each run has the same tiles and options.
+
+- The first tile fixes where cells lie. The others need its cell size, and may be off its cells by a
+  hundredth of a cell.
+- Where tiles overlap, a cell takes the first known height, in the order named. One warning counts
+  the cells where another differs from that by over 1 m.
+- A sheet has the cells whose centers are inside it, or on its west or south edge. It needs at least
+  one cell of a tile.
+- Cells that no tile has are missing. The rectangle around the tiles may have 50 million of those,
+  and so may a sheet.
+- The world file has the cell size, 0, 0, minus the cell size, and the x and y of the top left
+  pixel's center, each with ten decimals.
 
 ## Its limits
 
@@ -50,6 +71,10 @@ by 6,000 takes about 12 to 15 seconds on four cores, and 1.4 GB of memory.
 - A wide gap over a whole crest hides the ridge, since a gap mustn't be taken for one. On a 10 m
   grid, a ridge that's 2 km wide shows if 70 m along its crest are missing, and stays hidden if
   210 m are. The same goes for a valley with a long, missing lake.
+- A sheet takes as long as all the tiles do, however small it is. Ground that several tiles have is
+  read from each of them. The rectangle around the tiles can't be over 268 million cells long.
+- The picture of the light samples the turns at most 450 times along the whole grid's longer side.
+  A sheet shows those same samples, so a small sheet of a large survey looks blocky there.
 - It reads only Esri ASCII grids and GeoJSON outlines.
 - Ground is level if its known neighbors on four sides equal it. So a lake's outermost cells are
   shaded as its shore, and heights in whole metres leave stripes on gentle slopes, as each tread is
@@ -62,8 +87,14 @@ by 6,000 takes about 12 to 15 seconds on four cores, and 1.4 GB of memory.
 
 These hold for every grid and all options. They start from the heights, covers and options as they
 were read, and each says where it stops. Most of the claims are on `draw` in src/relief.stet, and
-the rest are in grid.stet, slopes.stet, picture.stet and main.stet.
+the rest are in grid.stet, mosaic.stet, lattice.stet, slopes.stet, picture.stet and main.stet.
 
+- **Tiles.** Every tile lies wholly in the joined grid. Each cell has the first known height among
+  the tiles that lie on it, and is missing if there's none. Working out from the headers where each
+  tile lies, and which tiles to refuse, is only tested.
+- **Sheets.** Cutting a sheet from the relief changes no cell's color. An edge parts the cells
+  exactly by their centers, and a center that's on it goes to the east or the north. That the
+  command cuts along the user's four edges, and marks what lies past the tiles, is only tested.
 - **The light.** The direction that each pixel is shaded from is within `--max-turn` of `--azimuth`.
   The formula that turns a direction and a slope into a shade is only tested.
 - **Gaps are marked.** A pixel is magenta if its height is missing, and never otherwise.
@@ -81,8 +112,8 @@ the rest are in grid.stet, slopes.stet, picture.stet and main.stet.
 - **The options** for the light, the ridges, smoothing, cliffs and tints become the drawing's
   settings unchanged, and a PPM file is its header and then exactly its pixels. That the command
   passes those settings on and saves that file is only tested.
-- **Inputs aren't overwritten.** Only the two outputs are ever written, and every input is first
-  found to be a different file from both. That trusts the system's answer, and assumes that no
+- **Inputs aren't overwritten.** Only the outputs are ever written, and every tile and outline is
+  first found to be a different file from each. That trusts the system's answer, and assumes that no
   other program moves the files during the run.
 
 ## What's only tested
@@ -105,16 +136,22 @@ All of the test terrain is made up.
   flat-topped ones, from 40 cells to 4 km wide, with limits of 5° to 90°. Near an end that slopes
   back to the plain, its corners get their own way. That a narrow ridge wins close by, that the light
   changes smoothly, and that broad lines don't change the smoothing, are only tested too.
-- That the sheet's edge and wide gaps make no ridge or valley, on hillsides, cones, domes and bowls.
-  In a wider trial, 3 of 2,400 such sheets still got one false line, each on a round hill with
+- That the grid's edge and wide gaps make no ridge or valley, on hillsides, cones, domes and bowls.
+  In a wider trial, 3 of 2,400 such grids still got one false line, each on a round hill with
   slopes of 60% or more.
 - That bumps fade, that main crests stay sharp, and that the lowlands have less contrast.
 - The picture of the light. Its arrows, colors, lines and legend are read back and compared with the
   light. Only the choice of the nearest shade for a turn is proved.
+- That no seam shows in the saved files. The example is split into tiles and cut into sheets in 11
+  ways, with fractional corners and cell sizes, and with an outline and edges that run through
+  cells' centers. Each relief and world file matches the whole's exactly. A sheet's picture of the
+  light is read back and compared with the whole's.
+- The count of cells where tiles differ, and the count that no tile has, against plain models. Both
+  limits of 50 million are tried at the limit and one cell past it.
 - Reading the grid, the outlines and the options, and finding the cells that an outline covers.
-- That a kill, a power cut or a failing disk leaves each picture whole, on a simulated disk.
+- That a kill, a power cut or a failing disk leaves each output whole, on a simulated disk.
 
 ## What's checked as it runs
 
-Each run checks that neither picture would overwrite the other. Indexes and arithmetic that aren't
+Each run checks that no output would overwrite another. Indexes and arithmetic that aren't
 proved safe are checked too, and the proofs say nothing of a run that such a check stops.
