@@ -404,6 +404,7 @@ test "the relief stays if the picture of the light can't be saved" with scenario
 
 // They're saved one after the other, so each is checked by itself.
 test "a kill, a power cut or a failing disk never leaves part of an output" with scenarios {
+  set_time_limit(120s)
   var others: List<Text> = ["relief.ppm", "relief.wld", "light.svg"]
   _ = others.remove(each(0..3))
   with_tool(() => {
