@@ -1,31 +1,38 @@
 # Notes
 
 ## Open questions about the spec
-None.
+- May a nudge take the light past `--max-turn`? The request for `--nudge` says only that it adds its
+  degrees, but rule 1 and SPEC.md say that the light never swings farther than I allow. For now the
+  limit wins, with no warning. So a nudge can't push further where the light is already at the limit,
+  and does nothing with `--max-turn 0`.
 
 ## Rules that must always hold
-1. The light never swings farther from its main direction than I allow, however many ridges ask for
-   a turn.
+1. The light never swings farther from its main direction than I allow, however many ridges or
+   nudges ask for a turn.
 2. A missing height stays marked, as does ground that no tile has, and nothing else looks like that
    mark.
 3. Missing heights never create false cliffs.
 4. All level ground at one height and of one cover gets exactly the same color.
 5. Smoothing leaves my cliffs and glaciers crisp.
 6. A main ridge that runs toward the light shows, narrow or broad, as far as my limit and its
-   neighbors allow.
+   neighbors allow, unless I nudge the light back toward it.
 7. No tile or outline is ever overwritten, nor one output by another.
 8. Neither a gap nor the grid's edge is taken for a ridge or a valley.
 9. No seam shows. With the same options, each cell gets exactly the color it has in one whole grid,
    however that's split into tiles or cut into sheets.
+10. A cell that no nudge reaches keeps exactly its color.
+11. The order of the nudges makes no difference.
+12. A nudge changes neither the ridges and valleys that are found, nor the smoothing.
 
 ## Other rules
 - A height is missing if it's the grid's NODATA_value, NaN or -9999, even when another mark is
   declared. Any other height over 30 km from sea level is refused, as a mark that wasn't declared.
 - Heights are rounded to the millimetre, before tiles are compared.
 - A tile has all the cells that its header gives it, even those whose heights are missing.
-- Corners, cell sizes and a sheet's edges count as the decimals that were written, to 15 digits or
-  more. So a tile that's exactly a hundredth of a cell off is accepted, and it makes no difference
-  whether a header gives a corner or a center.
+- Corners, cell sizes, a sheet's edges and a nudge's place and radius count as the decimals that were
+  written, to 15 digits or more. So a tile that's exactly a hundredth of a cell off is accepted, a
+  center that's exactly a nudge's radius away isn't reached, and it makes no difference whether a
+  header gives a corner or a center.
 - A cell where tiles differ counts once in the warning, however many of them differ there.
 - A sheet's picture of the light has arrows of its own, spaced to suit its size.
 - Beside a gap or the grid's edge, a cell's slope is the step to its known neighbor.
@@ -42,6 +49,10 @@ None.
   that a broader ridge has turned the light.
 - A narrow ridge or valley that a broader one's turn leaves at least 50° off the light keeps
   that turn.
+- All of a cell's nudges are added up first. Only then is its turn rounded to a hundredth of a
+  degree and held to the limit, so opposite nudges cancel however large they are.
+- Each nudge that reaches no cell gets its own warning. A cell counts for that even if its height is
+  missing, or it lies between the tiles.
 - Somewhere along a narrow ridge or valley, the flanks reach about 8% within little more than
   `--ridge-scale` of its middle. It's at least three times as long as one more than `--ridge-scale`.
 - Broad ones are looked for at twice `--ridge-scale`, four times and so on, until that's 500 m or
