@@ -7,6 +7,15 @@ import decimal
 // so half of a written number is exact too.
 const places = 401
 
+pub type Finite = F64 where it.is_finite()
+
+// Reads numbers that have commas between them.
+pub fn read_numbers(text: Str) -> List<Finite>? {
+  var numbers = List<Finite>()
+  for word in text.split(',') { numbers.push(try Finite.of(try word.trim().to_float())) }
+  numbers
+}
+
 // Returns the decimal that a finite float prints as. That's the one it was read from, if that had
 // up to 15 digits.
 pub fn of(number: F64) -> Integer {

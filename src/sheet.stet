@@ -1,13 +1,11 @@
 // Finds the cells of the map sheet that the user asks for.
-import ./exact
+import ./exact { Finite }
 import ./mosaic { Mosaic }
 import ./window { Window }
 
 // The sheet's edges, in the grid's coordinates.
 pub data Edges { west: Finite, south: Finite, east: Finite, north: Finite }
   where west < east and south < north
-
-type Finite = F64 where it.is_finite()
 
 pub Edges is Shown {
   fn text(self) -> Text { "{@west},{@south},{@east},{@north}" }
@@ -17,12 +15,10 @@ pub Edges is FromText {
   misfit = "must be four finite numbers, with west below east and south below north"
 
   fn read(text: Str) -> Edges? {
-    [west, south, east, north] = text.split(',').list() else return none
-    Edges.of(try number(west), try number(south), try number(east), try number(north))
+    [west, south, east, north] = (try exact.read_numbers(text)) else return none
+    Edges.of(west, south, east, north)
   }
 }
-
-fn number(text: Str) -> Finite? { Finite.of(try text.trim().to_float()) }
 
 fn Edges.of(west: Finite, south: Finite, east: Finite, north: Finite) -> Edges? {
   if west < east and south < north { some(Edges { west, south, east, north }) } else { none }
