@@ -4,6 +4,7 @@ import shading
 import ./blur
 import ./folds { Scale }
 import ./grid { Shape }
+import ./nudge { Patch }
 import ./skeleton { Line, Station }
 
 // The direction that light comes from, in degrees clockwise from north.
@@ -67,6 +68,29 @@ pub fn Light.new(
 
   Light { main, max_turn, turns }
 }
+
+// Adds the user's own turns. The limit outranks them, but only holds their total, so that opposite
+// nudges cancel.
+pub fn Light.nudged(take self, shape: Shape, patches: [Patch]) -> Light {
+  require @turns.size == shape.size()
+
+  claim result.main == old @main and result.max_turn == old @max_turn
+  claim result.turns.size == shape.size()
+
+  if patches.is_empty() { return self }
+
+  totals = nudge.totals(shape, patches)
+  limit = @max_turn * steps_per_degree
+  turns = parallel.filled_by(shape.size(), cell => {
+    i16((nearest_steps(totals[cell]) + @turns[cell]).clamp(-limit, limit))
+  })
+
+  Light { main: @main, max_turn: @max_turn, turns }
+}
+
+const units_per_step = nudge.units_per_degree / steps_per_degree
+
+fn nearest_steps(units: Int) -> Int { (units + units_per_step / 2).floor_div(units_per_step) }
 
 // The clockwise turn of each cell, on one of the grounds that lines were found on.
 type Turns { shape: Shape, degrees: List<F32> }

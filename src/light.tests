@@ -169,3 +169,32 @@ test "with room to spare, the light stops about 50 degrees off a ridge" {
   light = light_on(roof(315.0 + aside, 0.5), 315, 90)
   expect 48.0 < (aside - degrees_turned(light, 30, 30)).abs() < 51.0
 }
+
+fn nudged_on(terrain: Grid, max_turn: MaxTurn, nudges: [Text]) -> Light {
+  light_on(terrain, 0, max_turn).nudged(terrain.shape, samples.patches(terrain, nudges))
+}
+
+test "nudges are added up before they're rounded, or held to the limit" {
+  (degrees, max_turn, steps) = each(
+    ("12.346", 35, 1235),
+    ("-12.346", 35, -1235),
+    ("0.004 0.004 0.004 0.004 0.004", 35, 2),
+    ("180 -170", 35, 1000),
+    ("-170 180", 35, 1000),
+    ("20 20", 35, 3500),
+    ("-180 -180 -180 -180", 90, -9000),
+    ("30", 0, 0),
+  )
+
+  nudges = degrees.words().map(it => "5,5,10,{it}")
+  expect nudged_on(ground(2, 1, (_, _) => 5.0), max_turn, nudges).turns == [i16(steps), 0]
+}
+
+test "a nudge starts from the turn that a ridge was given, and shares the limit with it" {
+  ridge = roof(0.0, 0.5)
+  chosen = degrees_turned(light_on(ridge, 0, 30), 30, 30)
+  expect chosen < -28.0
+  (degrees, expected) = each((20, chosen + 20.0), (50, chosen + 50.0), (70, 30.0), (-20, -30.0))
+  light = nudged_on(ridge, 30, ["305,305,100,{degrees}"])
+  expect (degrees_turned(light, 30, 30) - expected).abs() < 0.001
+}

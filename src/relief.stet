@@ -5,6 +5,7 @@ import ./crispness { CliffAngle }
 import ./folds { Scale }
 import ./grid { Grid }
 import ./light { Azimuth, Light, MaxTurn, steps_per_degree }
+import ./nudge { Patch }
 import ./palette { Palette, missing_mark }
 import ./picture { Picture, Pixel }
 import ./skeleton { Line }
@@ -62,7 +63,7 @@ spec fn holds_around(
   }
 }
 
-pub fn draw(terrain: Grid, covers: [Cover], settings: Settings) -> Relief {
+pub fn draw(terrain: Grid, covers: [Cover], settings: Settings, nudges: [Patch] = []) -> Relief {
   require covers.size == terrain.heights.size
 
   claim result.picture.shape == terrain.shape
@@ -124,6 +125,7 @@ pub fn draw(terrain: Grid, covers: [Cover], settings: Settings) -> Relief {
   // drawn.
   lines.retain(line => not line.is_doubtful)
   light = Light(terrain.shape, lines, settings.scale, settings.azimuth, settings.max_turn)
+    .nudged(terrain.shape, nudges)
   pixels = parallel.filled_by(terrain.heights.size, cell => {
     height = terrain.heights[cell] else return missing_mark
     tone = tone_at(terrain, cell, smooth[cell], light.azimuth_at(cell))

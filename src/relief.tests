@@ -486,3 +486,32 @@ test "a main crest stays sharp through smoothing" {
   raw = draw_bare(ridge, Settings { ..plain, reach: 0 }).pixels
   expect draw_bare(ridge, plain).pixels[start..end] == raw[start..end]
 }
+
+test "nudges change the shading where they reach, and no line, slope or other color" {
+  terrain = with_gaps(mountains(1), [700, 701, 9000, 15_000])
+  covers = List.filled(22_500, Cover.bare)
+  nudges = samples.patches(terrain, ["505,995,300,25.5", "805,995,200,-180"])
+  (before, after) = (draw(terrain, covers, plain), draw(terrain, covers, plain, nudges))
+  expect after.lines == before.lines and after.slopes == before.slopes
+
+  var changed = 0
+  for cell, pixel in after.picture.pixels {
+    (x, y) = (cell % 150, cell / 150)
+    if pixel != before.picture.pixels[cell] {
+      changed += 1
+      expect (x - 50).pow(2) + (y - 50).pow(2) < 900 or (x - 80).pow(2) + (y - 50).pow(2) < 400
+    }
+
+    slope = after.slopes[cell] else continue
+    light = 315.0 + F64(after.light.turns[cell]) / 100.0
+    expect model.is_alike(pixel, model.color(F64(slope.east) / 2e4, F64(slope.south) / 2e4, light))
+  }
+
+  expect changed > 2000
+}
+
+test "a nudge changes neither level ground nor the mark of a gap" {
+  lake = with_gaps(ground(9, 9, (_, _) => 500.0), [40])
+  nudges = samples.patches(lake, ["45,45,60,30"])
+  expect draw(lake, List.filled(81, Cover.bare), plain, nudges).picture == draw_bare(lake, plain)
+}

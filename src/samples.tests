@@ -1,9 +1,11 @@
 // Made-up ground for the tests.
 import math { pi }
 import shading
+import ./ascii_grid
 import ./folds { Kind }
 import ./grid { CellSize, Grid, Placement, Shape, Side }
 import ./light { Azimuth }
+import ./nudge { Nudge, Patch }
 import ./picture { Pixel }
 
 // Returns a grid of 10 m cells whose southwest corner is at 0, 0.
@@ -153,4 +155,12 @@ pub fn ascii_file(terrain: Grid) -> Text {
     cellsize {placement.cell_size}
     {heights.join(" ")}
     """
+}
+
+// Returns these nudges as they lie on the ground. Each has to reach a cell.
+pub fn patches(terrain: Grid, nudges: [Text]) -> List<Patch> {
+  lattice = ascii_grid.parse(ascii_file(terrain)).lattice
+  nudges.map(text => {
+    Nudge.read(text)?.on(lattice, terrain.shape) else panic("expected a nudge that reaches a cell")
+  })
 }
