@@ -11,6 +11,7 @@ import ./grid { Grid, Height }
 import ./light
 import ./light_map
 import ./mosaic { Misfit, Mosaic }
+import ./nudge { Nudge, Patch }
 import ./palette { Palette, missing_mark }
 import ./relief
 import ./sheet
@@ -29,6 +30,7 @@ data Options {
   sheet: sheet.Edges?,  // the rectangle to show, in the grid's coordinates (default: all of it)
   azimuth: light.Azimuth = 315,  // where the light comes from, clockwise from north
   max_turn: light.MaxTurn = 35,  // how far the light may swing from there
+  nudge: List<Nudge>,  // turn the light clockwise around a point, within --max-turn
   ridge_scale: folds.Scale = 4,  // much narrower ridges count as bumps
   smooth: smoothing.Reach = 2,  // how far to smooth minor bumps
   cliff: crispness.CliffAngle = 50,  // ground this steep isn't smoothed
@@ -46,6 +48,7 @@ Options is cli.Cli {
   sheet as "--sheet WEST,SOUTH,EAST,NORTH"
   azimuth as "--azimuth DEGREES"
   max_turn as "--max-turn DEGREES"
+  nudge as "--nudge X,Y,RADIUS,DEGREES"
   ridge_scale as "--ridge-scale CELLS"
   smooth as "--smooth CELLS"
   cliff as "--cliff DEGREES"
@@ -110,9 +113,10 @@ fn run(options: Options, outputs: Outputs) {
   ice = options.ice.flat_map(file => read_outlines(file.path(), outputs, terrain))
   forest = options.forest.flat_map(file => read_outlines(file.path(), outputs, terrain))
   covers = cover.from_outlines(terrain, ice, forest)
+  nudges = options.nudge.filter_map(given => place_nudge(given, survey.whole))
 
   // A sheet is only cut once the whole is drawn, so that nothing depends on where its edges lie.
-  drawn = relief.draw(terrain, covers, options.settings(terrain))
+  drawn = relief.draw(terrain, covers, options.settings(terrain), nudges)
   save(outputs.relief, drawn.picture.cut(shown, missing_mark).ppm())
 
   // A link to a file that didn't exist yet only shows where it leads now.
@@ -234,6 +238,15 @@ fn read_outlines(path: Path, outputs: Outputs, terrain: Grid) -> List<Polygon> {
   }
 
   polygons
+}
+
+fn place_nudge(given: Nudge, whole: Tile) -> Patch? {
+  patch = given.on(whole.lattice, whole.terrain.shape)
+  if patch is none {
+    warn("--nudge {given} reaches no cell. Are its coordinates in the same system as the grid's?")
+  }
+
+  patch
 }
 
 fn warn(message: Str) { io.print_error("relief: warning: {message}") }
