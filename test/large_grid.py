@@ -71,3 +71,19 @@ for top in range(0, SIDE, step):
 outputs = ["-o", "tiled.ppm", "--light-map", "tiled.svg"]
 subprocess.run([os.environ["PROGRAM"], *reversed(tiles), "--forest", "forest.json", *outputs], check=True)
 assert filecmp.cmp("relief.ppm", "tiled.ppm", False) and filecmp.cmp("light.svg", "tiled.svg", False)
+
+# Ten thousand nudges of up to 20 cells end at the middle row, and leave all that's south of it alone.
+nudges = []
+for at in range(10_000):
+    x, y = at * 7919 % (25 * SIDE) + 0.5, 25 * (SIDE - at * 31 % (SIDE // 2 - 20))
+    nudges += ["--nudge", f"{x},{y},{100 + at % 401},{at % 61 - 30}"]
+outputs = ["-o", "nudged.ppm", "--light-map", "nudged.svg"]
+command = [os.environ["PROGRAM"], "sheet.asc", "--forest", "forest.json", *nudges, *outputs]
+assert not subprocess.run(command, check=True, capture_output=True).stderr
+
+with open("nudged.ppm", "rb") as file:
+    nudged = file.read().split(b"\n", 3)[3]
+half = 3 * SIDE * (SIDE // 2)
+assert nudged[:half] != pixels[:half] and nudged[half:] == pixels[half:]
+nudged_paths = {part.get("id"): part.get("d") for part in xml.parse("nudged.svg").iter()}
+assert all(nudged_paths[name] == paths[name] for name in ["ridges", "valleys", "gaps"])

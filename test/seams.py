@@ -33,7 +33,7 @@ def cuts(start, end):
     return list(pairwise([start, *sorted(choices.sample(range(1, min(end, WIDTH) - 9), 2)), end]))
 
 
-def check(west, north, cell):
+def check(west, north, cell, nudge_count=0):
     def place(x, y):
         return west + x * cell, north - y * cell
 
@@ -53,14 +53,27 @@ def check(west, north, cell):
     with open("ice.json", "w") as file:
         json.dump({"type": "Polygon", "coordinates": [ring]}, file)
 
-    whole = run(write_tile(0, 0, WIDTH, HEIGHT))
+    # Nudges overlap, pass the limit and end right at centers. Each run has them in another order.
+    def nudge():
+        x, y = place(choices.randrange(-9, WIDTH + 9) + HALF, choices.randrange(-9, HEIGHT + 9) + HALF)
+        return f"{x},{y},{choices.randrange(15, 80) * cell},{choices.uniform(-60, 60):.3f}"
+
+    nudges = [nudge() for _ in range(nudge_count)]
+
+    def run_nudged(*arguments):
+        choices.shuffle(nudges)
+        return run(*arguments, *(word for numbers in nudges for word in ["--nudge", numbers]))
+
+    grid = write_tile(0, 0, WIDTH, HEIGHT)
+    whole = run_nudged(grid)
+    assert not nudges or whole[0] != run(grid)[0]
     tiles = [
         write_tile(left, top, min(right + choices.randrange(3), WIDTH), bottom)
         for top, bottom in cuts(0, HEIGHT)
         for left, right in cuts(0, WIDTH)
     ]
     choices.shuffle(tiles)
-    assert run(*tiles) == whole, (west, north, cell)
+    assert run_nudged(*tiles) == whole, (west, north, cell)
 
     # The sheets' edges run through centers too, and the outer ones are five cells past the tiles.
     blank = [MARK * (WIDTH + 10)] * 5
@@ -68,7 +81,7 @@ def check(west, north, cell):
     for top, bottom in cuts(-5, HEIGHT + 5):
         for left, right in cuts(-5, WIDTH + 5):
             edges = place(left + HALF, bottom - HALF) + place(right + HALF, top - HALF)
-            rows, numbers, _ = run(*tiles, "--sheet", ",".join(map(str, edges)))
+            rows, numbers, _ = run_nudged(*tiles, "--sheet", ",".join(map(str, edges)))
             assert rows == [row[3 * (left + 5) : 3 * (right + 5)] for row in padded[top + 5 : bottom + 5]], edges
             assert numbers == [cell, 0, 0, -cell, *place(left + HALF, top + HALF)], edges
 
@@ -78,3 +91,5 @@ for _ in range(10):
     digits = choices.choice([5, 9])
     west, north = (Decimal(choices.randrange(-(10**digits), 10**digits)) / 100 for _ in range(2))
     check(west, north, Decimal(choices.randrange(1000, 4000)) / 100)
+check(Decimal("400000.17"), Decimal("5106000.33"), Decimal("12.3"), nudge_count=40)
+check(Decimal("-1000.01"), Decimal("700.7"), Decimal("30.9"), nudge_count=40)
