@@ -77,6 +77,20 @@ pub fn Light.nudged(take self, shape: Shape, patches: [Patch]) -> Light {
   claim result.main == old @main and result.max_turn == old @max_turn
   claim result.turns.size == shape.size()
 
+  // Each turn is within half a step of the chosen one plus its nudges, or else at the nearer limit.
+  claim every cell, turn in result.turns {
+    wanted = (old @turns)[cell] * units_per_step + patches.sum(patch => patch.turn_on(shape, cell))
+    most = result.max_turn * steps_per_degree * units_per_step
+    2 * (turn * units_per_step - max(-most, min(wanted, most))).abs() <= units_per_step
+  }
+
+  // A cell that no nudge reaches keeps exactly its turn.
+  claim every cell, turn in result.turns {
+    if patches.all(patch => patch.metres_to(shape.x(cell), shape.y(cell)) >= patch.radius) {
+      turn == (old @turns)[cell]
+    }
+  }
+
   if patches.is_empty() { return self }
 
   totals = nudge.totals(shape, patches)
@@ -86,6 +100,19 @@ pub fn Light.nudged(take self, shape: Shape, patches: [Patch]) -> Light {
   })
 
   Light { main: @main, max_turn: @max_turn, turns }
+}
+
+pub proof fn order_of_nudges_is_ignored(
+  light: Light,
+  shape: Shape,
+  some_order: [Patch],
+  other_order: [Patch],
+) {
+  require light.turns.size == shape.size() and is_permutation(some_order, other_order)
+
+  claim if light.nudged(shape, some_order) returns first {
+    if light.nudged(shape, other_order) returns second { first.turns == second.turns }
+  }
 }
 
 const units_per_step = nudge.units_per_degree / steps_per_degree

@@ -68,24 +68,60 @@ pub fn Nudge.on(self, lattice: Lattice, shape: Shape) -> Patch? {
 // units are so fine that rounding each nudge to them doesn't show.
 pub const units_per_degree = 1_000_000_000
 
+pub spec fn Patch.turn_on(self, shape: Shape, cell: Size) -> Int {
+  (x, y) = (shape.x(cell), shape.y(cell))
+  if @cells.left <= x < @cells.left + @cells.shape.columns
+      and @cells.top <= y < @cells.top + @cells.shape.rows {
+    @turn(x, y)
+  } else {
+    0
+  }
+}
+
 // Returns how far the patches together turn each cell, clockwise and in units.
 pub fn totals(shape: Shape, patches: [Patch]) -> List<Int> {
+  claim result.size == shape.size()
+  claim every cell, total in result { total == patches.sum(patch => patch.turn_on(shape, cell)) }
+
   var sums = List.filled(shape.size(), 0)
-  for patch in patches {
-    for y in patch.cells.top..patch.cells.bottom() {
-      for x in patch.cells.left..patch.cells.right() { sums[shape.cell(x, y)] += patch.turn(x, y) }
+  for at, patch in patches {
+    invariant every cell, total in sums {
+      total == patches[..at].sum(done => done.turn_on(shape, cell))
     }
+
+    patch.add_to(edit sums, shape)
   }
 
   sums
 }
 
+fn Patch.add_to(self, edit sums: [Int], shape: Shape) {
+  require sums.size == shape.size()
+
+  claim every cell, total in sums { total == (old sums)[cell] + @turn_on(shape, cell) }
+
+  for y in @cells.top..@cells.bottom() {
+    for x in @cells.left..@cells.right() {
+      invariant every cell, total in sums {
+        is_done = shape.y(cell) < y or (shape.y(cell) == y and shape.x(cell) < x)
+        total == (old sums)[cell] + if is_done { @turn_on(shape, cell) } else { 0 }
+      }
+
+      sums[shape.cell(x, y)] += @turn(x, y)
+    }
+  }
+}
+
 fn Patch.turn(self, x: Int, y: Int) -> Int {
-  distance = @column.metres_to(x, @cell_size).hypot(@row.metres_to(y, @cell_size))
+  distance = @metres_to(x, y)
   if distance >= @radius { return 0 }
 
   share = min(2.0 * (1.0 - distance / @radius), 1.0)
   (share * @degrees * F64(units_per_degree)).round().to_int() else panic("a turn is within 180°")
+}
+
+pub fn Patch.metres_to(self, x: Int, y: Int) -> F64 {
+  @column.metres_to(x, @cell_size).hypot(@row.metres_to(y, @cell_size))
 }
 
 fn Offset.metres_to(self, at: Int, cell_size: CellSize) -> F64 {

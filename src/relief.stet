@@ -140,6 +140,43 @@ pub fn draw(terrain: Grid, covers: [Cover], settings: Settings, nudges: [Patch] 
   }
 }
 
+pub proof fn nudges_only_turn_the_light(
+  terrain: Grid,
+  covers: [Cover],
+  settings: Settings,
+  nudges: [Patch],
+) {
+  require covers.size == terrain.heights.size
+
+  claim if draw(terrain, covers, settings) returns plain {
+    if draw(terrain, covers, settings, nudges) returns nudged {
+      identical(nudged.lines, plain.lines) and nudged.slopes == plain.slopes
+    }
+  }
+
+  // They're added to the very light that's chosen without them.
+  claim if draw(terrain, covers, settings) returns plain {
+    if draw(terrain, covers, settings, nudges) returns nudged {
+      if plain.light.nudged(terrain.shape, nudges) returns light {
+        nudged.light.turns == light.turns
+      }
+    }
+  }
+
+  // A cell that no nudge reaches keeps exactly its color.
+  claim if draw(terrain, covers, settings) returns plain {
+    if draw(terrain, covers, settings, nudges) returns nudged {
+      every cell, pixel in nudged.picture.pixels {
+        if nudges.all(
+          patch => patch.metres_to(terrain.shape.x(cell), terrain.shape.y(cell)) >= patch.radius
+        ) {
+          pixel == plain.picture.pixels[cell]
+        }
+      }
+    }
+  }
+}
+
 fn tone_at(terrain: Grid, cell: Size, slope: Slope?, azimuth_steps: Int) -> F32 {
   known = slope else return 0.0
   if is_level(terrain, cell) { return 0.0 }
