@@ -34,6 +34,7 @@ outlines are GeoJSON polygons in the same coordinates as the grid.
 | `--world-file FILE` | none | Where to save six lines that place the relief on a map. |
 | `--azimuth DEGREES` | 315 | Where the light comes from, clockwise from north. |
 | `--max-turn DEGREES` | 35 | How far it may swing either way, from 0 to 90. |
+| `--nudge X,Y,RADIUS,DEGREES` | none | Turns the light by hand around a point, within `--max-turn`. It can be given more than once. |
 | `--ridge-scale CELLS` | 4 | From 1 to 200. Ridges much narrower than this count as bumps. Broader ones are found in the same run. Raise it for a fine grid. |
 | `--smooth CELLS` | 2 | How far to smooth, from 0 to 20. The time that it takes grows with the square of this. |
 | `--cliff DEGREES` | 50 | Ground this steep isn't smoothed. |
@@ -61,6 +62,24 @@ cut from that. So sheets join without a seam, as long as each run has the same t
 - The world file has the cell size, 0, 0, minus the cell size, and the x and y of the top left
   pixel's center, each with ten decimals.
 
+## Nudging the light
+
+    tmp/main examples/heights.asc --nudge 401500,5104000,900,40 --nudge 404000,5101500,700,-12.5
+
+A nudge adds DEGREES, clockwise if positive, to the turn of each cell whose center is within half of
+RADIUS of the point X,Y. From there it fades in a straight line, to nothing at RADIUS.
+
+- X and Y are in the grid's coordinates. RADIUS is in metres and above 0, and DEGREES is from -180
+  to 180. All four may be fractional.
+- Nudges add up where they overlap, in any order. **The total turn still stops at `--max-turn`,** so
+  where the light is already at the limit, a nudge can only turn it back.
+- The picture of the light shows the nudged turns, with the same ridges and valleys. The smoothing
+  stays as it was.
+- A nudge with no cell's center closer than RADIUS gets a warning. That goes by the rectangle around
+  all the tiles, so every sheet can be given the same nudges.
+- The time that a nudge takes grows with the cells that it reaches. On a grid of 6,000 by 6,000,
+  10,000 nudges with a radius of 40 cells add about 3 seconds, and one over the whole grid about 1.
+
 ## Its limits
 
 - Ridges and valleys are revealed up to 4 km wide, whatever the cell size. Wider ones may be missed,
@@ -74,7 +93,8 @@ cut from that. So sheets join without a seam, as long as each run has the same t
 - A sheet takes as long as all the tiles do, however small it is. Ground that several tiles have is
   read from each of them. The rectangle around the tiles can't be over 268 million cells long.
 - The picture of the light samples the turns at most 450 times along the whole grid's longer side.
-  A sheet shows those same samples, so a small sheet of a large survey looks blocky there.
+  A sheet shows those same samples, so a small sheet of a large survey looks blocky there, and a
+  nudge that falls between the samples shows only in the relief.
 - It reads only Esri ASCII grids and GeoJSON outlines.
 - Ground is level if its known neighbors on four sides equal it. So a lake's outermost cells are
   shaded as its shore, and heights in whole metres leave stripes on gentle slopes, as each tread is
@@ -82,12 +102,14 @@ cut from that. So sheets join without a seam, as long as each run has the same t
 - A cell that gaps hem in, to its east and west or to its north and south, has no slope. It gets the
   color of level ground, and may show as a speck on a steep hillside.
 - Short stretches of a ridge can stay faint where its neighbors want the opposite turn, as at a fork.
+  `--nudge` is for those.
 
 ## What's proved
 
 These hold for every grid and all options. They start from the heights, covers and options as they
 were read, and each says where it stops. Most of the claims are on `draw` in src/relief.stet, and
-the rest are in grid.stet, mosaic.stet, lattice.stet, slopes.stet, picture.stet and main.stet.
+the rest are in grid.stet, mosaic.stet, lattice.stet, slopes.stet, light.stet, nudge.stet,
+picture.stet and main.stet.
 
 - **Tiles.** Every tile lies wholly in the joined grid. Each cell has the first known height among
   the tiles that lie on it, and is missing if there's none. Working out from the headers where each
@@ -95,8 +117,13 @@ the rest are in grid.stet, mosaic.stet, lattice.stet, slopes.stet, picture.stet 
 - **Sheets.** Cutting a sheet from the relief changes no cell's color. An edge parts the cells
   exactly by their centers, and a center that's on it goes to the east or the north. That the
   command cuts along the user's four edges, and marks what lies past the tiles, is only tested.
-- **The light.** The direction that each pixel is shaded from is within `--max-turn` of `--azimuth`.
-  The formula that turns a direction and a slope into a shade is only tested.
+- **The light.** The direction that each pixel is shaded from is within `--max-turn` of `--azimuth`,
+  whatever the nudges. The formula that turns a direction and a slope into a shade is only tested.
+- **Nudges.** A cell's turn is the one chosen without nudges plus what each nudge gives it, to the
+  nearest hundredth of a degree, or else the limit. Their order makes no difference to it. They
+  change no ridge, valley or smoothed slope, and a cell that's measured to be at least RADIUS from
+  each keeps exactly its color. Placing a nudge on the grid, measuring that distance and how a nudge
+  fades are only tested.
 - **Gaps are marked.** A pixel is magenta if its height is missing, and never otherwise.
 - **Gaps create no cliffs.** A cell's measured slope lies between the steps to its own known
   neighbors. Its smoothed slope lies between the slopes measured within 2.5 × `--smooth`² cells of
@@ -142,10 +169,13 @@ All of the test terrain is made up.
 - That bumps fade, that main crests stay sharp, and that the lowlands have less contrast.
 - The picture of the light. Its arrows, colors, lines and legend are read back and compared with the
   light. Only the choice of the nearest shade for a turn is proved.
-- That no seam shows in the saved files. The example is split into tiles and cut into sheets in 11
+- That no seam shows in the saved files. The example is split into tiles and cut into sheets in 13
   ways, with fractional corners and cell sizes, and with an outline and edges that run through
-  cells' centers. Each relief and world file matches the whole's exactly. A sheet's picture of the
-  light is read back and compared with the whole's.
+  cells' centers. Two of them have 40 nudges, in another order for each run. Each relief and world
+  file matches the whole's exactly. A sheet's picture of the light is read back and compared with
+  the whole's.
+- Which cells a nudge reaches, how far it turns each, and when it reaches none, against a plain model,
+  with fractional corners and cell sizes, and with centers that are exactly RADIUS away.
 - The count of cells where tiles differ, and the count that no tile has, against plain models. Both
   limits of 50 million are tried at the limit and one cell past it.
 - Reading the grid, the outlines and the options, and finding the cells that an outline covers.
