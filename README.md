@@ -106,42 +106,47 @@ RADIUS of the point X,Y. From there it fades in a straight line, to nothing at R
 
 ## What's proved
 
-These hold for every grid and all options. They start from the heights, covers and options as they
-were read, and each says where it stops. Most of the claims are on `draw` in src/relief.stet, and
-the rest are in grid.stet, mosaic.stet, lattice.stet, slopes.stet, light.stet, nudge.stet,
-picture.stet and main.stet.
+These hold for every grid and all options. Three things that they share are only tested:
+
+- Reading the files and the options, which includes telling which heights are missing.
+- That the command hands what it read to the drawing, nudges included, and saves what was drawn.
+- The formula that turns a slope and the light's direction into a shade.
+
+None of them says that a ridge or a cliff will show.
 
 - **Tiles.** Every tile lies wholly in the joined grid. Each cell has the first known height among
   the tiles that lie on it, and is missing if there's none. Working out from the headers where each
   tile lies, and which tiles to refuse, is only tested.
-- **Sheets.** Cutting a sheet from the relief changes no cell's color. An edge parts the cells
-  exactly by their centers, and a center that's on it goes to the east or the north. That the
-  command cuts along the user's four edges, and marks what lies past the tiles, is only tested.
-- **The light.** The direction that each pixel is shaded from is within `--max-turn` of `--azimuth`,
-  whatever the nudges. The formula that turns a direction and a slope into a shade is only tested.
-- **Nudges.** A cell's turn is the one chosen without nudges plus what each nudge gives it, to the
-  nearest hundredth of a degree, or else the limit. Their order makes no difference to it. They
-  change no ridge, valley or smoothed slope, and a cell that's measured to be at least RADIUS from
-  each keeps exactly its color. Placing a nudge on the grid, measuring that distance and how a nudge
-  fades are only tested.
-- **Gaps are marked.** A pixel is magenta if its height is missing, and never otherwise.
-- **Gaps create no cliffs.** A cell's measured slope lies between the steps to its own known
-  neighbors. Its smoothed slope lies between the slopes measured within 2.5 × `--smooth`² cells of
-  it, leaving out ice and cliffs, so a real cliff can't excuse a false one even beside it. Both
-  hold eastward and southward. The directions between are only tested. A cell that gaps hem in has
-  no slope, so this says nothing of it.
-- **Level ground's** color depends only on its height and its cover. A cell is level if the known
-  heights on its four sides equal its own.
-- **Ice and cliffs** keep exactly their measured slopes, and a cell's steepest steps to its known
-  neighbors are found exactly. Telling a cliff by the angle of those steps is only tested.
+- **Sheets.** Cutting a sheet from the relief changes no cell's color. A cell belongs to the side of
+  an edge that its center is on, and to the east or the north if it's exactly on the edge. That the
+  command cuts along your four edges, and marks what lies past the tiles, is only tested.
+- **The light.** Each pixel is lit from within `--max-turn` of `--azimuth`, whatever the nudges.
+- **Nudges** add up, in any order. Their sum is added to the turn that the program chose, rounded to
+  a hundredth of a degree, and stopped at the limit. They change no ridge, valley or smoothing. A
+  cell that's at least RADIUS from each keeps exactly its color. Finding a cell's distance from a
+  nudge is only tested. So is what one nudge adds: DEGREES clockwise near its point, and less
+  farther out.
+- **Gaps are marked.** A cell of the relief is magenta if its height is missing, and never otherwise.
+- **Gaps create no cliffs.** A cell's slope is measured from its known neighbors alone, and lies
+  between the steps to them. Smoothing keeps it between the slopes measured nearby, not counting ice
+  and cliffs. Nearby means within 2.5 × `--smooth`² cells, which is 10 at the default. This is
+  proved for east-west and north-south slopes, and only tested for the directions between. It says
+  nothing of a cell that gaps hem in, which has no slope.
+- **Level ground** at one height and of one cover has one color throughout the relief. A cell is
+  level if the known heights on its four sides equal its own.
+- **Ice and cliffs** aren't smoothed at all. A cliff is told by a cell's steepest steps to its known
+  neighbors, and those are found exactly. Comparing their angle with `--cliff` is only tested.
 - **The cell size** gives the factor from heights to steepness, to one part in a million. That the
   shading, the cliffs and the ridges apply this factor is only tested.
-- **The options** for the light, the ridges, smoothing, cliffs and tints become the drawing's
-  settings unchanged, and a PPM file is its header and then exactly its pixels. That the command
-  passes those settings on and saves that file is only tested.
+- **The options** `--azimuth`, `--max-turn`, `--ridge-scale`, `--smooth`, `--cliff`, `--lowland` and
+  `--highland` become the drawing's settings unchanged.
+- **The PPM file** is its header and then exactly the picture's pixels.
 - **Inputs aren't overwritten.** Only the outputs are ever written, and every tile and outline is
   first found to be a different file from each. That trusts the system's answer, and assumes that no
   other program moves the files during the run.
+
+Most of the claims are on `draw` in src/relief.stet. The rest are in grid.stet, mosaic.stet,
+lattice.stet, slopes.stet, light.stet, nudge.stet, picture.stet and main.stet.
 
 ## What's only tested
 
