@@ -60,8 +60,9 @@ x is the column and y the row, from 0 at the top left. A contrast is a differenc
   also split into shuffled tiles and cut to a sheet, with an outline and a world file. No seam.
 - 8,000 runs on odd grids with extreme options, from one cell up and with up to 95% missing. No panic.
 - About 2,400 lone ridges and valleys of any bearing, some noisy, climbing or speckled with gaps.
-  Three missed half the contrast, as in bug 3, and 30 weren't drawn as one line, as in bugs 2 and 4.
-  Also lopsided ridges, bands of missing heights, and a ridge 4 km wide on a 1 m grid.
+  Three missed half the contrast, as in bug 3. Of the clean, level ones, 30 weren't drawn as one
+  line. The eight that I looked at were like bugs 2 and 4, or had stubs on a rounded end.
+- Bands of missing heights across and along a ridge, and a ridge 4 km wide on a 1 m grid.
 - Malformed nudges, marks for missing heights, line endings, odd GeoJSON, and grids cut short or
   given twice. Outputs through links, pipes and redirects, and onto a full disk. No input was harmed.
 - Grids of 6,000 by 6,000 took 11 to 30 seconds and at most 1.6 GB. That includes a quarter of the
