@@ -1,5 +1,79 @@
 # Reviews
 
+## 2027-01-07, a second look (at 4f0c0fc)
+
+The review below tried straight ridges, so this one tried bent and lopsided ones, and gaps in uneven
+ground. It found four more bugs. The first two paint landforms that aren't there. The code hasn't
+changed, so the four below still stand.
+
+Grids and contrasts are given as in the review below, and sines are of radians. A brightness is
+R+G+B. Each run has no options, unless it says so, and none gave a warning.
+
+### Bugs, worst first
+
+1. **A ridge that bends by about 14° turns into a checkerboard.**
+   - Input: 301 by 301, heights
+     `500 + 4 max(0, 50 - |x - y - 0.25 max(0, x+y-300) - 0.5 sin((x+y)/12)|)`. That's a lone ridge
+     that runs toward the light and then bends by 14°. Its crest strays under 4 m from straight.
+   - Right: one lit flank and one shaded one past the bend, by rule 6 in NOTES.md. It has no fork
+     and no neighbor. With `--max-turn 0`, the northeast flank is steadily the brighter one.
+   - Got: the lit flank swaps sides every 200 to 300 m, and the ridge vanishes at each swap. The even
+     flanks look like a row of knolls and gullies. A valley does the same. It happens with bends of
+     12° to 15°, and of 9° to 17° if the crest strays three times as far.
+
+     | Northeast pixel | Southwest pixel | Contrast | With `--max-turn 0` |
+     |-|-|-|-|
+     | (179,157) | (167,169) | -99 | 82 |
+     | (205,173) | (193,185) | 225 | 113 |
+     | (220,182) | (208,194) | 4 | 92 |
+     | (227,187) | (215,199) | -96 | 87 |
+
+2. **Past a pass, a ridge's crest is lit from one side and its flanks from the other.**
+   - Input: 401 by 401, heights
+     `500 + 4 max(0, min(80 - |x - y + 0.3 max(0, 530-x-y)|, 64 + max(0, |x+y-530| - 14)/2))`.
+     That's a lone ridge with a bend of 17°, and a pass 64 m deep at the bend.
+   - Right: one lit flank and one shaded one southeast of the pass, where both are flat planes.
+     SPEC.md doesn't want valleys and ridges confused. Without the pass, (320,360), (335,345),
+     (345,335) and (360,320) have brightnesses of 498, 492, 688 and 669.
+   - Got: 503, 683, 504 and 667, so dark, light, dark, light. Those four stripes run for over a
+     kilometre, to the grid's edge. One ridge reads as three folds, though light.svg draws one.
+     A valley does the same, and so does a bend of 27°. A pass 40 m deep is fine.
+3. **Smoothing blurs the sharp crest of a lopsided main ridge.**
+   - Input: 201 by 101, heights `1500 + min(9(x-100), -1.5(x-100))`. That's a sharp crest at x = 100,
+     with flanks of 90% and 15%.
+   - Right: a crisp crest, as README.md says "main crests stay crisp". With `--smooth 0`, the
+     brightness along row 50 drops from 704 at the crest to 620 in the next cell. With a gentle
+     flank of 20%, smoothing leaves that drop whole.
+   - Got: 704, 694, 680, 649, 629, 622, so a rounded shoulder. light.svg does draw the ridge, five
+     cells east of its crest. Flanks of 60% and 10% blur too, as does the floor of such a valley.
+4. **Missing water makes a main valley of a shallow stream bed.**
+   - Input: 121 by 121 with `cellsize 1`, heights `500 + 0.1y`, less 0.3 in columns 56 to 64.
+     Columns 57 to 63 are missing. That's a bed 30 cm deep, with no heights for its water.
+   - Right: no valley, by rule 8. With those columns filled in, there's none.
+   - Got: light.svg has a main valley down the whole gap, and the light is turned beside it.
+
+### For the owner to decide
+
+- **Leaving out an output's name destroys a tile.** In `tmp/main --world-file tiles/*.asc`, the
+  shell makes the first tile the option's value. It's replaced by the world file, the map is drawn
+  without it, and the exit code is 0. `-o` and `--light-map` do the same. That file wasn't named as
+  an input, so I haven't counted it against rule 7. Should an output be refused if the file that's
+  there is a height grid or an outline?
+
+### What else was tried, and held
+
+- 576 straight ridges and valleys, 5° to 17° off the light, where the choice of a side is closest.
+  Each kept one lit flank, along its length and from its crest down.
+- 14 kinds of ground without ridges, such as scarps, banks, ditches and noise, under 17 patterns of
+  gaps, such as coasts, islands, stripes and winding corridors. None got a line. Much rougher ground
+  did get lines from stripes or speckles of gaps, as in bug 4.
+- Pictures of the light in a browser: sheets of one cell, one row and one column, sheets far larger
+  than the tiles, and a 27 MB picture with a million gaps.
+- Outlines with a byte order mark or odd properties. A repeated key, NaN or Latin-1 text is refused
+  with a clear message. One core and four gave the same bytes for the example.
+- Grids of one row or one column of 4 million cells took 2 seconds. Grids of 4,000 by 4,000 took 5
+  to 10, with `--ridge-scale` at 1 and 200 and half the heights missing, and 120 with `--smooth 20`.
+
 ## 2027-01-07, after `--nudge` (at 3a70a61)
 
 Four bugs, all in finding and revealing ridges. Only the first is serious.
