@@ -1,10 +1,7 @@
 # Notes
 
 ## Open questions about the spec
-- May a nudge take the light past `--max-turn`? The request for `--nudge` says only that it adds its
-  degrees, but rule 1 and SPEC.md say that the light never swings farther than I allow. For now the
-  limit wins, with no warning. So a nudge can't push further where the light is already at the limit,
-  and does nothing with `--max-turn 0`.
+None.
 
 ## Rules that must always hold
 1. The light never swings farther from its main direction than I allow, however many ridges or
@@ -34,7 +31,8 @@
   center that's exactly a nudge's radius away isn't reached, and it makes no difference whether a
   header gives a corner or a center.
 - A cell where tiles differ counts once in the warning, however many of them differ there.
-- A sheet's picture of the light has arrows of its own, spaced to suit its size.
+- A sheet's picture of the light has arrows of its own, spaced to suit its size. It keeps the whole
+  grid's samples of the turns.
 - Beside a gap or the grid's edge, a cell's slope is the step to its known neighbor.
 - A cell is a cliff by its steepest steps to its known neighbors, the east-west one and the
   north-south one taken together. So a wall that drops within one cell counts, at its top and foot.
@@ -51,6 +49,8 @@
   that turn.
 - All of a cell's nudges are added up first. Only then is its turn rounded to a hundredth of a
   degree and held to the limit, so opposite nudges cancel however large they are.
+- `--max-turn` wins over nudges, also at 0, and a nudge may hide a ridge. Neither gets a warning,
+  and nor does a stray height.
 - Each nudge that reaches no cell gets its own warning. A cell counts for that even if its height is
   missing, or it lies between the tiles.
 - Somewhere along a narrow ridge or valley, the flanks reach about 8% within little more than
