@@ -341,6 +341,36 @@ test "an input isn't overwritten through a link, or when it's one of several" wi
   })
 }
 
+test "leaving out an output's name doesn't cost the first tile" with scenarios {
+  with_tool(() => {
+    size = "ncols 2\nnrows 2\nyllcorner 0\ncellsize 10"
+    files: List<(Text, Text)> = [
+      ("a.asc", "{size}\nxllcorner 0\n500 501\n502 503\n"),
+      ("b.asc", "{size}\nxllcorner 20\n502 503\n504 505\n"),
+      ("relief.ppm", "P6\n1 1\n255\nabc"),
+      ("light.svg", "<svg/>\n"),
+    ]
+
+    for (name, contents) in files { write_file(name, contents) }
+    expect run_command("{each("--world-file", "-o", "--light-map")} a.asc b.asc")
+      == refused("saving a.asc would overwrite a tile or an outline")
+    for (name, contents) in files { expect read_file(name) == contents }
+
+    expect run_command("a.asc b.asc --world-file map.wld") == CommandResult {}
+    expect read_file("map.wld") == world_file("10.0000000000", "5.0000000000", "15.0000000000")
+  })
+}
+
+test "nor an outline, and the outputs before it aren't saved either" with scenarios {
+  with_tool(() => {
+    write_file("ice.geojson", "\n{outline(20, 40)}\n")
+    expect run_command("lakes.asc --light-map ice.geojson --world-file map.wld")
+      == refused("saving ice.geojson would overwrite a tile or an outline")
+    expect read_file("ice.geojson") == "\n{outline(20, 40)}\n"
+    expect read_file_bytes("relief.ppm") is none and read_file("map.wld") is none
+  })
+}
+
 test "a link to a file that doesn't exist yet doesn't let one picture replace the other"
     with scenarios {
   with_tool(() => {
