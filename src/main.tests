@@ -371,6 +371,75 @@ test "nor an outline, and the outputs before it aren't saved either" with scenar
   })
 }
 
+// The ways in which a tile or an outline may start, and still be read.
+data Opening { has_mark: Bool, blanks: List<Blank>, padding: Padding, body: Body }
+type Body = tile(first_line: HeaderLine, capitals: u16, blank: Blank) | outline
+type HeaderLine = Int where 0 <= it <= 7
+type Padding = Int where 0 <= it <= 70_000
+
+table Blank | text: Str {
+  space     | " "
+  tab       | "\t"
+  line_feed | "\n"
+  carriage  | "\r"
+}
+
+fn Opening.file(self) -> Text {
+  mark = if @has_mark { "\u{feff}" } else { "" }
+  start = "{mark}{@blanks.map(it => it.text).join("")}{" ".repeat(@padding)}"
+  :tile(first_line, capitals, blank) = @body else return start + outline(0, 50)
+
+  place = if first_line < 6 { "corner" } else { "center" }
+  var lines: List<(Text, Int)> = [
+    ("xll{place}", 0),
+    ("yll{place}", 0),
+    ("ncols", 2),
+    ("nrows", 1),
+    ("cellsize", 10),
+    ("nodata_value", -1),
+  ]
+
+  (name, value) = lines.remove(first_line % 6)
+  var word = name.into_bytes()
+  for at, edit letter in word {
+    if (capitals >> at) & 1 == 1 { letter = letter.upper_ascii() }
+  }
+
+  rest = lines.map(line => "{line.0} {line.1}\n").join("")
+  "{start}{word.utf8_lossy()}{blank.text.replace("\n", " ")}{value}\n{rest}500 501"
+}
+
+// Each output, by its own name or through a link, and those that aren't named at all.
+table Slip         | file: Str    | options: Str {
+  relief           | "kept"       | "-o kept"
+  world_file       | "kept"       | "--world-file ./kept"
+  light_map        | "kept"       | "--light-map kept"
+  linked_relief    | "kept"       | "-o alias"
+  linked_world     | "kept"       | "--world-file alias"
+  linked_light_map | "kept"       | "--light-map alias"
+  usual_relief     | "relief.ppm" | ""
+  usual_light_map  | "light.svg"  | ""
+}
+
+test "no output replaces any file that the program can read as a tile or an outline" (
+  opening: Opening,
+  slip: Slip,
+) with scenarios {
+  with_tool(() => {
+    write_file(slip.file, opening.file())
+    link("alias", "kept")
+    role = if opening.body is :outline { "lakes.asc --ice" } else { "" }
+    expect run_command("{role} {slip.file} -o other.ppm --light-map other.svg") == CommandResult {}
+
+    outcome = run_command("lakes.asc {slip.options}")
+    expect outcome.exit_code == 2 and outcome.stderr.contains("would overwrite")
+    for name in ["kept", "relief.ppm", "light.svg"] {
+      expect read_file_bytes(name)
+        == if name == slip.file { opening.file().into_bytes() } else { none }
+    }
+  })
+}
+
 test "a link to a file that doesn't exist yet doesn't let one picture replace the other"
     with scenarios {
   with_tool(() => {
