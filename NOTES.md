@@ -13,7 +13,8 @@ None.
 5. Smoothing leaves my cliffs and glaciers crisp.
 6. A main ridge that runs toward the light shows, narrow or broad, as far as my limit and its
    neighbors allow, unless I nudge the light back toward it.
-7. No tile or outline is ever overwritten, nor one output by another.
+7. No tile or outline is ever overwritten, whether or not I named it as an input, nor one output by
+   another.
 8. Neither a gap nor the grid's edge is taken for a ridge or a valley.
 9. No seam shows. With the same options, each cell gets exactly the color it has in one whole grid,
    however that's split into tiles or cut into sheets.
@@ -70,6 +71,8 @@ None.
   wholly at or below `--lowland` has the lowland look.
 - An input may be a pipe. An output may go to /dev/stdout or /dev/null, but not to a named pipe, and
   no two may go to the same place.
+- A file that's in an output's place and can't be read might be a tile, so the run ends with 3 and
+  saves nothing. A byte order mark there may be UTF-8's or UTF-16's.
 - Each output is replaced whole or not at all. The relief is saved first, then the world file, and
   then the picture of the light. Those that were saved stay if a later one can't be saved, or turns
   out to lead to the same file as another. But nothing is saved if any of their paths can't be

@@ -44,6 +44,12 @@ It exits with 2 for a bad option or input, and with 3 if an output can't be save
 by 6,000 takes about 12 to 15 seconds on four cores, and 1.4 GB of memory, whether it's one
 file or 10,000 tiles.
 
+An output never replaces a file that looks like a tile or an outline, even one that you didn't name
+as an input, as in `--world-file tiles/*.asc`. That's an ordinary file which, after any byte order
+mark and white space, begins with `{`, or whose first word is a name from a grid's header, such as
+`ncols`, in any letter case. The run then says "would overwrite", exits with 2 and saves nothing.
+Other files are replaced, and /dev/stdout and /dev/null work as outputs.
+
 ## Tiles and sheets
 
     tmp/main tiles/*.asc --sheet 400000,5100000,403000,5103000 -o sheet.ppm --world-file sheet.wld
@@ -142,8 +148,10 @@ None of them says that a ridge or a cliff will show.
   `--highland` become the drawing's settings unchanged.
 - **The PPM file** is its header and then exactly the picture's pixels.
 - **Inputs aren't overwritten.** Only the outputs are ever written, and every tile and outline is
-  first found to be a different file from each. That trusts the system's answer, and assumes that no
-  other program moves the files during the run.
+  first found to be a different file from each. Nothing is saved until each output's place has been
+  checked for a file that looks like an input, and had none. Telling such a file by its first bytes is
+  only tested. All this trusts the system's answers, and assumes that no other program moves the
+  files during the run.
 
 Most of the claims are on `draw` in src/relief.stet. The rest are in grid.stet, mosaic.stet,
 lattice.stet, slopes.stet, light.stet, nudge.stet, picture.stet and main.stet.

@@ -68,13 +68,17 @@ fn is_missing(metres: F64, missing_mark: F64) -> Bool {
   metres.is_nan() or metres == usual_missing_mark or F32(metres) == F32(missing_mark)
 }
 
+pub fn is_field(word: [u8]) -> Bool { field_named(word) is not none }
+
+fn field_named(word: [u8]) -> Field? { Field.from_name(word.lower_ascii().utf8_lossy()) }
+
 fn Header.add(edit self, line: [u8], line_number: Int) {
   [name, value] = line.words().list() else fail invalid_line(
     line_number,
     "expected a header line of an Esri ASCII grid, such as ncols 240",
   )
 
-  field = Field.from_name(name.lower_ascii().utf8_lossy())
+  field = field_named(name)
     else fail invalid_line(line_number, "expected one of {Field.all.map(it => it.name).join(", ")}")
 
   if @fields.has(field) {

@@ -12,6 +12,7 @@ import ./light
 import ./light_map
 import ./mosaic { Misfit, Mosaic }
 import ./nudge { Nudge, Patch }
+import ./opening
 import ./palette { Palette, missing_mark }
 import ./relief
 import ./sheet
@@ -89,7 +90,7 @@ fn main() -> u8 {
 
 fn run(options: Options, outputs: Outputs) {
   // An input is never overwritten: only the outputs are saved, and none is a file that's read.
-  claim never uses files except [io.read, io.save, io.is_same_file, io.is_within]
+  claim never uses files except [io.read, io.save, io.is_same_file, io.is_within, holds_an_input]
   claim before io.save(path, _, _) {
     path == outputs.relief or some(path) == outputs.world_file or path == outputs.light_map
   }
@@ -106,7 +107,21 @@ fn run(options: Options, outputs: Outputs) {
   // Nor is anything saved until all of the inputs have been read.
   claim before io.read(_, _) { io.save never called }
 
+  // Nor is a file that only looks like an input, and that's known before anything is saved.
+  claim before io.save(_, _, _) {
+    holds_an_input(outputs.relief) returned false
+      and holds_an_input(outputs.light_map) returned false
+  }
+
+  claim before io.save(_, _, _) {
+    if outputs.world_file is some(path) { holds_an_input(path) returned false }
+  }
+
   refuse_sharing_a_file(outputs)
+  options.refuse_replacing_an_input(outputs.relief)
+  if outputs.world_file is some(path) { options.refuse_replacing_an_input(path) }
+  options.refuse_replacing_an_input(outputs.light_map)
+
   survey = read_survey(options.heights, outputs)
   shown = options.cells_shown(survey)
   terrain = survey.whole.terrain
@@ -184,6 +199,30 @@ fn refuse_sharing(first: Path, second: Path) {
 
 // Unlike `io.is_same_file`, this catches two names for a file that doesn't exist yet.
 fn is_same_place(a: Path, b: Path) -> Bool { io.is_within(a, b) and io.is_within(b, a) }
+
+// If an output's name is left out, as in `-o tiles/*.asc`, the first tile takes its place.
+fn Options.refuse_replacing_an_input(self, output: Path) {
+  is_input = holds_an_input(output) catch e { fail Failure.not_saved(e.unquoted()) }
+  if not is_input { return }
+
+  // If it was named as an input too, the message gives that name.
+  for file in @heights + @ice + @forest { refuse_overwriting(file.path(), output) }
+  fail Failure.bad_input("saving {output} would overwrite a tile or an outline")
+}
+
+fn holds_an_input(path: Path) -> Bool uses files.read {
+  stat = io.stat(path) else return false
+  if stat.kind != :file or stat.size == 0 { return false }
+
+  file = io.open(path)
+  var size = 4096
+  while file.read_exact(0, size) is some(start) {
+    if opening.is_enough(start) { return opening.is_like_an_input(start) }
+    size *= 2
+  }
+
+  opening.is_like_an_input(file.read_all())
+}
 
 fn refuse_overwriting(input: Path, output: Path) {
   is_same = io.is_same_file(input, output) catch e { fail Failure.bad_input(e.unquoted()) }

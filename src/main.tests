@@ -440,6 +440,19 @@ test "no output replaces any file that the program can read as a tile or an outl
   })
 }
 
+test "any other file is replaced" with scenarios {
+  with_tool(() => {
+    padding = " ".repeat(each(0, 4091, 9000))
+    write_file(
+      "old",
+      padding + each("", "P6\n", "<svg/>", "10.0\n", "[\{}]", "ncolsx 2", "a ncols"),
+    )
+    (option, start) = each(("-o", "P6\n5"), ("--light-map", "<svg "), ("--world-file", "10.00"))
+    expect run_command("lakes.asc {option} old") == CommandResult {}
+    expect read_file_bytes("old")?.starts_with(start) == true
+  })
+}
+
 test "a link to a file that doesn't exist yet doesn't let one picture replace the other"
     with scenarios {
   with_tool(() => {
