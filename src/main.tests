@@ -151,6 +151,37 @@ test "a broad ridge shows, and so does a spur that its turn would hide" with sce
   })
 }
 
+// Returns the brightness of each of these pixels.
+fn brightnesses(terrain: Grid, options: Str, places: [(Int, Int)]) -> List<Int> {
+  pixels = pixels_from(terrain, options)
+  places.map(((x, y)) => brightness(pixels[terrain.shape.cell(x, y)]))
+}
+
+test "turning the light doesn't hide a cliff, on either side of a ridge" with scenarios {
+  with_tool(() => {
+    (side, places) = each((1.0, [(65, 70), (103, 37)]), (-1.0, [(70, 65), (37, 103)]))
+    ridge = ground(141, 141, (x, y) => {
+      500.0 + max(0.0, 200.0 + min(20.0 * side * (x - y), -1.5 * side * (x - y)))
+    })
+
+    halfway = brightnesses(ridge, "", places)
+    expect halfway[1] - halfway[0] >= 207
+  })
+}
+
+test "nor a valley's steep wall" with scenarios {
+  with_tool(() => {
+    (side, places) = each((1.0, [(115, 50), (60, 50)]), (-1.0, [(25, 50), (80, 50)]))
+    gorge = ground(141, 101, (x, _) => {
+      across = side * (x - 70.0) - 40.0
+      min(700.0, 550.0 + max(15.0 * across, -1.5 * across))
+    })
+
+    halfway = brightnesses(gorge, "--azimuth 0", places)
+    expect halfway[1] - halfway[0] >= 151
+  })
+}
+
 test "an even hillside with a wide gap has no ridge or valley, and its light isn't turned"
     with scenarios {
   with_tool(() => {
