@@ -1,6 +1,6 @@
 import ./model
 import ./samples {
-  Landform, ahead, brightness, bumps, ground, mountains, offset, resized, roof, with_gaps,
+  Landform, Lopsided, ahead, brightness, bumps, ground, mountains, offset, resized, roof, with_gaps,
 }
 
 // All of the tests' ground lies above the highland height, so that only the light sets its color.
@@ -325,6 +325,25 @@ fn expect_half_the_contrast(landform: Landform, max_turn: MaxTurn) {
       allowed = brightness(from_edge[left]) - brightness(from_edge[right])
       expect 2 * contrast * allowed.sign() >= allowed.abs()
     }
+  }
+}
+
+test "a lone ridge or valley with a cliff on one side shows at least as well as under plain shading" (
+  lopsided: Lopsided,
+) {
+  set_time_limit(120s)
+
+  expect_no_less_contrast(lopsided)
+}
+
+fn expect_no_less_contrast(lopsided: Lopsided) {
+  (terrain, settings) = (lopsided.terrain(), Settings { ..plain, azimuth: lopsided.azimuth })
+  turned = draw_bare(terrain, settings).pixels
+  fixed = draw_bare(terrain, Settings { ..settings, max_turn: 0 }).pixels
+  for forward in [-30.0, 0.0, 30.0] {
+    (steep, gentle) = lopsided.halfway_down(forward)
+    expect (brightness(turned[steep]) - brightness(turned[gentle])).abs()
+      >= (brightness(fixed[steep]) - brightness(fixed[gentle])).abs()
   }
 }
 

@@ -131,6 +131,58 @@ pub fn Landform.cell_at(self, right: F64, forward: F64) -> Int {
   y * (2 * @cells_wide + 1) + x
 }
 
+// A lone, straight ridge or valley on a plain, with a steep flank and a gentler one. Its crest runs
+// through the middle of the grid, `aside` degrees clockwise from the light.
+pub data Lopsided {
+  kind: Kind,
+  azimuth: Azimuth,
+  aside: Aside,
+  is_steep_on_right: Bool,
+  degrees_steep: DegreesSteep,
+  percent_gentle: PercentGentle,
+  gentle_cells: GentleCells,
+}
+
+type Aside = Int where -90 <= it <= 90
+type DegreesSteep = Int where 50 <= it <= 86
+type PercentGentle = Int where 5 <= it <= 100
+
+// The upper end only keeps the tests quick.
+type GentleCells = Int where 12 <= it <= 70
+
+const lopsided_middle = 80.0
+
+pub fn Lopsided.terrain(self) -> Grid {
+  (steep, gentle) = (@height() / @steep_cells(), @height() / F64(@gentle_cells))
+  ground(161, 161, (x, y) => {
+    out = @toward_steep() * offset(x + 30.0 - lopsided_middle, y + 30.0 - lopsided_middle, @bearing())
+    4000.0 - F64(@kind.sign) * max(0.0, @height() + min(-steep * out, gentle * out))
+  })
+}
+
+// Returns the cells that are halfway down the steep flank and the gentle one, this far ahead.
+pub fn Lopsided.halfway_down(self, forward: F64) -> (Int, Int) {
+  (@cell_at(@steep_cells() / 2.0, forward), @cell_at(F64(@gentle_cells) / -2.0, forward))
+}
+
+fn Lopsided.cell_at(self, out: F64, forward: F64) -> Int {
+  (sine, cosine) = (@bearing().to_radians().sin(), @bearing().to_radians().cos())
+  right = @toward_steep() * out
+  [x, y] = [right * cosine + forward * sine, right * sine - forward * cosine].map(cells => {
+    (lopsided_middle + cells).round().to_int() else panic("a finite place")
+  }) else panic("a map keeps its size")
+
+  y * 161 + x
+}
+
+fn Lopsided.bearing(self) -> F64 { F64(@azimuth + @aside) }
+
+fn Lopsided.toward_steep(self) -> F64 { if @is_steep_on_right { 1.0 } else { -1.0 } }
+
+fn Lopsided.height(self) -> F64 { F64(@gentle_cells * @percent_gentle) / 10.0 }
+
+fn Lopsided.steep_cells(self) -> F64 { @height() / 10.0 / F64(@degrees_steep).to_radians().tan() }
+
 // Returns bumps of up to a metre either way, each a few cells wide.
 pub fn bumps(x: F64, y: F64) -> F64 { (1.3 * x + 0.4 * y).sin() * (1.1 * y - 0.3 * x).cos() }
 
