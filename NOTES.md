@@ -21,6 +21,8 @@ None.
 10. A cell that no nudge reaches keeps exactly its color.
 11. The order of the nudges makes no difference.
 12. A nudge changes neither the ridges and valleys that are found, nor the smoothing.
+13. At the default limit and without nudges, a lone straight ridge or valley with a cliff on one side
+    shows at least as well as under plain shading.
 
 ## Other rules
 - A height is missing if it's the grid's NODATA_value, NaN or -9999, even when another mark is
@@ -46,6 +48,8 @@ None.
 - The light is turned until it's 50° off a ridge or a valley, or reaches the limit. A ridge counts
   for more than a valley, and a close call goes counterclockwise. A very close one goes the way
   that a broader ridge has turned the light.
+- If one flank is much steeper, the light turns away from the direction that would give both the same
+  shade, and a close call goes the way that darkens the steeper one. That doesn't go by `--cliff`.
 - A narrow ridge or valley that a broader one's turn leaves at least 50° off the light keeps
   that turn.
 - All of a cell's nudges are added up first. Only then is its turn rounded to a hundredth of a

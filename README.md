@@ -176,6 +176,9 @@ All of the test terrain is made up.
   flat-topped ones, from 40 cells to 4 km wide, with limits of 5° to 90°. Near an end that slopes
   back to the plain, its corners get their own way. That a narrow ridge wins close by, that the light
   changes smoothly, and that broad lines don't change the smoothing, are only tested too.
+- That a lone, straight ridge or valley with a cliff on one side has at least the contrast of plain
+  shading, halfway down and with the default limit. That's tried in every direction, with cliffs of
+  50° to 86° and other flanks of 5% to 100%.
 - That the grid's edge and wide gaps make no ridge or valley, on hillsides, cones, domes and bowls.
   In a wider trial, 3 of 2,400 such grids still got one false line, each on a round hill with
   slopes of 60% or more.

@@ -140,7 +140,8 @@ fn Turns.refined(
     for station in line.stations {
       angle = angle_to_light(station, main)
       weight = request_weight(line, station, angle)
-      turn = wanted_turn(angle, side, max_turn, @under(station.x, station.y))
+      own_side = station_side(hiding_angle(station, main), side, max_turn)
+      turn = wanted_turn(angle, own_side, max_turn, @under(station.x, station.y))
       each_cell_asked(shape, line, station, (cell, share) => {
         weights[cell] += share * weight
         pulls[cell] += share * weight * turn
@@ -196,13 +197,37 @@ fn angle_to_light(station: Station, main: Azimuth) -> F32 {
   shading.modulo(station.bearing() - F32(main) + 90.0, 180.0) - 90.0
 }
 
+// Returns how far clockwise the light would have to turn to hide the line. A slight skew is left
+// out, as it comes and goes along any real ridge.
+fn hiding_angle(station: Station, main: Azimuth) -> F32 {
+  degrees = skew(station, main)
+  angle_to_light(station, main) - degrees * shading.smoothstep(10.0, 25.0, degrees.abs())
+}
+
+// Returns how many degrees counterclockwise of the line the light is when it gives both flanks the
+// same shade. A cliff is dark until the light is well over on its side, so light from there hides
+// it.
+fn skew(station: Station, main: Azimuth) -> F32 {
+  heading = (F32(main) + angle_to_light(station, main)).to_radians()
+  right = shading.direction(heading)
+  difference = station.difference.scale(shading.sign(station.difference.xy().dot(right)))
+  level = difference.xy().normalize() else return 0.0
+
+  // The sun is as far up as it's out, so its two parts count alike.
+  tilt = (difference.z / difference.xy().length()).clamp(-1.0, 1.0).asin()
+  (tilt + level.cross(right).clamp(-1.0, 1.0).asin()).to_degrees()
+}
+
 // A line takes one side for its whole length, or its lit flank would swap at each wiggle. A close
-// call goes counterclockwise, so that parallel ridges and the valleys between them agree. A still
-// closer one goes with the broader light, or a ridge's crest and its flanks could take two sides.
+// call goes counterclockwise, so that parallel ridges and the valleys between them agree, unless
+// that would brighten a steeper flank. A still closer one goes with the broader light, or a ridge's
+// crest and its flanks could take two sides.
 fn line_side(line: Line, broader: Turns, main: Azimuth, max_turn: MaxTurn) -> Side {
   lean = line.stations.sum(station => {
-    angle = angle_to_light(station, main)
-    bias = max(F32(max_turn) / 4.0, bearing_error) - 0.15 * broader.under(station.x, station.y)
+    angle = hiding_angle(station, main)
+    usual = max(F32(max_turn) / 4.0, bearing_error)
+    bias = (usual - skew(station, main)).clamp(-usual, usual)
+      - 0.15 * broader.under(station.x, station.y)
 
     // Each station's say is limited, or an end that veers off could outvote the whole line.
     say = angle.clamp(-F32(max_turn) / 2.0, F32(max_turn) / 2.0)
@@ -212,12 +237,16 @@ fn line_side(line: Line, broader: Turns, main: Azimuth, max_turn: MaxTurn) -> Si
   if lean >= 0.0 { :counterclockwise } else { :clockwise }
 }
 
+// Where the line swings well over to its own side, a turn that way would only hide it more.
+fn station_side(angle: F32, line_side: Side, max_turn: MaxTurn) -> Side {
+  if line_side.sign * angle <= 0.4 * F32(max_turn) { return line_side }
+  if line_side == :clockwise { :counterclockwise } else { :clockwise }
+}
+
 // Returns the clockwise turn, in degrees, that best reveals a stretch at this angle to the light.
 // If the broader turn reveals it from the same side, it asks for that, and so doesn't undo it.
-fn wanted_turn(angle: F32, line_side: Side, max_turn: MaxTurn, broader: F32) -> F32 {
-  // Where the line swings well over to its own side, a turn that way would only hide it more.
-  has_swung_over = line_side.sign * angle > 0.4 * F32(max_turn)
-  sign = if has_swung_over { -line_side.sign } else { line_side.sign }
+fn wanted_turn(angle: F32, side: Side, max_turn: MaxTurn, broader: F32) -> F32 {
+  sign = side.sign
   least = min(revealing_angle + sign * angle, F32(max_turn))
   most = 180.0 - revealing_angle + sign * angle
   sign * (sign * broader).clamp(least, most)

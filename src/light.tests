@@ -1,4 +1,5 @@
 import ./grid { Grid }
+import ./model
 import ./samples { Profile, ground, mountains, offset, roof }
 import ./slopes
 
@@ -102,6 +103,19 @@ test "a ridge ends up well off the light, whichever way it runs" {
   expect after >= before and after > 24.0.to_radians().sin()
 }
 
+test "light from a line's skew gives both of its flanks the same shade, even if it climbs" {
+  (west, east) = each((2.0, 0.2), (0.3, 1.2), (0.5, 0.5), (-0.2, -2.0))
+  (climb, main) = (each(0.0, 0.3, -0.3), each(0, 30, 180))
+  terrain = ground(61, 61, (x, y) => {
+    4000.0 + 10.0 * (climb * y - (x - 30.0).abs() * if x < 30.0 { west } else { east })
+  })
+
+  stations = skeleton.find(terrain, slopes.measure(terrain), 4)[0].stations
+  middle = stations[stations.size / 2]
+  azimuth = F64(F32(main) + angle_to_light(middle, main) - skew(middle, main))
+  expect (model.tone(west, climb, azimuth) - model.tone(-east, climb, azimuth)).abs() < 0.06
+}
+
 test "a ridge that wiggles about the light's direction keeps one lit flank" {
   wiggly = ground(61, 61, (x, y) => 2000.0 - 5.0 * (x - 30.0 - 1.5 * (y / 6.0).sin()).abs())
   light = light_on(wiggly, 0, 35)
@@ -121,7 +135,7 @@ test "no request hides its own line more, or asks for more than is allowed" (
   side: Side,
   max_turn: MaxTurn,
 ) {
-  turn = wanted_turn(F32(angle), side, max_turn, 0.0)
+  turn = wanted_turn(F32(angle), station_side(F32(angle), side, max_turn), max_turn, 0.0)
   expect turn.abs() <= F32(max_turn)
   expect F32(angle).abs() <= (F32(angle) - turn).abs() <= 90.0
 }
@@ -132,8 +146,9 @@ test "a request stays within the limit, and shows its line as well, whatever the
   max_turn: MaxTurn,
   broader: Angle,
 ) {
-  turn = wanted_turn(F32(angle), side, max_turn, F32(broader.clamp(-max_turn, max_turn)))
-  alone = wanted_turn(F32(angle), side, max_turn, 0.0)
+  own_side = station_side(F32(angle), side, max_turn)
+  turn = wanted_turn(F32(angle), own_side, max_turn, F32(broader.clamp(-max_turn, max_turn)))
+  alone = wanted_turn(F32(angle), own_side, max_turn, 0.0)
   expect turn.abs() <= F32(max_turn)
   expect min((F32(angle) - alone).abs(), 50.0) <= (F32(angle) - turn).abs() <= 130.0
   expect (F32(angle) - turn) * (F32(angle) - alone) >= 0.0

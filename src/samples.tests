@@ -155,7 +155,8 @@ const lopsided_middle = 80.0
 pub fn Lopsided.terrain(self) -> Grid {
   (steep, gentle) = (@height() / @steep_cells(), @height() / F64(@gentle_cells))
   ground(161, 161, (x, y) => {
-    out = @toward_steep() * offset(x + 30.0 - lopsided_middle, y + 30.0 - lopsided_middle, @bearing())
+    out = @toward_steep()
+      * offset(x + 30.0 - lopsided_middle, y + 30.0 - lopsided_middle, @bearing())
     4000.0 - F64(@kind.sign) * max(0.0, @height() + min(-steep * out, gentle * out))
   })
 }
@@ -177,7 +178,9 @@ fn Lopsided.cell_at(self, out: F64, forward: F64) -> Int {
 
 fn Lopsided.bearing(self) -> F64 { F64(@azimuth + @aside) }
 
-fn Lopsided.toward_steep(self) -> F64 { if @is_steep_on_right { 1.0 } else { -1.0 } }
+fn Lopsided.toward_steep(self) -> F64 {
+  if @is_steep_on_right { 1.0 } else { -1.0 }
+}
 
 fn Lopsided.height(self) -> F64 { F64(@gentle_cells * @percent_gentle) / 10.0 }
 

@@ -1,15 +1,22 @@
 // Follows crests and valley floors from cell to cell, and keeps the long and sharp ones as the main
 // ridges and valleys.
 import parallel
-import shading { Vec2, vec2 }
+import shading { Vec2, Vec3, vec2 }
 import ./flanks { Flanks }
 import ./folds { BroadGround, Fold, Kind, Scale }
 import ./grid { Grid, Shape, Side }
+import ./section
 import ./slopes { Slope }
 
 // One cell of a line. On a broad line, `feet` says how many cells away its flanks end, against
-// `fold.across` and along it.
-pub data Station { x: Int, y: Int, fold: Fold, feet: (i32, i32) = (0, 0) }
+// `fold.across` and along it. `difference` is how they differ, as `section.difference` gives it.
+pub data Station {
+  x: Int,
+  y: Int,
+  fold: Fold,
+  feet: (i32, i32) = (0, 0),
+  difference: Vec3 = Vec3.zero(),
+}
 
 // The stations are in order along the line. They're cells of the ground that it was found on, which
 // are `span` of the grid's cells across. A line is narrow if that's 1, and otherwise broad.
@@ -38,10 +45,13 @@ const max_stride = 3
 pub fn find(terrain: Grid, measured: [Slope?], scale: Scale) -> List<Line> {
   var ground = BroadGround(terrain, measured, scale)
   var lines = Kind.all.flat_map(kind => narrow_lines(ground, kind))
+  compare_flanks(edit lines, terrain, measured, ground)
   while F64(ground.span * scale) * terrain.placement.cell_size < widest / 8.0
       and min(ground.shape.columns, ground.shape.rows) > 2 * scale {
     coarse = ground.coarser()
-    for kind in Kind.all { lines += broad_lines(coarse, ground, kind) }
+    var broad = Kind.all.flat_map(kind => broad_lines(coarse, ground, kind))
+    compare_flanks(edit broad, terrain, measured, coarse)
+    lines += broad
     ground = coarse
   }
 
@@ -79,6 +89,15 @@ fn broad_lines(ground: BroadGround, finer: BroadGround, kind: Kind) -> List<Line
 fn Station.with_flanks(self, finer: BroadGround, kind: Kind) -> Station {
   flanks = Flanks(finer, @x, @y, kind, @fold.across)
   Station { ..self, fold: Fold { ..@fold, across: flanks.across() }, feet: flanks.feet() }
+}
+
+fn compare_flanks(edit lines: [Line], terrain: Grid, measured: [Slope?], ground: BroadGround) {
+  lines.parallel_each((_, edit line) => {
+    for edit it in line.stations {
+      it.difference =
+        section.difference(terrain, measured, ground, it.x, it.y, line.kind, it.fold.across)
+    }
+  })
 }
 
 // A ridge is found at every scale that suits it. This keeps only those stretches of a broad line

@@ -1,0 +1,48 @@
+// Compares the two flanks of a line, by the slopes that were measured along a cut across it. The
+// blurred ground that it was found on would make a gentle slope of a cliff.
+import shading { Vec2, Vec3, vec2, vec3 }
+import ./folds { BroadGround, Kind }
+import ./grid { Grid }
+import ./slopes { Slope }
+
+// The cut goes this many times the ground's blur to either side. That takes it past the crest,
+// which the blur moves toward the gentler flank.
+const reach = 3
+
+// Returns the difference between the flanks' unit normals, toward the east, the south and up. They
+// have the same shade if the sun is at right angles to it. It's level if they're equally steep, and
+// zero if one can't be seen.
+pub fn difference(
+  terrain: Grid,
+  measured: [Slope?],
+  ground: BroadGround,
+  x: Int,
+  y: Int,
+  kind: Kind,
+  across: Vec2,
+) -> Vec3 {
+  along = across.perpendicular()
+  climb = along.scale((ground.grade_at(x, y) else return Vec3.zero()).dot(along))
+  [behind, ahead] = [-across, across].map(outward => {
+    // Each cell counts by how far it drops, so a cliff isn't outweighed for being narrow.
+    var total = Vec3.zero()
+    for distance in 1..=reach * (ground.scale + 1) * ground.span {
+      (far_x, far_y) = folds.cell_at(
+        x * ground.span + ground.span / 2,
+        y * ground.span + ground.span / 2,
+        outward.scale(F32(distance)),
+      )
+
+      if not terrain.shape.has(far_x, far_y) { continue }
+      slope = measured[terrain.shape.cell(far_x, far_y)] else continue
+      grade = vec2(F32(slope.east), F32(slope.south)).dot(outward) * slopes.grade_per_rise(terrain)
+      if kind.sign * grade > 0.0 {
+        total += Vec3.of(-outward.scale(grade) - climb, 1.0).normalize_or_zero().scale(grade.abs())
+      }
+    }
+
+    total.normalize()
+  }) else panic("a map keeps its size")
+
+  if behind is some(first) and ahead is some(second) { second - first } else { Vec3.zero() }
+}
