@@ -182,6 +182,24 @@ test "nor a valley's steep wall" with scenarios {
   })
 }
 
+test "past a bend of 14 degrees, a ridge or a valley keeps one lit flank" with scenarios {
+  with_tool(() => {
+    (base, sign) = each((500.0, 1.0), (700.0, -1.0))
+    bent = ground(241, 211, (x, y) => {
+      across = x - y - 0.25 * max(0.0, x + y - 300.0) - 0.5 * ((x + y) / 12.0).sin()
+      base + 4.0 * sign * max(0.0, 50.0 - across.abs())
+    })
+
+    northeast = [(179, 157), (205, 173), (220, 182), (227, 187)]
+    pairs = brightnesses(bent, "", northeast.flat_map(((x, y)) => [(x, y), (x - 12, y + 12)]))
+    contrasts = pairs.chunks(2).map(pair => pair[0] - pair[1])
+
+    // A valley's floor is in the lowlands, which have less contrast.
+    least = if sign > 0.0 { 80 } else { 60 }
+    expect contrasts.all(it => it >= least) or contrasts.all(it => it <= -least)
+  })
+}
+
 test "an even hillside with a wide gap has no ridge or valley, and its light isn't turned"
     with scenarios {
   with_tool(() => {
