@@ -1,6 +1,7 @@
 import ./model
 import ./samples {
-  Landform, Lopsided, ahead, brightness, bumps, ground, mountains, offset, resized, roof, with_gaps,
+  Bent, Landform, Lopsided, ahead, brightness, bumps, ground, mountains, offset, resized, roof,
+  with_gaps,
 }
 
 // All of the tests' ground lies above the highland height, so that only the light sets its color.
@@ -344,6 +345,27 @@ fn expect_no_less_contrast(lopsided: Lopsided) {
     (steep, gentle) = lopsided.halfway_down(forward)
     expect (brightness(turned[steep]) - brightness(turned[gentle])).abs()
       >= (brightness(fixed[steep]) - brightness(fixed[gentle])).abs()
+  }
+}
+
+test "along each stretch of a bent ridge or valley, the crest has one lit side" (bent: Bent) {
+  set_time_limit(120s)
+
+  expect_one_lit_flank(bent, [0.2])
+}
+
+// It's checked at each of these shares of the way down, from 25 cells past the bend.
+fn expect_one_lit_flank(bent: Bent, ways_down: [F64]) {
+  pixels = draw_bare(bent.terrain(), Settings { ..plain, azimuth: bent.azimuth }).pixels
+  for stretch in [-1.0, 1.0] {
+    contrasts = List.filled_by(16, at => stretch * F64(25 + 5 * at)).flat_map(forward => {
+      ways_down.map(way => {
+        brightness(pixels[bent.cell_at(way, forward)])
+          - brightness(pixels[bent.cell_at(-way, forward)])
+      })
+    })
+
+    expect contrasts.all(it => it > 0) or contrasts.all(it => it < 0)
   }
 }
 

@@ -167,13 +167,7 @@ pub fn Lopsided.halfway_down(self, forward: F64) -> (Int, Int) {
 }
 
 fn Lopsided.cell_at(self, out: F64, forward: F64) -> Int {
-  (sine, cosine) = (@bearing().to_radians().sin(), @bearing().to_radians().cos())
-  right = @toward_steep() * out
-  [x, y] = [right * cosine + forward * sine, right * sine - forward * cosine].map(cells => {
-    (lopsided_middle + cells).round().to_int() else panic("a finite place")
-  }) else panic("a map keeps its size")
-
-  y * 161 + x
+  cell_from_middle(161, @bearing(), @toward_steep() * out, forward)
 }
 
 fn Lopsided.bearing(self) -> F64 { F64(@azimuth + @aside) }
@@ -185,6 +179,59 @@ fn Lopsided.toward_steep(self) -> F64 {
 fn Lopsided.height(self) -> F64 { F64(@gentle_cells * @percent_gentle) / 10.0 }
 
 fn Lopsided.steep_cells(self) -> F64 { @height() / 10.0 / F64(@degrees_steep).to_radians().tan() }
+
+// A lone ridge or valley with a bend in the middle of the grid. Its two stretches run `first` and
+// `second` degrees clockwise from the light, and waver by a few degrees every `wave_cells`.
+pub data Bent {
+  kind: Kind,
+  azimuth: Azimuth,
+  first: Veer,
+  second: Veer,
+  waver: Waver,
+  wave_cells: WaveCells,
+  flank_cells: FlankCells,
+  percent_steep: PercentSteep,
+}
+
+// Farther off the light than this, nothing is a close call.
+type Veer = Int where -30 <= it <= 20
+type Waver = Int where 0 <= it <= 5
+type WaveCells = Int where 30 <= it <= 120
+type FlankCells = Int where 15 <= it <= 55
+
+const bent_side = 301
+
+pub fn Bent.terrain(self) -> Grid {
+  ground(bent_side, bent_side, (x, y) => {
+    (east, south, azimuth) = (x - 120.0, y - 120.0, F64(@azimuth))
+    (right, forward) = (offset(east, south, azimuth), ahead(east, south, azimuth))
+    cells = F64(@flank_cells) - (right - @crest(forward)).abs()
+    4000.0 - F64(@kind.sign) * F64(@percent_steep) / 10.0 * max(cells, 0.0)
+  })
+}
+
+// Returns how far to the right of the middle its crest is, this far toward the light.
+fn Bent.crest(self, forward: F64) -> F64 {
+  per_radian = F64(@wave_cells) / (2.0 * pi)
+  forward * F64(if forward < 0.0 { @first } else { @second }).to_radians().tan()
+    + F64(@waver).to_radians().tan() * per_radian * (forward / per_radian).sin()
+}
+
+// Returns the cell that's this share of the way down the right flank, or the left if it's negative.
+pub fn Bent.cell_at(self, way_down: F64, forward: F64) -> Int {
+  right = @crest(forward) + way_down * F64(@flank_cells)
+  cell_from_middle(bent_side, F64(@azimuth), right, forward)
+}
+
+// Returns a square grid's cell, for someone in its middle who looks along that bearing.
+fn cell_from_middle(side: Int, bearing: F64, right: F64, forward: F64) -> Int {
+  (sine, cosine) = (bearing.to_radians().sin(), bearing.to_radians().cos())
+  [x, y] = [right * cosine + forward * sine, right * sine - forward * cosine].map(cells => {
+    (F64(side / 2) + cells).round().to_int(0, side - 1) else panic("a place on the grid")
+  }) else panic("a map keeps its size")
+
+  y * side + x
+}
 
 // Returns bumps of up to a metre either way, each a few cells wide.
 pub fn bumps(x: F64, y: F64) -> F64 { (1.3 * x + 0.4 * y).sin() * (1.1 * y - 0.3 * x).cos() }
