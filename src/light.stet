@@ -5,6 +5,7 @@ import ./blur
 import ./folds { Scale }
 import ./grid { Shape }
 import ./nudge { Patch }
+import ./sides { Course, Side, angle_to_light, revealing_angle }
 import ./skeleton { Line, Station }
 
 // The direction that light comes from, in degrees clockwise from north.
@@ -26,12 +27,6 @@ pub type Light {
 
 // Returns the direction that a cell is lit from, in steps clockwise from north.
 pub fn Light.azimuth_at(self, cell: Size) -> Int { @main * steps_per_degree + @turns[cell] }
-
-// A line shows well enough once the light is this many degrees off it.
-const revealing_angle: F32 = 50.0
-
-// About how many degrees a line's direction can be off by, as it is near its ends.
-const bearing_error: F32 = 2.5
 
 // How hard the broader light pulls, where a typical line pulls with a weight of about 3. It has to
 // give way even on the flanks of a gentle valley. Beyond all lines, it's the main light.
@@ -136,12 +131,12 @@ fn Turns.refined(
   var weights = List.filled(shape.size(), F32(0.0)), pulls = List.filled(shape.size(), F32(0.0))
   for line in lines {
     if line.span != span { continue }
-    side = line_side(line, self, main, max_turn)
-    for station in line.stations {
+    broader = line.stations.map(station => @under(station.x, station.y))
+    chosen = sides.choose(line.stations.map(it => Course(it, main)), broader, scale, max_turn)
+    for at, station in line.stations {
       angle = angle_to_light(station, main)
       weight = request_weight(line, station, angle)
-      own_side = station_side(hiding_angle(station, main), side, max_turn)
-      turn = wanted_turn(angle, own_side, max_turn, @under(station.x, station.y))
+      turn = wanted_turn(angle, chosen[at], max_turn, broader[at])
       each_cell_asked(shape, line, station, (cell, share) => {
         weights[cell] += share * weight
         pulls[cell] += share * weight * turn
@@ -185,62 +180,6 @@ fn each_cell_asked(shape: Shape, line: Line, station: Station, ask: fn(Size, F32
       ask(shape.cell(x, y), shading.mix(middle_share, foot_share, way_down))
     }
   }
-}
-
-table Side         | sign: F32 {
-  counterclockwise | -1.0
-  clockwise        | 1.0
-}
-
-// Returns how far clockwise the line runs from the light's axis, from -90 to 90 degrees.
-fn angle_to_light(station: Station, main: Azimuth) -> F32 {
-  shading.modulo(station.bearing() - F32(main) + 90.0, 180.0) - 90.0
-}
-
-// Returns how far clockwise the light would have to turn to hide the line. A slight skew is left
-// out, as it comes and goes along any real ridge.
-fn hiding_angle(station: Station, main: Azimuth) -> F32 {
-  degrees = skew(station, main)
-  angle_to_light(station, main) - degrees * shading.smoothstep(10.0, 25.0, degrees.abs())
-}
-
-// Returns how many degrees counterclockwise of the line the light is when it gives both flanks the
-// same shade. A cliff is dark until the light is well over on its side, so light from there hides
-// it.
-fn skew(station: Station, main: Azimuth) -> F32 {
-  heading = (F32(main) + angle_to_light(station, main)).to_radians()
-  right = shading.direction(heading)
-  difference = station.difference.scale(shading.sign(station.difference.xy().dot(right)))
-  level = difference.xy().normalize() else return 0.0
-
-  // The sun is as far up as it's out, so its two parts count alike.
-  tilt = (difference.z / difference.xy().length()).clamp(-1.0, 1.0).asin()
-  (tilt + level.cross(right).clamp(-1.0, 1.0).asin()).to_degrees()
-}
-
-// A line takes one side for its whole length, or its lit flank would swap at each wiggle. A close
-// call goes counterclockwise, so that parallel ridges and the valleys between them agree, unless
-// that would brighten a steeper flank. A still closer one goes with the broader light, or a ridge's
-// crest and its flanks could take two sides.
-fn line_side(line: Line, broader: Turns, main: Azimuth, max_turn: MaxTurn) -> Side {
-  lean = line.stations.sum(station => {
-    angle = hiding_angle(station, main)
-    usual = max(F32(max_turn) / 4.0, bearing_error)
-    bias = (usual - skew(station, main)).clamp(-usual, usual)
-      - 0.15 * broader.under(station.x, station.y)
-
-    // Each station's say is limited, or an end that veers off could outvote the whole line.
-    say = angle.clamp(-F32(max_turn) / 2.0, F32(max_turn) / 2.0)
-    max(revealing_angle - angle.abs(), 0.0) * (say + bias)
-  })
-
-  if lean >= 0.0 { :counterclockwise } else { :clockwise }
-}
-
-// Where the line swings well over to its own side, a turn that way would only hide it more.
-fn station_side(angle: F32, line_side: Side, max_turn: MaxTurn) -> Side {
-  if line_side.sign * angle <= 0.4 * F32(max_turn) { return line_side }
-  if line_side == :clockwise { :counterclockwise } else { :clockwise }
 }
 
 // Returns the clockwise turn, in degrees, that best reveals a stretch at this angle to the light.

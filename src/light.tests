@@ -111,8 +111,8 @@ test "light from a line's skew gives both of its flanks the same shade, even if 
   })
 
   stations = skeleton.find(terrain, slopes.measure(terrain), 4)[0].stations
-  middle = stations[stations.size / 2]
-  azimuth = F64(F32(main) + angle_to_light(middle, main) - skew(middle, main))
+  course = sides.Course(stations[stations.size / 2], main)
+  azimuth = F64(F32(main) + course.angle - course.skew)
   expect (model.tone(west, climb, azimuth) - model.tone(-east, climb, azimuth)).abs() < 0.06
 }
 
@@ -130,12 +130,17 @@ test "parallel ridges and the valleys between them are all lit from one side" {
 
 type Angle = Int where -90 <= it <= 90
 
+// Returns the side of a long stretch at this angle, on a line that mostly takes the `usual` one.
+fn side_for(angle: Angle, usual: Side, max_turn: MaxTurn) -> Side {
+  sides.favored_by(sides.Course { angle: F32(angle), skew: 0.0 }.leaning(usual, max_turn))
+}
+
 test "no request hides its own line more, or asks for more than is allowed" (
   angle: Angle,
   side: Side,
   max_turn: MaxTurn,
 ) {
-  turn = wanted_turn(F32(angle), station_side(F32(angle), side, max_turn), max_turn, 0.0)
+  turn = wanted_turn(F32(angle), side_for(angle, side, max_turn), max_turn, 0.0)
   expect turn.abs() <= F32(max_turn)
   expect F32(angle).abs() <= (F32(angle) - turn).abs() <= 90.0
 }
@@ -146,7 +151,7 @@ test "a request stays within the limit, and shows its line as well, whatever the
   max_turn: MaxTurn,
   broader: Angle,
 ) {
-  own_side = station_side(F32(angle), side, max_turn)
+  own_side = side_for(angle, side, max_turn)
   turn = wanted_turn(F32(angle), own_side, max_turn, F32(broader.clamp(-max_turn, max_turn)))
   alone = wanted_turn(F32(angle), own_side, max_turn, 0.0)
   expect turn.abs() <= F32(max_turn)
