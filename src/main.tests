@@ -200,6 +200,28 @@ test "past a bend of 14 degrees, a ridge or a valley keeps one lit flank" with s
   })
 }
 
+test "past a pass at a bend, a ridge or a valley has one lit flank from top to bottom"
+    with scenarios {
+  with_tool(() => {
+    southeast = [(320, 360), (335, 345), (345, 335), (360, 320)]
+    northwest = [(104, 196), (124, 176), (134, 166), (154, 146)]
+    (base, sign, bend, places) = each(
+      (500.0, 1.0, 0.3, southeast),
+      (820.0, -1.0, 0.3, southeast),
+      (500.0, 1.0, 0.18, northwest),
+    )
+    notched = ground(401, 401, (x, y) => {
+      flanks = 80.0 - (x - y + bend * max(0.0, 530.0 - x - y)).abs()
+      pass = 64.0 + max(0.0, (x + y - 530.0).abs() - 14.0) / 2.0
+      base + 4.0 * sign * max(0.0, min(flanks, pass))
+    })
+
+    across = brightnesses(notched, "", places)
+    contrasts = across[..2].flat_map(first => across[2..].map(second => first - second))
+    expect contrasts.all(it => it >= 100) or contrasts.all(it => it <= -100)
+  })
+}
+
 test "an even hillside with a wide gap has no ridge or valley, and its light isn't turned"
     with scenarios {
   with_tool(() => {
