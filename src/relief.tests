@@ -348,22 +348,46 @@ fn expect_no_less_contrast(lopsided: Lopsided) {
   }
 }
 
-test "along each stretch of a bent ridge or valley, the crest has one lit side" (bent: Bent) {
+test "each stretch of a bent ridge or valley has one lit flank, along it and from top to bottom" (
+  bent: Bent,
+) {
   set_time_limit(120s)
 
-  expect_one_lit_flank(bent, [0.2])
+  expect_one_lit_flank(bent)
 }
 
-// It's checked at each of these shares of the way down, from 25 cells past the bend.
-fn expect_one_lit_flank(bent: Bent, ways_down: [F64]) {
+// Few drawn ones come so near to where a stretch could take either side.
+test "so does one whose bend is a close call" {
+  set_time_limit(120s)
+
+  (kind, azimuth, first, waver, percent_cut) =
+    each((folds.Kind.ridge, 315, 0, 0, 20), (folds.Kind.valley, 20, 12, 2, 0))
+  expect_one_lit_flank(Bent {
+    kind,
+    azimuth,
+    first,
+    second: each(-17..=-9),
+    waver,
+    wave_cells: 50,
+    flank_cells: 55,
+    percent_cut,
+    percent_steep: 50,
+  })
+}
+
+fn expect_one_lit_flank(bent: Bent) {
   pixels = draw_bare(bent.terrain(), Settings { ..plain, azimuth: bent.azimuth }).pixels
   for stretch in [-1.0, 1.0] {
-    contrasts = List.filled_by(16, at => stretch * F64(25 + 5 * at)).flat_map(forward => {
-      ways_down.map(way => {
-        brightness(pixels[bent.cell_at(way, forward)])
-          - brightness(pixels[bent.cell_at(-way, forward)])
+    // These start 25 cells past the bend, or past the end of the pass.
+    start = 25 + bent.flank_cells * bent.percent_cut / 100
+    contrasts = List
+      .filled_by(16, at => stretch * F64(start + (100 - start) * at / 15))
+      .flat_map(forward => {
+        [0.2, 0.5, 0.8].map(way => {
+          brightness(pixels[bent.cell_at(way, forward)])
+            - brightness(pixels[bent.cell_at(-way, forward)])
+        })
       })
-    })
 
     expect contrasts.all(it => it > 0) or contrasts.all(it => it < 0)
   }

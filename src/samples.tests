@@ -181,7 +181,8 @@ fn Lopsided.height(self) -> F64 { F64(@gentle_cells * @percent_gentle) / 10.0 }
 fn Lopsided.steep_cells(self) -> F64 { @height() / 10.0 / F64(@degrees_steep).to_radians().tan() }
 
 // A lone ridge or valley with a bend in the middle of the grid. Its two stretches run `first` and
-// `second` degrees clockwise from the light, and waver by a few degrees every `wave_cells`.
+// `second` degrees clockwise from the light, and waver by a few degrees every `wave_cells`. A
+// pass at the bend takes `percent_cut` off its height.
 pub data Bent {
   kind: Kind,
   azimuth: Azimuth,
@@ -190,6 +191,7 @@ pub data Bent {
   waver: Waver,
   wave_cells: WaveCells,
   flank_cells: FlankCells,
+  percent_cut: PercentCut,
   percent_steep: PercentSteep,
 }
 
@@ -198,6 +200,7 @@ type Veer = Int where -30 <= it <= 20
 type Waver = Int where 0 <= it <= 5
 type WaveCells = Int where 30 <= it <= 120
 type FlankCells = Int where 15 <= it <= 55
+type PercentCut = Int where 0 <= it <= 40
 
 const bent_side = 301
 
@@ -206,7 +209,8 @@ pub fn Bent.terrain(self) -> Grid {
     (east, south, azimuth) = (x - 120.0, y - 120.0, F64(@azimuth))
     (right, forward) = (offset(east, south, azimuth), ahead(east, south, azimuth))
     cells = F64(@flank_cells) - (right - @crest(forward)).abs()
-    4000.0 - F64(@kind.sign) * F64(@percent_steep) / 10.0 * max(cells, 0.0)
+    pass = F64(@flank_cells * (100 - @percent_cut)) / 100.0 + max(forward.abs() - 5.0, 0.0)
+    4000.0 - F64(@kind.sign) * F64(@percent_steep) / 10.0 * max(min(cells, pass), 0.0)
   })
 }
 
