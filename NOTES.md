@@ -23,6 +23,8 @@ None.
 12. A nudge changes neither the ridges and valleys that are found, nor the smoothing.
 13. At the default limit and without nudges, a lone straight ridge or valley with a cliff on one side
     shows at least as well as under plain shading.
+14. At the default limit and without nudges, a nearly straight stretch of a lone ridge or valley has
+    one lit flank, along its length and from top to bottom.
 
 ## Other rules
 - A height is missing if it's the grid's NODATA_value, NaN or -9999, even when another mark is
@@ -48,6 +50,8 @@ None.
 - The light is turned until it's 50° off a ridge or a valley, or reaches the limit. A ridge counts
   for more than a valley, and a close call goes counterclockwise. A very close one goes the way
   that a broader ridge has turned the light.
+- The lit flank may swap where a ridge or a valley bends, but not at a wiggle of a few degrees. A short
+  stretch that veers off may swap it near the crest alone.
 - If one flank is much steeper, the light turns away from the direction that would give both the same
   shade, and a close call goes the way that darkens the steeper one. That doesn't go by `--cliff`.
 - A narrow ridge or valley that a broader one's turn leaves at least 50° off the light keeps

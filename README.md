@@ -179,6 +179,9 @@ All of the test terrain is made up.
 - That a lone, straight ridge or valley with a cliff on one side has at least the contrast of plain
   shading, halfway down and with the default limit. That's tried in every direction, with cliffs of
   50° to 86° and other flanks of 5% to 100%.
+- That each stretch of a lone, bent ridge or valley has one lit flank, along it and from top to
+  bottom, with the default limit. That's tried from 25 cells past the bend, with and without a pass
+  there, on crests that waver by up to 5°.
 - That the grid's edge and wide gaps make no ridge or valley, on hillsides, cones, domes and bowls.
   In a wider trial, 3 of 2,400 such grids still got one false line, each on a round hill with
   slopes of 60% or more.

@@ -1,11 +1,12 @@
 // Turns the light away from each ridge or valley that runs toward it, within the user's limit.
 import parallel
 import shading
+import ./agreement { Agreement }
 import ./blur
 import ./folds { Scale }
 import ./grid { Shape }
 import ./nudge { Patch }
-import ./sides { Course, Side, angle_to_light, revealing_angle }
+import ./sides { Side, angle_to_light, revealing_angle }
 import ./skeleton { Line, Station }
 
 // The direction that light comes from, in degrees clockwise from north.
@@ -47,11 +48,10 @@ pub fn Light.new(
 ) -> Light {
   claim result.main == main and result.max_turn == max_turn and result.turns.size == shape.size()
 
-  var span = lines.map(line => line.span).max() else 1
-  beyond = shape.coarser(2 * span)
-  var asked = Turns { shape: beyond, degrees: List.filled(beyond.size(), F32(0.0)) }
+  chosen = choose_sides(shape, lines, scale, main, max_turn)
+  var span = broadest(lines), asked = Turns.unturned(shape.coarser(2 * span))
   while span >= 1 {
-    asked = asked.refined(shape.coarser(span), lines, span, scale, main, max_turn)
+    asked = asked.refined(shape.coarser(span), lines, chosen, span, scale, main, max_turn)
     span /= 2
   }
 
@@ -63,6 +63,36 @@ pub fn Light.new(
 
   Light { main, max_turn, turns }
 }
+
+// Returns the side of each station of each line. A line's choice goes by the light that broader
+// ones would give it. That light is only a draft, since they then follow the narrower.
+fn choose_sides(
+  shape: Shape,
+  lines: [Line],
+  scale: Scale,
+  main: Azimuth,
+  max_turn: MaxTurn,
+) -> List<List<Side>> {
+  var agreed = Agreement(lines, scale, main, max_turn)
+  var span = broadest(lines), draft = Turns.unturned(shape.coarser(2 * span))
+  while span >= 1 {
+    for number, line in lines {
+      if line.span != span { continue }
+      agreed.choose(number, span, line.stations.map(it => draft.under(it.x, it.y)))
+    }
+
+    if span > 1 {
+      draft = draft.refined(shape.coarser(span), lines, agreed.sides, span, scale, main, max_turn)
+    }
+
+    span /= 2
+  }
+
+  agreed.follow_narrower()
+  agreed.sides
+}
+
+fn broadest(lines: [Line]) -> Int { lines.map(line => line.span).max() else 1 }
 
 // Adds the user's own turns. The limit outranks them, but only holds their total, so that opposite
 // nudges cancel.
@@ -117,26 +147,29 @@ fn nearest_steps(units: Int) -> Int { (units + units_per_step / 2).floor_div(uni
 // The clockwise turn of each cell, on one of the grounds that lines were found on.
 type Turns { shape: Shape, degrees: List<F32> }
 
+fn Turns.unturned(shape: Shape) -> Turns {
+  Turns { shape, degrees: List.filled(shape.size(), F32(0.0)) }
+}
+
 // Returns the turns on the ground that's twice as fine. Each of its lines asks for a turn, and a
 // cell gets the average of the requests around it.
 fn Turns.refined(
   self,
   shape: Shape,
   lines: [Line],
+  chosen: [List<Side>],
   span: Int,
   scale: Scale,
   main: Azimuth,
   max_turn: MaxTurn,
 ) -> Turns {
   var weights = List.filled(shape.size(), F32(0.0)), pulls = List.filled(shape.size(), F32(0.0))
-  for line in lines {
+  for number, line in lines {
     if line.span != span { continue }
-    broader = line.stations.map(station => @under(station.x, station.y))
-    chosen = sides.choose(line.stations.map(it => Course(it, main)), broader, scale, max_turn)
     for at, station in line.stations {
       angle = angle_to_light(station, main)
       weight = request_weight(line, station, angle)
-      turn = wanted_turn(angle, chosen[at], max_turn, broader[at])
+      turn = wanted_turn(angle, chosen[number][at], max_turn, @under(station.x, station.y))
       each_cell_asked(shape, line, station, (cell, share) => {
         weights[cell] += share * weight
         pulls[cell] += share * weight * turn

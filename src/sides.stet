@@ -49,11 +49,48 @@ fn Course.hiding_angle(self) -> F32 { @angle - @skew * shading.smoothstep(10.0, 
 // the valleys between them agree, but it mustn't brighten a steeper flank.
 fn Course.close_call(self, most: F32) -> F32 { (most - @skew).clamp(-most, most) }
 
-// Returns the side of each of a line's stations. `broader` has the turns that broader lines give
-// them.
-pub fn choose(courses: [Course], broader: [F32], scale: Scale, max_turn: MaxTurn) -> List<Side> {
+// Returns the side of each of a line's stations, which are `span` cells apart. `broader` has the
+// turns that broader lines give them.
+pub fn choose(
+  courses: [Course],
+  broader: [F32],
+  span: Int,
+  scale: Scale,
+  max_turn: MaxTurn,
+) -> List<Side> {
   usual = usual_side(courses, broader, max_turn)
-  leanings = courses.map(course => course.leaning(usual, max_turn))
+  var leanings = courses.map(course => F32(span) * course.leaning(usual, max_turn))
+
+  // A ridge may go on past its line's end, as through a pass, and the broader light carries its
+  // side across. That counts for less than a swap on a straight stretch costs.
+  for end in [0, courses.size - 1] { leanings[end] += 0.25 * F32(scale + 1) * broader[end] }
+  best_sides(leanings, swap_costs(courses, scale, max_turn))
+}
+
+// The sides that were taken by the narrower stations beneath a broad one.
+pub data Tally { count: Int = 0, signs: F32 = 0.0 }
+
+pub fn Tally.add(edit self, side: Side) {
+  @count += 1
+  @signs += side.sign
+}
+
+// Returns the sides that follow the narrower lines beneath a broad one, or none if there aren't
+// any. It doesn't follow where that would all but hide it, nor for a stretch that's short for its
+// scale.
+pub fn follow(courses: [Course], below: [Tally], scale: Scale, max_turn: MaxTurn) -> List<Side>? {
+  var latest = favored_by((try below.first_where(tally => tally.count > 0)).signs)
+  var leanings = List<F32>()
+  for at, course in courses {
+    tally = below[at]
+    if tally.count == 0 {
+      leanings.push(course.leaning(latest, max_turn))
+    } else {
+      latest = favored_by(tally.signs)
+      leanings.push(0.7 * F32(max_turn) * tally.signs / F32(tally.count) - course.hiding_angle())
+    }
+  }
+
   best_sides(leanings, swap_costs(courses, scale, max_turn))
 }
 
