@@ -337,6 +337,27 @@ test "a lone ridge or valley with a cliff on one side shows at least as well as 
   expect_no_less_contrast(lopsided)
 }
 
+test "so does one whose cliff is well below a gentle top" {
+  (sign, side, aside) = (each(1.0, -1.0), each(1.0, -1.0), F64(each(-11, -7, 0, 7, 11)))
+  (top_cells, cliff_cells) = each((10.0, 4.0), (26.0, 6.0))
+  terrain = ground(161, 161, (x, y) => {
+    out = side * offset(x - 50.0, y - 50.0, aside)
+    below_top = max(2.0 * out.abs(), 2.0 * top_cells + 17.0 * (out - top_cells))
+    2000.0 - sign * min(below_top, 2.0 * top_cells + 17.0 * cliff_cells)
+  })
+
+  [turned, fixed] = [35, 0].map(max_turn => {
+    pixels = draw_bare(terrain, Settings { ..plain, azimuth: 0, max_turn }).pixels
+    [cliff, gentle] = [top_cells + cliff_cells / 2.0, -20.0].map(out => {
+      brightness(pixels[samples.cell_from_middle(161, aside, side * out, 0.0)])
+    }) else panic("a map keeps its size")
+
+    (cliff - gentle).abs()
+  }) else panic("a map keeps its size")
+
+  expect turned >= fixed
+}
+
 fn expect_no_less_contrast(lopsided: Lopsided) {
   (terrain, settings) = (lopsided.terrain(), Settings { ..plain, azimuth: lopsided.azimuth })
   turned = draw_bare(terrain, settings).pixels

@@ -228,7 +228,7 @@ pub fn Bent.cell_at(self, way_down: F64, forward: F64) -> Int {
 }
 
 // Returns a square grid's cell, for someone in its middle who looks along that bearing.
-fn cell_from_middle(side: Int, bearing: F64, right: F64, forward: F64) -> Int {
+pub fn cell_from_middle(side: Int, bearing: F64, right: F64, forward: F64) -> Int {
   (sine, cosine) = (bearing.to_radians().sin(), bearing.to_radians().cos())
   [x, y] = [right * cosine + forward * sine, right * sine - forward * cosine].map(cells => {
     (F64(side / 2) + cells).round().to_int(0, side - 1) else panic("a place on the grid")

@@ -24,7 +24,7 @@ pub fn difference(
   along = across.perpendicular()
   climb = along.scale((ground.grade_at(x, y) else return Vec3.zero()).dot(along))
   [behind, ahead] = [-across, across].map(outward => {
-    // Each cell counts by how far it drops, so a cliff isn't outweighed for being narrow.
+    // Steep cells count far more, so that a narrow cliff isn't outweighed by the slopes around it.
     var total = Vec3.zero()
     for distance in 1..=reach * (ground.scale + 1) * ground.span {
       (far_x, far_y) = folds.cell_at(
@@ -37,7 +37,9 @@ pub fn difference(
       slope = measured[terrain.shape.cell(far_x, far_y)] else continue
       grade = vec2(F32(slope.east), F32(slope.south)).dot(outward) * slopes.grade_per_rise(terrain)
       if kind.sign * grade > 0.0 {
-        total += Vec3.of(-outward.scale(grade) - climb, 1.0).normalize_or_zero().scale(grade.abs())
+        total += Vec3.of(-outward.scale(grade) - climb, 1.0)
+          .normalize_or_zero()
+          .scale(grade * grade)
       }
     }
 
