@@ -573,6 +573,39 @@ test "a main crest stays sharp through smoothing" {
   expect draw_bare(ridge, plain).pixels[start..end] == raw[start..end]
 }
 
+// The grades of a main ridge's two flanks, which are too gentle to stay crisp as cliffs.
+type SteepPercent = Int where 25 <= it <= 90
+type GentlePercent = Int where 4 <= it <= 90
+type SmallScale = Int where 2 <= it <= 6
+
+test "a main crest or floor keeps its edge, however lopsided it is and whichever way it runs" (
+  kind: folds.Kind,
+  bearing: Azimuth,
+  steep: SteepPercent,
+  gentle: GentlePercent,
+  scale: SmallScale,
+) {
+  terrain = ground(81, 81, (x, y) => {
+    right = offset(x - 10.0, y - 10.0, F64(bearing))
+    2000.0 + F64(kind.sign) * max(F64(steep) * right, F64(-gentle) * right) / 10.0
+  })
+
+  raw = slopes.measure(terrain)
+  smooth = draw(terrain, List.filled(6561, Cover.bare), Settings { ..plain, scale }).slopes
+  for forward in -10..=10 {
+    [left, right] = [-1.0, 1.0].map(side => {
+      samples.cell_from_middle(81, F64(bearing), side, F64(forward))
+    }) else panic("a map keeps its size")
+
+    expect change(smooth[left], smooth[right]) >= 0.8 * change(raw[left], raw[right])
+  }
+}
+
+fn change(from: Slope?, to: Slope?) -> F64 {
+  (some(start), some(end)) = (from, to) else panic("there are no gaps")
+  F64(end.east - start.east).hypot(F64(end.south - start.south))
+}
+
 test "nudges change the shading where they reach, and no line, slope or other color" {
   terrain = with_gaps(mountains(1), [700, 701, 9000, 15_000])
   covers = List.filled(22_500, Cover.bare)
