@@ -185,7 +185,8 @@ All of the test terrain is made up.
 - That the grid's edge and wide gaps make no ridge or valley, on hillsides, cones, domes and bowls.
   In a wider trial, 3 of 2,400 such grids still got one false line, each on a round hill with
   slopes of 60% or more.
-- That bumps fade, that main crests stay sharp, and that the lowlands have less contrast.
+- That bumps fade, that main crests stay sharp, and that the lowlands have less contrast. Crests are
+  tried in every direction, with flanks as unequal as 90% and 8%.
 - The picture of the light. Its arrows, colors, lines and legend are read back and compared with the
   light. Only the choice of the nearest shade for a turn is proved.
 - That no seam shows in the saved files. The example is split into tiles and cut into sheets in 13

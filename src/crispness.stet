@@ -59,7 +59,10 @@ pub fn nearness_to_lines(terrain: Grid, lines: [Line], scale: Scale) -> List<F32
     if line.span > 1 { continue }  // If a broad line has a crest to keep, it has a narrow line too.
     for station in line.stations {
       (x, y) = true_center(terrain, station, line.kind, scale) else continue
-      marks[terrain.shape.cell(x, y)] = line_mark
+
+      // A slanting line's stations are farther apart, and two may lead to the same cell of its
+      // crest.
+      marks[terrain.shape.cell(x, y)] += line_mark / station.fold.across.max_abs_component()
     }
   }
 
@@ -67,16 +70,27 @@ pub fn nearness_to_lines(terrain: Grid, lines: [Line], scale: Scale) -> List<F32
 }
 
 // Lines are found on blurred ground, where a lopsided ridge's crest shifts toward its gentler
-// flank. This looks to either side for the highest cell, or a valley's lowest. It returns none if
-// the ground is still climbing at the end of that search, as there's no crest to keep.
+// flank. This looks to either side for the highest cell, or a valley's lowest, and follows a climb
+// for as far as the blur reaches. It returns none if the ground is still climbing there, as there's
+// no crest to keep.
 fn true_center(terrain: Grid, station: Station, kind: Kind, scale: Scale) -> (Int, Int)? {
-  reach = scale + 1
-  var section = List<(Int, Int, F32)>()
-  for distance in -reach..=reach {
-    (x, y) = folds.cell_at(station.x, station.y, station.fold.across.scale(F32(distance)))
-    if terrain.at(x, y) is some(height) { section.push((x, y, kind.sign * F32(height))) }
-  }
+  farthest = 3 * scale + 1
+  var behind = scale + 1, ahead = scale + 1
+  loop {
+    var section = List<(Int, Int, F32)>()
+    for distance in -behind..=ahead {
+      (x, y) = folds.cell_at(station.x, station.y, station.fold.across.scale(F32(distance)))
+      if terrain.at(x, y) is some(height) { section.push((x, y, kind.sign * F32(height))) }
+    }
 
-  at = try section.find_min_by(((_, _, depth)) => depth)
-  if 0 < at < section.size - 1 { (section[at].0, section[at].1) } else { none }
+    // A top that's one cell short of the end may only be a bump on the way up.
+    at = try section.find_min_by(((_, _, depth)) => depth)
+    if at <= 1 and behind < farthest {
+      behind += scale.ceil_div(2)
+    } else if at >= section.size - 2 and ahead < farthest {
+      ahead += scale.ceil_div(2)
+    } else {
+      return if 0 < at < section.size - 1 { (section[at].0, section[at].1) } else { none }
+    }
+  }
 }

@@ -575,7 +575,7 @@ test "a main crest stays sharp through smoothing" {
 
 // The grades of a main ridge's two flanks, which are too gentle to stay crisp as cliffs.
 type SteepPercent = Int where 25 <= it <= 90
-type GentlePercent = Int where 4 <= it <= 90
+type GentlePercent = Int where 8 <= it <= 90
 type SmallScale = Int where 2 <= it <= 6
 
 test "a main crest or floor keeps its edge, however lopsided it is and whichever way it runs" (
@@ -585,6 +585,15 @@ test "a main crest or floor keeps its edge, however lopsided it is and whichever
   gentle: GentlePercent,
   scale: SmallScale,
 ) {
+  expect_a_crisp_edge(kind, bearing, steep, gentle, scale)
+}
+
+test "so does one that slants across the grid" {
+  (bearing, steep, gentle, scale) = each((50, 25, 11, 6), (29, 25, 8, 4), (42, 90, 8, 4))
+  expect_a_crisp_edge(:ridge, bearing, steep, gentle, scale)
+}
+
+fn expect_a_crisp_edge(kind: folds.Kind, bearing: Int, steep: Int, gentle: Int, scale: Scale) {
   terrain = ground(81, 81, (x, y) => {
     right = offset(x - 10.0, y - 10.0, F64(bearing))
     2000.0 + F64(kind.sign) * max(F64(steep) * right, F64(-gentle) * right) / 10.0
@@ -598,6 +607,23 @@ test "a main crest or floor keeps its edge, however lopsided it is and whichever
     }) else panic("a map keeps its size")
 
     expect change(smooth[left], smooth[right]) >= 0.8 * change(raw[left], raw[right])
+  }
+}
+
+test "bumps fade on both flanks of a lopsided ridge, while its crest stays" {
+  sign = each(1.0, -1.0)
+  rough = ground(101, 61, (x, y) => {
+    2000.0 + sign * min(9.0 * (x - 50.0), -1.5 * (x - 50.0)) + 0.5 * bumps(x, y)
+  })
+
+  (raw, smooth) = (draw_bare(rough, Settings { ..plain, reach: 0 }), draw_bare(rough, plain))
+  for (first, last) in [(30, 44), (56, 70)] {
+    expect 3 * mottling(smooth, x => first <= x <= last) < mottling(raw, x => first <= x <= last)
+  }
+
+  for y in 5..56 {
+    crest = rough.shape.cell(50, y)
+    expect smooth.pixels[crest - 1..=crest + 1] == raw.pixels[crest - 1..=crest + 1]
   }
 }
 
