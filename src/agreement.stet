@@ -80,8 +80,8 @@ pub fn Agreement.choose(edit self, line: Size, span: Int, broader: [F32]) {
 pub fn Agreement.follow_narrower(edit self) {
   var below = @courses.map(courses => List.filled(courses.size, sides.Tally {}))
   for line, places in @above {
-    if sides.follow(@courses[line], below[line], @scale, @max_turn) is some(followed) {
-      @sides[line] = followed
+    if below[line].any(tally => tally.count > 0) {
+      @sides[line] = sides.follow(@courses[line], @sides[line], below[line], @scale, @max_turn)
     }
 
     for station, place in places {

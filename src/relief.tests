@@ -295,6 +295,8 @@ test "an end that veers off into a corner doesn't change a ridge's side, even at
     (folds.Kind.valley, samples.Profile.rounded, 5, 44, 15, 5),
     (folds.Kind.valley, samples.Profile.flat_topped, 66, 58, 44, 5),
     (folds.Kind.ridge, samples.Profile.domed, 3, 70, 15, 10),
+    (folds.Kind.valley, samples.Profile.domed, 4, 137, 15, 5),
+    (folds.Kind.valley, samples.Profile.flat_topped, 3, 114, 74, 35),
   )
 
   landform = Landform {

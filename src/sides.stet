@@ -75,21 +75,21 @@ pub fn Tally.add(edit self, side: Side) {
   @signs += side.sign
 }
 
-// Returns the sides that follow the narrower lines beneath a broad one, or none if there aren't
-// any. It doesn't follow where that would all but hide it, nor for a stretch that's short for its
+// Returns the sides that follow the narrower lines beneath a broad one, in place of those that it
+// chose. It doesn't follow where that would all but hide it, nor for a stretch that's short for its
 // scale.
-pub fn follow(courses: [Course], below: [Tally], scale: Scale, max_turn: MaxTurn) -> List<Side>? {
-  var latest = favored_by((try below.first_where(tally => tally.count > 0)).signs)
-  var leanings = List<F32>()
-  for at, course in courses {
-    tally = below[at]
-    if tally.count == 0 {
-      leanings.push(course.leaning(latest, max_turn))
-    } else {
-      latest = favored_by(tally.signs)
-      leanings.push(0.7 * F32(max_turn) * tally.signs / F32(tally.count) - course.hiding_angle())
-    }
-  }
+pub fn follow(
+  courses: [Course],
+  chosen: [Side],
+  below: [Tally],
+  scale: Scale,
+  max_turn: MaxTurn,
+) -> List<Side> {
+  leanings = List.filled_by(courses.size, at => {
+    (course, tally) = (courses[at], below[at])
+    if tally.count == 0 { return course.leaning(chosen[at], max_turn) }
+    0.7 * F32(max_turn) * tally.signs / F32(tally.count) - course.hiding_angle()
+  })
 
   best_sides(leanings, swap_costs(courses, scale, max_turn))
 }
