@@ -339,6 +339,20 @@ test "a lone ridge or valley with a cliff on one side shows at least as well as 
   expect_no_less_contrast(lopsided)
 }
 
+test "so does one whose cliff is only a cell or two wide" {
+  (kind, azimuth, aside, degrees_steep, percent_gentle, gentle_cells) =
+    each((folds.Kind.valley, 24, 10, 50, 13, 13), (folds.Kind.ridge, 315, 1, 75, 21, 14))
+  expect_no_less_contrast(Lopsided {
+    kind,
+    azimuth,
+    aside,
+    is_steep_on_right: each(true, false),
+    degrees_steep,
+    percent_gentle,
+    gentle_cells,
+  })
+}
+
 test "so does one whose cliff is well below a gentle top" {
   (sign, side, aside) = (each(1.0, -1.0), each(1.0, -1.0), F64(each(-11, -7, 0, 7, 11)))
   (top_cells, cliff_cells) = each((10.0, 4.0), (26.0, 6.0))

@@ -10,9 +10,6 @@ import ./slopes { Slope }
 // which the blur moves toward the gentler flank.
 const reach = 3
 
-// Even a sheer wall shows in the slopes of two cells, so the cut only reads every other one.
-const stride = 2
-
 // Returns the difference between the flanks' unit normals, toward the east, the south and up. They
 // have the same shade if the sun is at right angles to it. It's level if they're equally steep, and
 // zero if one can't be seen.
@@ -29,6 +26,9 @@ pub fn difference(
   climb = along.scale((ground.grade_at(x, y) else return Vec3.zero()).dot(along))
   (middle_x, middle_y) = (x * ground.span + ground.span / 2, y * ground.span + ground.span / 2)
   grade_per_rise = slopes.grade_per_rise(terrain)
+
+  // A broad line's cut is long, and may skip cells. Any wall that it steps over is a narrow one's.
+  stride = min(ground.span, 2)
   [behind, ahead] = arrays.map([-across, across], outward => {
     var total = Vec3.zero()
     for distance in 1..=reach * (ground.scale + 1) * ground.span by stride {

@@ -43,7 +43,7 @@ fn skew(station: Station, main: Azimuth) -> F32 {
 
 // Returns how far clockwise the light would have to turn to hide the line. A slight skew is left
 // out, as it comes and goes along any real ridge.
-fn Course.hiding_angle(self) -> F32 { @angle - @skew * shading.smoothstep(10.0, 25.0, @skew.abs()) }
+fn Course.hiding_angle(self) -> F32 { @angle - @skew * shading.smoothstep(8.0, 18.0, @skew.abs()) }
 
 // Returns how many degrees a close call favors counterclockwise by. That makes parallel ridges and
 // the valleys between them agree, but it mustn't brighten a steeper flank.
