@@ -340,8 +340,11 @@ test "a lone ridge or valley with a cliff on one side shows at least as well as 
 }
 
 test "so does one whose cliff is only a cell or two wide" {
-  (kind, azimuth, aside, degrees_steep, percent_gentle, gentle_cells) =
-    each((folds.Kind.valley, 24, 10, 50, 13, 13), (folds.Kind.ridge, 315, 1, 75, 21, 14))
+  (kind, azimuth, aside, degrees_steep, percent_gentle, gentle_cells) = each(
+    (folds.Kind.valley, 24, 10, 50, 13, 13),
+    (folds.Kind.ridge, 315, 1, 75, 21, 14),
+    (folds.Kind.valley, 245, 5, 50, 7, 14),
+  )
   expect_no_less_contrast(Lopsided {
     kind,
     azimuth,

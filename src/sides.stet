@@ -47,7 +47,9 @@ fn Course.hiding_angle(self) -> F32 { @angle - @skew * shading.smoothstep(8.0, 1
 
 // Returns how many degrees a close call favors counterclockwise by. That makes parallel ridges and
 // the valleys between them agree, but it mustn't brighten a steeper flank.
-fn Course.close_call(self, most: F32) -> F32 { (most - @skew).clamp(-most, most) }
+fn Course.close_call(self, most: F32) -> F32 {
+  shading.mix(most, -most, shading.smoothstep(2.0, 12.0, @skew))
+}
 
 // Returns the side of each of a line's stations, which are `span` cells apart. `broader` has the
 // turns that broader lines give them.
