@@ -1,7 +1,9 @@
 # Notes
 
 ## Open questions about the spec
-None.
+- Does rule 13 have to hold for every cell of a cliff that's only about a cell wide? Such a wall is a
+  staircase of cells that face different ways, and one turn can't suit them all. For now the light
+  goes by their average, and a few such walls lose contrast. `stet test --for` can find one.
 
 ## Rules that must always hold
 1. The light never swings farther from its main direction than I allow, however many ridges or

@@ -5,7 +5,9 @@ to 4 km wide, smooths away minor bumps, turns the light locally so that ridges r
 still show, and softens the contrast in the lowlands. Cliffs, glaciers and main crests stay crisp.
 
 A broad ridge turns the light all the way down its flanks. Close to a narrower one, that one gets
-its way, and the light changes smoothly between them.
+its way, and the light changes smoothly between them. A ridge with a cliff on one side turns the
+light so that the cliff stands out. A nearly straight stretch has one lit flank, which may swap
+where the ridge bends.
 
 ## Running it
 
@@ -107,6 +109,10 @@ RADIUS of the point X,Y. From there it fades in a straight line, to nothing at R
   level.
 - A cell that gaps hem in, to its east and west or to its north and south, has no slope. It gets the
   color of level ground, and may show as a speck on a steep hillside.
+- A cliff that's only about a cell wide is drawn as a staircase of cells that face different ways, and
+  turned light may show some of those less than plain shading does. So may the corners at a ridge's
+  end, which get their own way.
+- The lit flank may swap at a gap or a deep pass that's near a bend, and not at the bend itself.
 - Short stretches of a ridge can stay faint where its neighbors want the opposite turn, as at a fork.
   `--nudge` is for those.
 
@@ -178,7 +184,8 @@ All of the test terrain is made up.
   changes smoothly, and that broad lines don't change the smoothing, are only tested too.
 - That a lone, straight ridge or valley with a cliff on one side has at least the contrast of plain
   shading, halfway down and with the default limit. That's tried in every direction, with cliffs of
-  50° to 86° and other flanks of 5% to 100%.
+  50° to 86° and other flanks of 5% to 100%. In a wider trial, about 3 in 1,000 small ridges fell short
+  somewhere, all with cliffs under two cells wide.
 - That each stretch of a lone, bent ridge or valley has one lit flank, along it and from top to
   bottom, with the default limit. That's tried from 25 cells past the bend, with and without a pass
   there, on crests that waver by up to 5°.
