@@ -1,6 +1,5 @@
 // Compares the two flanks of a line, by the slopes that were measured along a cut across it. The
 // blurred ground that it was found on would make a gentle slope of a cliff.
-import arrays
 import shading { Vec2, Vec3, vec2 }
 import ./folds { BroadGround, Kind }
 import ./grid { Grid }
@@ -29,7 +28,7 @@ pub fn difference(
 
   // A broad line's cut is long, and may skip cells. Any wall that it steps over is a narrow one's.
   stride = min(ground.span, 2)
-  [behind, ahead] = arrays.map([-across, across], outward => {
+  [behind, ahead] = [-across, across].map(outward => {
     var total = Vec3.zero()
     for distance in 1..=reach * (ground.scale + 1) * ground.span by stride {
       (far_x, far_y) = folds.cell_at(middle_x, middle_y, outward.scale(F32(distance)))
@@ -45,7 +44,7 @@ pub fn difference(
     }
 
     total.normalize()
-  })
+  }) else panic("a map keeps its size")
 
   if behind is some(first) and ahead is some(second) { second - first } else { Vec3.zero() }
 }
