@@ -113,6 +113,13 @@ RADIUS of the point X,Y. From there it fades in a straight line, to nothing at R
   turned light may show some of those less than plain shading does. So may the corners at a ridge's
   end, which get their own way.
 - The lit flank may swap at a gap or a deep pass that's near a bend, and not at the bend itself.
+- A shallow stream bed whose water is missing can be drawn as a main valley.
+- The grid's edge can give a ridge's rounded end a false ridge, even where its slopes are only 50%.
+- With a `--max-turn` of about 80 or more, a climbing ridge can get under half the contrast.
+- With `--ridge-scale 1`, a steep, flat-topped ridge can be drawn twice, with valleys at its feet.
+- A very deep pass in a ridge that's over 3 km wide can weakly reverse the lit side in spots.
+- One stray height retints the whole map, with no warning, unless `--lowland` and `--highland` are
+  given.
 - Short stretches of a ridge can stay faint where its neighbors want the opposite turn, as at a fork.
   `--nudge` is for those.
 
