@@ -21,7 +21,9 @@ fn with_tool(scene: fn()) {
   scenarios.run(main, autostart: false, files: [("lakes.asc", lakes)], scene)
 }
 
-fn row_of(pixels: [List<u8>]) -> List<u8> { concat(["P6\n5 1\n255\n", pixels.flat_map(it => it)]) }
+fn row_of(pixels: [List<u8>]) -> List<u8> {
+  concat(["P6\n{pixels.size} 1\n255\n", pixels.flat_map(it => it)])
+}
 
 fn outline(west: Int, east: Int) -> Text {
   `{"type":"Polygon","coordinates":` + "[[[{west},0],[{east},0],[{east},10],[{west},10]]]}"
@@ -261,9 +263,9 @@ test "a hillside is shaded by its true steepness, whatever the cell size" with s
 
 test "the two pictures can't share a file" with scenarios {
   with_tool(() => {
-    expect run_command("lakes.asc -o map --light-map ./map")
+    expect run_command("lakes.asc -o map --light-map ./map {each("", "--world-file map.wld")}")
       == refused("saving ./map would overwrite map")
-    expect read_file_bytes("map") is none
+    expect read_file_bytes("map") is none and read_file("map.wld") is none
   })
 }
 
@@ -296,18 +298,20 @@ test "ice and forest are tinted, but a gap under them stays marked" with scenari
 test "outlines that miss the grid get a warning" with scenarios {
   with_tool(() => {
     write_file("far.json", outline(700, 800))
-    outcome = run_command("lakes.asc --ice far.json")
+    outcome = run_command("lakes.asc {each("--ice", "--forest")} far.json --world-file map.wld")
     expect outcome.exit_code == 0
     expect outcome.stderr.starts_with("relief: warning: far.json covers no cell.")
+    expect read_file("map.wld") == world_file("10.0000000000", "5.0000000000", "5.0000000000")
   })
 }
 
 test "a grid in degrees gets a warning" with scenarios {
   with_tool(() => {
     write_file("srtm.asc", "ncols 2\nnrows 1\nxllcorner 7.5\nyllcorner 46\ncellsize 0.000833\n1 2")
-    outcome = run_command("srtm.asc")
+    outcome = run_command("srtm.asc --world-file map.wld")
     expect outcome.exit_code == 0
     expect outcome.stderr.starts_with("relief: warning: srtm.asc seems to be in degrees")
+    expect read_file("map.wld") == world_file("0.0008330000", "7.5004165000", "46.0004165000")
   })
 }
 
@@ -922,5 +926,45 @@ test "a bad nudge is refused by its option's name, and nothing is saved" with sc
     outcome = run_command("a.asc --world-file map.wld --nudge {bad}")
     expect outcome.exit_code == 2 and outcome.stderr.contains("--nudge")
     expect ["relief.ppm", "map.wld", "light.svg"].all(name => read_file_bytes(name) is none)
+  })
+}
+
+test "ice lies over forest, a hole in the forest is bare, and a gap under ice stays marked"
+    with scenarios {
+  with_tool(() => {
+    write_file("flat.asc", ascii_file(samples.with_gaps(ground(6, 1, (_, _) => 500.0), [4])))
+    write_file("ice.json", outline(30, 50))
+    rings = "[[[10,0],[40,0],[40,10],[10,10],[10,0]],[[21,1],[29,1],[29,9],[21,9],[21,1]]]"
+    write_file("forest.json", `{"type":"Polygon","coordinates":` + "{rings}}")
+    options = "--ice ice.json --forest forest.json --lowland 600 --highland 900"
+    expect run_command("flat.asc {options} --world-file map.wld") == CommandResult {}
+    expect read_file_bytes("relief.ppm")
+      == row_of([lowland, low_forest, lowland, ice, gap, lowland])
+    expect read_file("map.wld") == world_file("10.0000000000", "5.0000000000", "5.0000000000")
+  })
+}
+
+test "an undeclared mark, a line for an outline or equal --lowland and --highland saves nothing"
+    with scenarios {
+  with_tool(() => {
+    write_file("void.asc", "{header}500 -32768 502 503 504")
+    write_file("path.json", `{"type":"LineString","coordinates":[[0,0],[20,20]]}`)
+    (arguments, hint) = each(
+      ("void.asc", "NODATA_value"),
+      ("lakes.asc --ice path.json", "Polygon"),
+      ("lakes.asc --lowland 900 --highland 900", "--lowland"),
+    )
+
+    outcome = run_command("{arguments} --world-file map.wld")
+    expect outcome.exit_code == 2 and outcome.stderr.contains(hint)
+    expect ["relief.ppm", "map.wld", "light.svg"].all(name => read_file_bytes(name) is none)
+  })
+}
+
+test "if all three outputs share a file, the message names the two pictures" with scenarios {
+  with_tool(() => {
+    expect run_command("lakes.asc -o map --world-file ././map --light-map ./map")
+      == refused("saving ./map would overwrite map")
+    expect read_file_bytes("map") is none
   })
 }

@@ -20,3 +20,12 @@ status=0
 [ "$status" = 2 ]
 grep -q "would overwrite" error.txt
 cmp a.asc b.asc
+
+# The relief is saved and the world file printed, before the picture of the light fails.
+rm relief.ppm
+status=0
+"$PROGRAM" a.asc --light-map absent/light.svg --world-file /dev/stdout > printed.wld 2> error.txt || status=$?
+[ "$status" = 3 ]
+grep -q absent/light.svg error.txt
+cmp printed.wld saved.wld
+test -s relief.ppm
