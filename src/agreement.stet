@@ -2,9 +2,9 @@
 // its narrowest line lights its crest while the broader ones light its flanks.
 import parallel
 import ./folds { Kind, Scale }
-import ./light { Azimuth, MaxTurn }
 import ./sides { Course, Side }
 import ./skeleton { Line, Station }
+import ./steering { Steering }
 
 // A broader line is the same ridge or valley only where it runs within this many degrees.
 const max_divergence: F32 = 20.0
@@ -15,17 +15,17 @@ data Place { line: Size, station: Size }
 // Each list has an item for each station of each line. `above` is the same ridge's station on the
 // ground that's twice as coarse. A line has no sides until they're chosen.
 pub type Agreement {
-  scale: Scale,
-  max_turn: MaxTurn,
+  steering: Steering,
   courses: List<List<Course>>,
   above: List<List<Place?>>,
   pub readonly sides: List<List<Side>>,
 }
 
 // The lines have to be in `skeleton.find`'s order, from narrow to broad.
-pub fn Agreement.new(lines: [Line], scale: Scale, main: Azimuth, max_turn: MaxTurn) -> Agreement {
-  var courses = parallel.map(lines, line => line.stations.map(station => Course(station, main)))
-  above = places_above(lines, courses, scale)
+pub fn Agreement.new(lines: [Line], steering: Steering) -> Agreement {
+  var courses =
+    parallel.map(lines, line => line.stations.map(station => Course(station, steering.main)))
+  above = places_above(lines, courses, steering.scale)
 
   // A cliff that's far below the crest is only seen from a broad line.
   for line, places in reverse above {
@@ -36,7 +36,7 @@ pub fn Agreement.new(lines: [Line], scale: Scale, main: Azimuth, max_turn: MaxTu
     }
   }
 
-  Agreement { scale, max_turn, courses, above, sides: List.filled(lines.size, []) }
+  Agreement { steering, courses, above, sides: List.filled(lines.size, []) }
 }
 
 fn places_above(lines: [Line], courses: [List<Course>], scale: Scale) -> List<List<Place?>> {
@@ -72,7 +72,7 @@ fn nearest_across(station: Station, scale: Scale, found_at: fn(Int, Int) -> Plac
 
 // `broader` has the turns that broader lines would give the line's stations.
 pub fn Agreement.choose(edit self, line: Size, span: Int, broader: [F32]) {
-  @sides[line] = sides.choose(@courses[line], broader, span, @scale, @max_turn)
+  @sides[line] = sides.choose(@courses[line], broader, span, @steering)
 }
 
 // Once all lines have chosen, this makes the broad ones follow the narrower. Those know best where
@@ -81,7 +81,7 @@ pub fn Agreement.follow_narrower(edit self) {
   var below = @courses.map(courses => List.filled(courses.size, sides.Tally {}))
   for line, places in @above {
     if below[line].any(tally => tally.count > 0) {
-      @sides[line] = sides.follow(@courses[line], @sides[line], below[line], @scale, @max_turn)
+      @sides[line] = sides.follow(@courses[line], @sides[line], below[line], @steering)
     }
 
     for station, place in places {

@@ -8,12 +8,7 @@ import ./grid { Shape }
 import ./nudge { Patch }
 import ./sides { Side, angle_to_light, revealing_angle }
 import ./skeleton { Line, Station }
-
-// The direction that light comes from, in degrees clockwise from north.
-pub type Azimuth = Int where 0 <= it <= 360
-
-// In degrees. Past a right angle the light would come from behind, and the relief would flip.
-pub type MaxTurn = Int where 0 <= it <= 90
+import ./steering { Azimuth, MaxTurn, Steering }
 
 // Local angles are counted in hundredths of a degree, so that the limit is exact.
 pub const steps_per_degree = 100
@@ -39,41 +34,30 @@ const foot_share: F32 = 0.5
 
 // The broadest lines turn the light first. Narrower ones then take over where they're close, and
 // leave the broader light as it is elsewhere.
-pub fn Light.new(
-  shape: Shape,
-  lines: [Line],
-  scale: Scale,
-  main: Azimuth,
-  max_turn: MaxTurn,
-) -> Light {
-  claim result.main == main and result.max_turn == max_turn and result.turns.size == shape.size()
+pub fn Light.new(shape: Shape, lines: [Line], steering: Steering) -> Light {
+  claim result.main == steering.main and result.max_turn == steering.max_turn
+  claim result.turns.size == shape.size()
 
-  chosen = choose_sides(shape, lines, scale, main, max_turn)
+  chosen = choose_sides(shape, lines, steering)
   var span = broadest(lines), asked = Turns.unturned(shape.coarser(2 * span))
   while span >= 1 {
-    asked = asked.refined(shape.coarser(span), lines, chosen, span, scale, main, max_turn)
+    asked = asked.refined(shape.coarser(span), lines, chosen, span, steering)
     span /= 2
   }
 
   // An average of allowed turns is allowed too, so the clamp only takes up rounding.
-  limit = max_turn * steps_per_degree
+  limit = steering.max_turn * steps_per_degree
   turns = parallel.filled_by(shape.size(), cell => {
     i16((asked.degrees[cell] * F32(steps_per_degree)).round().to_int_clamped(-limit, limit))
   })
 
-  Light { main, max_turn, turns }
+  Light { main: steering.main, max_turn: steering.max_turn, turns }
 }
 
 // Returns the side of each station of each line. A line's choice goes by the light that broader
 // ones would give it. That light is only a draft, since they then follow the narrower.
-fn choose_sides(
-  shape: Shape,
-  lines: [Line],
-  scale: Scale,
-  main: Azimuth,
-  max_turn: MaxTurn,
-) -> List<List<Side>> {
-  var agreed = Agreement(lines, scale, main, max_turn)
+fn choose_sides(shape: Shape, lines: [Line], steering: Steering) -> List<List<Side>> {
+  var agreed = Agreement(lines, steering)
   var span = broadest(lines), draft = Turns.unturned(shape.coarser(2 * span))
   while span >= 1 {
     for number, line in lines {
@@ -82,7 +66,7 @@ fn choose_sides(
     }
 
     if span > 1 {
-      draft = draft.refined(shape.coarser(span), lines, agreed.sides, span, scale, main, max_turn)
+      draft = draft.refined(shape.coarser(span), lines, agreed.sides, span, steering)
     }
 
     span /= 2
@@ -159,17 +143,15 @@ fn Turns.refined(
   lines: [Line],
   chosen: [List<Side>],
   span: Int,
-  scale: Scale,
-  main: Azimuth,
-  max_turn: MaxTurn,
+  steering: Steering,
 ) -> Turns {
   var weights = List.filled(shape.size(), F32(0.0)), pulls = List.filled(shape.size(), F32(0.0))
   for number, line in lines {
     if line.span != span { continue }
     for at, station in line.stations {
-      angle = angle_to_light(station, main)
+      angle = angle_to_light(station, steering.main)
       weight = request_weight(line, station, angle)
-      turn = wanted_turn(angle, chosen[number][at], max_turn, @under(station.x, station.y))
+      turn = wanted_turn(angle, chosen[number][at], steering.max_turn, @under(station.x, station.y))
       each_cell_asked(shape, line, station, (cell, share) => {
         weights[cell] += share * weight
         pulls[cell] += share * weight * turn
@@ -177,8 +159,8 @@ fn Turns.refined(
     }
   }
 
-  weights = spread(shape, weights, span, scale)
-  pulls = spread(shape, pulls, span, scale)
+  weights = spread(shape, weights, span, steering.scale)
+  pulls = spread(shape, pulls, span, steering.scale)
   degrees = parallel.filled_by(shape.size(), cell => {
     broader = @under(shape.x(cell), shape.y(cell))
     (pulls[cell] + broader_weight * broader) / (weights[cell] + broader_weight)

@@ -4,7 +4,8 @@ import ./samples { Profile, ground, mountains, offset, roof }
 import ./slopes
 
 fn light_on(terrain: Grid, main: Azimuth, max_turn: MaxTurn) -> Light {
-  Light(terrain.shape, skeleton.find(terrain, slopes.measure(terrain), 4), 4, main, max_turn)
+  lines = skeleton.find(terrain, slopes.measure(terrain), 4)
+  Light(terrain.shape, lines, Steering { main, max_turn, scale: 4 })
 }
 
 fn degrees_turned(light: Light, x: Int, y: Int) -> F64 { F64(light.turns[y * 61 + x]) / 100.0 }
@@ -163,7 +164,7 @@ test "a request stays within the limit, and shows its line as well, whatever the
 test "among crowded ridges, over four fifths of the hidden length is revealed" {
   terrain = mountains(each(0..6))
   lines = skeleton.find(terrain, slopes.measure(terrain), 4)
-  light = Light(terrain.shape, lines, 4, 315, 35)
+  light = Light(terrain.shape, lines, Steering { main: 315, max_turn: 35, scale: 4 })
   stations =
     lines.filter(line => line.kind == :ridge and line.span == 1).flat_map(line => line.stations)
   hidden_before = stations.count(station => angle_to_light(station, 315).abs() < 15.0)

@@ -1,6 +1,6 @@
-import ./light { Azimuth, MaxTurn }
 import ./samples { ground, mountains, roof, with_gaps }
 import ./slopes
+import ./steering { Azimuth, MaxTurn, Steering }
 
 fn whole_svg(terrain: Grid, lines: [Line], light: Light) -> Text {
   svg(terrain, lines, light, window.whole(terrain.shape))
@@ -9,7 +9,7 @@ fn whole_svg(terrain: Grid, lines: [Line], light: Light) -> Text {
 fn picture_of(terrain: Grid, max_turn: MaxTurn) -> Text {
   lines = skeleton.find(terrain, slopes.measure(terrain), 4)
   shown = skeleton.without_repeats(terrain.shape, lines, 4)
-  whole_svg(terrain, shown, Light(terrain.shape, lines, 4, 0, max_turn))
+  whole_svg(terrain, shown, Light(terrain.shape, lines, Steering { main: 0, max_turn, scale: 4 }))
 }
 
 // Returns the outlines of the path whose tag has this text in it, or none if there's no such path.
@@ -91,7 +91,7 @@ fn turned_both_ways(is_wide: Bool, main: Azimuth) -> (Grid, List<Line>, Light) {
   }
 
   lines = skeleton.find(terrain, slopes.measure(terrain), 4)
-  (terrain, lines, Light(terrain.shape, lines, 4, main, 30))
+  (terrain, lines, Light(terrain.shape, lines, Steering { main, max_turn: 30, scale: 4 }))
 }
 
 test "every arrow points the way that the light travels in its own cell" {

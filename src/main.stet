@@ -8,7 +8,6 @@ import ./crispness
 import ./folds
 import ./geojson { Polygon }
 import ./grid { Grid, Height }
-import ./light
 import ./light_map
 import ./mosaic { Misfit, Mosaic }
 import ./nudge { Nudge, Patch }
@@ -17,6 +16,7 @@ import ./palette { Palette, missing_mark }
 import ./relief
 import ./sheet
 import ./smoothing
+import ./steering
 import ./tile { Tile }
 import ./window { Window }
 
@@ -29,8 +29,8 @@ data Options {
   light_map: cli.File?,  // where to save the picture of the turns, as SVG (default: light.svg)
   world_file: cli.File?,  // where to save six lines that place the relief on a map
   sheet: sheet.Edges?,  // the rectangle to show, in the grid's coordinates (default: all of it)
-  azimuth: light.Azimuth = 315,  // where the light comes from, clockwise from north
-  max_turn: light.MaxTurn = 35,  // how far the light may swing from there
+  azimuth: steering.Azimuth = 315,  // where the light comes from, clockwise from north
+  max_turn: steering.MaxTurn = 35,  // how far the light may swing from there
   nudge: List<Nudge>,  // turn the light clockwise around a point, within --max-turn
   ridge_scale: folds.Scale = 4,  // much narrower ridges count as bumps
   smooth: smoothing.Reach = 2,  // how far to smooth minor bumps

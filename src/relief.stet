@@ -4,13 +4,14 @@ import ./cover { Cover }
 import ./crispness { CliffAngle }
 import ./folds { Scale }
 import ./grid { Grid }
-import ./light { Azimuth, Light, MaxTurn, steps_per_degree }
+import ./light { Light, steps_per_degree }
 import ./nudge { Patch }
 import ./palette { Palette, missing_mark }
 import ./picture { Picture, Pixel }
 import ./skeleton { Line }
 import ./slopes { Bounds, Slope }
 import ./smoothing { Reach }
+import ./steering { Azimuth, MaxTurn, Steering }
 
 pub data Settings {
   azimuth: Azimuth,
@@ -19,6 +20,10 @@ pub data Settings {
   reach: Reach,
   cliff_angle: CliffAngle,
   palette: Palette,
+}
+
+fn Settings.steering(self) -> Steering {
+  Steering { main: @azimuth, max_turn: @max_turn, scale: @scale }
 }
 
 // The picture, with the lines that were found and the slopes and light that it was painted from.
@@ -124,8 +129,7 @@ pub fn draw(terrain: Grid, covers: [Cover], settings: Settings, nudges: [Patch] 
   // It does no harm to keep a doubtful line's crest crisp, but it mustn't turn the light or be
   // drawn.
   lines.retain(line => not line.is_doubtful)
-  light = Light(terrain.shape, lines, settings.scale, settings.azimuth, settings.max_turn)
-    .nudged(terrain.shape, nudges)
+  light = Light(terrain.shape, lines, settings.steering()).nudged(terrain.shape, nudges)
   pixels = parallel.filled_by(terrain.heights.size, cell => {
     height = terrain.heights[cell] else return missing_mark
     tone = tone_at(terrain, cell, smooth[cell], light.azimuth_at(cell))

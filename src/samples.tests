@@ -4,9 +4,9 @@ import shading
 import ./ascii_grid
 import ./folds { Kind }
 import ./grid { CellSize, Grid, Placement, Shape, Side }
-import ./light { Azimuth }
 import ./nudge { Nudge, Patch }
 import ./picture { Pixel }
+import ./steering { Azimuth }
 
 // Returns a grid of 10 m cells whose southwest corner is at 0, 0.
 pub fn ground(columns: Side, rows: Side, metres_at: fn(F64, F64) -> F64?) -> Grid {

@@ -1,8 +1,7 @@
 // Chooses which way the light turns at each station of a line, and so which of its flanks is lit.
 import shading
-import ./folds { Scale }
-import ./light { Azimuth, MaxTurn }
 import ./skeleton { Station }
+import ./steering { Azimuth, MaxTurn, Steering }
 
 // A line shows well enough once the light is this many degrees off it.
 pub const revealing_angle: F32 = 50.0
@@ -53,20 +52,15 @@ fn Course.close_call(self, most: F32) -> F32 {
 
 // Returns the side of each of a line's stations, which are `span` cells apart. `broader` has the
 // turns that broader lines give them.
-pub fn choose(
-  courses: [Course],
-  broader: [F32],
-  span: Int,
-  scale: Scale,
-  max_turn: MaxTurn,
-) -> List<Side> {
+pub fn choose(courses: [Course], broader: [F32], span: Int, steering: Steering) -> List<Side> {
+  Steering { max_turn, scale, .. } = steering
   usual = usual_side(courses, broader, max_turn)
   var leanings = courses.map(course => F32(span) * course.leaning(usual, max_turn))
 
   // A ridge may go on past its line's end, as through a pass, and the broader light carries its
   // side across. That counts for less than a swap on a straight stretch costs.
   for end in [0, courses.size - 1] { leanings[end] += 0.25 * F32(scale + 1) * broader[end] }
-  best_sides(leanings, swap_costs(courses, scale, max_turn))
+  best_sides(leanings, swap_costs(courses, steering))
 }
 
 // The sides that were taken by the narrower stations beneath a broad one.
@@ -80,20 +74,14 @@ pub fn Tally.add(edit self, side: Side) {
 // Returns the sides that follow the narrower lines beneath a broad one, in place of those that it
 // chose. It doesn't follow where that would all but hide it, nor for a stretch that's short for its
 // scale.
-pub fn follow(
-  courses: [Course],
-  chosen: [Side],
-  below: [Tally],
-  scale: Scale,
-  max_turn: MaxTurn,
-) -> List<Side> {
+pub fn follow(courses: [Course], chosen: [Side], below: [Tally], steering: Steering) -> List<Side> {
   leanings = List.filled_by(courses.size, at => {
     (course, tally) = (courses[at], below[at])
-    if tally.count == 0 { return course.leaning(chosen[at], max_turn) }
-    0.7 * F32(max_turn) * tally.signs / F32(tally.count) - course.hiding_angle()
+    if tally.count == 0 { return course.leaning(chosen[at], steering.max_turn) }
+    0.7 * F32(steering.max_turn) * tally.signs / F32(tally.count) - course.hiding_angle()
   })
 
-  best_sides(leanings, swap_costs(courses, scale, max_turn))
+  best_sides(leanings, swap_costs(courses, steering))
 }
 
 // Returns the side that suits most of a line. A very close call goes with the broader light.
@@ -127,7 +115,8 @@ pub fn Course.leaning(self, usual: Side, max_turn: MaxTurn) -> F32 {
 
 // Returns how much leaning it takes to change sides after each station. That's least where the line
 // bends, and nothing where it crosses the light, as its lit flank then stays the same.
-fn swap_costs(courses: [Course], scale: Scale, max_turn: MaxTurn) -> List<F32> {
+fn swap_costs(courses: [Course], steering: Steering) -> List<F32> {
+  Steering { max_turn, scale, .. } = steering
   List.filled_by(courses.size, at => {
     if courses[at].angle.abs() > 70.0 { return 0.0 }
     bend = courses[min(at + scale, courses.size - 1)].angle - courses[max(at - scale, 0)].angle

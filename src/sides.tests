@@ -22,7 +22,8 @@ test "no other sides are worth more than the best" (stations: [(Leaning, Cost); 
 // Returns the stations after which a line with equal flanks changes sides.
 fn swaps(length: Size, angle_at: fn(F32) -> F32) -> List<Int> {
   courses = List.filled_by(length, at => Course { angle: angle_at(F32(at)), skew: 0.0 })
-  sides = choose(courses, List.filled(length, F32(0.0)), 1, 4, 35)
+  sides =
+    choose(courses, List.filled(length, F32(0.0)), 1, Steering { main: 0, max_turn: 35, scale: 4 })
   List.filled_by(length - 1, at => at).filter(at => sides[at] != sides[at + 1])
 }
 
