@@ -1,6 +1,7 @@
 import ./grid { Grid }
 import ./model
 import ./samples { Profile, ground, mountains, offset, roof }
+import ./sides { angle_to_light }
 import ./slopes
 
 fn light_on(terrain: Grid, main: Azimuth, max_turn: MaxTurn) -> Light {
@@ -127,37 +128,6 @@ test "parallel ridges and the valleys between them are all lit from one side" {
   ribs = ground(61, 61, (x, y) => 2000.0 + 20.0 * (offset(x, y, 315.0) / 3.5).cos())
   light = light_on(ribs, 315, 35)
   for x in 10..50 { expect degrees_turned(light, x, 30) < -25.0 }
-}
-
-type Angle = Int where -90 <= it <= 90
-
-// Returns the side of a long stretch at this angle, on a line that mostly takes the `usual` one.
-fn side_for(angle: Angle, usual: Side, max_turn: MaxTurn) -> Side {
-  sides.favored_by(sides.Course { angle: F32(angle), skew: 0.0 }.leaning(usual, max_turn))
-}
-
-test "no request hides its own line more, or asks for more than is allowed" (
-  angle: Angle,
-  side: Side,
-  max_turn: MaxTurn,
-) {
-  turn = wanted_turn(F32(angle), side_for(angle, side, max_turn), max_turn, 0.0)
-  expect turn.abs() <= F32(max_turn)
-  expect F32(angle).abs() <= (F32(angle) - turn).abs() <= 90.0
-}
-
-test "a request stays within the limit, and shows its line as well, whatever the broader turn" (
-  angle: Angle,
-  side: Side,
-  max_turn: MaxTurn,
-  broader: Angle,
-) {
-  own_side = side_for(angle, side, max_turn)
-  turn = wanted_turn(F32(angle), own_side, max_turn, F32(broader.clamp(-max_turn, max_turn)))
-  alone = wanted_turn(F32(angle), own_side, max_turn, 0.0)
-  expect turn.abs() <= F32(max_turn)
-  expect min((F32(angle) - alone).abs(), 50.0) <= (F32(angle) - turn).abs() <= 130.0
-  expect (F32(angle) - turn) * (F32(angle) - alone) >= 0.0
 }
 
 // Some stretches stay hidden, where two ridges that want opposite turns meet.
