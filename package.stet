@@ -5,4 +5,4 @@ limits src/main.stet
   may run nothing
   may read args
   may edit $--out, $--light-map, $--world-file, relief.ppm, light.svg
-  only src/main may use files
+  only src/safe_files may use files

@@ -11,9 +11,9 @@ import ./grid { Grid, Height }
 import ./light_map
 import ./mosaic { Misfit, Mosaic }
 import ./nudge { Nudge, Patch }
-import ./opening
 import ./palette { Palette, missing_mark }
 import ./relief
+import ./safe_files { Failure, Outputs, holds_an_input }
 import ./sheet
 import ./smoothing
 import ./steering
@@ -64,10 +64,6 @@ fn is_rising(low: Metres?, high: Metres?) -> Bool {
   if low is some(start) and high is some(end) { start < end } else { true }
 }
 
-data Outputs { relief: Path, world_file: Path?, light_map: Path }
-
-type Failure = bad_input(Text) | not_saved(Text)
-
 claim never uses files except [run]
 
 fn main() -> u8 {
@@ -88,6 +84,7 @@ fn main() -> u8 {
   0
 }
 
+// The claims name each output themselves, so they'd fail if safe_files.stet's list left one out.
 fn run(options: Options, outputs: Outputs) {
   // An input is never overwritten: only the outputs are saved, and none is a file that's read.
   claim never uses files except [io.read, io.save, io.is_same_file, io.is_within, holds_an_input]
@@ -117,10 +114,8 @@ fn run(options: Options, outputs: Outputs) {
     if outputs.world_file is some(path) { holds_an_input(path) returned false }
   }
 
-  refuse_sharing_a_file(outputs)
-  options.refuse_replacing_an_input(outputs.relief)
-  if outputs.world_file is some(path) { options.refuse_replacing_an_input(path) }
-  options.refuse_replacing_an_input(outputs.light_map)
+  inputs = (options.heights + options.ice + options.forest).map(file => file.path())
+  safe_files.check_places(outputs, inputs)
 
   survey = read_survey(options.heights, outputs)
   shown = options.cells_shown(survey)
@@ -132,16 +127,11 @@ fn run(options: Options, outputs: Outputs) {
 
   // A sheet is only cut once the whole is drawn, so that nothing depends on where its edges lie.
   drawn = relief.draw(terrain, covers, options.settings(terrain), nudges)
-  save(outputs.relief, drawn.picture.cut(shown, missing_mark).ppm())
-
-  // A link to a file that didn't exist yet only shows where it leads now.
-  refuse_sharing_a_file(outputs)
-  if outputs.world_file is some(path) {
-    save(path, survey.whole.lattice.from_cell(shown.left, shown.top).world_file())
-    refuse_sharing_a_file(outputs)
-  }
-
-  save(outputs.light_map, light_map.svg(terrain, drawn.lines, drawn.light, shown))
+  safe_files.save_all(outputs, output => match output {
+    :relief => drawn.picture.cut(shown, missing_mark).ppm()
+    :world_file => survey.whole.lattice.from_cell(shown.left, shown.top).world_file().into_bytes()
+    :light_map => light_map.svg(terrain, drawn.lines, drawn.light, shown).into_bytes()
+  })
 }
 
 fn Options.cells_shown(self, survey: Mosaic) -> Window {
@@ -180,66 +170,6 @@ fn Options.palette(self, terrain: Grid) -> Palette {
 
 fn height_of(metres: Metres) -> Height { i32(metres * 1000) }
 
-// This runs before the inputs are checked, so that a bad output path isn't blamed on them.
-fn refuse_sharing_a_file(outputs: Outputs) {
-  refuse_sharing(outputs.relief, outputs.light_map)
-  if outputs.world_file is some(path) {
-    refuse_sharing(outputs.relief, path)
-    refuse_sharing(path, outputs.light_map)
-  }
-}
-
-fn refuse_sharing(first: Path, second: Path) {
-  is_same = (io.is_same_file(first, second) or is_same_place(first, second)) catch e {
-    fail Failure.not_saved(e.unquoted())
-  }
-
-  if is_same { fail would_overwrite(first, second) }
-}
-
-// Unlike `io.is_same_file`, this catches two names for a file that doesn't exist yet.
-fn is_same_place(a: Path, b: Path) -> Bool { io.is_within(a, b) and io.is_within(b, a) }
-
-// If an output's name is left out, as in `-o tiles/*.asc`, the first tile takes its place.
-fn Options.refuse_replacing_an_input(self, output: Path) {
-  is_input = holds_an_input(output) catch e { fail Failure.not_saved(e.unquoted()) }
-  if not is_input { return }
-
-  // If it was named as an input too, the message gives that name.
-  for file in @heights + @ice + @forest { refuse_overwriting(file.path(), output) }
-  fail Failure.bad_input("saving {output} would overwrite a tile or an outline")
-}
-
-fn holds_an_input(path: Path) -> Bool uses files.read {
-  stat = io.stat(path) else return false
-  if stat.kind != :file or stat.size == 0 { return false }
-
-  file = io.open(path)
-  var size = 4096
-  while file.read_exact(0, size) is some(start) {
-    if opening.is_enough(start) { return opening.is_like_an_input(start) }
-    size *= 2
-  }
-
-  opening.is_like_an_input(file.read_all())
-}
-
-fn refuse_overwriting(input: Path, output: Path) {
-  is_same = io.is_same_file(input, output) catch e { fail Failure.bad_input(e.unquoted()) }
-  if is_same { fail would_overwrite(input, output) }
-}
-
-fn would_overwrite(kept: Path, output: Path) -> Failure {
-  :bad_input("saving {output} would overwrite {kept}")
-}
-
-fn read_input(path: Path, outputs: Outputs) -> List<u8> {
-  refuse_overwriting(path, outputs.relief)
-  if outputs.world_file is some(output) { refuse_overwriting(path, output) }
-  refuse_overwriting(path, outputs.light_map)
-  io.read(path) catch e { fail Failure.bad_input(e.unquoted()) }
-}
-
 fn read_survey(files: TileFiles, outputs: Outputs) -> Mosaic {
   tiles = files.map(file => read_tile(file.path(), outputs))
   survey = mosaic.join(tiles) catch misfit { fail Failure.bad_input(explain(misfit, files)) }
@@ -257,7 +187,7 @@ fn read_survey(files: TileFiles, outputs: Outputs) -> Mosaic {
 }
 
 fn read_tile(path: Path, outputs: Outputs) -> Tile {
-  contents = read_input(path, outputs)
+  contents = safe_files.read_input(path, outputs)
   ascii_grid.parse(contents) catch e { fail Failure.bad_input("{path}: {e.message}") }
 }
 
@@ -270,7 +200,7 @@ fn explain(misfit: Misfit, files: [cli.File]) -> Text {
 }
 
 fn read_outlines(path: Path, outputs: Outputs, terrain: Grid) -> List<Polygon> {
-  contents = read_input(path, outputs)
+  contents = safe_files.read_input(path, outputs)
   polygons = geojson.parse(contents) catch e { fail Failure.bad_input("{path}: {e}") }
   if not cover.covers_any_cell(terrain, polygons) {
     warn("{path} covers no cell. Are its coordinates in the same system as the grid's?")
@@ -289,7 +219,3 @@ fn place_nudge(given: Nudge, whole: Tile) -> Patch? {
 }
 
 fn warn(message: Str) { io.print_error("relief: warning: {message}") }
-
-fn save(path: Path, contents: [u8]) {
-  io.save(path, contents) catch e { fail Failure.not_saved(e.unquoted()) }
-}
