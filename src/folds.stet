@@ -19,6 +19,14 @@ pub type Scale = Int where 1 <= it <= 200
 // flanks at `half_width` from its center, so 0.1 is a gentle fold and 1 is a knife edge.
 pub data Fold { across: Vec2, sharpness: F32 }
 
+pub fn Fold.along(self) -> Vec2 { vec2(@across.y, -@across.x) }
+
+// The cosine of 40 degrees, which is the sharpest corner that a line turns from cell to cell.
+const min_alignment: F32 = 0.766
+
+// True if it runs nearly in this direction, or the opposite one.
+pub fn Fold.runs_along(self, heading: Vec2) -> Bool { @along().dot(heading).abs() >= min_alignment }
+
 // The grades toward the east and the south, for each cell that has a slope or is in a narrow gap.
 // Each cell is `span` of the height grid's cells across, and `scale` counts these larger cells.
 pub type BroadGround {

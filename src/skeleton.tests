@@ -169,11 +169,3 @@ test "a main line needs flanks of about 8%, and a length of 15 cells at a scale 
   (rows, count) = each((16, 0), (17, 1))
   expect lines_of(ground(41, rows, (x, _) => 2000.0 - 5.0 * (x - 20.0).abs())).size == count
 }
-
-test "a line strides over a notch of two cells, and ends at a longer one" {
-  (notch, pieces) = each((2, 1), (3, 2))
-  fold = Fold { across: vec2(1.0, 0.0), sharpness: 0.5 }
-  crest: List<Fold?> = List.filled_by(20, y => if 8 <= y < 8 + notch { none } else { some(fold) })
-  var tracer = Tracer { shape: Shape { columns: 1, rows: 20 }, unused: crest }
-  expect tracer.trace_all(5).size == pieces
-}

@@ -105,10 +105,9 @@ fn Requests.add(edit self, line: Line, chosen: [Side], broader: [F32], steering:
 // A narrow line asks at its own cell, and a broad one down its flanks. A short one doesn't ask far
 // out, where the slope belongs to the larger landform that it's a corner of.
 fn each_cell_asked(shape: Shape, line: Line, station: Station, ask: fn(Size, F32)) {
-  if line.span == 1 { return ask(shape.cell(station.x, station.y), 1.0) }
-
+  feet = station.feet else return ask(shape.cell(station.x, station.y), 1.0)
   farthest = line.stations.size * 2 / 3
-  (behind, ahead) = (min(Int(station.feet.0), farthest), min(Int(station.feet.1), farthest))
+  (behind, ahead) = (min(Int(feet.0), farthest), min(Int(feet.1), farthest))
   for distance in -behind..=ahead {
     (x, y) = folds.cell_at(station.x, station.y, station.fold.across.scale(F32(distance)))
     foot = if distance < 0 { behind } else { ahead }
