@@ -5,9 +5,9 @@ import ./blur
 import ./cover { Cover }
 import ./folds { Kind, Scale }
 import ./grid { Grid }
-import ./skeleton { Line, Station }
 import ./slopes
 import ./smoothing { Firmness, fully_firm }
+import ./tracer { Center, Trace }
 
 // Ground that's at least this many degrees steep is a cliff.
 pub type CliffAngle = Int where 1 <= it <= 89
@@ -53,33 +53,32 @@ pub fn firmness(
 
 // Returns how near each cell is to a main crest or valley floor: 1 or more on it, fading to 0 over
 // three cells. A hard edge here would show as a stitched seam along every ridge.
-pub fn nearness_to_lines(terrain: Grid, lines: [Line], scale: Scale) -> List<F32> {
+pub fn nearness_to_crests(terrain: Grid, crests: [Trace], scale: Scale) -> List<F32> {
   var marks = List.filled(terrain.heights.size, F32(0.0))
-  for line in lines {
-    if line.span > 1 { continue }  // If a broad line has a crest to keep, it has a narrow line too.
-    for station in line.stations {
-      (x, y) = true_center(terrain, station, line.kind, scale) else continue
+  for crest in crests {
+    for center in crest.centers {
+      (x, y) = true_center(terrain, center, crest.kind, scale) else continue
 
-      // A slanting line's stations are farther apart, and two may lead to the same cell of its
+      // A slanting trace's centers are farther apart, and two may lead to the same cell of its
       // crest.
-      marks[terrain.shape.cell(x, y)] += line_mark / station.fold.across.max_abs_component()
+      marks[terrain.shape.cell(x, y)] += line_mark / center.fold.across.max_abs_component()
     }
   }
 
   blur.blurred(terrain.shape, marks, 1)
 }
 
-// Lines are found on blurred ground, where a lopsided ridge's crest shifts toward its gentler
+// Traces are found on blurred ground, where a lopsided ridge's crest shifts toward its gentler
 // flank. This looks to either side for the highest cell, or a valley's lowest, and follows a climb
 // for as far as the blur reaches. It returns none if the ground is still climbing there, as there's
 // no crest to keep.
-fn true_center(terrain: Grid, station: Station, kind: Kind, scale: Scale) -> (Int, Int)? {
+fn true_center(terrain: Grid, center: Center, kind: Kind, scale: Scale) -> (Int, Int)? {
   farthest = 3 * scale + 1
   var behind = scale + 1, ahead = scale + 1
   loop {
     var section = List<(Int, Int, F32)>()
     for distance in -behind..=ahead {
-      (x, y) = folds.cell_at(station.x, station.y, station.fold.across.scale(F32(distance)))
+      (x, y) = folds.cell_at(center.x, center.y, center.fold.across.scale(F32(distance)))
       if terrain.at(x, y) is some(height) { section.push((x, y, kind.sign * F32(height))) }
     }
 

@@ -1,4 +1,5 @@
 import ./samples { ground, resized, roof }
+import ./skeleton
 
 test "ground is a cliff from the angle that the user gives, whichever way it faces" {
   bearing = F64(each(0, 45, 200)).to_radians()
@@ -27,9 +28,9 @@ test "every cliff angle is met to a tenth of a degree, on fine grids and coarse 
 test "a lopsided ridge or valley is kept along its true center" {
   sign = each(1.0, -1.0)
   terrain = ground(61, 40, (x, _) => 2000.0 + sign * min(2.0 * (x - 30.0), 7.0 * (30.0 - x)))
-  lines = skeleton.find(terrain, slopes.measure(terrain), 4)
-  expect lines[0].stations[0].x < 29
-  for cell, nearness in nearness_to_lines(terrain, lines, 4) {
+  crests = skeleton.find(terrain, slopes.measure(terrain), 4).crests
+  expect crests[0].centers[0].x < 29
+  for cell, nearness in nearness_to_crests(terrain, crests, 4) {
     if 3 < terrain.shape.y(cell) < 36 {
       expect (nearness >= 0.99) == (29 <= terrain.shape.x(cell) <= 31)
     }
@@ -37,9 +38,9 @@ test "a lopsided ridge or valley is kept along its true center" {
 }
 
 test "no crest is kept where the ground climbs all the way across a line" {
-  lines = skeleton.find(roof(0.0, 0.5), slopes.measure(roof(0.0, 0.5)), 4)
+  crests = skeleton.find(roof(0.0, 0.5), slopes.measure(roof(0.0, 0.5)), 4).crests
   grade = each(3.0, -3.0)
   hillside = ground(61, 61, (x, _) => 2000.0 + grade * x)
-  expect lines.count(line => line.span == 1) == 1
-  expect nearness_to_lines(hillside, lines, 4).all(nearness => nearness == 0.0)
+  expect crests.size == 1
+  expect nearness_to_crests(hillside, crests, 4).all(nearness => nearness == 0.0)
 }

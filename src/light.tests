@@ -5,7 +5,7 @@ import ./sides { angle_to_light }
 import ./slopes
 
 fn light_on(terrain: Grid, main: Azimuth, max_turn: MaxTurn) -> Light {
-  lines = skeleton.find(terrain, slopes.measure(terrain), 4)
+  lines = skeleton.find(terrain, slopes.measure(terrain), 4).lines
   Light(terrain.shape, lines, Steering { main, max_turn, scale: 4 })
 }
 
@@ -112,7 +112,7 @@ test "light from a line's skew gives both of its flanks the same shade, even if 
     4000.0 + 10.0 * (climb * y - (x - 30.0).abs() * if x < 30.0 { west } else { east })
   })
 
-  stations = skeleton.find(terrain, slopes.measure(terrain), 4)[0].stations
+  stations = skeleton.find(terrain, slopes.measure(terrain), 4).lines[0].stations
   course = sides.Course(stations[stations.size / 2], main)
   azimuth = F64(F32(main) + course.angle - course.skew)
   expect (model.tone(west, climb, azimuth) - model.tone(-east, climb, azimuth)).abs() < 0.06
@@ -133,7 +133,7 @@ test "parallel ridges and the valleys between them are all lit from one side" {
 // Some stretches stay hidden, where two ridges that want opposite turns meet.
 test "among crowded ridges, over four fifths of the hidden length is revealed" {
   terrain = mountains(each(0..6))
-  lines = skeleton.find(terrain, slopes.measure(terrain), 4)
+  lines = skeleton.find(terrain, slopes.measure(terrain), 4).lines
   light = Light(terrain.shape, lines, Steering { main: 315, max_turn: 35, scale: 4 })
   stations =
     lines.filter(line => line.kind == :ridge and line.span == 1).flat_map(line => line.stations)

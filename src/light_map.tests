@@ -7,7 +7,7 @@ fn whole_svg(terrain: Grid, lines: [Line], light: Light) -> Text {
 }
 
 fn picture_of(terrain: Grid, max_turn: MaxTurn) -> Text {
-  lines = skeleton.find(terrain, slopes.measure(terrain), 4)
+  lines = skeleton.find(terrain, slopes.measure(terrain), 4).lines
   shown = skeleton.without_repeats(terrain.shape, lines, 4)
   whole_svg(terrain, shown, Light(terrain.shape, lines, Steering { main: 0, max_turn, scale: 4 }))
 }
@@ -90,7 +90,7 @@ fn turned_both_ways(is_wide: Bool, main: Azimuth) -> (Grid, List<Line>, Light) {
     mountains(0)
   }
 
-  lines = skeleton.find(terrain, slopes.measure(terrain), 4)
+  lines = skeleton.find(terrain, slopes.measure(terrain), 4).lines
   (terrain, lines, Light(terrain.shape, lines, Steering { main, max_turn: 30, scale: 4 }))
 }
 

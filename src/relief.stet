@@ -8,7 +8,7 @@ import ./light { Light, steps_per_degree }
 import ./nudge { Patch }
 import ./palette { Palette, missing_mark }
 import ./picture { Picture, Pixel }
-import ./skeleton { Line }
+import ./skeleton { Line, Skeleton }
 import ./slopes { Bounds, Slope }
 import ./smoothing { Reach }
 import ./steering { Azimuth, MaxTurn, Steering }
@@ -121,14 +121,10 @@ pub fn draw(terrain: Grid, covers: [Cover], settings: Settings, nudges: [Patch] 
   }
 
   measured = slopes.measure(terrain)
-  var lines = skeleton.find(terrain, measured, settings.scale)
-  nearness = crispness.nearness_to_lines(terrain, lines, settings.scale)
+  Skeleton { lines, crests } = skeleton.find(terrain, measured, settings.scale)
+  nearness = crispness.nearness_to_crests(terrain, crests, settings.scale)
   firmness = crispness.firmness(terrain, covers, nearness, settings.cliff_angle)
   smooth = smoothing.smoothed(terrain.shape, measured, firmness, settings.reach)
-
-  // It does no harm to keep a doubtful line's crest crisp, but it mustn't turn the light or be
-  // drawn.
-  lines.retain(line => not line.is_doubtful)
   light = Light(terrain.shape, lines, settings.steering()).nudged(terrain.shape, nudges)
   pixels = parallel.filled_by(terrain.heights.size, cell => {
     height = terrain.heights[cell] else return missing_mark

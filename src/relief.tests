@@ -83,12 +83,16 @@ test "narrow ridges are the same on a coarse grid, where the broadest are over 4
 test "smoothing goes by the narrow lines alone" {
   terrain = mountains(each(0, 1))
   (covers, measured) = (List.filled(22_500, Cover.bare), slopes.measure(terrain))
-  lines = skeleton.find(terrain, measured, 2)
+  Skeleton { lines, crests } = skeleton.find(terrain, measured, 2)
   narrow = lines.filter(line => line.span == 1)
   expect lines.size > narrow.size
 
+  // No trace is doubtful here, so the crests are just the narrow lines.
+  traced = crests.map(crest => (crest.kind, crest.centers.map(it => (it.x, it.y))))
+  expect traced == narrow.map(line => (line.kind, line.stations.map(it => (it.x, it.y))))
+
   firmness =
-    crispness.firmness(terrain, covers, crispness.nearness_to_lines(terrain, narrow, 2), 50)
+    crispness.firmness(terrain, covers, crispness.nearness_to_crests(terrain, crests, 2), 50)
   expect draw(terrain, covers, Settings { ..plain, scale: 2 }).slopes
     == smoothing.smoothed(terrain.shape, measured, firmness, 2)
 }

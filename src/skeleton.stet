@@ -15,8 +15,12 @@ pub data Station { x: Int, y: Int, fold: Fold, feet: (i32, i32)?, difference: Ve
 
 // The stations are in order along the line. They're cells of the ground that it was found on, which
 // are `span` of the grid's cells across. A line is narrow if that's 1, and otherwise broad.
-// It's doubtful if it may only be an effect of the grid's edge or a gap.
-pub data Line { kind: Kind, span: Side, stations: List<Station>, is_doubtful: Bool = false }
+pub data Line { kind: Kind, span: Side, stations: List<Station> }
+
+// The lines are in order from narrow to broad. A doubtful trace makes none, since it mustn't turn
+// the light or be drawn. But it does no harm to keep one crisp, so `crests` has all of the narrow
+// traces. If a broad line has a crest or a floor to keep, it has a narrow trace too.
+pub data Skeleton { lines: List<Line>, crests: List<Trace> }
 
 // A line is followed for as long as it's this sharp.
 const faint_sharpness: F32 = 0.03
@@ -29,11 +33,11 @@ const min_broad_length = 2
 // The widest ridge or valley that has to be found, in metres. An eighth of it is scale enough.
 const widest = 4000.0
 
-// Searches at the user's scale, then at twice that, and so on, and returns the lines in that order.
-pub fn find(terrain: Grid, measured: [Slope?], scale: Scale) -> List<Line> {
+// Searches at the user's scale, then at twice that, and so on.
+pub fn find(terrain: Grid, measured: [Slope?], scale: Scale) -> Skeleton {
   var ground = BroadGround(terrain, measured, scale)
-  narrow = Kind.all.flat_map(kind => narrow_traces(ground, kind))
-  var lines = lines_along(narrow, terrain, measured, ground, flanks_at: (_, _) => none)
+  crests = Kind.all.flat_map(kind => narrow_traces(ground, kind))
+  var lines = lines_along(crests, terrain, measured, ground, flanks_at: (_, _) => none)
   while F64(ground.span * scale) * terrain.placement.cell_size < widest / 8.0
       and min(ground.shape.columns, ground.shape.rows) > 2 * scale {
     coarse = ground.coarser()
@@ -45,7 +49,7 @@ pub fn find(terrain: Grid, measured: [Slope?], scale: Scale) -> List<Line> {
     ground = coarse
   }
 
-  lines
+  Skeleton { lines, crests }
 }
 
 fn narrow_traces(ground: BroadGround, kind: Kind) -> List<Trace> {
@@ -65,15 +69,15 @@ fn broad_traces(ground: BroadGround, finer: BroadGround, kind: Kind) -> List<Tra
   })
 
   tracer.trace_all(ground.shape, kind, flanked, min_broad_length * (ground.scale + 1))
-    .filter(trace => not is_doubtful(trace, ground))
 }
 
+// True if it may only be an effect of the grid's edge or a gap.
 fn is_doubtful(trace: Trace, ground: BroadGround) -> Bool {
   not trace.centers.any(it => ground.is_beyond_doubt(it.x, it.y, trace.kind))
 }
 
-// Returns a line for each trace on this ground. Only a broad one's flanks are walked down, so
-// `flanks_at` returns none on a narrow one.
+// Returns a line for each trace on this ground that isn't doubtful. Only a broad one's flanks are
+// walked down, so `flanks_at` returns none on a narrow one.
 fn lines_along(
   traces: [Trace],
   terrain: Grid,
@@ -81,7 +85,7 @@ fn lines_along(
   ground: BroadGround,
   flanks_at: fn(Center, Kind) -> Flanks?,
 ) -> List<Line> {
-  parallel.map(traces, trace => {
+  parallel.map(traces.filter(trace => not is_doubtful(trace, ground)), trace => {
     stations = trace.centers.map(center => {
       Center { x, y, fold } = center
       flanks = flanks_at(center, trace.kind)
@@ -90,7 +94,7 @@ fn lines_along(
       Station { x, y, fold: Fold { ..fold, across }, feet: flanks?.feet(), difference }
     })
 
-    Line { kind: trace.kind, span: ground.span, stations, is_doubtful: is_doubtful(trace, ground) }
+    Line { kind: trace.kind, span: ground.span, stations }
   })
 }
 

@@ -1,7 +1,19 @@
 import ./samples { Landform, Profile, bumps, ground, offset, roof }
 
+// Returns the lines that are drawn, and each place on a crest that was too doubtful to make one.
+fn lines_and_doubts(terrain: Grid, scale: Scale = 4) -> (List<Line>, List<(F64, F64)>) {
+  Skeleton { lines, crests } = find(terrain, slopes.measure(terrain), scale)
+  narrow = lines.filter(line => line.span == 1).map(places)
+  traced = crests.map(crest => crest.centers.map(it => (F64(it.x), F64(it.y))))
+  doubts = traced.filter(crest => not narrow.has(crest)).flat_map(crest => crest)
+  (without_repeats(terrain.shape, lines, scale), doubts)
+}
+
+// On plain shapes, not even a doubtful crest may be found beside the lines.
 fn lines_of(terrain: Grid, scale: Scale = 4) -> List<Line> {
-  without_repeats(terrain.shape, find(terrain, slopes.measure(terrain), scale), scale)
+  (lines, doubts) = lines_and_doubts(terrain, scale)
+  expect doubts.is_empty()
+  lines
 }
 
 // Returns where each station is, in the grid's own cells.
@@ -10,19 +22,25 @@ fn places(line: Line) -> List<(F64, F64)> {
   line.stations.map(it => (F64(it.x * line.span) + shift, F64(it.y * line.span) + shift))
 }
 
+// True if any of the places is about this many widths ahead of the landform's middle.
+fn crosses(places: [(F64, F64)], landform: Landform, forward: F64) -> Bool {
+  (width, bearing) = (F64(landform.cells_wide), F64(landform.bearing))
+  places.any(((x, y)) => {
+    (samples.ahead(x + 30.0 - width, y + 30.0 - width, bearing) - forward * width).abs()
+      < 0.04 * width
+  })
+}
+
 // Where it slopes back to the plain, its corners are ridges or valleys of their own.
 test "a lone ridge or valley of any width is one line, down its middle" (landform: Landform) {
   set_time_limit(120s)
 
   (width, bearing) = (F64(landform.cells_wide), F64(landform.bearing))
-  lines = lines_of(landform.terrain())
-  expect lines.size == 1 or not landform.is_cut_off
+  (lines, doubts) = lines_and_doubts(landform.terrain())
+  expect (lines.size == 1 and doubts.is_empty()) or not landform.is_cut_off
   for forward in [-0.25, 0.0, 0.25] {
-    crossing = lines.filter(line => places(line).any(((x, y)) => {
-      (samples.ahead(x + 30.0 - width, y + 30.0 - width, bearing) - forward * width).abs()
-        < 0.04 * width
-    }))
-
+    expect not crosses(doubts, landform, forward)
+    crossing = lines.filter(line => crosses(places(line), landform, forward))
     [line] = crossing else panic("expected one line")
     expect line.kind == landform.kind
     expect places(line).any(((x, y)) => {
@@ -31,6 +49,21 @@ test "a lone ridge or valley of any width is one line, down its middle" (landfor
         < 0.06 * width
     })
   }
+}
+
+test "a corner that the grid's edge could account for is a crest to keep crisp, but no line" {
+  ridge = Landform {
+    kind: :ridge,
+    profile: :rounded,
+    bearing: 0,
+    cells_wide: 40,
+    metres_wide: 40,
+    percent_steep: 57,
+    is_cut_off: false,
+  }
+
+  (lines, doubts) = lines_and_doubts(ridge.terrain())
+  expect lines.size == 1 and not doubts.is_empty()
 }
 
 test "a flat floor that's barely narrow enough for one scale doesn't break its line into pieces" {
@@ -97,7 +130,7 @@ test "neither the sheet's edge nor a wide gap makes a broad line on a round hill
     some(2000.0 + depth * profile.height((x - top_x).hypot(y - top_y) / 150.0))
   })
 
-  expect find(hill, slopes.measure(hill), each(2, 4, 8)).all(line => line.span == 1)
+  expect find(hill, slopes.measure(hill), each(2, 4, 8)).lines.all(line => line.span == 1)
 }
 
 test "the foot and the brow of a slope aren't broad lines" {
