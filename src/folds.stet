@@ -40,13 +40,12 @@ pub type BroadGround {
 pub fn BroadGround.new(terrain: Grid, measured: [Slope?], scale: Scale) -> BroadGround {
   shape = terrain.shape
   bridges = bridges_over_gaps(shape, measured, 2 * scale)
-  weights = blurred_layer(shape, measured, bridges, scale, _ => 1.0)
-  east = blurred_layer(shape, measured, bridges, scale, slope => F32(slope.east))
-  south = blurred_layer(shape, measured, bridges, scale, slope => F32(slope.south))
+  blurred =
+    Blurred(shape, measured, bridges, scale, slope => vec2(F32(slope.east), F32(slope.south)))
   grade_per_rise = slopes.grade_per_rise(terrain)
   grades = parallel.filled_by(shape.size(), cell => {
     if measured[cell] is none and not bridges.has(cell) { return none }
-    some(vec2(east[cell], south[cell]).scale(grade_per_rise / weights[cell]))
+    some(blurred.total(cell).scale(grade_per_rise / blurred.weights[cell]))
   })
 
   BroadGround { shape, span: 1, scale, grades }
@@ -61,11 +60,9 @@ pub fn BroadGround.coarser(self) -> BroadGround {
     @mean_of_four(2 * shape.x(cell), 2 * shape.y(cell))
   })
 
-  weights = blurred_part(shape, merged, @scale, _ => 1.0)
-  east = blurred_part(shape, merged, @scale, grade => grade.x)
-  south = blurred_part(shape, merged, @scale, grade => grade.y)
+  blurred = Blurred(shape, merged, bridges: Map(), scale: @scale, as_vector: grade => grade)
   grades = parallel.filled_by(shape.size(), cell => {
-    merged[cell].map(_ => vec2(east[cell], south[cell]) / weights[cell])
+    merged[cell].map(_ => blurred.total(cell) / blurred.weights[cell])
   })
 
   BroadGround { shape, span: 2 * @span, scale: @scale, grades }
@@ -83,19 +80,35 @@ fn BroadGround.mean_of_four(self, left: Int, top: Int) -> Vec2? {
   if count > 0 { total / F32(count) } else { none }
 }
 
-fn blurred_part(shape: Shape, grades: [Vec2?], scale: Scale, part: fn(Vec2) -> F32) -> List<F32> {
-  blur.blurred(shape, grades.map(grade => grade.map(part) else 0.0), scale)
+// A blurred layer of slopes or grades, in which gaps count as zero. `weights` says how much of
+// what's around a cell is known, so dividing by it gives the average.
+type Blurred { weights: List<F32>, east: List<F32>, south: List<F32> }
+
+fn Blurred.new<T: Copy>(
+  shape: Shape,
+  known: [T?],
+  bridges: Map<Int, T>,
+  scale: Scale,
+  as_vector: fn(T) -> Vec2,
+) -> Blurred {
+  Blurred {
+    weights: blurred_part(shape, known, bridges, scale, _ => 1.0),
+    east: blurred_part(shape, known, bridges, scale, it => as_vector(it).x),
+    south: blurred_part(shape, known, bridges, scale, it => as_vector(it).y),
+  }
 }
 
-fn blurred_layer(
+fn Blurred.total(self, cell: Size) -> Vec2 { vec2(@east[cell], @south[cell]) }
+
+fn blurred_part<T: Copy>(
   shape: Shape,
-  measured: [Slope?],
-  bridges: Map<Int, Slope>,
+  known: [T?],
+  bridges: Map<Int, T>,
   scale: Scale,
-  part: fn(Slope) -> F32,
+  part: fn(T) -> F32,
 ) -> List<F32> {
-  var values = measured.map(slope => slope.map(part) else 0.0)
-  for cell, slope in bridges { values[cell] = part(slope) }
+  var values = known.map(it => it.map(part) else 0.0)
+  for cell, bridge in bridges { values[cell] = part(bridge) }
   blur.blurred(shape, values, scale)
 }
 
@@ -165,13 +178,30 @@ pub fn BroadGround.is_beyond_doubt(self, x: Int, y: Int, kind: Kind) -> Bool {
   @is_elongated(x, y, kind) and @has_two_flanks(x, y, kind)
 }
 
+// The distances below are in half widths. The blur feels an edge or a gap from `edge_reach` away. A
+// fold needs ground for `room_along` ahead and behind, and near an edge for `room_across` to each
+// side. More room means fewer false lines, but loses true ones that the edge cuts short.
+const edge_reach: F32 = 2.5
+const room_along: F32 = 1.4
+const room_across: F32 = 1.0
+
 // The blur is one-sided near the grid's edge or a wide gap, which makes a round hill seem to have
 // ridges that run out to there. A true fold goes on ahead and behind, and bends far less that way.
 fn BroadGround.is_elongated(self, x: Int, y: Int, kind: Kind) -> Bool {
   fold = @fold_at(x, y, kind) else return false
   lengthwise = @fold_at(x, y, if kind == :ridge { :valley } else { :ridge }) else return false
-  -lengthwise.sharpness <= fold.sharpness / 2.0 and @has_room(x, y, fold, 1.4, 0.0)
+  -lengthwise.sharpness <= fold.sharpness / 2.0 and @has_room(x, y, fold, room_along, 0.0)
 }
+
+// Each flank is tried this many half widths out, and must have gained this share of the fold's
+// sharpness by then. An even bend gains a share that equals the distance, so the rest allows for a
+// lopsided fold.
+const flank_distance: F32 = 0.6
+const min_flank_gain: F32 = 0.25
+
+// Near an edge, this share of the grade along a fold may seem to cross it. More would lose true
+// ridges that climb steeply there.
+const edge_twist: F32 = 0.15
 
 // That blur also twists a cone's folds by a few degrees, most of all in a corner, so that some of
 // its grade seems to cross them. A true fold gains more cross grade than that, toward both sides.
@@ -180,12 +210,12 @@ fn BroadGround.has_two_flanks(self, x: Int, y: Int, kind: Kind) -> Bool {
   grade = @grade_at(x, y) else return false
 
   // On coarse ground, much of the sheet is near an edge, and a fold there has more to show.
-  is_near_edge = @span > 1 and not @has_room(x, y, fold, 2.5, 2.5)
-  if is_near_edge and not @has_room(x, y, fold, 1.4, 1.0) { return false }
-  twist: F32 = if is_near_edge { 0.15 } else { 0.0 }
-  least = 0.25 * fold.sharpness + twist * grade.cross(fold.across).abs()
+  is_near_edge = @span > 1 and not @has_room(x, y, fold, edge_reach, edge_reach)
+  if is_near_edge and not @has_room(x, y, fold, room_along, room_across) { return false }
+  twist: F32 = if is_near_edge { edge_twist } else { 0.0 }
+  least = min_flank_gain * fold.sharpness + twist * grade.cross(fold.across).abs()
   [fold.across, -fold.across].all(outward => {
-    (flank_x, flank_y) = cell_at(x, y, outward.scale(0.6 * @half_width()))
+    (flank_x, flank_y) = cell_at(x, y, outward.scale(flank_distance * @half_width()))
     there = @cross_grade(flank_x, flank_y, kind, outward) else return false
     there - kind.sign * grade.dot(outward) >= least
   })
@@ -204,6 +234,14 @@ fn BroadGround.has_room(self, x: Int, y: Int, fold: Fold, along: F32, across: F3
 // The blur spreads a sharp fold's change of grade over twice this many cells.
 fn BroadGround.half_width(self) -> F32 { 1.25 * (F32(@scale) + 0.5) }
 
+// The share of the change that its bend suggests, which a center has to show. Less would let a
+// cone's flanks through, and more would break a line where it curves.
+const min_center_change: F32 = 0.3
+
+// How many steps from a center the zero may be. It's a little over a half, since a line that's two
+// cells wide in places does less harm than one with holes.
+const max_center_offset: F32 = 0.6
+
 // On the center line, the grade across the fold passes through zero. On a cone it's zero all over,
 // so it also has to change from one side to the other by a fair share of what the bend suggests.
 fn BroadGround.is_center(self, x: Int, y: Int, kind: Kind, fold: Fold) -> Bool {
@@ -212,7 +250,8 @@ fn BroadGround.is_center(self, x: Int, y: Int, kind: Kind, fold: Fold) -> Bool {
   before = @cross_grade(x - dx, y - dy, kind, fold.across) else return false
   after = @cross_grade(x + dx, y + dy, kind, fold.across) else return false
   change = (after - before) / 2.0
-  change >= 0.3 * fold.sharpness / @half_width() and here.abs() <= 0.6 * change
+  change >= min_center_change * fold.sharpness / @half_width()
+    and here.abs() <= max_center_offset * change
 }
 
 // Returns the grade across a cell's own fold, in the sense that's nearer to `toward`.
