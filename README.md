@@ -178,7 +178,7 @@ All of the test terrain is made up.
   cells of 0.5 m to 90 m.
 - Every `--cliff` angle is met to a tenth of a degree, at three cell sizes. Smoothing makes no new
   cliff among rough mountains with gaps. On generated crags, every step that's as steep as a cliff
-  stays crisp, and gaps show no cliff where the whole sheet has none.
+  stays crisp, and gaps show no cliff where the whole grid has none.
 - Finding the ridges and valleys, and revealing them. With the default limit, a lone straight ridge
   with flanks of 50% ends up at least 24° off the light, and a gentle one or a valley 22°. Among
   crowded ridges, over four fifths of the hidden length is revealed. A spur shows in the pixels

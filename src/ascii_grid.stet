@@ -2,7 +2,7 @@
 // by row from the north.
 import big { Integer }
 import ./exact
-import ./grid { CellSize, Coordinate, Height, Shape, Side }
+import ./grid { CellSize, Coordinate, Height, Shape, Extent }
 import ./lattice { Lattice }
 import ./tile { Tile }
 
@@ -14,8 +14,8 @@ type Header { fields: Map<Field, F64> }
 // The format's default. Files often use it without saying so, and no trail lies that deep.
 const usual_missing_mark = -9999.0
 
-// Tiles that are joined may make a longer side than one file can have.
-const max_side = 1 << 24
+// Tiles that are joined may make a longer grid than one file can hold.
+const max_extent = 1 << 24
 
 pub fn parse(contents: [u8]) -> Tile {
   var header = Header { fields: Map() }, heights = List<Height?>(), line_number = 0
@@ -30,7 +30,7 @@ pub fn parse(contents: [u8]) -> Tile {
     }
   }
 
-  shape = Shape { columns: header.side(:ncols), rows: header.side(:nrows) }
+  shape = Shape { columns: header.extent(:ncols), rows: header.extent(:nrows) }
   lattice = header.lattice(shape)
   if heights.size != shape.size() {
     fail InvalidGrid {
@@ -93,9 +93,9 @@ fn Header.number(self, field: Field) -> F64 {
   @fields.get(field) else fail InvalidGrid { message: "the header has no {field.name}" }
 }
 
-fn Header.side(self, field: Field) -> Side {
+fn Header.extent(self, field: Field) -> Extent {
   number = @number(field)
-  if number.to_int(1, max_side) is some(count) and F64(count) == number { return count }
+  if number.to_int(1, max_extent) is some(count) and F64(count) == number { return count }
 
   fail InvalidGrid { message: "{field.name} must be a whole number from 1 to 16,777,216" }
 }

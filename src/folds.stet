@@ -3,7 +3,7 @@
 import parallel
 import shading { Vec2, vec2 }
 import ./blur
-import ./grid { Grid, Shape, Side }
+import ./grid { Grid, Shape, Extent }
 import ./slopes { Slope }
 
 // A valley is a ridge upside down. `sign` turns the ground so that either one bends upward.
@@ -31,7 +31,7 @@ pub fn Fold.runs_along(self, heading: Vec2) -> Bool { @along().dot(heading).abs(
 // Each cell is `span` of the height grid's cells across, and `scale` counts these larger cells.
 pub type BroadGround {
   pub readonly shape: Shape,
-  pub readonly span: Side,
+  pub readonly span: Extent,
   pub readonly scale: Scale,
   grades: List<Vec2?>,
 }
@@ -138,12 +138,12 @@ inline fn bridge_back(
   farthest: Int,
 ) {
   near = measured[cell] else return
-  for span in 1..=farthest {
-    far = measured[cell - span * stride] else continue
-    for back in 1..span {
+  for steps in 1..=farthest {
+    far = measured[cell - steps * stride] else continue
+    for back in 1..steps {
       bridges[cell - back * stride] = Slope {
-        east: i32(near.east + (Int(far.east) - near.east) * back / span),
-        south: i32(near.south + (Int(far.south) - near.south) * back / span),
+        east: i32(near.east + (Int(far.east) - near.east) * back / steps),
+        south: i32(near.south + (Int(far.south) - near.south) * back / steps),
       }
     }
 
@@ -209,7 +209,7 @@ fn BroadGround.has_two_flanks(self, x: Int, y: Int, kind: Kind) -> Bool {
   fold = @fold_at(x, y, kind) else return false
   grade = @grade_at(x, y) else return false
 
-  // On coarse ground, much of the sheet is near an edge, and a fold there has more to show.
+  // On coarse ground, much of the grid is near an edge, and a fold there has more to show.
   is_near_edge = @span > 1 and not @has_room(x, y, fold, edge_reach, edge_reach)
   if is_near_edge and not @has_room(x, y, fold, room_along, room_across) { return false }
   twist: F32 = if is_near_edge { edge_twist } else { 0.0 }

@@ -6,14 +6,14 @@ pub type Height = i32 where -30_000_000 <= it <= 30_000_000
 
 pub const millimetres_per_metre = 1000.0
 
-// The upper limit only keeps the arithmetic on cell numbers from overflowing.
-pub type Side = Int where 1 <= it <= 1 << 28
+// A length in cells. The upper limit only keeps the arithmetic on cell numbers from overflowing.
+pub type Extent = Int where 1 <= it <= 1 << 28
 
 // The ranges keep positions and slopes finite.
 pub type Coordinate = F64 where -1e12 <= it <= 1e12
 pub type CellSize = F64 where 1e-9 <= it <= 1e9
 
-pub data Shape { columns: Side, rows: Side }
+pub data Shape { columns: Extent, rows: Extent }
 
 pub fn Shape.size(self) -> Size { @columns * @rows }
 
@@ -32,7 +32,7 @@ pub fn Shape.x(self, cell: Size) -> Size { cell % @columns }
 pub fn Shape.y(self, cell: Size) -> Size { cell / @columns }
 
 // Returns the shape that has a cell for each square of `span` by `span` of these, or part of one.
-pub fn Shape.coarser(self, span: Side) -> Shape {
+pub fn Shape.coarser(self, span: Extent) -> Shape {
   Shape { columns: @columns.ceil_div(span), rows: @rows.ceil_div(span) }
 }
 

@@ -12,8 +12,9 @@ const map_size = 900
 const margin = 20
 const legend_height = 80
 
-// Turns are sampled at most this many times along the longer side, which keeps the file small.
-const max_tiles = 450
+// One turn is shown for each square block of cells. The grid is at most this many blocks long,
+// which keeps the file small.
+const max_blocks = 450
 const max_arrows = 30
 
 // The shades on each side of "not turned".
@@ -30,11 +31,11 @@ table line_color(kind: Kind) -> Str {
   :valley => "#2f6fd0"
 }
 
-// A sheet has the very tiles and lines that the whole grid's picture has, cut off at its edge.
+// A sheet has the very blocks and lines that the whole grid's picture has, cut off at its edge.
 pub fn svg(terrain: Grid, lines: [Line], light: Light, sheet: Window) -> Text {
   shape = sheet.shape
-  zoom = F64(map_size) / F64(longer_side(shape))
-  legend_top = 2 * margin + (map_size * shape.rows).ceil_div(longer_side(shape))
+  zoom = F64(map_size) / F64(longer_extent(shape))
+  legend_top = 2 * margin + (map_size * shape.rows).ceil_div(longer_extent(shape))
   (width, height) = (map_size + 2 * margin, legend_top + legend_height)
   stroke = (0.6 * zoom).clamp(0.7, 1.6) / zoom
   picture: Html = """
@@ -57,7 +58,7 @@ pub fn svg(terrain: Grid, lines: [Line], light: Light, sheet: Window) -> Text {
   picture.into_text()
 }
 
-fn longer_side(shape: Shape) -> Int { max(shape.columns, shape.rows) }
+fn longer_extent(shape: Shape) -> Int { max(shape.columns, shape.rows) }
 
 // Returns the nearest shade to a turn, from -`shades` at the counterclockwise limit to `shades`.
 fn shade_of(light: Light, cell: Size) -> Int {
@@ -98,18 +99,21 @@ fn rectangle(left: Int, top: Int, right: Int, bottom: Int) -> Text {
   "M{left} {top}H{right}V{bottom}H{left}z"
 }
 
-// Returns a path for each shade, made of runs of square tiles.
+// Returns a path for each shade, made of runs of square blocks.
 fn turn_layers(shape: Shape, light: Light, sheet: Window) -> List<Html> {
-  tile = longer_side(shape).ceil_div(max_tiles)
+  block = longer_extent(shape).ceil_div(max_blocks)
   var paths: List<Text> = List.filled(2 * shades + 1, "")
-  for top in 0..shape.rows by tile {
-    bottom = min(top + tile, shape.rows)
-    row = List.filled_by(shape.columns.ceil_div(tile), at => {
-      shade_of(light, shape.cell(min(at * tile + tile / 2, shape.columns - 1), (top + bottom) / 2))
+  for top in 0..shape.rows by block {
+    bottom = min(top + block, shape.rows)
+    row = List.filled_by(shape.columns.ceil_div(block), at => {
+      shade_of(
+        light,
+        shape.cell(min(at * block + block / 2, shape.columns - 1), (top + bottom) / 2),
+      )
     })
 
     each_run(row, (start, end, shade) => {
-      run = window.between(start * tile, top, min(end * tile, shape.columns), bottom)
+      run = window.between(start * block, top, min(end * block, shape.columns), bottom)
         else panic("a run has cells")
       if sheet.part_in(run) is some(part) {
         paths[shade + shades].add(rectangle(part.left, part.top, part.right(), part.bottom()))
@@ -157,7 +161,7 @@ fn line_layer(shape: Shape, lines: [Line], kind: Kind, sheet: Window) -> Html {
     if line.kind != kind { continue }
 
     // Leaving out stations hides the grid's stair steps.
-    stride = max(3, longer_side(shape).ceil_div(max_tiles * line.span))
+    stride = max(3, longer_extent(shape).ceil_div(max_blocks * line.span))
     var spots = List<Spot>()
     for at, station in line.stations {
       if at % stride == 0 or at == line.stations.size - 1 {
@@ -216,7 +220,7 @@ fn middle(at: Int, span: Int, length: Int) -> F64 {
 // Returns evenly spaced arrows that point the way that the light travels.
 fn arrows(terrain: Grid, light: Light, sheet: Window) -> Text {
   shape = sheet.shape
-  spacing = longer_side(shape).ceil_div(max_arrows)
+  spacing = longer_extent(shape).ceil_div(max_arrows)
   var path = ""
   for y in first_arrow(shape.rows, spacing)..shape.rows by spacing {
     for x in first_arrow(shape.columns, spacing)..shape.columns by spacing {

@@ -31,7 +31,7 @@ test "shows a ridge, and the turn along it" {
   expect picture.contains("The light comes from 0°, and may turn 30° either way.")
 }
 
-test "shows a broad ridge or valley once, from one edge of the sheet to the other" {
+test "shows a broad ridge or valley once, from one edge of the grid to the other" {
   (sign, id, other) = each((1.0, "ridges", "valleys"), (-1.0, "valleys", "ridges"))
   terrain = ground(
     221,
@@ -53,7 +53,7 @@ test "with no turn allowed, it's all one shade and every arrow points away from 
   expect arrow(10.0, 10.0, 4.0, 270.0).starts_with("M8.00 10.00L12.00 10.00")
 }
 
-test "every gap is marked, even in a grid that's finer than the tiles" {
+test "every gap is marked, even in a grid that's finer than the blocks" {
   picture = picture_of(with_gaps(ground(1001, 2, (_, _) => 5.0), [0, 1, 2001]), 30)
   expect path_of(picture, "gaps") == "M0 0H2V1H0zM1000 1H1001V2H1000z"
 }
@@ -79,7 +79,7 @@ fn whole(number: F64) -> Int {
   number.floor().to_int() else panic("expected a finite number")
 }
 
-// The light turns both ways on each. The second is too wide for a tile to each cell.
+// The light turns both ways on each. The second is too wide for a block to each cell.
 fn turned_both_ways(is_wide: Bool, main: Azimuth) -> (Grid, List<Line>, Light) {
   terrain = if is_wide {
     ground(1000, 100, (x, y) => {
@@ -150,7 +150,7 @@ test "each cell is painted once, in the color that the legend gives its turn" {
   for cell, degrees in shown {
     expect degrees.size == 1
 
-    // A wide grid's tiles are three cells across, and show the turn at their middle.
+    // A wide grid's blocks are three cells across, and show the turn at their middle.
     (x, y) = (terrain.shape.x(cell), terrain.shape.y(cell))
     middle = if is_wide {
       terrain.shape.cell(min(x / 3 * 3 + 1, 999), min(y / 3 * 3 + 1, 99))

@@ -93,8 +93,13 @@ test "the saved pixels are lit from within --max-turn of --azimuth, and use that
   })
 }
 
-// Returns a sheet whose heights are rounded to a tenth of a metre.
-fn sheet(columns: Int, rows: Int, cell_size: F64, metres_at: fn(F64, F64) -> F64?) -> Grid {
+// Returns a grid whose heights are rounded to a tenth of a metre.
+fn ground_to_tenths(
+  columns: Int,
+  rows: Int,
+  cell_size: F64,
+  metres_at: fn(F64, F64) -> F64?,
+) -> Grid {
   terrain = ground(columns, rows, (x, y) => metres_at(x, y).map(it => (10.0 * it).round() / 10.0))
   Grid { ..terrain, placement: grid.Placement { ..terrain.placement, cell_size } }
 }
@@ -108,7 +113,12 @@ fn contrast(terrain: Grid, first: (Int, Int), second: (Int, Int), options: Str =
 
 test "a rounded ridge that's 2 km wide shows, as far as the limit allows" with scenarios {
   with_tool(() => {
-    ridge = sheet(221, 201, 10.0, (x, _) => 100.0 + 200.0 * Profile.rounded.height(x / 100.0 - 1.1))
+    ridge = ground_to_tenths(
+      221,
+      201,
+      10.0,
+      (x, _) => 100.0 + 200.0 * Profile.rounded.height(x / 100.0 - 1.1),
+    )
     expect contrast(ridge, (60, 100), (160, 100)) >= 51
     expect 18 <= contrast(ridge, (60, 100), (160, 100), "--max-turn 10") <= 38
   })
@@ -116,21 +126,26 @@ test "a rounded ridge that's 2 km wide shows, as far as the limit allows" with s
 
 test "a ridge with a flat top of 200 m shows" with scenarios {
   with_tool(() => {
-    ridge = sheet(121, 101, 10.0, (x, _) => (350.0 - 5.0 * (x - 60.0).abs()).clamp(100.0, 300.0))
+    ridge = ground_to_tenths(
+      121,
+      101,
+      10.0,
+      (x, _) => (350.0 - 5.0 * (x - 60.0).abs()).clamp(100.0, 300.0),
+    )
     expect contrast(ridge, (30, 50), (90, 50)) >= 78
   })
 }
 
 test "a sharp ridge that's 600 m high shows far down its flanks" with scenarios {
   with_tool(() => {
-    ridge = sheet(131, 121, 20.0, (x, _) => max(700.0 - 10.0 * (x - 65.0).abs(), 100.0))
+    ridge = ground_to_tenths(131, 121, 20.0, (x, _) => max(700.0 - 10.0 * (x - 65.0).abs(), 100.0))
     expect contrast(ridge, (35, 60), (95, 60)) >= 78
   })
 }
 
 test "a broad valley shows, with a gap in its floor" with scenarios {
   with_tool(() => {
-    valley = sheet(121, 101, 20.0, (x, y) => {
+    valley = ground_to_tenths(121, 101, 20.0, (x, y) => {
       if 57.0 <= x <= 63.0 and 20.0 <= y <= 25.0 { return none }
       some(300.0 - 200.0 * Profile.rounded.height(x / 50.0 - 1.2))
     })
@@ -141,7 +156,7 @@ test "a broad valley shows, with a gap in its floor" with scenarios {
 
 test "a broad ridge shows, and so does a spur that its turn would hide" with scenarios {
   with_tool(() => {
-    terrain = sheet(121, 101, 20.0, (x, y) => {
+    terrain = ground_to_tenths(121, 101, 20.0, (x, y) => {
       across = offset(x - 60.0, y - 5.0, -35.0).abs()
       along = samples.ahead(x - 60.0, y - 5.0, -35.0).abs()
       spur = max(120.0 - 15.0 * across, 0.0) * (2.8 - along / 10.0).clamp(0.0, 1.0)
@@ -240,7 +255,7 @@ test "smoothing leaves a lopsided crest or floor crisp" with scenarios {
 test "an even hillside with a wide gap has no ridge or valley, and its light isn't turned"
     with scenarios {
   with_tool(() => {
-    hillside = sheet(101, 101, 20.0, (x, y) => {
+    hillside = ground_to_tenths(101, 101, 20.0, (x, y) => {
       if 35.0 <= x <= 64.0 and 20.0 <= y <= 79.0 { return none }
       some(100.0 + 6.0 * x + 2.0 * y)
     })
@@ -276,7 +291,7 @@ test "the user can choose the file, and the heights that the tints span" with sc
   })
 }
 
-test "a sheet that's all above --highland, or all below --lowland, has just that look"
+test "a grid that's all above --highland, or all below --lowland, has just that look"
     with scenarios {
   with_tool(() => {
     expect run_command("lakes.asc --highland {each(-30_000, 400, 500)}").exit_code == 0

@@ -223,13 +223,13 @@ test "a spur shows all along its length, however it climbs and whatever gaps it 
   expect shown.size >= 25 and shown.all(contrast => contrast >= 40)
 }
 
-test "the sheet's edge gives a round hill no ridges to turn the light" {
+test "the grid's edge gives a round hill no ridges to turn the light" {
   hill = ground(61, 61, (x, y) => 2000.0 - 0.15 * (x - 30.0).hypot(y - 30.0).powi(2))
   drawn = draw(hill, List.filled(3721, Cover.bare), plain)
   expect drawn.lines.size == 0 and drawn.light.turns.all(turn => turn == 0)
 }
 
-test "a dome or a bowl has no ridge or valley, wherever the sheet or a wide gap cuts it" {
+test "a dome or a bowl has no ridge or valley, wherever the grid or a wide gap cuts it" {
   set_time_limit(120s)
 
   (bend, scale) = (each(0.15, -0.08), each(2, 4, 8))
@@ -244,7 +244,7 @@ test "a dome or a bowl has no ridge or valley, wherever the sheet or a wide gap 
   expect drawn.lines.size == 0 and drawn.light.turns.all(turn => turn == 0)
 }
 
-test "a steep hill whose top is off the sheet has no ridge along the edge" {
+test "a steep hill whose top is off the grid has no ridge along the edge" {
   hill = ground(
     150,
     150,
@@ -253,7 +253,7 @@ test "a steep hill whose top is off the sheet has no ridge along the edge" {
   expect draw(hill, List.filled(22_500, Cover.bare), plain).lines.size == 0
 }
 
-test "a real ridge shows though it runs close beside the sheet's edge" {
+test "a real ridge shows though it runs close beside the grid's edge" {
   crest = each(6.0, 12.0)
   ridge = ground(61, 61, (x, _) => 2000.0 - 5.0 * (x - crest).abs())
   expect draw(ridge, List.filled(3721, Cover.bare), Settings { ..plain, azimuth: 0 }).light.turns[30
@@ -540,7 +540,7 @@ test "the top and the foot of any step that's as steep as a cliff are left unsmo
   }
 }
 
-test "where a sheet with gaps shows a cliff, the whole sheet has one too" (
+test "where a grid with gaps shows a cliff, the whole grid has one too" (
   heights: Crags,
   gaps: [u16; 3],
   cliff_angle: CliffAngle,
@@ -555,7 +555,7 @@ test "where a sheet with gaps shows a cliff, the whole sheet has one too" (
   }
 }
 
-test "on a sheet with one real cliff, no gaps make another" (gaps: List<u16>, reach: FewCells) {
+test "on a grid with one real cliff, no gaps make another" (gaps: List<u16>, reach: FewCells) {
   terrain = with_gaps(
     ground(16, 9, (x, y) => 3000.0 - x + 2.0 * y - if x >= 8.0 { 900.0 } else { 0.0 }),
     gaps,

@@ -3,13 +3,13 @@ import math { pi }
 import shading
 import ./ascii_grid
 import ./folds { Kind }
-import ./grid { CellSize, Grid, Placement, Shape, Side }
+import ./grid { CellSize, Grid, Placement, Shape, Extent }
 import ./nudge { Nudge, Patch }
 import ./picture { Pixel }
 import ./steering { Azimuth }
 
 // Returns a grid of 10 m cells whose southwest corner is at 0, 0.
-pub fn ground(columns: Side, rows: Side, metres_at: fn(F64, F64) -> F64?) -> Grid {
+pub fn ground(columns: Extent, rows: Extent, metres_at: fn(F64, F64) -> F64?) -> Grid {
   shape = Shape { columns, rows }
   heights = List.filled_by(shape.size(), cell => {
     metres = try metres_at(F64(shape.x(cell)), F64(shape.y(cell)))

@@ -3,7 +3,7 @@ import parallel
 import shading { Vec3, vec2 }
 import ./flanks { Flanks }
 import ./folds { BroadGround, Fold, Kind, Scale }
-import ./grid { Grid, Shape, Side }
+import ./grid { Grid, Shape, Extent }
 import ./section
 import ./slopes { Slope }
 import ./tracer { Center, Trace }
@@ -15,7 +15,7 @@ pub data Station { x: Int, y: Int, fold: Fold, feet: (i32, i32)?, difference: Ve
 
 // The stations are in order along the line. They're cells of the ground that it was found on, which
 // are `span` of the grid's cells across. A line is narrow if that's 1, and otherwise broad.
-pub data Line { kind: Kind, span: Side, stations: List<Station> }
+pub data Line { kind: Kind, span: Extent, stations: List<Station> }
 
 // The lines are in order from narrow to broad. A doubtful trace makes none, since it mustn't turn
 // the light or be drawn. But it does no harm to keep one crisp, so `crests` has all of the narrow
@@ -118,7 +118,7 @@ pub fn without_repeats(shape: Shape, lines: [Line], scale: Scale) -> List<Line> 
 // The folds of the lines that are narrower than some span, on the ground of that span.
 type NarrowerLines { shape: Shape, folds: List<Fold?> }
 
-fn NarrowerLines.new(shape: Shape, lines: [Line], span: Side, kind: Kind) -> NarrowerLines {
+fn NarrowerLines.new(shape: Shape, lines: [Line], span: Extent, kind: Kind) -> NarrowerLines {
   coarse = shape.coarser(span)
   var folds: List<Fold?> = List.filled(coarse.size(), none)
   for line in lines {

@@ -118,8 +118,8 @@ test "a broad ridge needs flanks of about 8% too" {
   }).size == count
 }
 
-// The hill's top may be off the sheet. A hollow is the same hill upside down.
-test "neither the sheet's edge nor a wide gap makes a broad line on a round hill" {
+// The hill's top may be off the grid. A hollow is the same hill upside down.
+test "neither the grid's edge nor a wide gap makes a broad line on a round hill" {
   set_time_limit(120s)
 
   (profile, depth) = (each(Profile.sharp, Profile.domed), each(900.0, -450.0))

@@ -1,5 +1,5 @@
 // Rectangles of cells, which say where a tile or a sheet lies on a grid.
-import ./grid { Shape, Side }
+import ./grid { Shape, Extent }
 
 // The most cells that no tile has, in the rectangle around the tiles or in a sheet.
 pub const max_empty_cells = 50_000_000
@@ -11,7 +11,7 @@ pub fn whole(shape: Shape) -> Window { Window { left: 0, top: 0, shape } }
 
 // Returns none if there's no cell between these edges, or if a side is longer than any grid's.
 pub fn between(left: Int, top: Int, right: Int, bottom: Int) -> Window? {
-  shape = Shape { columns: try Side.of(right - left), rows: try Side.of(bottom - top) }
+  shape = Shape { columns: try Extent.of(right - left), rows: try Extent.of(bottom - top) }
   Window { left, top, shape }
 }
 

@@ -1,5 +1,5 @@
 #!/usr/bin/env python3
-"""Runs the built program on a whole map sheet, and checks the saved pictures from the outside."""
+"""Runs the built program on a large grid, and checks the saved pictures from the outside."""
 import filecmp
 import json
 import math
@@ -24,7 +24,7 @@ for y in range(SIDE):
     row[gap : gap + 5] = [MISSING] * len(row[gap : gap + 5])
     rows.append(row)
 
-with open("sheet.asc", "w") as file:
+with open("grid.asc", "w") as file:
     file.write(f"ncols {SIDE}\nnrows {SIDE}\nxllcorner 0\nyllcorner 0\ncellsize 25\n")
     file.writelines(" ".join(map(str, row)) + "\n" for row in rows)
 
@@ -33,7 +33,7 @@ middle, top = 25 * (SIDE // 2), 25 * SIDE
 with open("forest.json", "w") as file:
     json.dump({"type": "Polygon", "coordinates": [[[0, 0], [middle, 0], [middle, top], [0, top]]]}, file)
 
-subprocess.run([os.environ["PROGRAM"], "sheet.asc", "--forest", "forest.json"], check=True)
+subprocess.run([os.environ["PROGRAM"], "grid.asc", "--forest", "forest.json"], check=True)
 
 with open("relief.ppm", "rb") as file:
     kind, size, depth, pixels = file.read().split(b"\n", 3)
@@ -78,7 +78,7 @@ for at in range(10_000):
     x, y = at * 7919 % (25 * SIDE) + 0.5, 25 * (SIDE - at * 31 % (SIDE // 2 - 20))
     nudges += ["--nudge", f"{x},{y},{100 + at % 401},{at % 61 - 30}"]
 outputs = ["-o", "nudged.ppm", "--light-map", "nudged.svg"]
-command = [os.environ["PROGRAM"], "sheet.asc", "--forest", "forest.json", *nudges, *outputs]
+command = [os.environ["PROGRAM"], "grid.asc", "--forest", "forest.json", *nudges, *outputs]
 assert not subprocess.run(command, check=True, capture_output=True).stderr
 
 with open("nudged.ppm", "rb") as file:

@@ -18,8 +18,8 @@ PROFILES = {
 
 
 def contrast(side, out, *options):
-    """Returns how much brighter the west flank is, `out` cells from the middle of the sheet."""
-    subprocess.run([os.environ["PROGRAM"], "sheet.asc", *options], check=True)
+    """Returns how much brighter the west flank is, `out` cells from the middle of the grid."""
+    subprocess.run([os.environ["PROGRAM"], "grid.asc", *options], check=True)
     with open("relief.ppm", "rb") as file:
         pixels = file.read().split(b"\n", 3)[3]
     west, east = (3 * (side * side // 2 + step) for step in (-out, out))
@@ -34,7 +34,7 @@ for cell_size in [4, 5, 30, 90]:
         for sign, kind, other in [(1, "ridges", "valleys"), (-1, "valleys", "ridges")]:
             case = (cell_size, name, kind)
             row = " ".join(f"{1000 + sign * height(way):.2f}" for way in ways) + "\n"
-            with open("sheet.asc", "w") as file:
+            with open("grid.asc", "w") as file:
                 file.write(f"ncols {side}\nnrows {side}\nxllcorner 0\nyllcorner 0\n")
                 file.write(f"cellsize {cell_size}\n" + row * side)
 
