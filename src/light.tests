@@ -1,6 +1,6 @@
 import ./grid { Grid }
 import ./model
-import ./samples { Profile, ground, mountains, offset, roof }
+import ./samples { Axis, Profile, ground, mountains, roof }
 import ./sides { angle_to_light }
 import ./slopes
 
@@ -30,8 +30,8 @@ test "a broad ridge's turn goes on to its feet, and has ended a width beyond the
 // Near 9 degrees counterclockwise, either side would do.
 test "a ridge takes one side from its crest down its flanks, even if that's a close call" {
   (main, aside) = (each(0, 20, 315), F64(each(-24..=-12)) / 2.0)
-  bearing = F64(main) + aside
-  ridge = ground(121, 121, (x, y) => 2000.0 - 4.0 * offset(x - 30.0, y - 30.0, bearing).abs())
+  crest = Axis.through_middle(121, F64(main) + aside)
+  ridge = ground(121, 121, (x, y) => 2000.0 - 4.0 * crest.right(x, y).abs())
   turns = light_on(ridge, main, 35).turns
   for cell, turn in turns {
     if F64(cell % 121 - 60).hypot(F64(cell / 121 - 60)) <= 40.0 {
@@ -51,15 +51,13 @@ fn broad_ridge(more_metres: fn(F64, F64) -> F64) -> Grid {
 
 test "a narrow ridge gets its way close by, a broad one elsewhere, and the change is smooth" {
   (bearing, wanted) = each((-35.0, 1500), (-20.0, 3000))
-  turns = light_on(
-    broad_ridge((x, y) => {
-      length = Profile.flat_topped.height(samples.ahead(x - 150.0, y - 90.0, bearing) / 40.0)
-      80.0 * Profile.sharp.height(offset(x - 150.0, y - 90.0, bearing) / 8.0) * length
-    }),
-    0,
-    35,
-  ).turns
+  crest = Axis { x: 180.0, y: 120.0, bearing }
+  terrain = broad_ridge((x, y) => {
+    length = Profile.flat_topped.height(crest.ahead(x, y) / 40.0)
+    80.0 * Profile.sharp.height(crest.right(x, y) / 8.0) * length
+  })
 
+  turns = light_on(terrain, 0, 35).turns
   expect (turns[120 * 241 + 180] - wanted).abs() < 500
   for cell, turn in turns {
     (x, y) = (cell % 241, cell / 241)
@@ -125,7 +123,8 @@ test "a ridge that wiggles about the light's direction keeps one lit flank" {
 }
 
 test "parallel ridges and the valleys between them are all lit from one side" {
-  ribs = ground(61, 61, (x, y) => 2000.0 + 20.0 * (offset(x, y, 315.0) / 3.5).cos())
+  axis = Axis.through_middle(61, 315.0)
+  ribs = ground(61, 61, (x, y) => 2000.0 + 20.0 * (axis.right(x, y) / 3.5).cos())
   light = light_on(ribs, 315, 35)
   for x in 10..50 { expect degrees_turned(light, x, 30) < -25.0 }
 }

@@ -1,4 +1,4 @@
-import ./samples { ground, mountains, roof, with_gaps }
+import ./samples { Axis, ground, mountains, roof, with_gaps }
 import ./slopes
 import ./steering { Azimuth, MaxTurn, Steering }
 
@@ -83,7 +83,8 @@ fn whole(number: F64) -> Int {
 fn turned_both_ways(is_wide: Bool, main: Azimuth) -> (Grid, List<Line>, Light) {
   terrain = if is_wide {
     ground(1000, 100, (x, y) => {
-      across = samples.offset(x, y, F64(main) + if x < 500.0 { 25.0 } else { -25.0 })
+      bearing = F64(main) + if x < 500.0 { 25.0 } else { -25.0 }
+      across = Axis { x: 30.0, y: 30.0, bearing }.right(x, y)
       2000.0 + 30.0 * (across / 6.0).cos()
     })
   } else {

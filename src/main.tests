@@ -3,7 +3,7 @@ import file_details
 import server/scenarios { CommandResult, read_file, read_file_bytes, run_command, write_file }
 import ./model
 import ./picture { Pixel }
-import ./samples { Profile, ascii_file, brightness, bumps, ground, offset, resized, roof }
+import ./samples { Axis, Profile, ascii_file, brightness, bumps, ground, resized, roof }
 
 const header = "ncols 5\nnrows 1\nxllcorner 0\nyllcorner 0\ncellsize 10\n"
 
@@ -75,7 +75,7 @@ test "the saved pixels are lit from within --max-turn of --azimuth, and use that
     ridge = roof(bearing, 0.8)
     pixels = saved_pixels(ridge, "--azimuth {azimuth} --max-turn {max_turn} --smooth 0")
     for cell, pixel in pixels {
-      across = offset(F64(cell % 61), F64(cell / 61), bearing)
+      across = Axis.through_middle(61, bearing).right(F64(cell % 61), F64(cell / 61))
       if across.abs() < 1.5 { continue }
 
       // Each flank is a plane, and the farther the light turns its way, the brighter it is.
@@ -156,9 +156,9 @@ test "a broad valley shows, with a gap in its floor" with scenarios {
 
 test "a broad ridge shows, and so does a spur that its turn would hide" with scenarios {
   with_tool(() => {
+    crest = Axis { x: 90.0, y: 35.0, bearing: -35.0 }
     terrain = ground_to_tenths(121, 101, 20.0, (x, y) => {
-      across = offset(x - 60.0, y - 5.0, -35.0).abs()
-      along = samples.ahead(x - 60.0, y - 5.0, -35.0).abs()
+      (across, along) = (crest.right(x, y).abs(), crest.ahead(x, y).abs())
       spur = max(120.0 - 15.0 * across, 0.0) * (2.8 - along / 10.0).clamp(0.0, 1.0)
       100.0 + 200.0 * Profile.rounded.height(x / 50.0 - 1.2) + spur
     })

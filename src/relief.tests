@@ -1,7 +1,6 @@
 import ./model
 import ./samples {
-  Bent, Landform, Lopsided, ahead, brightness, bumps, ground, mountains, offset, resized, roof,
-  with_gaps,
+  Axis, Bent, Landform, Lopsided, brightness, bumps, ground, mountains, resized, roof, with_gaps,
 }
 
 // All of the tests' ground lies above the highland height, so that only the light sets its color.
@@ -176,11 +175,11 @@ table crest_metres(crest: Crest, cells_ahead: F64) -> F64 {
 
 type Gaps = no_gaps | dots_on_crest | whole_crest | scan_lines | hole | scattered
 
-fn is_gap(gaps: Gaps, x: F64, y: F64, bearing: F64) -> Bool {
-  is_on_crest = offset(x, y, bearing).abs() < 0.6
+fn is_gap(gaps: Gaps, x: F64, y: F64, axis: Axis) -> Bool {
+  is_on_crest = axis.right(x, y).abs() < 0.6
   match gaps {
     :no_gaps => false
-    :dots_on_crest => is_on_crest and (ahead(x, y, bearing) + 60.0) % 12.0 < 1.5
+    :dots_on_crest => is_on_crest and (axis.ahead(x, y) + 60.0) % 12.0 < 1.5
     :whole_crest => is_on_crest
     :scan_lines => y % 10.0 == 0.0
     :hole => (x - 31.0).hypot(y - 30.0) < 4.0
@@ -188,18 +187,13 @@ fn is_gap(gaps: Gaps, x: F64, y: F64, bearing: F64) -> Bool {
   }
 }
 
-// Returns how much brighter the left flank is than the right, at each place along a spur through
-// the middle of the grid where both have a slope.
-fn flank_contrasts(terrain: Grid, settings: Settings) -> List<Int> {
+// Returns how much brighter the left flank is than the right, at each place along the axis where
+// both have a slope.
+fn flank_contrasts(terrain: Grid, axis: Axis, settings: Settings) -> List<Int> {
   drawn = draw(terrain, List.filled(terrain.heights.size, Cover.bare), settings)
-  bearing = F64(settings.azimuth).to_radians()
   List.filled_by(41, at => F64(at - 20)).filter_map(along => {
-    [left, right] = [-3.0, 3.0].map(across => {
-      x = 30.0 + along * bearing.sin() + across * bearing.cos()
-      y = 30.0 - along * bearing.cos() + across * bearing.sin()
-      terrain.shape.cell(x.round().to_int_clamped(0, 60), y.round().to_int_clamped(0, 60))
-    }) else panic("a map keeps its size")
-
+    left = axis.cell_at(terrain.shape, -3.0, along)
+    right = axis.cell_at(terrain.shape, 3.0, along)
     if drawn.slopes[left] is none or drawn.slopes[right] is none { return none }
     some(brightness(drawn.picture.pixels[left]) - brightness(drawn.picture.pixels[right]))
   })
@@ -209,17 +203,17 @@ test "a spur shows all along its length, however it climbs and whatever gaps it 
   set_time_limit(120s)
 
   (crest, gaps, azimuth) = (each(Crest.all), each(Gaps.all), each(0, 290, 315))
-  bearing = F64(azimuth)
+  axis = Axis.through_middle(61, F64(azimuth))
   spur = ground(61, 61, (x, y) => {
-    if is_gap(gaps, x, y, bearing) { return none }
-    some(2000.0 + crest_metres(crest, ahead(x, y, bearing)) - 5.0 * offset(x, y, bearing).abs())
+    if is_gap(gaps, x, y, axis) { return none }
+    some(2000.0 + crest_metres(crest, axis.ahead(x, y)) - 5.0 * axis.right(x, y).abs())
   })
 
-  hidden = flank_contrasts(spur, Settings { ..plain, azimuth, max_turn: 0, reach: 0 })
+  hidden = flank_contrasts(spur, axis, Settings { ..plain, azimuth, max_turn: 0, reach: 0 })
   expect hidden.count(contrast => contrast.abs() > 15) == 0
 
   // A steep fall into shadow leaves the least contrast, which is 47 with no gaps.
-  shown = flank_contrasts(spur, Settings { ..plain, azimuth })
+  shown = flank_contrasts(spur, axis, Settings { ..plain, azimuth })
   expect shown.size >= 25 and shown.all(contrast => contrast >= 40)
 }
 
@@ -361,10 +355,11 @@ test "so does one whose cliff is only a cell or two wide" {
 }
 
 test "so does one whose cliff is well below a gentle top" {
-  (sign, side, aside) = (each(1.0, -1.0), each(1.0, -1.0), F64(each(-11, -7, 0, 7, 11)))
+  (sign, mirror) = (each(1.0, -1.0), each(1.0, -1.0))
+  crest = Axis.through_middle(161, F64(each(-11, -7, 0, 7, 11)))
   (top_cells, cliff_cells) = each((10.0, 4.0), (26.0, 6.0))
   terrain = ground(161, 161, (x, y) => {
-    out = side * offset(x - 50.0, y - 50.0, aside)
+    out = mirror * crest.right(x, y)
     below_top = max(2.0 * out.abs(), 2.0 * top_cells + 17.0 * (out - top_cells))
     2000.0 - sign * min(below_top, 2.0 * top_cells + 17.0 * cliff_cells)
   })
@@ -372,7 +367,7 @@ test "so does one whose cliff is well below a gentle top" {
   [turned, fixed] = [35, 0].map(max_turn => {
     pixels = draw_bare(terrain, Settings { ..plain, azimuth: 0, max_turn }).pixels
     [cliff, gentle] = [top_cells + cliff_cells / 2.0, -20.0].map(out => {
-      brightness(pixels[samples.cell_from_middle(161, aside, side * out, 0.0)])
+      brightness(pixels[crest.cell_at(terrain.shape, mirror * out, 0.0)])
     }) else panic("a map keeps its size")
 
     (cliff - gentle).abs()
@@ -617,18 +612,17 @@ test "so does one that slants across the grid" {
 }
 
 fn expect_a_crisp_edge(kind: folds.Kind, bearing: Int, steep: Int, gentle: Int, scale: Scale) {
+  crest = Axis.through_middle(81, F64(bearing))
   terrain = ground(81, 81, (x, y) => {
-    right = offset(x - 10.0, y - 10.0, F64(bearing))
+    right = crest.right(x, y)
     2000.0 + F64(kind.sign) * max(F64(steep) * right, F64(-gentle) * right) / 10.0
   })
 
   raw = slopes.measure(terrain)
   smooth = draw(terrain, List.filled(6561, Cover.bare), Settings { ..plain, scale }).slopes
   for forward in -10..=10 {
-    [left, right] = [-1.0, 1.0].map(side => {
-      samples.cell_from_middle(81, F64(bearing), side, F64(forward))
-    }) else panic("a map keeps its size")
-
+    left = crest.cell_at(terrain.shape, -1.0, F64(forward))
+    right = crest.cell_at(terrain.shape, 1.0, F64(forward))
     expect change(smooth[left], smooth[right]) >= 0.8 * change(raw[left], raw[right])
   }
 }

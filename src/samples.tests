@@ -40,18 +40,35 @@ pub fn with_gaps(take terrain: Grid, gaps: [u16]) -> Grid {
 
 pub fn brightness(pixel: Pixel) -> Int { Int(pixel.red) + pixel.green + pixel.blue }
 
-// Returns how many cells a place lies to the right of a line through the cell 30, 30, for someone
-// who looks along that bearing.
-pub fn offset(x: F64, y: F64, bearing: F64) -> F64 {
-  (x - 30.0) * bearing.to_radians().cos() + (y - 30.0) * bearing.to_radians().sin()
+// A straight line through the column `x` and the row `y`. Right and ahead are as seen by someone
+// who stands there and looks along `bearing`, and are counted in cells.
+pub data Axis { x: F64, y: F64, bearing: F64 }
+
+// Returns an axis through the middle of a square grid.
+pub fn Axis.through_middle(extent: Extent, bearing: F64) -> Axis {
+  Axis { x: F64(extent / 2), y: F64(extent / 2), bearing }
 }
 
-// Returns how many cells a place lies ahead of the cell 30, 30, along that bearing.
-pub fn ahead(x: F64, y: F64, bearing: F64) -> F64 { offset(x, y, bearing - 90.0) }
+pub fn Axis.right(self, x: F64, y: F64) -> F64 {
+  (x - @x) * @bearing.to_radians().cos() + (y - @y) * @bearing.to_radians().sin()
+}
+
+pub fn Axis.ahead(self, x: F64, y: F64) -> F64 {
+  Axis { ..self, bearing: @bearing - 90.0 }.right(x, y)
+}
+
+pub fn Axis.cell_at(self, shape: Shape, right: F64, ahead: F64) -> Int {
+  (sine, cosine) = (@bearing.to_radians().sin(), @bearing.to_radians().cos())
+  (east, south) = (right * cosine + ahead * sine, right * sine - ahead * cosine)
+  shape.cell(nearest_whole(@x + east), nearest_whole(@y + south))
+}
+
+fn nearest_whole(cells: F64) -> Int { cells.round().to_int() else panic("expected a finite place") }
 
 // Returns a straight ridge through the middle of 61 by 61 cells. A negative grade makes a valley.
 pub fn roof(bearing: F64, grade: F64) -> Grid {
-  ground(61, 61, (x, y) => 2000.0 - 10.0 * grade * offset(x, y, bearing).abs())
+  crest = Axis.through_middle(61, bearing)
+  ground(61, 61, (x, y) => 2000.0 - 10.0 * grade * crest.right(x, y).abs())
 }
 
 // The shapes that a ridge can have from side to side. A `rounded` one eases into the plain, a
@@ -107,28 +124,27 @@ type MetresWide = Int where 40 <= it <= 4000
 type PercentSteep = Int where 15 <= it <= 150
 
 pub fn Landform.terrain(self) -> Grid {
-  (side, half) = (2 * @cells_wide + 1, F64(@cells_wide) / 2.0)
+  (axis, half) = (@axis(), F64(@cells_wide) / 2.0)
   cell_size = F64(@metres_wide) / F64(@cells_wide)
   depth = F64(@metres_wide * @percent_steep) / 200.0 / @profile.steepest()
-  terrain = ground(side, side, (x, y) => {
-    (east, south) = (x + 30.0 - 2.0 * half, y + 30.0 - 2.0 * half)
-    past_end = max(ahead(east, south, F64(@bearing)).abs() / half - 1.0, 0.0)
+  terrain = ground(@extent(), @extent(), (x, y) => {
+    past_end = max(axis.ahead(x, y).abs() / half - 1.0, 0.0)
     if @is_cut_off and past_end > 0.0 { return none }
-    share = @profile.height(offset(east, south, F64(@bearing)) / half)
+    share = @profile.height(axis.right(x, y) / half)
     some(4000.0 - F64(@kind.sign) * depth * share * Profile.rounded.height(past_end))
   })
 
   Grid { ..terrain, placement: Placement { ..terrain.placement, cell_size } }
 }
 
+fn Landform.extent(self) -> Extent { 2 * @cells_wide + 1 }
+
+pub fn Landform.axis(self) -> Axis { Axis.through_middle(@extent(), F64(@bearing)) }
+
 // Returns the cell that's this many half widths to the right of its middle, and ahead of it.
 pub fn Landform.cell_at(self, right: F64, forward: F64) -> Int {
-  (sine, cosine) = (F64(@bearing).to_radians().sin(), F64(@bearing).to_radians().cos())
-  [x, y] = [right * cosine + forward * sine, right * sine - forward * cosine].map(halves => {
-    (F64(@cells_wide) * (1.0 + halves / 2.0)).round().to_int() else panic("a finite place")
-  }) else panic("a map keeps its size")
-
-  y * (2 * @cells_wide + 1) + x
+  half = F64(@cells_wide) / 2.0
+  @axis().cell_at(Shape { columns: @extent(), rows: @extent() }, right * half, forward * half)
 }
 
 // A lone, straight ridge or valley on a plain, with a steep flank and a gentler one. Its crest runs
@@ -150,13 +166,12 @@ type PercentGentle = Int where 5 <= it <= 100
 // The upper end only keeps the tests quick.
 type GentleCells = Int where 12 <= it <= 70
 
-const lopsided_middle = 80.0
+const lopsided_shape = Shape { columns: 161, rows: 161 }
 
 pub fn Lopsided.terrain(self) -> Grid {
   (steep, gentle) = (@height() / @steep_cells(), @height() / F64(@gentle_cells))
-  ground(161, 161, (x, y) => {
-    out = @toward_steep()
-      * offset(x + 30.0 - lopsided_middle, y + 30.0 - lopsided_middle, @bearing())
+  ground(lopsided_shape.columns, lopsided_shape.rows, (x, y) => {
+    out = @toward_steep() * @crest().right(x, y)
     4000.0 - F64(@kind.sign) * max(0.0, @height() + min(-steep * out, gentle * out))
   })
 }
@@ -167,10 +182,12 @@ pub fn Lopsided.halfway_down(self, forward: F64) -> (Int, Int) {
 }
 
 fn Lopsided.cell_at(self, out: F64, forward: F64) -> Int {
-  cell_from_middle(161, @bearing(), @toward_steep() * out, forward)
+  @crest().cell_at(lopsided_shape, @toward_steep() * out, forward)
 }
 
-fn Lopsided.bearing(self) -> F64 { F64(@azimuth + @aside) }
+fn Lopsided.crest(self) -> Axis {
+  Axis.through_middle(lopsided_shape.columns, F64(@azimuth + @aside))
+}
 
 fn Lopsided.toward_steep(self) -> F64 {
   if @is_steep_on_right { 1.0 } else { -1.0 }
@@ -202,17 +219,19 @@ type WaveCells = Int where 30 <= it <= 120
 type FlankCells = Int where 15 <= it <= 55
 type PercentCut = Int where 0 <= it <= 40
 
-const bent_side = 301
+const bent_shape = Shape { columns: 301, rows: 301 }
 
 pub fn Bent.terrain(self) -> Grid {
-  ground(bent_side, bent_side, (x, y) => {
-    (east, south, azimuth) = (x - 120.0, y - 120.0, F64(@azimuth))
-    (right, forward) = (offset(east, south, azimuth), ahead(east, south, azimuth))
+  axis = @toward_light()
+  ground(bent_shape.columns, bent_shape.rows, (x, y) => {
+    (right, forward) = (axis.right(x, y), axis.ahead(x, y))
     cells = F64(@flank_cells) - (right - @crest(forward)).abs()
     pass = F64(@flank_cells * (100 - @percent_cut)) / 100.0 + max(forward.abs() - 5.0, 0.0)
     4000.0 - F64(@kind.sign) * F64(@percent_steep) / 10.0 * max(min(cells, pass), 0.0)
   })
 }
+
+fn Bent.toward_light(self) -> Axis { Axis.through_middle(bent_shape.columns, F64(@azimuth)) }
 
 // Returns how far to the right of the middle its crest is, this far toward the light.
 fn Bent.crest(self, forward: F64) -> F64 {
@@ -224,17 +243,7 @@ fn Bent.crest(self, forward: F64) -> F64 {
 // Returns the cell that's this share of the way down the right flank, or the left if it's negative.
 pub fn Bent.cell_at(self, way_down: F64, forward: F64) -> Int {
   right = @crest(forward) + way_down * F64(@flank_cells)
-  cell_from_middle(bent_side, F64(@azimuth), right, forward)
-}
-
-// Returns a square grid's cell, for someone in its middle who looks along that bearing.
-pub fn cell_from_middle(side: Int, bearing: F64, right: F64, forward: F64) -> Int {
-  (sine, cosine) = (bearing.to_radians().sin(), bearing.to_radians().cos())
-  [x, y] = [right * cosine + forward * sine, right * sine - forward * cosine].map(cells => {
-    (F64(side / 2) + cells).round().to_int(0, side - 1) else panic("a place on the grid")
-  }) else panic("a map keeps its size")
-
-  y * side + x
+  @toward_light().cell_at(bent_shape, right, forward)
 }
 
 // Returns bumps of up to a metre either way, each a few cells wide.

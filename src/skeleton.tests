@@ -1,4 +1,4 @@
-import ./samples { Landform, Profile, bumps, ground, offset, roof }
+import ./samples { Axis, Landform, Profile, bumps, ground, roof }
 
 // Returns the lines that are drawn, and each place on a crest that was too doubtful to make one.
 fn lines_and_doubts(terrain: Grid, scale: Scale = 4) -> (List<Line>, List<(F64, F64)>) {
@@ -24,18 +24,15 @@ fn places(line: Line) -> List<(F64, F64)> {
 
 // True if any of the places is about this many widths ahead of the landform's middle.
 fn crosses(places: [(F64, F64)], landform: Landform, forward: F64) -> Bool {
-  (width, bearing) = (F64(landform.cells_wide), F64(landform.bearing))
-  places.any(((x, y)) => {
-    (samples.ahead(x + 30.0 - width, y + 30.0 - width, bearing) - forward * width).abs()
-      < 0.04 * width
-  })
+  (width, axis) = (F64(landform.cells_wide), landform.axis())
+  places.any(((x, y)) => (axis.ahead(x, y) - forward * width).abs() < 0.04 * width)
 }
 
 // Where it slopes back to the plain, its corners are ridges or valleys of their own.
 test "a lone ridge or valley of any width is one line, down its middle" (landform: Landform) {
   set_time_limit(120s)
 
-  (width, bearing) = (F64(landform.cells_wide), F64(landform.bearing))
+  (width, axis) = (F64(landform.cells_wide), landform.axis())
   (lines, doubts) = lines_and_doubts(landform.terrain())
   expect (lines.size == 1 and doubts.is_empty()) or not landform.is_cut_off
   for forward in [-0.25, 0.0, 0.25] {
@@ -44,9 +41,7 @@ test "a lone ridge or valley of any width is one line, down its middle" (landfor
     [line] = crossing else panic("expected one line")
     expect line.kind == landform.kind
     expect places(line).any(((x, y)) => {
-      (east, south) = (x + 30.0 - width, y + 30.0 - width)
-      offset(east, south, bearing).hypot(samples.ahead(east, south, bearing) - forward * width)
-        < 0.06 * width
+      axis.right(x, y).hypot(axis.ahead(x, y) - forward * width) < 0.06 * width
     })
   }
 }
@@ -134,12 +129,8 @@ test "neither the grid's edge nor a wide gap makes a broad line on a round hill"
 }
 
 test "the foot and the brow of a slope aren't broad lines" {
-  bearing = each(0.0, 30.0, 45.0)
-  terrace = ground(
-    150,
-    150,
-    (x, y) => 2000.0 + 8.0 * offset(x - 45.0, y - 45.0, bearing).clamp(-25.0, 25.0),
-  )
+  axis = Axis.through_middle(150, each(0.0, 30.0, 45.0))
+  terrace = ground(150, 150, (x, y) => 2000.0 + 8.0 * axis.right(x, y).clamp(-25.0, 25.0))
   expect lines_of(terrace).is_empty()
 }
 
@@ -149,7 +140,7 @@ test "a straight ridge or valley is one line, whichever way it runs" {
   [line] = lines_of(roof(bearing, -0.5 * F64(kind.sign))) else panic("expected one line")
   expect line.kind == kind and line.stations.size >= 55
   for station in line.stations[8..line.stations.size - 8] {
-    expect offset(F64(station.x), F64(station.y), bearing).abs() < 1.0
+    expect Axis.through_middle(61, bearing).right(F64(station.x), F64(station.y)).abs() < 1.0
     expect (F64(station.bearing()) - bearing).to_radians().sin().abs() < 0.05
   }
 }
@@ -162,7 +153,8 @@ test "a crater's rim is followed all the way around" {
 }
 
 test "bumps don't break a ridge, or add any" {
-  rough = ground(61, 61, (x, y) => 2000.0 - 5.0 * offset(x, y, 30.0).abs() + 4.0 * bumps(x, y))
+  crest = Axis.through_middle(61, 30.0)
+  rough = ground(61, 61, (x, y) => 2000.0 - 5.0 * crest.right(x, y).abs() + 4.0 * bumps(x, y))
   expect lines_of(rough).map(line => line.kind) == [:ridge]
 }
 
