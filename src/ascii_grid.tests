@@ -24,6 +24,11 @@ test "accepts capitals, cell centers, Windows text and rows that wrap" {
   expect terrain == parse("{header}1 2 3\n4 5 6\n").terrain
 }
 
+test "the header's lines may come in any order" {
+  shuffled = "cellsize 10\nyllcorner 200\nnrows 2\nxllcorner 100\nncols 3\n"
+  expect parse("{shuffled}1 2 3 4 5 6") == parse("{header}1 2 3 4 5 6")
+}
+
 test "the cell size is read, and places the edges" {
   terrain = parse("ncols 1\nnrows 2\nxllcenter 100\nyllcenter 200\ncellsize 2.5\n1 2").terrain
   expect terrain.placement == Placement { west: 98.75, north: 203.75, cell_size: 2.5 }

@@ -3,12 +3,14 @@ import file_details
 import server/scenarios { CommandResult, read_file, read_file_bytes, run_command, write_file }
 import ./model
 import ./picture { Pixel }
-import ./samples { Axis, Profile, ascii_file, brightness, bumps, ground, resized, roof }
+import ./samples {
+  Anchor, Axis, Header, Profile, ascii_file, brightness, bumps, ground, resized, roof,
+}
 
-const header = "ncols 5\nnrows 1\nxllcorner 0\nyllcorner 0\ncellsize 10\n"
+const five_cells = Header { columns: 5, rows: 1 }
 
 // Two lakes at different heights, with a gap between them.
-const lakes = "{header}500 500 -9999 900 900\n"
+const lakes = five_cells.file("500 500 -9999 900 900")
 
 const lowland: List<u8> = [190, 209, 184]
 const midland: List<u8> = [224, 222, 196]
@@ -322,7 +324,8 @@ test "outlines that miss the grid get a warning" with scenarios {
 
 test "a grid in degrees gets a warning" with scenarios {
   with_tool(() => {
-    write_file("srtm.asc", "ncols 2\nnrows 1\nxllcorner 7.5\nyllcorner 46\ncellsize 0.000833\n1 2")
+    header = Header { columns: 2, rows: 1, west: 7.5, south: 46.0, cell_size: 0.000833 }
+    write_file("srtm.asc", header.file("1 2"))
     outcome = run_command("srtm.asc --world-file map.wld")
     expect outcome.exit_code == 0
     expect outcome.stderr.starts_with("relief: warning: srtm.asc seems to be in degrees")
@@ -332,11 +335,11 @@ test "a grid in degrees gets a warning" with scenarios {
 
 test "the options for ridges, smoothing and cliffs each change the relief" with scenarios {
   with_tool(() => {
-    heights = List.filled_by(1600, at => "{900 - 5 * (at % 40 - at / 40).abs() + at * at % 7}")
-    write_file(
-      "ridge.asc",
-      header.replace("5", "40").replace("rows 1", "rows 40") + heights.join(" "),
-    )
+    ridge = Header { columns: 40, rows: 40 }.file_by((x, y) => {
+      900 - 5 * (x - y).abs() + (40 * y + x).pow(2) % 7
+    })
+
+    write_file("ridge.asc", ridge)
     expect run_command("ridge.asc") == CommandResult {}
     option = each("--max-turn 0", "--azimuth 270", "--ridge-scale 30", "--smooth 0", "--cliff 20")
     expect run_command("ridge.asc -o other.ppm {option}") == CommandResult {}
@@ -396,7 +399,7 @@ test "the saved pictures are the ones that the options ask for" with scenarios {
 
 test "a grid with no heights at all is drawn as one gap" with scenarios {
   with_tool(() => {
-    write_file("void.asc", "{header}nan nan nan nan nan")
+    write_file("void.asc", five_cells.file("nan nan nan nan nan"))
     expect run_command("void.asc").exit_code == 0
     expect read_file_bytes("relief.ppm") == row_of([gap, gap, gap, gap, gap])
   })
@@ -404,7 +407,7 @@ test "a grid with no heights at all is drawn as one gap" with scenarios {
 
 test "bad input is refused, and nothing is saved" with scenarios {
   with_tool(() => {
-    write_file("short.asc", "{header}1 2 3")
+    write_file("short.asc", five_cells.file("1 2 3"))
     expect run_command("short.asc") == refused("short.asc: expected 5 by 1 heights, but found 3")
     expect run_command("absent.asc") == refused("absent.asc: no such file or folder")
     expect run_command("lakes.asc --forest short.asc").stderr.starts_with("relief: short.asc: ")
@@ -446,10 +449,9 @@ test "an input isn't overwritten through a link, or when it's one of several" wi
 
 test "leaving out an output's name doesn't cost the first tile" with scenarios {
   with_tool(() => {
-    size = "ncols 2\nnrows 2\nyllcorner 0\ncellsize 10"
     files: List<(Text, Text)> = [
-      ("a.asc", "{size}\nxllcorner 0\n500 501\n502 503\n"),
-      ("b.asc", "{size}\nxllcorner 20\n502 503\n504 505\n"),
+      ("a.asc", Header { columns: 2, rows: 2 }.file("500 501\n502 503")),
+      ("b.asc", Header { columns: 2, rows: 2, west: 20.0 }.file("502 503\n504 505")),
       ("relief.ppm", "P6\n1 1\n255\nabc"),
       ("light.svg", "<svg/>\n"),
     ]
@@ -636,8 +638,10 @@ fn world_file(cell_size: Str, x: Str, y: Str) -> Text {
 
 test "the world file places the top left pixel's center, with no stray digits" with scenarios {
   with_tool(() => {
-    place = each("xllcorner -0.15\nyllcorner 5100000.1", "xllcenter 0\nyllcenter 5100000.25")
-    write_file("in.asc", "ncols 1\nnrows 3\n{place}\ncellsize 0.3\n1 2 3")
+    (anchor, west, south) =
+      each((Anchor.corner, -0.15, 5100000.1), (Anchor.center, 0.0, 5100000.25))
+    header = Header { columns: 1, rows: 3, west, south, cell_size: 0.3, anchor }
+    write_file("in.asc", header.file("1 2 3"))
     expect run_command("in.asc --world-file in.wld") == CommandResult {}
     expect read_file("in.wld") == world_file("0.3000000000", "0.0000000000", "5100000.8500000000")
   })
@@ -679,19 +683,27 @@ test "the world file is saved after the relief, and before the picture of the li
 
 // Returns a tile of 3 by 2 cells.
 fn small_tile(west: F64, south: F64, heights: Str, cell_size: F64 = 10.0) -> Text {
-  place = "xllcorner {west}\nyllcorner {south}\ncellsize {cell_size}"
-  "ncols 3\nnrows 2\n{place}\nNODATA_value -9999\n{heights}\n"
+  Header { columns: 3, rows: 2, west, south, cell_size, missing_mark: -9999 }.file(heights)
 }
 
 // Writes the two flanks of a ridge, as tiles whose headers have different styles.
 fn write_flanks() {
-  (size, west_place) = ("ncols 20\nnrows 24\ncellsize 10", "xllcorner 400000\nyllcorner 5100000")
-  rising = List.filled_by(480, at => "{800 + 5 * (at % 20)}")
-  write_file("west.asc", "{size}\n{west_place}\nNODATA_value -9999\n{rising.join(" ")}")
+  west = Header { columns: 20, rows: 24, west: 400_000.0, south: 5_100_000.0, missing_mark: -9999 }
+  write_file("west.asc", west.file_by((x, _) => 800 + 5 * x))
 
-  east_place = "xllcenter 400205\nyllcenter 5100005"
-  falling = List.filled_by(480, at => "{if at == 73 { -32_768 } else { 900 - 5 * (at % 20) }}")
-  write_file("east.asc", "{size}\n{east_place}\nNODATA_value -32768\n{falling.join(" ")}")
+  east = Header {
+    ..west,
+    west: 400_205.0,
+    south: 5_100_005.0,
+    anchor: :center,
+    missing_mark: -32_768,
+  }
+
+  write_file("east.asc", east.file_by((x, y) => if (x, y) == (13, 3) {
+    -32_768
+  } else {
+    900 - 5 * x
+  }))
 }
 
 fn missing_cells(pixels: [Pixel]) -> List<Int> {
@@ -810,9 +822,8 @@ test "a sheet gets the whole's warnings, and may show only missing heights" with
 
 // Writes these columns of a hillside that's 21 cells square, and falls to the northeast.
 fn write_hillside(name: Str, west: Int, south: Int, left: Int = 0, columns: Int = 21) {
-  heights = List.filled_by(21 * columns, at => "{2000 + 5 * (at / columns - left - at % columns)}")
-  place = "xllcorner {west + 10 * left}\nyllcorner {south}\ncellsize 10"
-  write_file(name, "ncols {columns}\nnrows 21\n{place}\n{heights.join(" ")}")
+  header = Header { columns, rows: 21, west: F64(west + 10 * left), south: F64(south) }
+  write_file(name, header.file_by((x, y) => 2000 + 5 * (y - left - x)))
 }
 
 fn is_about(pixel: Pixel, red: u8, green: u8, blue: u8) -> Bool {
@@ -866,9 +877,8 @@ test "a sheet is exactly its part of the nudged whole, though the point is off i
 test "a nudge adds to a ridge's turn, which the picture of the light shows with the same ridge"
     with scenarios {
   with_tool(() => {
-    heights = List.filled_by(41 * 41, at => "{2000 - 5 * (at % 41 - 20).abs()}")
-    place = "xllcorner 400000\nyllcorner 5100000\ncellsize 10"
-    write_file("ridge.asc", "ncols 41\nnrows 41\n{place}\n{heights.join(" ")}")
+    header = Header { columns: 41, rows: 41, west: 400_000.0, south: 5_100_000.0 }
+    write_file("ridge.asc", header.file_by((x, _) => 2000 - 5 * (x - 20).abs()))
     expect run_command("ridge.asc --highland 0 --azimuth 0") == CommandResult {}
     (ridges, shade, arrow) = ("<path id='ridges'", "<path fill='#f4d2a", "<path id=\"arrows\"")
     before = [ridges, shade, arrow].map(light_map_line)
@@ -962,7 +972,7 @@ test "ice lies over forest, a hole in the forest is bare, and a gap under ice st
 test "an undeclared mark, a line for an outline or equal --lowland and --highland saves nothing"
     with scenarios {
   with_tool(() => {
-    write_file("void.asc", "{header}500 -32768 502 503 504")
+    write_file("void.asc", five_cells.file("500 -32768 502 503 504"))
     write_file("path.json", `{"type":"LineString","coordinates":[[0,0],[20,20]]}`)
     (arguments, hint) = each(
       ("void.asc", "NODATA_value"),

@@ -1,13 +1,14 @@
 import ./ascii_grid
+import ./samples { Header }
 
 // Returns a tile of one row.
-fn strip(west: Str, south: Str, heights: Str, cell_size: Str = "10") -> Tile {
-  size = "ncols {heights.words().count()}\nnrows 1\ncellsize {cell_size}"
-  ascii_grid.parse("{size}\nxllcorner {west}\nyllcorner {south}\n{heights}")
+fn strip(west: F64, south: F64, heights: Str, cell_size: F64 = 10.0) -> Tile {
+  header = Header { columns: heights.words().count(), rows: 1, west, south, cell_size }
+  ascii_grid.parse(header.file(heights))
 }
 
 test "tiles make the very grid that holds them all, with gaps where there's none" {
-  tiles = [strip("0.3", "-0.7", "1 2", "0.1"), strip("0.1", "-0.5", "3", "0.1")]
+  tiles = [strip(0.3, -0.7, "1 2", 0.1), strip(0.1, -0.5, "3", 0.1)]
   expect join(each(tiles, tiles.reversed())).whole == ascii_grid.parse("""
     ncols 4
     nrows 3
@@ -21,24 +22,24 @@ test "tiles make the very grid that holds them all, with gaps where there's none
 }
 
 test "a tile may be a hundredth of a cell off the first one's cells, and no more" {
-  first = strip("400000", "5100000", "1")
-  near = strip(each("400009.9", "400010.1"), each("5099999.9", "5100000.1"), "2")
-  expect join([first, near]).whole == strip("400000", "5100000", "1 2")
+  first = strip(400000.0, 5100000.0, "1")
+  near = strip(each(400009.9, 400010.1), each(5099999.9, 5100000.1), "2")
+  expect join([first, near]).whole == strip(400000.0, 5100000.0, "1 2")
 
   (west, south) = each(
-    ("400009.8999", "5100000"),
-    ("400010.1001", "5100000"),
-    ("400010", "5099999.8999"),
-    ("400010", "5100000.1001"),
-    ("399995", "5100000"),
+    (400009.8999, 5100000.0),
+    (400010.1001, 5100000.0),
+    (400010.0, 5099999.8999),
+    (400010.0, 5100000.1001),
+    (399995.0, 5100000.0),
   )
 
   expect join([first, near, strip(west, south, "3")]) fails :out_of_line(2)
 }
 
 test "a tile with another cell size is refused" {
-  other = strip("10", "0", "2", each("5", "20", "10.000001"))
-  expect join([strip("0", "0", "1"), other]) fails :other_cell_size(1)
+  other = strip(10.0, 0.0, "2", each(5.0, 20.0, 10.000001))
+  expect join([strip(0.0, 0.0, "1"), other]) fails :other_cell_size(1)
 }
 
 test "a cell is disputed once, if any height is over a metre from its first known one" {
@@ -50,20 +51,20 @@ test "a cell is disputed once, if any height is over a metre from its first know
     (["500", "500.9", "501.8"], 1),
   )
 
-  joined = join(heights.map(height => strip("0", "0", height)))
+  joined = join(heights.map(height => strip(0.0, 0.0, height)))
   expect joined.whole.terrain.heights == [500_000] and joined.disputed == disputed
 }
 
 test "tiles that are far apart are refused, however far" {
   (west, south, cell_size) = each(
-    ("50000002", "0", "1"),
-    ("0", "-50000002", "1"),
-    ("400000", "5100000", "10"),
-    ("1e12", "-1e12", "1e-9"),
+    (50000002.0, 0.0, 1.0),
+    (0.0, -50000002.0, 1.0),
+    (400000.0, 5100000.0, 10.0),
+    (1e12, -1e12, 1e-9),
   )
 
   expect join([
-    strip("0", "0", "1", cell_size),
+    strip(0.0, 0.0, "1", cell_size),
     strip(west, south, "2", cell_size),
   ]) fails :far_apart
 }
@@ -83,8 +84,8 @@ fn Small.tile(self) -> Tile {
     "{@height(@left + at % @columns, @top + at / @columns).map(it => F64(it) / 1000.0) else -9999.0}"
   })
 
-  corner = "xllcorner {10 * @left}\nyllcorner {-10 * (@top + @rows)}"
-  ascii_grid.parse("ncols {@columns}\nnrows {@rows}\n{corner}\ncellsize 10\n{words.join(" ")}")
+  (west, south) = (F64(10 * @left), F64(-10 * (@top + @rows)))
+  ascii_grid.parse(Header { columns: @columns, rows: @rows, west, south }.file(words.join(" ")))
 }
 
 test "agrees with asking every tile about each cell" (first: Small, others: List<Small>) {

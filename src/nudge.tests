@@ -1,13 +1,13 @@
 import decimal
 import ./ascii_grid
+import ./samples { Header }
 import ./tile { Tile }
 
 fn nudge(text: Str) -> Nudge { Nudge.read(text) else panic("expected a nudge") }
 
 // Returns 5 by 4 cells of level ground.
-fn tile_at(west: Str, south: Str, cell_size: Str) -> Tile {
-  place = "xllcorner {west}\nyllcorner {south}\ncellsize {cell_size}"
-  ascii_grid.parse("ncols 5\nnrows 4\n{place}\n{"0 ".repeat(20)}")
+fn tile_at(west: F64, south: F64, cell_size: F64) -> Tile {
+  ascii_grid.parse(Header { columns: 5, rows: 4, west, south, cell_size }.file_by((_, _) => 0))
 }
 
 fn patches_on(tile: Tile, texts: [Text]) -> List<Patch> {
@@ -48,12 +48,12 @@ test "anything else isn't a nudge" {
 }
 
 test "a nudge is whole to half its radius, and fades in a straight line from there" {
-  expect degrees_on(tile_at("0", "0", "10"), ["5,35,40,-30"])[..5]
+  expect degrees_on(tile_at(0.0, 0.0, 10.0), ["5,35,40,-30"])[..5]
     == [-30.0, -30.0, -30.0, -15.0, 0.0]
 }
 
 test "a center that's exactly the radius away isn't reached, whatever floats make of it" {
-  tile = tile_at("400000.1", "5100000.2", "0.1")
+  tile = tile_at(400000.1, 5100000.2, 0.1)
 
   // These are 0.3 west and 0.4 south of the bottom left center, and at a corner of four cells.
   expect patches_on(tile, ["399999.85,5099999.85,0.5,9", "400000.3,5100000.4,0.0707,9"]).is_empty()
@@ -62,7 +62,7 @@ test "a center that's exactly the radius away isn't reached, whatever floats mak
 }
 
 test "a tiny nudge turns just its own cell, however large the coordinates are" {
-  tile = tile_at("999999999990.1", "-999999999990.2", "0.1")
+  tile = tile_at(999999999990.1, -999999999990.2, 0.1)
   degrees = degrees_on(tile, ["999999999990.35,-999999999989.95,{each(0.1, 1e-9, 5e-324)},180"])
   expect degrees == List.filled_by(20, cell => if cell == 7 { 180.0 } else { 0.0 })
 }
@@ -74,11 +74,11 @@ test "a huge nudge reaches the grid from far away" {
     ("1.7976931348623157e308,0,1.7976931348623157e308,8", 0.0),
   )
 
-  expect degrees_on(tile_at("0", "0", "10"), [text]) == List.filled(20, degrees)
+  expect degrees_on(tile_at(0.0, 0.0, 10.0), [text]) == List.filled(20, degrees)
 }
 
 test "any nudge can be placed, and turns no cell by more than its own degrees" (given: Nudge) {
-  for degrees in degrees_on(tile_at("-20", "-20", "10"), ["{given}"]) {
+  for degrees in degrees_on(tile_at(-20.0, -20.0, 10.0), ["{given}"]) {
     expect min(given.degrees, 0.0) - 1e-9 <= degrees <= max(given.degrees, 0.0) + 1e-9
   }
 }
@@ -112,7 +112,7 @@ test "nudges reach and turn the cells that a plain model says, in any order" (
   cell_size: Cell,
   drawn: [Drawn; 3],
 ) {
-  tile = tile_at(decimal.text(corner.0, 2), decimal.text(corner.1, 2), decimal.text(cell_size, 2))
+  tile = tile_at(F64(corner.0) / 100.0, F64(corner.1) / 100.0, F64(cell_size) / 100.0)
   texts = drawn.map(it => {
     x = decimal.text(100 * corner.0 + 25 * it.east * cell_size, 4)
     y = decimal.text(100 * corner.1 + 25 * it.north * cell_size, 4)

@@ -258,18 +258,38 @@ pub fn mountains(seed: Int) -> Grid {
   })
 }
 
+// The header of an Esri ASCII grid. `west` and `south` place the `anchor` of its southwest cell.
+pub data Header {
+  columns: Int,
+  rows: Int,
+  west: F64 = 0.0,
+  south: F64 = 0.0,
+  cell_size: F64 = 10.0,
+  anchor: Anchor = :corner,
+  missing_mark: Int? = none,
+}
+
+pub type Anchor = corner | center
+
+pub fn Header.file(self, heights: Str) -> Text {
+  size = "ncols {@columns}\nnrows {@rows}\n"
+  place = "xll{@anchor.name} {@west}\nyll{@anchor.name} {@south}\ncellsize {@cell_size}\n"
+  mark = @missing_mark.map(it => "NODATA_value {it}\n") else ""
+  "{size}{place}{mark}{heights}\n"
+}
+
+pub fn Header.file_by(self, metres_at: fn(Int, Int) -> Int) -> Text {
+  heights = List.filled_by(@columns * @rows, at => "{metres_at(at % @columns, at / @columns)}")
+  @file(heights.join(" "))
+}
+
 // Returns the ground as an Esri ASCII grid.
 pub fn ascii_file(terrain: Grid) -> Text {
-  (shape, placement) = (terrain.shape, terrain.placement)
+  Shape { columns, rows } = terrain.shape
+  Placement { west, north, cell_size } = terrain.placement
+  header = Header { columns, rows, west, south: north - F64(rows) * cell_size, cell_size }
   heights = terrain.heights.map(height => "{height.map(it => F64(it) / 1000.0) else -9999.0}")
-  """
-    ncols {shape.columns}
-    nrows {shape.rows}
-    xllcorner {placement.west}
-    yllcorner {placement.north - F64(shape.rows) * placement.cell_size}
-    cellsize {placement.cell_size}
-    {heights.join(" ")}
-    """
+  header.file(heights.join(" "))
 }
 
 // Returns these nudges as they lie on the ground. Each has to reach a cell.

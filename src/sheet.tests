@@ -1,14 +1,13 @@
 import decimal
 import ./ascii_grid
+import ./samples { Header }
 
 fn edges(text: Str) -> Edges { Edges.read(text) else panic("expected four edges") }
 
-// Returns a square tile of level ground.
-fn square(side: Int, place: Str) -> Text {
-  "ncols {side}\nnrows {side}\n{place}\n{"0 ".repeat(side * side)}"
+// Returns one tile of level ground.
+fn survey_of(header: Header) -> Mosaic {
+  mosaic.join([ascii_grid.parse(header.file_by((_, _) => 0))])
 }
-
-fn survey_of(files: [Text]) -> Mosaic { mosaic.join(files.map(file => ascii_grid.parse(file))) }
 
 test "edges may be negative or fractional" {
   expect edges("-45.5,-1e3, +.5,15")
@@ -53,8 +52,13 @@ test "a sheet has the cells whose centers are inside it, or on its west or south
   places = [(corner.0, west), (corner.1, south), (corner.0, east), (corner.1, north)]
   asked =
     places.map(((start, quarters)) => decimal.text(100 * start + 25 * quarters * cell_size, 4))
-  place = "xllcorner {decimal.text(corner.0, 2)}\nyllcorner {decimal.text(corner.1, 2)}"
-  survey = survey_of([square(4, "{place}\ncellsize {decimal.text(cell_size, 2)}")])
+  survey = survey_of(Header {
+    columns: 4,
+    rows: 4,
+    west: F64(corner.0) / 100.0,
+    south: F64(corner.1) / 100.0,
+    cell_size: F64(cell_size) / 100.0,
+  })
 
   var inside = List<(Int, Int)>()
   for y in -3..8 {
@@ -72,7 +76,7 @@ test "a sheet has the cells whose centers are inside it, or on its west or south
 }
 
 test "a sheet may have 50 million cells that no tile has, and no more" {
-  survey = survey_of([square(2, "xllcorner 0\nyllcorner 0\ncellsize 1")])
+  survey = survey_of(Header { columns: 2, rows: 2, cell_size: 1.0 })
   expect cells(edges("0,0,25000002,2"), survey).shape.size() == 50_000_004
   expect cells(
     edges(each("0,0,50000003,1", "-1e9,-1e9,1e9,1e9", "-1e308,0,1e308,1")),
