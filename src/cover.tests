@@ -61,7 +61,9 @@ fn is_inside(corners: [(Metres, Metres)], x: Int, y: Int) -> Bool? {
   crossed % 2 == 1
 }
 
-test "agrees with testing each cell by itself" (corners: List<(Metres, Metres)>) {
+test "an outline covers the cells that testing each by itself finds" (
+  corners: List<(Metres, Metres)>,
+) {
   ring = corners.map(((x, y)) => Point { east: F64(x), north: F64(y) })
   for cell, cover in from_outlines(ground(6, 6, (_, _) => 0.0), [Polygon { rings: [ring] }], []) {
     expected = is_inside(corners, 5 + cell % 6 * 10, 55 - cell / 6 * 10) else continue

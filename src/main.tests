@@ -188,7 +188,7 @@ test "turning the light doesn't hide a cliff, on either side of a ridge" with sc
   })
 }
 
-test "nor a valley's steep wall" with scenarios {
+test "turning the light doesn't hide a valley's steep wall, on either side" with scenarios {
   with_tool(() => {
     (side, places) = each((1.0, [(115, 50), (60, 50)]), (-1.0, [(25, 50), (80, 50)]))
     gorge = ground(141, 101, (x, _) => {
@@ -390,7 +390,7 @@ test "the saved pictures are the ones that the options ask for" with scenarios {
     )
 
     terrain = ground(40, 30, (x, y) => 900.0 - 8.0 * (x - y).abs() + 3.0 * bumps(x, y))
-    drawn = relief.draw(terrain, List.filled(1200, cover.Cover.bare), settings)
+    drawn = relief.draw(terrain, samples.all_bare(terrain), settings)
     expect saved_pixels(terrain, options) == drawn.picture.pixels
     expect read_file("light.svg")
       == light_map.svg(terrain, drawn.lines, drawn.light, window.whole(terrain.shape))
@@ -466,7 +466,7 @@ test "leaving out an output's name doesn't cost the first tile" with scenarios {
   })
 }
 
-test "nor an outline, and the outputs before it aren't saved either" with scenarios {
+test "an outline that's named only as an output is kept, and no output is saved" with scenarios {
   with_tool(() => {
     write_file("ice.geojson", "\n{outline(20, 40)}\n")
     expect run_command("lakes.asc --light-map ice.geojson --world-file map.wld")
@@ -545,7 +545,7 @@ test "no output replaces any file that the program can read as a tile or an outl
   })
 }
 
-test "any other file is replaced" with scenarios {
+test "an output replaces a file that doesn't look like a tile or an outline" with scenarios {
   with_tool(() => {
     padding = " ".repeat(each(0, 4091, 9000))
     write_file(
@@ -657,7 +657,8 @@ test "the world file can't share a file with either picture" with scenarios {
   })
 }
 
-test "nor can it through a link to a file that doesn't exist yet" with scenarios {
+test "the world file can't share a file with a picture through a link to a new file"
+    with scenarios {
   with_tool(() => {
     link("alias", "map")
     (first, second) = each(("alias", "map"), ("map", "alias"))
@@ -930,7 +931,7 @@ test "a nudge that reaches no cell gets a warning, and the pictures are drawn as
   })
 }
 
-test "that warning goes by the rectangle around the tiles, whatever the sheet" with scenarios {
+test "a nudge's warning goes by the rectangle around the tiles, whatever the sheet" with scenarios {
   with_tool(() => {
     write_diagonal()
 

@@ -88,7 +88,10 @@ fn Small.tile(self) -> Tile {
   ascii_grid.parse(Header { columns: @columns, rows: @rows, west, south }.file(words.join(" ")))
 }
 
-test "agrees with asking every tile about each cell" (first: Small, others: List<Small>) {
+test "joining tiles agrees with asking every tile about each cell" (
+  first: Small,
+  others: List<Small>,
+) {
   tiles = [first] + others
   joined = join(tiles.map(it => it.tile()))
   var left = 9, top = 9, right = -9, bottom = -9

@@ -18,13 +18,13 @@ fn degrees_on(tile: Tile, texts: [Text]) -> List<F64> {
   totals(tile.terrain.shape, patches_on(tile, texts)).map(units => F64(units) / 1e9)
 }
 
-test "all four numbers may be fractional, and the degrees may reach 180 either way" {
+test "a nudge's four numbers may be fractional, and the degrees may reach 180 either way" {
   expect nudge("-45.5,1e3, .25,-12.5")
     == Nudge { x: -45.5, y: 1000.0, radius: 0.25, degrees: -12.5 }
   expect nudge("0,0,1,180").degrees == 180.0 and nudge("0,0,1,-180").degrees == -180.0
 }
 
-test "anything else isn't a nudge" {
+test "anything but four finite numbers in range isn't a nudge" {
   text = each(
     "",
     "0,0,1",

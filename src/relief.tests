@@ -13,12 +13,18 @@ const plain = Settings {
   palette: Palette { lowland: 0, highland: 1000 },
 }
 
-fn draw_bare(terrain: Grid, settings: Settings) -> Picture {
-  draw(terrain, List.filled(terrain.heights.size, Cover.bare), settings).picture
+fn draw_bare(terrain: Grid, settings: Settings, nudges: [Patch] = []) -> Relief {
+  draw(terrain, samples.all_bare(terrain), settings, nudges)
+}
+
+fn bare_picture(terrain: Grid, settings: Settings) -> Picture {
+  draw_bare(terrain, settings).picture
 }
 
 fn hillside_brightness(east: F64, south: F64, settings: Settings) -> Int {
-  brightness(draw_bare(ground(3, 3, (x, y) => 1000.0 + east * x + south * y), settings).pixels[4])
+  brightness(
+    bare_picture(ground(3, 3, (x, y) => 1000.0 + east * x + south * y), settings).pixels[4]
+  )
 }
 
 test "a hillside is bright if it faces the light, and dark if it faces away" {
@@ -59,10 +65,9 @@ test "each pixel of a mountain range is shaded by its own cell's light" {
 
 test "a landform has the same ridges, light and shading at any cell size, if it's within 4 km" {
   terrain = resized(mountains(4), 2.5)
-  covers = List.filled(terrain.heights.size, Cover.bare)
 
   // Multiplying by eight rounds nothing, so the lines have to be the very same.
-  (small, large) = (draw(terrain, covers, plain), draw(resized(terrain, 20.0), covers, plain))
+  (small, large) = (draw_bare(terrain, plain), draw_bare(resized(terrain, 20.0), plain))
   expect small.lines.size > 10 and large.lines == small.lines
   expect large.light.turns == small.light.turns
   for cell, pixel in large.picture.pixels {
@@ -72,7 +77,7 @@ test "a landform has the same ridges, light and shading at any cell size, if it'
 
 test "narrow ridges are the same on a coarse grid, where the broadest are over 4 km wide" {
   [small, large] = [10.0, 80.0].map(cell_size => {
-    drawn = draw(resized(mountains(4), cell_size), List.filled(22_500, Cover.bare), plain)
+    drawn = draw_bare(resized(mountains(4), cell_size), plain)
     drawn.lines.filter(line => line.span == 1)
   }) else panic("a map keeps its size")
 
@@ -81,7 +86,7 @@ test "narrow ridges are the same on a coarse grid, where the broadest are over 4
 
 test "smoothing goes by the narrow lines alone" {
   terrain = mountains(each(0, 1))
-  (covers, measured) = (List.filled(22_500, Cover.bare), slopes.measure(terrain))
+  (covers, measured) = (samples.all_bare(terrain), slopes.measure(terrain))
   Skeleton { lines, crests } = skeleton.find(terrain, measured, 2)
   narrow = lines.filter(line => line.span == 1)
   expect lines.size > narrow.size
@@ -110,7 +115,7 @@ test "hillsides that face equally far to either side of the light have one color
 test "however the light is turned, ground that faces it never looks as if it faced away" {
   terrain = mountains(each(2, 3))
   (azimuth, max_turn) = each((315, 35), (100, 60))
-  drawn = draw(terrain, List.filled(22_500, Cover.bare), Settings { ..plain, azimuth, max_turn })
+  drawn = draw_bare(terrain, Settings { ..plain, azimuth, max_turn })
   (sine, cosine) = (F64(azimuth).to_radians().sin(), F64(azimuth).to_radians().cos())
   for cell, slope in drawn.slopes {
     known = slope else continue
@@ -126,16 +131,16 @@ test "however the light is turned, ground that faces it never looks as if it fac
 
 test "gaps are marked, and leave the rest of a hillside as it was" {
   hillside = ground(20, 20, (x, y) => 2000.0 + 5.0 * x - 2.0 * y)
-  color = draw_bare(hillside, plain).pixels[0]
+  color = bare_picture(hillside, plain).pixels[0]
   gaps: List<u16> = [0, 105, 106, 107, 126, 250, 399]
-  for cell, pixel in draw_bare(with_gaps(hillside, gaps), plain).pixels {
+  for cell, pixel in bare_picture(with_gaps(hillside, gaps), plain).pixels {
     expect pixel == if gaps.has(u16(cell)) { missing_mark } else { color }
   }
 }
 
 test "two lakes at one height have one color, on either side of a mountain" (azimuth: Azimuth) {
   terrain = ground(30, 4, (x, _) => 500.0 + max(0.0, 90.0 - 15.0 * (x - 15.0).abs()))
-  pixels = draw_bare(terrain, Settings { ..plain, azimuth }).pixels
+  pixels = bare_picture(terrain, Settings { ..plain, azimuth }).pixels
   for cell, pixel in pixels {
     if (terrain.shape.x(cell) - 15).abs() > 6 { expect pixel == pixels[0] }
   }
@@ -143,7 +148,7 @@ test "two lakes at one height have one color, on either side of a mountain" (azi
 
 test "a round lake has one color wherever there's lake on all four sides" {
   bowl = ground(41, 41, (x, y) => 1000.0 + max(0.0, 6.0 * ((x - 20.0).hypot(y - 20.0) - 10.0)))
-  pixels = draw_bare(bowl, plain).pixels
+  pixels = bare_picture(bowl, plain).pixels
   for cell in 41..40 * 41 {
     if [0, -1, 1, -41, 41].all(step => bowl.heights[cell + step] == 1_000_000) {
       expect pixels[cell] == pixels[bowl.shape.cell(20, 20)]
@@ -154,10 +159,10 @@ test "a round lake has one color wherever there's lake on all four sides" {
 test "a ridge that runs toward the light is hidden by plain shading, and shown by turned light" {
   ridge = roof(315.0, 0.5)
   (southwest, northeast) = (ridge.shape.cell(28, 32), ridge.shape.cell(32, 28))
-  fixed = draw_bare(ridge, Settings { ..plain, max_turn: 0 }).pixels
+  fixed = bare_picture(ridge, Settings { ..plain, max_turn: 0 }).pixels
   expect fixed[southwest] == fixed[northeast]
 
-  turned = draw_bare(ridge, plain).pixels
+  turned = bare_picture(ridge, plain).pixels
   expect brightness(turned[southwest]) > brightness(turned[northeast]) + 150
 }
 
@@ -190,7 +195,7 @@ fn is_gap(gaps: Gaps, x: F64, y: F64, axis: Axis) -> Bool {
 // Returns how much brighter the left flank is than the right, at each place along the axis where
 // both have a slope.
 fn flank_contrasts(terrain: Grid, axis: Axis, settings: Settings) -> List<Int> {
-  drawn = draw(terrain, List.filled(terrain.heights.size, Cover.bare), settings)
+  drawn = draw_bare(terrain, settings)
   List.filled_by(41, at => F64(at - 20)).filter_map(along => {
     left = axis.cell_at(terrain.shape, -3.0, along)
     right = axis.cell_at(terrain.shape, 3.0, along)
@@ -219,7 +224,7 @@ test "a spur shows all along its length, however it climbs and whatever gaps it 
 
 test "the grid's edge gives a round hill no ridges to turn the light" {
   hill = ground(61, 61, (x, y) => 2000.0 - 0.15 * (x - 30.0).hypot(y - 30.0).powi(2))
-  drawn = draw(hill, List.filled(3721, Cover.bare), plain)
+  drawn = draw_bare(hill, plain)
   expect drawn.lines.size == 0 and drawn.light.turns.all(turn => turn == 0)
 }
 
@@ -234,7 +239,7 @@ test "a dome or a bowl has no ridge or valley, wherever the grid or a wide gap c
     some(5000.0 - bend * (x - top_x).hypot(y - top_y).powi(2))
   })
 
-  drawn = draw(hill, List.filled(4941, Cover.bare), Settings { ..plain, scale })
+  drawn = draw_bare(hill, Settings { ..plain, scale })
   expect drawn.lines.size == 0 and drawn.light.turns.all(turn => turn == 0)
 }
 
@@ -244,22 +249,20 @@ test "a steep hill whose top is off the grid has no ridge along the edge" {
     150,
     (x, y) => 2000.0 + 900.0 * samples.Profile.rounded.height((x - 80.0).hypot(y - 153.0) / 117.0),
   )
-  expect draw(hill, List.filled(22_500, Cover.bare), plain).lines.size == 0
+  expect draw_bare(hill, plain).lines.size == 0
 }
 
 test "a real ridge shows though it runs close beside the grid's edge" {
   crest = each(6.0, 12.0)
   ridge = ground(61, 61, (x, _) => 2000.0 - 5.0 * (x - crest).abs())
-  expect draw(ridge, List.filled(3721, Cover.bare), Settings { ..plain, azimuth: 0 }).light.turns[30
-        * 61
-      + 9]
-    < -3000
+  drawn = draw_bare(ridge, Settings { ..plain, azimuth: 0 })
+  expect drawn.light.turns[ridge.shape.cell(9, 30)] < -3000
 }
 
 test "narrow ribs count as ridges at a small scale, and as bumps at a large one" {
   ribs = ground(61, 61, (x, _) => 2000.0 + 6.0 * (x / 2.0).cos())
   (scale, is_turned) = each((2, true), (4, false), (10, false))
-  drawn = draw(ribs, List.filled(3721, Cover.bare), Settings { ..plain, azimuth: 0, scale })
+  drawn = draw_bare(ribs, Settings { ..plain, azimuth: 0, scale })
   expect (drawn.light.turns[ribs.shape.cell(25, 30)] < -2500) == is_turned
 }
 
@@ -271,7 +274,7 @@ test "a broad ridge with a rounded or a flat top shows at a small scale and a la
   })
 
   scale = each(1, 4, 10)
-  pixels = draw_bare(ridge, Settings { ..plain, azimuth: 0, scale }).pixels
+  pixels = bare_picture(ridge, Settings { ..plain, azimuth: 0, scale }).pixels
   (west, east) = (pixels[ridge.shape.cell(60, 30)], pixels[ridge.shape.cell(100, 30)])
   expect brightness(west) > brightness(east) + 40
 }
@@ -313,9 +316,9 @@ test "an end that veers off into a corner doesn't change a ridge's side, even at
 fn expect_half_the_contrast(landform: Landform, max_turn: MaxTurn) {
   terrain = landform.terrain()
   settings = Settings { ..plain, azimuth: landform.bearing, max_turn }
-  turned = draw_bare(terrain, settings).pixels
+  turned = bare_picture(terrain, settings).pixels
   edge = Settings { ..settings, azimuth: (landform.bearing - max_turn).floor_mod(360), max_turn: 0 }
-  from_edge = draw_bare(terrain, edge).pixels
+  from_edge = bare_picture(terrain, edge).pixels
 
   // Where it slopes back to the plain, its corners are narrower ridges, which get their own way.
   end = if landform.is_cut_off { 0.75 } else { 0.25 }
@@ -337,7 +340,7 @@ test "a lone ridge or valley with a cliff on one side shows at least as well as 
   expect_no_less_contrast(lopsided)
 }
 
-test "so does one whose cliff is only a cell or two wide" {
+test "a cliff that's only a cell or two wide can show as well as under plain shading" {
   (kind, azimuth, aside, degrees_steep, percent_gentle, gentle_cells) = each(
     (folds.Kind.valley, 24, 10, 50, 13, 13),
     (folds.Kind.ridge, 315, 1, 75, 21, 14),
@@ -354,7 +357,7 @@ test "so does one whose cliff is only a cell or two wide" {
   })
 }
 
-test "so does one whose cliff is well below a gentle top" {
+test "a cliff that's well below a gentle top shows at least as well as under plain shading" {
   (sign, mirror) = (each(1.0, -1.0), each(1.0, -1.0))
   crest = Axis.through_middle(161, F64(each(-11, -7, 0, 7, 11)))
   (top_cells, cliff_cells) = each((10.0, 4.0), (26.0, 6.0))
@@ -365,7 +368,7 @@ test "so does one whose cliff is well below a gentle top" {
   })
 
   [turned, fixed] = [35, 0].map(max_turn => {
-    pixels = draw_bare(terrain, Settings { ..plain, azimuth: 0, max_turn }).pixels
+    pixels = bare_picture(terrain, Settings { ..plain, azimuth: 0, max_turn }).pixels
     [cliff, gentle] = [top_cells + cliff_cells / 2.0, -20.0].map(out => {
       brightness(pixels[crest.cell_at(terrain.shape, mirror * out, 0.0)])
     }) else panic("a map keeps its size")
@@ -378,8 +381,8 @@ test "so does one whose cliff is well below a gentle top" {
 
 fn expect_no_less_contrast(lopsided: Lopsided) {
   (terrain, settings) = (lopsided.terrain(), Settings { ..plain, azimuth: lopsided.azimuth })
-  turned = draw_bare(terrain, settings).pixels
-  fixed = draw_bare(terrain, Settings { ..settings, max_turn: 0 }).pixels
+  turned = bare_picture(terrain, settings).pixels
+  fixed = bare_picture(terrain, Settings { ..settings, max_turn: 0 }).pixels
   for forward in [-30.0, 0.0, 30.0] {
     (steep, gentle) = lopsided.halfway_down(forward)
     expect (brightness(turned[steep]) - brightness(turned[gentle])).abs()
@@ -396,7 +399,7 @@ test "each stretch of a bent ridge or valley has one lit flank, along it and fro
 }
 
 // Few drawn ones come so near to where a stretch could take either side.
-test "so does one whose bend is a close call" {
+test "each stretch has one lit flank, even if its bend makes the side a close call" {
   set_time_limit(120s)
 
   (kind, azimuth, first, waver, percent_cut) =
@@ -415,7 +418,7 @@ test "so does one whose bend is a close call" {
 }
 
 fn expect_one_lit_flank(bent: Bent) {
-  pixels = draw_bare(bent.terrain(), Settings { ..plain, azimuth: bent.azimuth }).pixels
+  pixels = bare_picture(bent.terrain(), Settings { ..plain, azimuth: bent.azimuth }).pixels
   for stretch in [-1.0, 1.0] {
     // These start 25 cells past the bend, or past the end of the pass.
     start = 25 + bent.flank_cells * bent.percent_cut / 100
@@ -434,7 +437,7 @@ fn expect_one_lit_flank(bent: Bent) {
 
 test "at a large scale, the turn reaches down a broad ridge, and its lopsided crest stays sharp" {
   ridge = ground(161, 61, (x, _) => 2000.0 + min(2.0 * (x - 80.0), 7.0 * (80.0 - x)))
-  drawn = draw(ridge, List.filled(9821, Cover.bare), Settings { ..plain, azimuth: 0, scale: 14 })
+  drawn = draw_bare(ridge, Settings { ..plain, azimuth: 0, scale: 14 })
 
   // The blurred crest is at 72, and two thirds of the turn reaches twice the scale from there.
   for x in 44..=100 {
@@ -448,7 +451,7 @@ test "at a large scale, the turn reaches down a broad ridge, and its lopsided cr
 test "the slope that faces the main light stays the brighter one, however far the light may turn" {
   grade = each(0.5, -0.5)
   ridge = roof(45.0, grade)
-  pixels = draw_bare(ridge, Settings { ..plain, max_turn: 90 }).pixels
+  pixels = bare_picture(ridge, Settings { ..plain, max_turn: 90 }).pixels
   (northwest, southeast) = (ridge.shape.cell(28, 28), ridge.shape.cell(32, 32))
   expect (brightness(pixels[northwest]) > brightness(pixels[southeast])) == (grade > 0.0)
 }
@@ -468,8 +471,12 @@ fn mottling(picture: Picture, is_counted: fn(Int) -> Bool) -> Int {
 
 test "bumps are smoothed away on bare ground, and kept on a glacier" {
   rough = ground(40, 20, (x, y) => 1000.0 + 2.0 * bumps(x, y))
-  covers =
-    List.filled_by(800, cell => if rough.shape.x(cell) < 20 { Cover.bare } else { Cover.ice })
+  covers = List.filled_by(rough.heights.size, cell => if rough.shape.x(cell) < 20 {
+    Cover.bare
+  } else {
+    Cover.ice
+  })
+
   raw = draw(rough, covers, Settings { ..plain, reach: 0 }).picture
   smooth = draw(rough, covers, plain).picture
   expect 5 * mottling(smooth, x => 4 <= x < 16) < mottling(raw, x => 4 <= x < 16)
@@ -481,7 +488,7 @@ test "bumps are smoothed away on bare ground, and kept on a glacier" {
 test "a longer reach smooths wider bumps" {
   swells = ground(60, 20, (x, _) => 1000.0 + 0.5 * (x / 3.0).sin())
   [short, long] = [2, 5].map(reach => {
-    mottling(draw_bare(swells, Settings { ..plain, reach }), x => 15 <= x < 45)
+    mottling(bare_picture(swells, Settings { ..plain, reach }), x => 15 <= x < 45)
   }) else panic("a map keeps its size")
 
   expect 2 * long < short
@@ -489,7 +496,7 @@ test "a longer reach smooths wider bumps" {
 
 test "a cliff stays two cells wide, and doesn't bleed into the slopes beside it" {
   terrain = ground(30, 20, (x, _) => 1000.0 - x - if x >= 15.0 { 80.0 } else { 0.0 })
-  pixels = draw_bare(terrain, Settings { ..plain, reach: 4, max_turn: 0 }).pixels
+  pixels = bare_picture(terrain, Settings { ..plain, reach: 4, max_turn: 0 }).pixels
   for cell, pixel in pixels {
     if terrain.shape.x(cell) is 14 | 15 {
       expect brightness(pixel) < brightness(pixels[0]) - 200
@@ -504,7 +511,7 @@ test "a cliff that drops within one cell isn't smoothed away" {
   drop = each(13.0, 18.0, 22.0)
   terrain = ground(30, 20, (x, _) => 1000.0 - 0.5 * x - if x >= 15.0 { drop } else { 0.0 })
   unturned = Settings { ..plain, max_turn: 0 }
-  expect draw_bare(terrain, unturned) == draw_bare(terrain, Settings { ..unturned, reach: 0 })
+  expect bare_picture(terrain, unturned) == bare_picture(terrain, Settings { ..unturned, reach: 0 })
 }
 
 // Heights in metres for five by four cells, whose steps range from level to 76 degrees.
@@ -522,8 +529,8 @@ test "the top and the foot of any step that's as steep as a cliff are left unsmo
   cliff_angle: CliffAngle,
 ) {
   terrain = with_gaps(crags(heights), [gap])
-  smooth = draw_bare(terrain, Settings { ..plain, cliff_angle }).pixels
-  raw = draw_bare(terrain, Settings { ..plain, cliff_angle, reach: 0 }).pixels
+  smooth = bare_picture(terrain, Settings { ..plain, cliff_angle }).pixels
+  raw = bare_picture(terrain, Settings { ..plain, cliff_angle, reach: 0 }).pixels
   for cell, height in terrain.heights {
     here = height else continue
     for (dx, dy) in [(-1, 0), (1, 0), (0, -1), (0, 1)] {
@@ -541,9 +548,9 @@ test "where a grid with gaps shows a cliff, the whole grid has one too" (
   cliff_angle: CliffAngle,
 ) {
   whole = crags(heights)
-  (covers, settings) = (List.filled(20, Cover.bare), Settings { ..plain, cliff_angle })
-  (smooth, raw) = (draw(whole, covers, settings).slopes, slopes.measure(whole))
-  for cell, slope in draw(with_gaps(whole, gaps), covers, settings).slopes {
+  settings = Settings { ..plain, cliff_angle }
+  (smooth, raw) = (draw_bare(whole, settings).slopes, slopes.measure(whole))
+  for cell, slope in draw_bare(with_gaps(whole, gaps), settings).slopes {
     if model.degrees_steep(slope else continue) > F64(cliff_angle) + 0.01 {
       expect smooth[cell] == raw[cell]
     }
@@ -555,7 +562,7 @@ test "on a grid with one real cliff, no gaps make another" (gaps: List<u16>, rea
     ground(16, 9, (x, y) => 3000.0 - x + 2.0 * y - if x >= 8.0 { 900.0 } else { 0.0 }),
     gaps,
   )
-  drawn = draw(terrain, List.filled(144, Cover.bare), Settings { ..plain, reach })
+  drawn = draw_bare(terrain, Settings { ..plain, reach })
   for cell, slope in drawn.slopes {
     if slope is none or slope == Slope { east: -2000, south: 4000 } { continue }
 
@@ -570,10 +577,10 @@ type FewCells = Int where 0 <= it <= 4
 // The claims bound a slope eastward and southward. This covers the directions between.
 test "smoothing makes no cliff among rough mountains, whichever way the ground faces" {
   (cliff_angle, reach) = each((25, 2), (35, 4))
-  gaps = List.filled_by(900, at => u16(at * at % 22_500))
-  terrain = with_gaps(mountains(5), gaps)
+  whole = mountains(5)
+  terrain = with_gaps(whole, List.filled_by(900, at => u16(at * at % whole.heights.size)))
   measured = slopes.measure(terrain)
-  drawn = draw(terrain, List.filled(22_500, Cover.bare), Settings { ..plain, cliff_angle, reach })
+  drawn = draw_bare(terrain, Settings { ..plain, cliff_angle, reach })
   expect measured.count(slope => is_as_steep(slope, cliff_angle)) > 1000
   for cell, slope in drawn.slopes {
     expect is_as_steep(slope, cliff_angle) == is_as_steep(measured[cell], cliff_angle)
@@ -587,8 +594,8 @@ fn is_as_steep(slope: Slope?, degrees: Int) -> Bool {
 test "a main crest stays sharp through smoothing" {
   ridge = roof(0.0, 0.5)
   (start, end) = (ridge.shape.cell(0, 30), ridge.shape.cell(0, 31))
-  raw = draw_bare(ridge, Settings { ..plain, reach: 0 }).pixels
-  expect draw_bare(ridge, plain).pixels[start..end] == raw[start..end]
+  raw = bare_picture(ridge, Settings { ..plain, reach: 0 }).pixels
+  expect bare_picture(ridge, plain).pixels[start..end] == raw[start..end]
 }
 
 // The grades of a main ridge's two flanks, which are too gentle to stay crisp as cliffs.
@@ -606,7 +613,7 @@ test "a main crest or floor keeps its edge, however lopsided it is and whichever
   expect_a_crisp_edge(kind, bearing, steep, gentle, scale)
 }
 
-test "so does one that slants across the grid" {
+test "a lopsided crest that slants across the grid keeps its edge" {
   (bearing, steep, gentle, scale) = each((50, 25, 11, 6), (29, 25, 8, 4), (42, 90, 8, 4))
   expect_a_crisp_edge(:ridge, bearing, steep, gentle, scale)
 }
@@ -619,7 +626,7 @@ fn expect_a_crisp_edge(kind: folds.Kind, bearing: Int, steep: Int, gentle: Int, 
   })
 
   raw = slopes.measure(terrain)
-  smooth = draw(terrain, List.filled(6561, Cover.bare), Settings { ..plain, scale }).slopes
+  smooth = draw_bare(terrain, Settings { ..plain, scale }).slopes
   for forward in -10..=10 {
     left = crest.cell_at(terrain.shape, -1.0, F64(forward))
     right = crest.cell_at(terrain.shape, 1.0, F64(forward))
@@ -633,7 +640,7 @@ test "bumps fade on both flanks of a lopsided ridge, while its crest stays" {
     2000.0 + sign * min(9.0 * (x - 50.0), -1.5 * (x - 50.0)) + 0.5 * bumps(x, y)
   })
 
-  (raw, smooth) = (draw_bare(rough, Settings { ..plain, reach: 0 }), draw_bare(rough, plain))
+  (raw, smooth) = (bare_picture(rough, Settings { ..plain, reach: 0 }), bare_picture(rough, plain))
   for (first, last) in [(30, 44), (56, 70)] {
     expect 3 * mottling(smooth, x => first <= x <= last) < mottling(raw, x => first <= x <= last)
   }
@@ -651,9 +658,8 @@ fn change(from: Slope?, to: Slope?) -> F64 {
 
 test "nudges change the shading where they reach, and no line, slope or other color" {
   terrain = with_gaps(mountains(1), [700, 701, 9000, 15_000])
-  covers = List.filled(22_500, Cover.bare)
   nudges = samples.patches(terrain, ["505,995,300,25.5", "805,995,200,-180"])
-  (before, after) = (draw(terrain, covers, plain), draw(terrain, covers, plain, nudges))
+  (before, after) = (draw_bare(terrain, plain), draw_bare(terrain, plain, nudges))
   expect after.lines == before.lines and after.slopes == before.slopes
 
   var changed = 0
@@ -675,5 +681,5 @@ test "nudges change the shading where they reach, and no line, slope or other co
 test "a nudge changes neither level ground nor the mark of a gap" {
   lake = with_gaps(ground(9, 9, (_, _) => 500.0), [40])
   nudges = samples.patches(lake, ["45,45,60,30"])
-  expect draw(lake, List.filled(81, Cover.bare), plain, nudges).picture == draw_bare(lake, plain)
+  expect draw_bare(lake, plain, nudges).picture == bare_picture(lake, plain)
 }

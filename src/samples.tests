@@ -2,6 +2,7 @@
 import math { pi }
 import shading
 import ./ascii_grid
+import ./cover { Cover }
 import ./folds { Kind }
 import ./grid { CellSize, Grid, Placement, Shape, Extent }
 import ./nudge { Nudge, Patch }
@@ -37,6 +38,8 @@ pub fn with_gaps(take terrain: Grid, gaps: [u16]) -> Grid {
   for gap in gaps { terrain.heights[Int(gap) % terrain.heights.size] = none }
   terrain
 }
+
+pub fn all_bare(terrain: Grid) -> List<Cover> { List.filled(terrain.heights.size, Cover.bare) }
 
 pub fn brightness(pixel: Pixel) -> Int { Int(pixel.red) + pixel.green + pixel.blue }
 

@@ -93,7 +93,7 @@ test "blurring doesn't add a line beside a lopsided ridge, or between two that a
   expect lines_of(twins).map(line => line.kind) == [:ridge, :ridge, :valley]
 }
 
-test "a broad ridge needs flanks of about 8% too" {
+test "a broad ridge needs flanks of about 8%" {
   (profile, (percent_steep, count)) = (each(Profile.all), each((7, 0), (15, 1)))
   landform = Landform {
     kind: :ridge,
