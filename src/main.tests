@@ -1,38 +1,72 @@
-// These tests run the real main on a simulated machine.
+// These tests run the real main on a simulated machine. Those in end_to_end/ share their helpers.
 import file_details
 import server/scenarios { CommandResult, read_file, read_file_bytes, run_command, write_file }
 import ./model
 import ./picture { Pixel }
-import ./samples {
-  Anchor, Axis, Header, Profile, ascii_file, brightness, bumps, ground, resized, roof,
-}
+import ./samples { Axis, Header, Profile, ascii_file, brightness, bumps, ground, resized, roof }
 
 const five_cells = Header { columns: 5, rows: 1 }
 
 // Two lakes at different heights, with a gap between them.
-const lakes = five_cells.file("500 500 -9999 900 900")
+pub const lakes = five_cells.file("500 500 -9999 900 900")
 
-const lowland: List<u8> = [190, 209, 184]
+pub const lowland: List<u8> = [190, 209, 184]
 const midland: List<u8> = [224, 222, 196]
-const highland: List<u8> = [232, 227, 219]
+pub const highland: List<u8> = [232, 227, 219]
 const low_forest: List<u8> = [150, 188, 146]
 const ice: List<u8> = [226, 240, 250]
-const gap: List<u8> = [255, 0, 255]
+pub const gap: List<u8> = [255, 0, 255]
 
-fn with_tool(scene: fn()) {
+pub fn with_tool(scene: fn()) {
   scenarios.run(main, autostart: false, files: [("lakes.asc", lakes)], scene)
 }
 
-fn row_of(pixels: [List<u8>]) -> List<u8> {
+pub fn row_of(pixels: [List<u8>]) -> List<u8> {
   concat(["P6\n{pixels.size} 1\n255\n", pixels.flat_map(it => it)])
 }
 
-fn outline(west: Int, east: Int) -> Text {
+pub fn outline(west: Int, east: Int) -> Text {
   `{"type":"Polygon","coordinates":` + "[[[{west},0],[{east},0],[{east},10],[{west},10]]]}"
 }
 
-fn refused(message: Str) -> CommandResult {
+pub fn refused(message: Str) -> CommandResult {
   CommandResult { exit_code: 2, stderr: "relief: {message}\n" }
+}
+
+// Runs the command on this ground with full contrast everywhere, and returns the saved pixels.
+pub fn saved_pixels(terrain: Grid, options: Str) -> List<Pixel> {
+  pixels_from(terrain, "--lowland 0 --highland 1 {options}")
+}
+
+pub fn pixels_from(terrain: Grid, options: Str) -> List<Pixel> {
+  write_file("in.asc", ascii_file(terrain))
+  expect run_command("in.asc {options}") == CommandResult {}
+  relief_pixels(terrain.shape.columns, terrain.shape.rows)
+}
+
+pub fn relief_pixels(columns: Int, rows: Int) -> List<Pixel> {
+  file = read_file_bytes("relief.ppm") else panic("expected a relief")
+  pixels = file.strip_prefix("P6\n{columns} {rows}\n255\n") else panic("expected another header")
+  pixels.chunks(3).map(it => Pixel { red: it[0], green: it[1], blue: it[2] })
+}
+
+// Returns the brightness of each of these pixels.
+pub fn brightnesses(terrain: Grid, options: Str, places: [(Int, Int)]) -> List<Int> {
+  pixels = pixels_from(terrain, options)
+  places.map(((x, y)) => brightness(pixels[terrain.shape.cell(x, y)]))
+}
+
+// Returns the world file for a cell size, an x and a y, which each have their ten decimals.
+pub fn world_file(cell_size: Str, x: Str, y: Str) -> Text {
+  "{cell_size}\n0.0000000000\n0.0000000000\n-{cell_size}\n{x}\n{y}\n"
+}
+
+pub fn link(name: Path, target: Path) {
+  scenarios.main_host().edit_disk(disk => {
+    with Fs, Disk, FileInfo, FileControl = edit disk {
+      file_details.make_symlink(target, name) catch e { panic("can't link: {e}") }
+    }
+  })
 }
 
 test "saves the relief with a pixel for each cell" with scenarios {
@@ -50,23 +84,6 @@ test "saves a picture of the light, with the direction and the limit that were a
     expect run_command("lakes.asc --azimuth 300 --max-turn 20 --light-map l.svg").exit_code == 0
     expect read_file("l.svg")?.contains("from 300°, and may turn 20° either way") == true
   })
-}
-
-// Runs the command on this ground with full contrast everywhere, and returns the saved pixels.
-fn saved_pixels(terrain: Grid, options: Str) -> List<Pixel> {
-  pixels_from(terrain, "--lowland 0 --highland 1 {options}")
-}
-
-fn pixels_from(terrain: Grid, options: Str) -> List<Pixel> {
-  write_file("in.asc", ascii_file(terrain))
-  expect run_command("in.asc {options}") == CommandResult {}
-  relief_pixels(terrain.shape.columns, terrain.shape.rows)
-}
-
-fn relief_pixels(columns: Int, rows: Int) -> List<Pixel> {
-  file = read_file_bytes("relief.ppm") else panic("expected a relief")
-  pixels = file.strip_prefix("P6\n{columns} {rows}\n255\n") else panic("expected another header")
-  pixels.chunks(3).map(it => Pixel { red: it[0], green: it[1], blue: it[2] })
 }
 
 test "the saved pixels are lit from within --max-turn of --azimuth, and use that room"
@@ -170,12 +187,6 @@ test "a broad ridge shows, and so does a spur that its turn would hide" with sce
   })
 }
 
-// Returns the brightness of each of these pixels.
-fn brightnesses(terrain: Grid, options: Str, places: [(Int, Int)]) -> List<Int> {
-  pixels = pixels_from(terrain, options)
-  places.map(((x, y)) => brightness(pixels[terrain.shape.cell(x, y)]))
-}
-
 test "turning the light doesn't hide a cliff, on either side of a ridge" with scenarios {
   with_tool(() => {
     (side, places) = each((1.0, [(65, 70), (103, 37)]), (-1.0, [(70, 65), (37, 103)]))
@@ -275,14 +286,6 @@ test "a hillside is shaded by its true steepness, whatever the cell size" with s
     for pixel in saved_pixels(resized(hillside, each(0.5, 10.0, 25.0, 90.0)), "") {
       expect model.is_alike(pixel, model.color(0.3, -0.7, 315.0))
     }
-  })
-}
-
-test "the two pictures can't share a file" with scenarios {
-  with_tool(() => {
-    expect run_command("lakes.asc -o map --light-map ./map {each("", "--world-file map.wld")}")
-      == refused("saving ./map would overwrite map")
-    expect read_file_bytes("map") is none and read_file("map.wld") is none
   })
 }
 
@@ -415,270 +418,6 @@ test "bad input is refused, and nothing is saved" with scenarios {
     expect run_command("lakes.asc --azimuth 361").exit_code == 2
     expect run_command("lakes.asc --lowland 900 --highland 500").exit_code == 2
     expect read_file_bytes("relief.ppm") is none
-  })
-}
-
-test "an input is never overwritten" with scenarios {
-  with_tool(() => {
-    expect run_command("lakes.asc {each("-o", "--light-map", "--world-file")} ./lakes.asc")
-      == refused("saving ./lakes.asc would overwrite lakes.asc")
-    expect read_file("lakes.asc") == lakes
-
-    write_file("relief.ppm", outline(0, 50))
-    expect run_command("lakes.asc {each("--ice", "--forest")} relief.ppm").exit_code == 2
-    expect read_file("relief.ppm") == outline(0, 50)
-  })
-}
-
-test "an input isn't overwritten through a link, or when it's one of several" with scenarios {
-  with_tool(() => {
-    write_file("first.json", outline(0, 10))
-    write_file("second.json", outline(10, 20))
-    write_file("more.asc", lakes)
-    files: List<Path> = ["lakes.asc", "more.asc", "first.json", "second.json"]
-    path = files[each(0..4)]
-    link("alias", path)
-    target = path.display()
-    before = read_file(target)
-    (cover, output) = (each("--ice", "--forest"), each("-o", "--light-map", "--world-file"))
-    expect run_command("lakes.asc more.asc {cover} first.json {cover} second.json {output} alias")
-      == refused("saving alias would overwrite {target}")
-    expect read_file(target) == before
-  })
-}
-
-test "leaving out an output's name doesn't cost the first tile" with scenarios {
-  with_tool(() => {
-    files: List<(Text, Text)> = [
-      ("a.asc", Header { columns: 2, rows: 2 }.file("500 501\n502 503")),
-      ("b.asc", Header { columns: 2, rows: 2, west: 20.0 }.file("502 503\n504 505")),
-      ("relief.ppm", "P6\n1 1\n255\nabc"),
-      ("light.svg", "<svg/>\n"),
-    ]
-
-    for (name, contents) in files { write_file(name, contents) }
-    expect run_command("{each("--world-file", "-o", "--light-map")} a.asc b.asc")
-      == refused("saving a.asc would overwrite a tile or an outline")
-    for (name, contents) in files { expect read_file(name) == contents }
-
-    expect run_command("a.asc b.asc --world-file map.wld") == CommandResult {}
-    expect read_file("map.wld") == world_file("10.0000000000", "5.0000000000", "15.0000000000")
-  })
-}
-
-test "an outline that's named only as an output is kept, and no output is saved" with scenarios {
-  with_tool(() => {
-    write_file("ice.geojson", "\n{outline(20, 40)}\n")
-    expect run_command("lakes.asc --light-map ice.geojson --world-file map.wld")
-      == refused("saving ice.geojson would overwrite a tile or an outline")
-    expect read_file("ice.geojson") == "\n{outline(20, 40)}\n"
-    expect read_file_bytes("relief.ppm") is none and read_file("map.wld") is none
-  })
-}
-
-// The ways in which a tile or an outline may start, and still be read.
-data Opening { has_mark: Bool, blanks: List<Blank>, padding: Padding, body: Body }
-type Body = tile(first_line: HeaderLine, capitals: u16, blank: Blank) | outline
-type HeaderLine = Int where 0 <= it <= 7
-type Padding = Int where 0 <= it <= 70_000
-
-table Blank | text: Str {
-  space     | " "
-  tab       | "\t"
-  line_feed | "\n"
-  carriage  | "\r"
-}
-
-fn Opening.file(self) -> Text {
-  mark = if @has_mark { "\u{feff}" } else { "" }
-  start = "{mark}{@blanks.map(it => it.text).join("")}{" ".repeat(@padding)}"
-  :tile(first_line, capitals, blank) = @body else return start + outline(0, 50)
-
-  place = if first_line < 6 { "corner" } else { "center" }
-  var lines: List<(Text, Int)> = [
-    ("xll{place}", 0),
-    ("yll{place}", 0),
-    ("ncols", 2),
-    ("nrows", 1),
-    ("cellsize", 10),
-    ("nodata_value", -1),
-  ]
-
-  (name, value) = lines.remove(first_line % 6)
-  var word = name.into_bytes()
-  for at, edit letter in word {
-    if (capitals >> at) & 1 == 1 { letter = letter.upper_ascii() }
-  }
-
-  rest = lines.map(line => "{line.0} {line.1}\n").join("")
-  "{start}{word.utf8_lossy()}{blank.text.replace("\n", " ")}{value}\n{rest}500 501"
-}
-
-// Each output, by its own name or through a link, and those that aren't named at all.
-table Slip         | file: Str    | options: Str {
-  relief           | "kept"       | "-o kept"
-  world_file       | "kept"       | "--world-file ./kept"
-  light_map        | "kept"       | "--light-map kept"
-  linked_relief    | "kept"       | "-o alias"
-  linked_world     | "kept"       | "--world-file alias"
-  linked_light_map | "kept"       | "--light-map alias"
-  usual_relief     | "relief.ppm" | ""
-  usual_light_map  | "light.svg"  | ""
-}
-
-test "no output replaces any file that the program can read as a tile or an outline" (
-  opening: Opening,
-  slip: Slip,
-) with scenarios {
-  with_tool(() => {
-    write_file(slip.file, opening.file())
-    link("alias", "kept")
-    role = if opening.body is :outline { "lakes.asc --ice" } else { "" }
-    expect run_command("{role} {slip.file} -o other.ppm --light-map other.svg") == CommandResult {}
-
-    outcome = run_command("lakes.asc {slip.options}")
-    expect outcome.exit_code == 2 and outcome.stderr.contains("would overwrite")
-    for name in ["kept", "relief.ppm", "light.svg"] {
-      expect read_file_bytes(name)
-        == if name == slip.file { opening.file().into_bytes() } else { none }
-    }
-  })
-}
-
-test "an output replaces a file that doesn't look like a tile or an outline" with scenarios {
-  with_tool(() => {
-    padding = " ".repeat(each(0, 4091, 9000))
-    write_file(
-      "old",
-      padding + each("", "P6\n", "<svg/>", "10.0\n", "[\{}]", "ncolsx 2", "a ncols"),
-    )
-    (option, start) = each(("-o", "P6\n5"), ("--light-map", "<svg "), ("--world-file", "10.00"))
-    expect run_command("lakes.asc {option} old") == CommandResult {}
-    expect read_file_bytes("old")?.starts_with(start) == true
-  })
-}
-
-test "a link to a file that doesn't exist yet doesn't let one picture replace the other"
-    with scenarios {
-  with_tool(() => {
-    link("alias", "map")
-    (relief_name, light_name) = each(("alias", "map"), ("map", "alias"))
-    expect run_command("lakes.asc -o {relief_name} --light-map {light_name}")
-      == refused("saving {light_name} would overwrite {relief_name}")
-    expect read_file_bytes("map") == row_of([lowland, lowland, gap, highland, highland])
-  })
-}
-
-fn link(name: Path, target: Path) {
-  scenarios.main_host().edit_disk(disk => {
-    with Fs, Disk, FileInfo, FileControl = edit disk {
-      file_details.make_symlink(target, name) catch e { panic("can't link: {e}") }
-    }
-  })
-}
-
-test "a picture that can't be saved ends with 3" with scenarios {
-  with_tool(() => {
-    expect run_command("lakes.asc -o .").exit_code == 3
-    write_file("maps", "a file, and not a folder")
-    expect run_command("lakes.asc -o maps/map.ppm")
-      == CommandResult { exit_code: 3, stderr: "relief: maps/map.ppm: it isn't a folder\n" }
-    expect run_command("lakes.asc -o absent/map.ppm")
-      == CommandResult { exit_code: 3, stderr: "relief: absent/map.ppm: no such file or folder\n" }
-  })
-}
-
-test "a path that can't be used ends with 2 for any input, and with 3 for any output"
-    with scenarios {
-  with_tool(() => {
-    write_file("plain", "a file, and not a folder")
-    link("loop", "loop")
-    path = each("absent/name", "plain/name", "loop", ".")
-    (before_path, exit_code) = each(
-      ("", 2),
-      ("lakes.asc --ice", 2),
-      ("lakes.asc --forest", 2),
-      ("lakes.asc -o", 3),
-      ("lakes.asc --light-map", 3),
-      ("lakes.asc --world-file", 3),
-    )
-
-    outcome = run_command("{before_path} {path}")
-    expect outcome.exit_code == exit_code and outcome.stderr.starts_with("relief: {path}: ")
-  })
-}
-
-test "the relief stays if the picture of the light can't be saved" with scenarios {
-  with_tool(() => {
-    expect run_command("lakes.asc --light-map absent/light.svg") == CommandResult {
-      exit_code: 3,
-      stderr: "relief: absent/light.svg: no such file or folder\n",
-    }
-
-    expect read_file_bytes("relief.ppm") == row_of([lowland, lowland, gap, highland, highland])
-  })
-}
-
-// They're saved one after the other, so each is checked by itself.
-test "a kill, a power cut or a failing disk never leaves part of an output" with scenarios {
-  set_time_limit(120s)
-  var others: List<Text> = ["relief.ppm", "relief.wld", "light.svg"]
-  _ = others.remove(each(0..3))
-  with_tool(() => {
-    write_file("relief.wld", "an older world file")
-    expect run_command("lakes.asc --lowland 100 --max-turn 5").exit_code == 0
-    scenarios.check_all_or_nothing("lakes.asc --world-file relief.wld", ignored_files: others)
-  })
-}
-
-// Returns the world file for a cell size, an x and a y, which each have their ten decimals.
-fn world_file(cell_size: Str, x: Str, y: Str) -> Text {
-  "{cell_size}\n0.0000000000\n0.0000000000\n-{cell_size}\n{x}\n{y}\n"
-}
-
-test "the world file places the top left pixel's center, with no stray digits" with scenarios {
-  with_tool(() => {
-    (anchor, west, south) =
-      each((Anchor.corner, -0.15, 5100000.1), (Anchor.center, 0.0, 5100000.25))
-    header = Header { columns: 1, rows: 3, west, south, cell_size: 0.3, anchor }
-    write_file("in.asc", header.file("1 2 3"))
-    expect run_command("in.asc --world-file in.wld") == CommandResult {}
-    expect read_file("in.wld") == world_file("0.3000000000", "0.0000000000", "5100000.8500000000")
-  })
-}
-
-test "the world file can't share a file with either picture" with scenarios {
-  with_tool(() => {
-    expect run_command("lakes.asc --world-file ./relief.ppm")
-      == refused("saving ./relief.ppm would overwrite relief.ppm")
-    expect run_command("lakes.asc --world-file ./light.svg")
-      == refused("saving light.svg would overwrite ./light.svg")
-    expect read_file_bytes("relief.ppm") is none and read_file_bytes("light.svg") is none
-  })
-}
-
-test "the world file can't share a file with a picture through a link to a new file"
-    with scenarios {
-  with_tool(() => {
-    link("alias", "map")
-    (first, second) = each(("alias", "map"), ("map", "alias"))
-    (first_option, second_option, start) =
-      each(("-o", "--world-file", "P6\n"), ("--world-file", "--light-map", "10.0000000000\n"))
-    expect run_command("lakes.asc {first_option} {first} {second_option} {second}")
-      == refused("saving {second} would overwrite {first}")
-    expect read_file_bytes("map")?.starts_with(start) == true
-  })
-}
-
-test "the world file is saved after the relief, and before the picture of the light"
-    with scenarios {
-  with_tool(() => {
-    expect run_command("lakes.asc -o absent/map.ppm --world-file map.wld").exit_code == 3
-    expect read_file("map.wld") is none
-    expect run_command("lakes.asc --world-file absent/map.wld").exit_code == 3
-    expect read_file_bytes("relief.ppm") is not none and read_file("light.svg") is none
-    expect run_command("lakes.asc --world-file map.wld --light-map absent/light.svg").exit_code == 3
-    expect read_file("map.wld") == world_file("10.0000000000", "5.0000000000", "5.0000000000")
   })
 }
 
@@ -984,13 +723,5 @@ test "an undeclared mark, a line for an outline or equal --lowland and --highlan
     outcome = run_command("{arguments} --world-file map.wld")
     expect outcome.exit_code == 2 and outcome.stderr.contains(hint)
     expect ["relief.ppm", "map.wld", "light.svg"].all(name => read_file_bytes(name) is none)
-  })
-}
-
-test "if all three outputs share a file, the message names the two pictures" with scenarios {
-  with_tool(() => {
-    expect run_command("lakes.asc -o map --world-file ././map --light-map ./map")
-      == refused("saving ./map would overwrite map")
-    expect read_file_bytes("map") is none
   })
 }
