@@ -421,279 +421,6 @@ test "bad input is refused, and nothing is saved" with scenarios {
   })
 }
 
-// Returns a tile of 3 by 2 cells.
-fn small_tile(west: F64, south: F64, heights: Str, cell_size: F64 = 10.0) -> Text {
-  Header { columns: 3, rows: 2, west, south, cell_size, missing_mark: -9999 }.file(heights)
-}
-
-// Writes the two flanks of a ridge, as tiles whose headers have different styles.
-fn write_flanks() {
-  west = Header { columns: 20, rows: 24, west: 400_000.0, south: 5_100_000.0, missing_mark: -9999 }
-  write_file("west.asc", west.file_by((x, _) => 800 + 5 * x))
-
-  east = Header {
-    ..west,
-    west: 400_205.0,
-    south: 5_100_005.0,
-    anchor: :center,
-    missing_mark: -32_768,
-  }
-
-  write_file("east.asc", east.file_by((x, y) => if (x, y) == (13, 3) {
-    -32_768
-  } else {
-    900 - 5 * x
-  }))
-}
-
-fn missing_cells(pixels: [Pixel]) -> List<Int> {
-  List.filled_by(pixels.size, at => at).filter(at => pixels[at] == missing_mark)
-}
-
-test "a ridge along the join of two tiles shows" with scenarios {
-  with_tool(() => {
-    write_flanks()
-    expect run_command("east.asc west.asc --azimuth 0 --world-file map.wld") == CommandResult {}
-    expect read_file("map.wld")
-      == world_file("10.0000000000", "400005.0000000000", "5100235.0000000000")
-    pixels = relief_pixels(40, 24)
-    expect missing_cells(pixels) == [3 * 40 + 33]
-    expect brightness(pixels[12 * 40 + 15]) - brightness(pixels[12 * 40 + 25]) == 168
-  })
-}
-
-test "tiles that overlap fill each other's gaps, with one warning where they differ"
-    with scenarios {
-  with_tool(() => {
-    write_file("a.asc", small_tile(1000.0, 2000.0, "500 500 500 500 500 -9999", 2.5))
-    write_file("b.asc", small_tile(1002.51, 2000.0, "503 -9999 500 500 500 500", 2.5))
-    expect run_command("a.asc b.asc --world-file map.wld") == CommandResult {
-      stderr: "relief: warning: the tiles differ by over a metre in 1 cell. The first known height is drawn.\n",
-    }
-
-    expect read_file("map.wld") == world_file("2.5000000000", "1001.2500000000", "2003.7500000000")
-    pixels = relief_pixels(4, 2)
-    expect missing_cells(pixels).is_empty() and pixels.all(pixel => pixel == pixels[0])
-
-    write_file("c.asc", small_tile(1000.0, 2000.0, "500 510 500 498 501 500", 2.5))
-    warning = run_command("a.asc b.asc c.asc").stderr
-    expect warning.lines().size == 1 and warning.contains(" in 2 cells.")
-  })
-}
-
-test "a tile that doesn't fit is refused, and nothing is saved" with scenarios {
-  with_tool(() => {
-    (west, cell_size, message) = each(
-      (35.0, 10.0, "b.asc: its cells don't line up with the first tile's"),
-      (30.0, 5.0, "b.asc: its cell size isn't the first tile's"),
-      (4e8, 10.0, "the tiles are too far apart, with over 50 million cells that none of them has"),
-    )
-
-    write_file("a.asc", small_tile(0.0, 0.0, "100 101 102 103 104 105"))
-    write_file("b.asc", small_tile(west, 0.0, "103 104 105 106 107 108", cell_size))
-    expect run_command("a.asc b.asc --world-file map.wld") == refused(message)
-    expect ["relief.ppm", "map.wld", "light.svg"].all(name => read_file_bytes(name) is none)
-    expect run_command("--world-file map.wld").exit_code == 2
-  })
-}
-
-test "the warnings go by all the tiles together" with scenarios {
-  with_tool(() => {
-    write_file("east.asc", lakes.replace("xllcorner 0", "xllcorner 50"))
-    write_file("ice.json", outline(60, 70))
-    expect run_command("lakes.asc east.asc --ice ice.json") == CommandResult {}
-
-    write_file("a.asc", small_tile(7.5, 46.0, "1 2 3 4 5 6", 0.001))
-    write_file("b.asc", small_tile(7.503, 46.0, "1 2 3 4 5 6", 0.001))
-    warning = run_command("a.asc b.asc").stderr
-    expect warning.lines().size == 1 and warning.contains("a.asc seems to be in degrees")
-  })
-}
-
-test "a sheet is exactly its part of the whole, though the crest is off it" with scenarios {
-  with_tool(() => {
-    write_flanks()
-    expect run_command("east.asc west.asc --azimuth 0") == CommandResult {}
-    whole = relief_pixels(40, 24)
-    options = "--azimuth 0 --sheet 400230,5100050,400300,5100150 --world-file map.wld"
-    expect run_command("east.asc west.asc {options}") == CommandResult {}
-    expect relief_pixels(7, 10) == whole.chunks(40).list()[9..19].flat_map(row => copy row[23..30])
-    expect read_file("map.wld")
-      == world_file("10.0000000000", "400235.0000000000", "5100145.0000000000")
-  })
-}
-
-// Writes two tiles that meet only at a corner.
-fn write_diagonal() {
-  write_file("a.asc", small_tile(-30.0, -20.0, "100 101 102 103 104 105"))
-  write_file("b.asc", small_tile(0.0, 0.0, "110 111 112 113 114 115"))
-}
-
-test "a sheet may reach past the tiles, and is marked as missing there" with scenarios {
-  with_tool(() => {
-    write_diagonal()
-    expect run_command("a.asc b.asc --sheet -45,-15,5,15 --world-file map.wld") == CommandResult {}
-    expect missing_cells(relief_pixels(5, 3)) == [0, 1, 2, 3, 4, 5, 6, 10, 11]
-    expect read_file("light.svg")?.contains(`d="M0 0H5V1H0zM0 1H2V2H0zM0 2H2V3H0z"`) == true
-    expect read_file("map.wld") == world_file("10.0000000000", "-45.0000000000", "5.0000000000")
-  })
-}
-
-test "a bad sheet is refused by its option's name, and nothing is saved" with scenarios {
-  with_tool(() => {
-    write_diagonal()
-    edges =
-      each("0,-20,30,0", "1,1,2,2", "-1e6,-1e6,1e6,1e6", "30,0,0,20", "0,0,30", "-inf,0,30,20")
-    outcome = run_command("a.asc b.asc --sheet {edges} --world-file map.wld")
-    expect outcome.exit_code == 2 and outcome.stderr.contains("--sheet")
-    expect ["relief.ppm", "map.wld", "light.svg"].all(name => read_file_bytes(name) is none)
-  })
-}
-
-test "a sheet gets the whole's warnings, and may show only missing heights" with scenarios {
-  with_tool(() => {
-    write_file("ice.json", outline(40, 50))
-    write_file("other.asc", lakes.replace("500 500", "500 600"))
-    outcome = run_command("lakes.asc other.asc --ice ice.json --sheet 20,0,30,10")
-    expect outcome.stderr.lines().size == 1 and outcome.stderr.contains("differ")
-    expect relief_pixels(1, 1) == [missing_mark]
-  })
-}
-
-// Writes these columns of a hillside that's 21 cells square, and falls to the northeast.
-fn write_hillside(name: Str, west: Int, south: Int, left: Int = 0, columns: Int = 21) {
-  header = Header { columns, rows: 21, west: F64(west + 10 * left), south: F64(south) }
-  write_file(name, header.file_by((x, y) => 2000 + 5 * (y - left - x)))
-}
-
-fn is_about(pixel: Pixel, red: u8, green: u8, blue: u8) -> Bool {
-  model.is_alike(pixel, Pixel { red, green, blue })
-}
-
-test "a nudge turns the light in full near its point, and less farther out" with scenarios {
-  with_tool(() => {
-    write_hillside("hill.asc", 400_000, 5_100_000)
-    expect run_command("hill.asc --highland 0 --nudge 400105,5100125,100,30") == CommandResult {}
-    pixels = relief_pixels(21, 21)
-    expect is_about(pixels[8 * 21 + 10], 238, 233, 221)
-    expect is_about(pixels[8 * 21 + 15], 238, 233, 221)
-    expect is_about(pixels[15 * 21 + 10], 231, 226, 218)
-    expect is_about(pixels[8 * 21 + 20], 199, 198, 195)
-  })
-}
-
-test "nudges add up where they overlap, in either order" with scenarios {
-  with_tool(() => {
-    write_hillside("neg.asc", -200, -300)
-    (first, second) = ("--nudge -135,-195,80,30", "--nudge -75,-195,120,-10")
-    expect run_command("neg.asc --highland 0 {first} {second}") == CommandResult {}
-    (pixels, picture) = (relief_pixels(21, 21), read_file("light.svg"))
-    expect is_about(pixels[10 * 21 + 6], 233, 228, 219)
-    expect is_about(pixels[10 * 21 + 12], 208, 206, 202)
-    expect is_about(pixels[10 * 21 + 17], 182, 182, 183)
-
-    expect run_command("neg.asc --highland 0 {second} {first}") == CommandResult {}
-    expect relief_pixels(21, 21) == pixels and read_file("light.svg") == picture
-  })
-}
-
-test "a sheet is exactly its part of the nudged whole, though the point is off it" with scenarios {
-  with_tool(() => {
-    write_hillside("hill.asc", 400_000, 5_100_000)
-    options = "--highland 0 --nudge 400105,5100125,100,30"
-    expect run_command("hill.asc {options}") == CommandResult {}
-    whole = relief_pixels(21, 21)
-
-    write_hillside("west.asc", 400_000, 5_100_000, columns: 12)
-    write_hillside("east.asc", 400_000, 5_100_000, left: 12, columns: 9)
-    cut = "--sheet 400140,5100100,400210,5100150 --world-file map.wld"
-    expect run_command("west.asc east.asc {options} {cut}") == CommandResult {}
-    expect relief_pixels(7, 5) == whole.chunks(21).list()[6..11].flat_map(row => copy row[14..21])
-    expect read_file("map.wld")
-      == world_file("10.0000000000", "400145.0000000000", "5100145.0000000000")
-  })
-}
-
-test "a nudge adds to a ridge's turn, which the picture of the light shows with the same ridge"
-    with scenarios {
-  with_tool(() => {
-    header = Header { columns: 41, rows: 41, west: 400_000.0, south: 5_100_000.0 }
-    write_file("ridge.asc", header.file_by((x, _) => 2000 - 5 * (x - 20).abs()))
-    expect run_command("ridge.asc --highland 0 --azimuth 0") == CommandResult {}
-    (ridges, shade, arrow) = ("<path id='ridges'", "<path fill='#f4d2a", "<path id=\"arrows\"")
-    before = [ridges, shade, arrow].map(light_map_line)
-
-    nudged = "ridge.asc --highland 0 --azimuth 0 --nudge 400205,5100205,100.5,20"
-    expect run_command(nudged) == CommandResult {}
-    expect is_about(relief_pixels(41, 41)[20 * 41 + 23], 193, 192, 191)
-    expect before[0] is not none and light_map_line(ridges) == before[0]
-    expect light_map_line(arrow) != before[2]
-
-    // Row 20 has the shade that's nearest to -15 degrees, as far as half the radius.
-    expect before[1] is none and light_map_line(shade)?.contains("M15 20H26V21H15z") == true
-  })
-}
-
-// Returns the path that starts like this in the picture of the light.
-fn light_map_line(start: Str) -> Text? {
-  copy (try (try read_file("light.svg")).cut_text(start).1).cut('>').0
-}
-
-test "no nudge takes the saved pixels or the picture of the light past --max-turn" with scenarios {
-  with_tool(() => {
-    write_hillside("hill.asc", 0, 0)
-    (max_turn, sign) = (each(0, 10, 35, 90), each(-1, 1))
-    options = "hill.asc --highland 0 --max-turn {max_turn}"
-    expect run_command("{options} --nudge 0,0,1000,{sign * max_turn}") == CommandResult {}
-    at_limit = read_file("light.svg")
-
-    nudges = " --nudge 0,0,1000,{sign * 180}".repeat(each(1, 2))
-    expect run_command("{options}{nudges}") == CommandResult {}
-    expected = model.color(-0.5, 0.5, F64(315 + sign * max_turn))
-    expect relief_pixels(21, 21).all(pixel => model.is_alike(pixel, expected))
-    expect read_file("light.svg") == at_limit
-  })
-}
-
-test "a nudge that reaches no cell gets a warning, and the pictures are drawn as without it"
-    with scenarios {
-  with_tool(() => {
-    write_file("a.asc", small_tile(0.0, 0.0, "100 95 90 105 100 95"))
-    expect run_command("a.asc -o plain.ppm --light-map plain.svg") == CommandResult {}
-    expect run_command("a.asc --nudge -5,5,10,12.5 --world-file map.wld") == CommandResult {
-      stderr: "relief: warning: --nudge -5,5,10,12.5 reaches no cell. Are its coordinates in the same system as the grid's?\n",
-    }
-
-    expect read_file_bytes("relief.ppm") == read_file_bytes("plain.ppm")
-    expect read_file("light.svg") == read_file("plain.svg")
-    expect read_file("map.wld") == world_file("10.0000000000", "5.0000000000", "15.0000000000")
-  })
-}
-
-test "a nudge's warning goes by the rectangle around the tiles, whatever the sheet" with scenarios {
-  with_tool(() => {
-    write_diagonal()
-
-    // These are off the sheet, between the tiles, on the sheet past the tiles, and between centers.
-    nudges = ["25,15,1,5", "-25,15,1,5", "-45,-15,1,5", "10,10,7,5"].map(it => "--nudge {it}")
-    outcome = run_command("a.asc b.asc --sheet -50,-20,0,0 {nudges.join(" ")}")
-    expect outcome.exit_code == 0
-    [first, second] = outcome.stderr.lines() else panic("expected two warnings")
-    expect first.contains("{nudges[2]} reaches no cell")
-    expect second.contains("{nudges[3]} reaches no cell")
-  })
-}
-
-test "a bad nudge is refused by its option's name, and nothing is saved" with scenarios {
-  with_tool(() => {
-    write_file("a.asc", small_tile(0.0, 0.0, "100 95 90 105 100 95"))
-    bad = each("15,5,0,10", "15,5,20,10 --nudge 15,5,20", "15,5,20,180.5", "-inf,5,20,10", "")
-    outcome = run_command("a.asc --world-file map.wld --nudge {bad}")
-    expect outcome.exit_code == 2 and outcome.stderr.contains("--nudge")
-    expect ["relief.ppm", "map.wld", "light.svg"].all(name => read_file_bytes(name) is none)
-  })
-}
-
 test "ice lies over forest, a hole in the forest is bare, and a gap under ice stays marked"
     with scenarios {
   with_tool(() => {

@@ -4,7 +4,7 @@ import ./samples {
 }
 
 // All of the tests' ground lies above the highland height, so that only the light sets its color.
-const plain = Settings {
+pub const plain = Settings {
   azimuth: 315,
   max_turn: 35,
   scale: 4,
@@ -13,11 +13,11 @@ const plain = Settings {
   palette: Palette { lowland: 0, highland: 1000 },
 }
 
-fn draw_bare(terrain: Grid, settings: Settings, nudges: [Patch] = []) -> Relief {
+pub fn draw_bare(terrain: Grid, settings: Settings, nudges: [Patch] = []) -> Relief {
   draw(terrain, samples.all_bare(terrain), settings, nudges)
 }
 
-fn bare_picture(terrain: Grid, settings: Settings) -> Picture {
+pub fn bare_picture(terrain: Grid, settings: Settings) -> Picture {
   draw_bare(terrain, settings).picture
 }
 
@@ -654,32 +654,4 @@ test "bumps fade on both flanks of a lopsided ridge, while its crest stays" {
 fn change(from: Slope?, to: Slope?) -> F64 {
   (some(start), some(end)) = (from, to) else panic("there are no gaps")
   F64(end.east - start.east).hypot(F64(end.south - start.south))
-}
-
-test "nudges change the shading where they reach, and no line, slope or other color" {
-  terrain = with_gaps(mountains(1), [700, 701, 9000, 15_000])
-  nudges = samples.patches(terrain, ["505,995,300,25.5", "805,995,200,-180"])
-  (before, after) = (draw_bare(terrain, plain), draw_bare(terrain, plain, nudges))
-  expect after.lines == before.lines and after.slopes == before.slopes
-
-  var changed = 0
-  for cell, pixel in after.picture.pixels {
-    (x, y) = (cell % 150, cell / 150)
-    if pixel != before.picture.pixels[cell] {
-      changed += 1
-      expect (x - 50).pow(2) + (y - 50).pow(2) < 900 or (x - 80).pow(2) + (y - 50).pow(2) < 400
-    }
-
-    slope = after.slopes[cell] else continue
-    light = 315.0 + F64(after.light.turns[cell]) / 100.0
-    expect model.is_alike(pixel, model.color(F64(slope.east) / 2e4, F64(slope.south) / 2e4, light))
-  }
-
-  expect changed > 2000
-}
-
-test "a nudge changes neither level ground nor the mark of a gap" {
-  lake = with_gaps(ground(9, 9, (_, _) => 500.0), [40])
-  nudges = samples.patches(lake, ["45,45,60,30"])
-  expect draw_bare(lake, plain, nudges).picture == bare_picture(lake, plain)
 }
