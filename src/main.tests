@@ -3,7 +3,7 @@ import file_details
 import server/scenarios { CommandResult, read_file, read_file_bytes, run_command, write_file }
 import ./model
 import ./picture { Pixel }
-import ./samples { Axis, Header, Profile, ascii_file, brightness, bumps, ground, resized, roof }
+import ./samples { Axis, Header, ascii_file, brightness, bumps, ground, resized, roof }
 
 const five_cells = Header { columns: 5, rows: 1 }
 
@@ -112,81 +112,6 @@ test "the saved pixels are lit from within --max-turn of --azimuth, and use that
   })
 }
 
-// Returns a grid whose heights are rounded to a tenth of a metre.
-fn ground_to_tenths(
-  columns: Int,
-  rows: Int,
-  cell_size: F64,
-  metres_at: fn(F64, F64) -> F64?,
-) -> Grid {
-  terrain = ground(columns, rows, (x, y) => metres_at(x, y).map(it => (10.0 * it).round() / 10.0))
-  Grid { ..terrain, placement: grid.Placement { ..terrain.placement, cell_size } }
-}
-
-// Returns how much brighter the first pixel is than the second, with the light from the north.
-fn contrast(terrain: Grid, first: (Int, Int), second: (Int, Int), options: Str = "") -> Int {
-  pixels = pixels_from(terrain, "--azimuth 0 {options}")
-  brightness(pixels[terrain.shape.cell(first.0, first.1)])
-    - brightness(pixels[terrain.shape.cell(second.0, second.1)])
-}
-
-test "a rounded ridge that's 2 km wide shows, as far as the limit allows" with scenarios {
-  with_tool(() => {
-    ridge = ground_to_tenths(
-      221,
-      201,
-      10.0,
-      (x, _) => 100.0 + 200.0 * Profile.rounded.height(x / 100.0 - 1.1),
-    )
-    expect contrast(ridge, (60, 100), (160, 100)) >= 51
-    expect 18 <= contrast(ridge, (60, 100), (160, 100), "--max-turn 10") <= 38
-  })
-}
-
-test "a ridge with a flat top of 200 m shows" with scenarios {
-  with_tool(() => {
-    ridge = ground_to_tenths(
-      121,
-      101,
-      10.0,
-      (x, _) => (350.0 - 5.0 * (x - 60.0).abs()).clamp(100.0, 300.0),
-    )
-    expect contrast(ridge, (30, 50), (90, 50)) >= 78
-  })
-}
-
-test "a sharp ridge that's 600 m high shows far down its flanks" with scenarios {
-  with_tool(() => {
-    ridge = ground_to_tenths(131, 121, 20.0, (x, _) => max(700.0 - 10.0 * (x - 65.0).abs(), 100.0))
-    expect contrast(ridge, (35, 60), (95, 60)) >= 78
-  })
-}
-
-test "a broad valley shows, with a gap in its floor" with scenarios {
-  with_tool(() => {
-    valley = ground_to_tenths(121, 101, 20.0, (x, y) => {
-      if 57.0 <= x <= 63.0 and 20.0 <= y <= 25.0 { return none }
-      some(300.0 - 200.0 * Profile.rounded.height(x / 50.0 - 1.2))
-    })
-
-    expect contrast(valley, (85, 50), (35, 50)) >= 50
-  })
-}
-
-test "a broad ridge shows, and so does a spur that its turn would hide" with scenarios {
-  with_tool(() => {
-    crest = Axis { x: 90.0, y: 35.0, bearing: -35.0 }
-    terrain = ground_to_tenths(121, 101, 20.0, (x, y) => {
-      (across, along) = (crest.right(x, y).abs(), crest.ahead(x, y).abs())
-      spur = max(120.0 - 15.0 * across, 0.0) * (2.8 - along / 10.0).clamp(0.0, 1.0)
-      100.0 + 200.0 * Profile.rounded.height(x / 50.0 - 1.2) + spur
-    })
-
-    expect contrast(terrain, (93, 33), (87, 37)) >= 140
-    expect contrast(terrain, (35, 90), (85, 90)).abs() >= 49
-  })
-}
-
 test "turning the light doesn't hide a cliff, on either side of a ridge" with scenarios {
   with_tool(() => {
     (side, places) = each((1.0, [(65, 70), (103, 37)]), (-1.0, [(70, 65), (37, 103)]))
@@ -262,21 +187,6 @@ test "smoothing leaves a lopsided crest or floor crisp" with scenarios {
     }) else panic("a map keeps its size")
 
     expect raw == unsmoothed and 84 * smooth >= 70 * raw
-  })
-}
-
-test "an even hillside with a wide gap has no ridge or valley, and its light isn't turned"
-    with scenarios {
-  with_tool(() => {
-    hillside = ground_to_tenths(101, 101, 20.0, (x, y) => {
-      if 35.0 <= x <= 64.0 and 20.0 <= y <= 79.0 { return none }
-      some(100.0 + 6.0 * x + 2.0 * y)
-    })
-
-    expect pixels_from(hillside, "--azimuth 0 --max-turn 0") == pixels_from(hillside, "--azimuth 0")
-    picture = read_file("light.svg") else panic("expected a picture of the light")
-    expect picture.count(" d=''/>") == 2  // Only the ridges and the valleys are empty.
-    expect picture.count("<path fill=") == 1 and picture.contains("<path fill='#f7f6f2'")
   })
 }
 

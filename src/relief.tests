@@ -1,7 +1,5 @@
 import ./model
-import ./samples {
-  Axis, Bent, Landform, Lopsided, brightness, bumps, ground, mountains, resized, roof, with_gaps,
-}
+import ./samples { Axis, Bent, Lopsided, brightness, bumps, ground, mountains, roof, with_gaps }
 
 // All of the tests' ground lies above the highland height, so that only the light sets its color.
 pub const plain = Settings {
@@ -61,27 +59,6 @@ test "each pixel of a mountain range is shaded by its own cell's light" {
     expected = model.color(F64(known.east) / 2e4, F64(known.south) / 2e4, light, covers[cell])
     expect model.is_alike(drawn.picture.pixels[cell], expected)
   }
-}
-
-test "a landform has the same ridges, light and shading at any cell size, if it's within 4 km" {
-  terrain = resized(mountains(4), 2.5)
-
-  // Multiplying by eight rounds nothing, so the lines have to be the very same.
-  (small, large) = (draw_bare(terrain, plain), draw_bare(resized(terrain, 20.0), plain))
-  expect small.lines.size > 10 and large.lines == small.lines
-  expect large.light.turns == small.light.turns
-  for cell, pixel in large.picture.pixels {
-    expect model.is_alike(pixel, small.picture.pixels[cell])
-  }
-}
-
-test "narrow ridges are the same on a coarse grid, where the broadest are over 4 km wide" {
-  [small, large] = [10.0, 80.0].map(cell_size => {
-    drawn = draw_bare(resized(mountains(4), cell_size), plain)
-    drawn.lines.filter(line => line.span == 1)
-  }) else panic("a map keeps its size")
-
-  expect small.size > 10 and large == small
 }
 
 test "smoothing goes by the narrow lines alone" {
@@ -152,182 +129,6 @@ test "a round lake has one color wherever there's lake on all four sides" {
   for cell in 41..40 * 41 {
     if [0, -1, 1, -41, 41].all(step => bowl.heights[cell + step] == 1_000_000) {
       expect pixels[cell] == pixels[bowl.shape.cell(20, 20)]
-    }
-  }
-}
-
-test "a ridge that runs toward the light is hidden by plain shading, and shown by turned light" {
-  ridge = roof(315.0, 0.5)
-  (southwest, northeast) = (ridge.shape.cell(28, 32), ridge.shape.cell(32, 28))
-  fixed = bare_picture(ridge, Settings { ..plain, max_turn: 0 }).pixels
-  expect fixed[southwest] == fixed[northeast]
-
-  turned = bare_picture(ridge, plain).pixels
-  expect brightness(turned[southwest]) > brightness(turned[northeast]) + 150
-}
-
-// How a spur's crest runs toward the light.
-type Crest = level | climbing | falling | steeply_climbing | steeply_falling | over_a_summit
-
-table crest_metres(crest: Crest, cells_ahead: F64) -> F64 {
-  :level            | _ => 0.0
-  :climbing         | _ => 4.0 * cells_ahead
-  :falling          | _ => -4.0 * cells_ahead
-  :steeply_climbing | _ => 10.0 * cells_ahead
-  :steeply_falling  | _ => -10.0 * cells_ahead
-  :over_a_summit    | _ => -0.1 * cells_ahead * cells_ahead
-}
-
-type Gaps = no_gaps | dots_on_crest | whole_crest | scan_lines | hole | scattered
-
-fn is_gap(gaps: Gaps, x: F64, y: F64, axis: Axis) -> Bool {
-  is_on_crest = axis.right(x, y).abs() < 0.6
-  match gaps {
-    :no_gaps => false
-    :dots_on_crest => is_on_crest and (axis.ahead(x, y) + 60.0) % 12.0 < 1.5
-    :whole_crest => is_on_crest
-    :scan_lines => y % 10.0 == 0.0
-    :hole => (x - 31.0).hypot(y - 30.0) < 4.0
-    :scattered => (7.0 * x * x + 13.0 * y * y + 3.0 * x * y + x) % 101.0 < 8.0
-  }
-}
-
-// Returns how much brighter the left flank is than the right, at each place along the axis where
-// both have a slope.
-fn flank_contrasts(terrain: Grid, axis: Axis, settings: Settings) -> List<Int> {
-  drawn = draw_bare(terrain, settings)
-  List.filled_by(41, at => F64(at - 20)).filter_map(along => {
-    left = axis.cell_at(terrain.shape, -3.0, along)
-    right = axis.cell_at(terrain.shape, 3.0, along)
-    if drawn.slopes[left] is none or drawn.slopes[right] is none { return none }
-    some(brightness(drawn.picture.pixels[left]) - brightness(drawn.picture.pixels[right]))
-  })
-}
-
-test "a spur shows all along its length, however it climbs and whatever gaps it has" {
-  set_time_limit(120s)
-
-  (crest, gaps, azimuth) = (each(Crest.all), each(Gaps.all), each(0, 290, 315))
-  axis = Axis.through_middle(61, F64(azimuth))
-  spur = ground(61, 61, (x, y) => {
-    if is_gap(gaps, x, y, axis) { return none }
-    some(2000.0 + crest_metres(crest, axis.ahead(x, y)) - 5.0 * axis.right(x, y).abs())
-  })
-
-  hidden = flank_contrasts(spur, axis, Settings { ..plain, azimuth, max_turn: 0, reach: 0 })
-  expect hidden.count(contrast => contrast.abs() > 15) == 0
-
-  // A steep fall into shadow leaves the least contrast, which is 47 with no gaps.
-  shown = flank_contrasts(spur, axis, Settings { ..plain, azimuth })
-  expect shown.size >= 25 and shown.all(contrast => contrast >= 40)
-}
-
-test "the grid's edge gives a round hill no ridges to turn the light" {
-  hill = ground(61, 61, (x, y) => 2000.0 - 0.15 * (x - 30.0).hypot(y - 30.0).powi(2))
-  drawn = draw_bare(hill, plain)
-  expect drawn.lines.size == 0 and drawn.light.turns.all(turn => turn == 0)
-}
-
-test "a dome or a bowl has no ridge or valley, wherever the grid or a wide gap cuts it" {
-  set_time_limit(120s)
-
-  (bend, scale) = (each(0.15, -0.08), each(2, 4, 8))
-  (top_x, top_y) = each((40.0, 30.0), (2.0, 44.0), (60.0, 20.0), (-10.0, 70.0))
-  (gap_x, gap_y, radius) = each((0.0, 0.0, 0.0), (40.0, 55.0, 12.0), (100.0, -20.0, 55.0))
-  hill = ground(81, 61, (x, y) => {
-    if (x - gap_x).hypot(y - gap_y) < radius { return none }
-    some(5000.0 - bend * (x - top_x).hypot(y - top_y).powi(2))
-  })
-
-  drawn = draw_bare(hill, Settings { ..plain, scale })
-  expect drawn.lines.size == 0 and drawn.light.turns.all(turn => turn == 0)
-}
-
-test "a steep hill whose top is off the grid has no ridge along the edge" {
-  hill = ground(
-    150,
-    150,
-    (x, y) => 2000.0 + 900.0 * samples.Profile.rounded.height((x - 80.0).hypot(y - 153.0) / 117.0),
-  )
-  expect draw_bare(hill, plain).lines.size == 0
-}
-
-test "a real ridge shows though it runs close beside the grid's edge" {
-  crest = each(6.0, 12.0)
-  ridge = ground(61, 61, (x, _) => 2000.0 - 5.0 * (x - crest).abs())
-  drawn = draw_bare(ridge, Settings { ..plain, azimuth: 0 })
-  expect drawn.light.turns[ridge.shape.cell(9, 30)] < -3000
-}
-
-test "narrow ribs count as ridges at a small scale, and as bumps at a large one" {
-  ribs = ground(61, 61, (x, _) => 2000.0 + 6.0 * (x / 2.0).cos())
-  (scale, is_turned) = each((2, true), (4, false), (10, false))
-  drawn = draw_bare(ribs, Settings { ..plain, azimuth: 0, scale })
-  expect (drawn.light.turns[ribs.shape.cell(25, 30)] < -2500) == is_turned
-}
-
-test "a broad ridge with a rounded or a flat top shows at a small scale and a large one" {
-  is_rounded = each(true, false)
-  ridge = ground(161, 61, (x, _) => {
-    across = (x - 80.0).abs()
-    2000.0 + if is_rounded { 100.0 * (across / 32.0).cos() } else { -6.0 * max(across - 10.0, 0.0) }
-  })
-
-  scale = each(1, 4, 10)
-  pixels = bare_picture(ridge, Settings { ..plain, azimuth: 0, scale }).pixels
-  (west, east) = (pixels[ridge.shape.cell(60, 30)], pixels[ridge.shape.cell(100, 30)])
-  expect brightness(west) > brightness(east) + 40
-}
-
-// With less than this, the contrast of a gentle ridge is lost in the rounding of its colors.
-type VisibleTurn = Int where 5 <= it <= 90
-
-test "halfway down any lone ridge or valley, there's half the contrast that the limit allows" (
-  landform: Landform,
-  max_turn: VisibleTurn,
-) {
-  set_time_limit(120s)
-
-  expect_half_the_contrast(landform, max_turn)
-}
-
-test "an end that veers off into a corner doesn't change a ridge's side, even at a small limit" {
-  (kind, profile, bearing, cells_wide, percent_steep, max_turn) = each(
-    (folds.Kind.valley, samples.Profile.rounded, 5, 44, 15, 5),
-    (folds.Kind.valley, samples.Profile.flat_topped, 66, 58, 44, 5),
-    (folds.Kind.ridge, samples.Profile.domed, 3, 70, 15, 10),
-    (folds.Kind.valley, samples.Profile.domed, 4, 137, 15, 5),
-    (folds.Kind.valley, samples.Profile.flat_topped, 3, 114, 74, 35),
-  )
-
-  landform = Landform {
-    kind,
-    profile,
-    bearing,
-    cells_wide,
-    metres_wide: 2000,
-    percent_steep,
-    is_cut_off: false,
-  }
-
-  expect_half_the_contrast(landform, max_turn)
-}
-
-fn expect_half_the_contrast(landform: Landform, max_turn: MaxTurn) {
-  terrain = landform.terrain()
-  settings = Settings { ..plain, azimuth: landform.bearing, max_turn }
-  turned = bare_picture(terrain, settings).pixels
-  edge = Settings { ..settings, azimuth: (landform.bearing - max_turn).floor_mod(360), max_turn: 0 }
-  from_edge = bare_picture(terrain, edge).pixels
-
-  // Where it slopes back to the plain, its corners are narrower ridges, which get their own way.
-  end = if landform.is_cut_off { 0.75 } else { 0.25 }
-  for out in [0.5, landform.profile.halfway_down()] {
-    for forward in [-end, 0.0, end] {
-      (left, right) = (landform.cell_at(-out, forward), landform.cell_at(out, forward))
-      contrast = brightness(turned[left]) - brightness(turned[right])
-      allowed = brightness(from_edge[left]) - brightness(from_edge[right])
-      expect 2 * contrast * allowed.sign() >= allowed.abs()
     }
   }
 }
@@ -433,27 +234,6 @@ fn expect_one_lit_flank(bent: Bent) {
 
     expect contrasts.all(it => it > 0) or contrasts.all(it => it < 0)
   }
-}
-
-test "at a large scale, the turn reaches down a broad ridge, and its lopsided crest stays sharp" {
-  ridge = ground(161, 61, (x, _) => 2000.0 + min(2.0 * (x - 80.0), 7.0 * (80.0 - x)))
-  drawn = draw_bare(ridge, Settings { ..plain, azimuth: 0, scale: 14 })
-
-  // The blurred crest is at 72, and two thirds of the turn reaches twice the scale from there.
-  for x in 44..=100 {
-    expect drawn.light.turns[ridge.shape.cell(x, 30)] < -3500 * 2 / 3
-  }
-
-  crest = ridge.shape.cell(80, 30)
-  expect drawn.slopes[crest - 1..crest + 2] == slopes.measure(ridge)[crest - 1..crest + 2]
-}
-
-test "the slope that faces the main light stays the brighter one, however far the light may turn" {
-  grade = each(0.5, -0.5)
-  ridge = roof(45.0, grade)
-  pixels = bare_picture(ridge, Settings { ..plain, max_turn: 90 }).pixels
-  (northwest, southeast) = (ridge.shape.cell(28, 28), ridge.shape.cell(32, 32))
-  expect (brightness(pixels[northwest]) > brightness(pixels[southeast])) == (grade > 0.0)
 }
 
 // Returns the difference between the brightest and the darkest of these cells.

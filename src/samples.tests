@@ -21,6 +21,17 @@ pub fn ground(columns: Extent, rows: Extent, metres_at: fn(F64, F64) -> F64?) ->
   Grid { shape, placement, heights }
 }
 
+// Returns a grid whose heights are rounded to a tenth of a metre.
+pub fn ground_to_tenths(
+  columns: Int,
+  rows: Int,
+  cell_size: F64,
+  metres_at: fn(F64, F64) -> F64?,
+) -> Grid {
+  terrain = ground(columns, rows, (x, y) => metres_at(x, y).map(it => (10.0 * it).round() / 10.0))
+  Grid { ..terrain, placement: Placement { ..terrain.placement, cell_size } }
+}
+
 // Returns the same landform at another size, with the heights scaled as the cells are.
 pub fn resized(terrain: Grid, cell_size: CellSize) -> Grid {
   factor = cell_size / terrain.placement.cell_size
