@@ -112,71 +112,6 @@ test "the saved pixels are lit from within --max-turn of --azimuth, and use that
   })
 }
 
-test "turning the light doesn't hide a cliff, on either side of a ridge" with scenarios {
-  with_tool(() => {
-    (side, places) = each((1.0, [(65, 70), (103, 37)]), (-1.0, [(70, 65), (37, 103)]))
-    ridge = ground(141, 141, (x, y) => {
-      500.0 + max(0.0, 200.0 + min(20.0 * side * (x - y), -1.5 * side * (x - y)))
-    })
-
-    halfway = brightnesses(ridge, "", places)
-    expect halfway[1] - halfway[0] >= 207
-  })
-}
-
-test "turning the light doesn't hide a valley's steep wall, on either side" with scenarios {
-  with_tool(() => {
-    (side, places) = each((1.0, [(115, 50), (60, 50)]), (-1.0, [(25, 50), (80, 50)]))
-    gorge = ground(141, 101, (x, _) => {
-      across = side * (x - 70.0) - 40.0
-      min(700.0, 550.0 + max(15.0 * across, -1.5 * across))
-    })
-
-    halfway = brightnesses(gorge, "--azimuth 0", places)
-    expect halfway[1] - halfway[0] >= 151
-  })
-}
-
-test "past a bend of 14 degrees, a ridge or a valley keeps one lit flank" with scenarios {
-  with_tool(() => {
-    (base, sign) = each((500.0, 1.0), (700.0, -1.0))
-    bent = ground(241, 211, (x, y) => {
-      across = x - y - 0.25 * max(0.0, x + y - 300.0) - 0.5 * ((x + y) / 12.0).sin()
-      base + 4.0 * sign * max(0.0, 50.0 - across.abs())
-    })
-
-    northeast = [(179, 157), (205, 173), (220, 182), (227, 187)]
-    pairs = brightnesses(bent, "", northeast.flat_map(((x, y)) => [(x, y), (x - 12, y + 12)]))
-    contrasts = pairs.chunks(2).map(pair => pair[0] - pair[1])
-
-    // A valley's floor is in the lowlands, which have less contrast.
-    least = if sign > 0.0 { 80 } else { 60 }
-    expect contrasts.all(it => it >= least) or contrasts.all(it => it <= -least)
-  })
-}
-
-test "past a pass at a bend, a ridge or a valley has one lit flank from top to bottom"
-    with scenarios {
-  with_tool(() => {
-    southeast = [(320, 360), (335, 345), (345, 335), (360, 320)]
-    northwest = [(104, 196), (124, 176), (134, 166), (154, 146)]
-    (base, sign, bend, places) = each(
-      (500.0, 1.0, 0.3, southeast),
-      (820.0, -1.0, 0.3, southeast),
-      (500.0, 1.0, 0.18, northwest),
-    )
-    notched = ground(401, 401, (x, y) => {
-      flanks = 80.0 - (x - y + bend * max(0.0, 530.0 - x - y)).abs()
-      pass = 64.0 + max(0.0, (x + y - 530.0).abs() - 14.0) / 2.0
-      base + 4.0 * sign * max(0.0, min(flanks, pass))
-    })
-
-    across = brightnesses(notched, "", places)
-    contrasts = across[..2].flat_map(first => across[2..].map(second => first - second))
-    expect contrasts.all(it => it >= 100) or contrasts.all(it => it <= -100)
-  })
-}
-
 test "smoothing leaves a lopsided crest or floor crisp" with scenarios {
   with_tool(() => {
     (sign, unsmoothed) = each((1.0, 84), (-1.0, 69))

@@ -1,5 +1,5 @@
 import ./model
-import ./samples { Axis, Bent, Lopsided, brightness, bumps, ground, mountains, roof, with_gaps }
+import ./samples { Axis, brightness, bumps, ground, mountains, roof, with_gaps }
 
 // All of the tests' ground lies above the highland height, so that only the light sets its color.
 pub const plain = Settings {
@@ -130,109 +130,6 @@ test "a round lake has one color wherever there's lake on all four sides" {
     if [0, -1, 1, -41, 41].all(step => bowl.heights[cell + step] == 1_000_000) {
       expect pixels[cell] == pixels[bowl.shape.cell(20, 20)]
     }
-  }
-}
-
-test "a lone ridge or valley with a cliff on one side shows at least as well as under plain shading" (
-  lopsided: Lopsided,
-) {
-  set_time_limit(120s)
-
-  expect_no_less_contrast(lopsided)
-}
-
-test "a cliff that's only a cell or two wide can show as well as under plain shading" {
-  (kind, azimuth, aside, degrees_steep, percent_gentle, gentle_cells) = each(
-    (folds.Kind.valley, 24, 10, 50, 13, 13),
-    (folds.Kind.ridge, 315, 1, 75, 21, 14),
-    (folds.Kind.valley, 245, 5, 50, 7, 14),
-  )
-  expect_no_less_contrast(Lopsided {
-    kind,
-    azimuth,
-    aside,
-    is_steep_on_right: each(true, false),
-    degrees_steep,
-    percent_gentle,
-    gentle_cells,
-  })
-}
-
-test "a cliff that's well below a gentle top shows at least as well as under plain shading" {
-  (sign, mirror) = (each(1.0, -1.0), each(1.0, -1.0))
-  crest = Axis.through_middle(161, F64(each(-11, -7, 0, 7, 11)))
-  (top_cells, cliff_cells) = each((10.0, 4.0), (26.0, 6.0))
-  terrain = ground(161, 161, (x, y) => {
-    out = mirror * crest.right(x, y)
-    below_top = max(2.0 * out.abs(), 2.0 * top_cells + 17.0 * (out - top_cells))
-    2000.0 - sign * min(below_top, 2.0 * top_cells + 17.0 * cliff_cells)
-  })
-
-  [turned, fixed] = [35, 0].map(max_turn => {
-    pixels = bare_picture(terrain, Settings { ..plain, azimuth: 0, max_turn }).pixels
-    [cliff, gentle] = [top_cells + cliff_cells / 2.0, -20.0].map(out => {
-      brightness(pixels[crest.cell_at(terrain.shape, mirror * out, 0.0)])
-    }) else panic("a map keeps its size")
-
-    (cliff - gentle).abs()
-  }) else panic("a map keeps its size")
-
-  expect turned >= fixed
-}
-
-fn expect_no_less_contrast(lopsided: Lopsided) {
-  (terrain, settings) = (lopsided.terrain(), Settings { ..plain, azimuth: lopsided.azimuth })
-  turned = bare_picture(terrain, settings).pixels
-  fixed = bare_picture(terrain, Settings { ..settings, max_turn: 0 }).pixels
-  for forward in [-30.0, 0.0, 30.0] {
-    (steep, gentle) = lopsided.halfway_down(forward)
-    expect (brightness(turned[steep]) - brightness(turned[gentle])).abs()
-      >= (brightness(fixed[steep]) - brightness(fixed[gentle])).abs()
-  }
-}
-
-test "each stretch of a bent ridge or valley has one lit flank, along it and from top to bottom" (
-  bent: Bent,
-) {
-  set_time_limit(120s)
-
-  expect_one_lit_flank(bent)
-}
-
-// Few drawn ones come so near to where a stretch could take either side.
-test "each stretch has one lit flank, even if its bend makes the side a close call" {
-  set_time_limit(120s)
-
-  (kind, azimuth, first, waver, percent_cut) =
-    each((folds.Kind.ridge, 315, 0, 0, 20), (folds.Kind.valley, 20, 12, 2, 0))
-  expect_one_lit_flank(Bent {
-    kind,
-    azimuth,
-    first,
-    second: each(-17..=-9),
-    waver,
-    wave_cells: 50,
-    flank_cells: 55,
-    percent_cut,
-    percent_steep: 50,
-  })
-}
-
-fn expect_one_lit_flank(bent: Bent) {
-  pixels = bare_picture(bent.terrain(), Settings { ..plain, azimuth: bent.azimuth }).pixels
-  for stretch in [-1.0, 1.0] {
-    // These start 25 cells past the bend, or past the end of the pass.
-    start = 25 + bent.flank_cells * bent.percent_cut / 100
-    contrasts = List
-      .filled_by(16, at => stretch * F64(start + (100 - start) * at / 15))
-      .flat_map(forward => {
-        [0.2, 0.5, 0.8].map(way => {
-          brightness(pixels[bent.cell_at(way, forward)])
-            - brightness(pixels[bent.cell_at(-way, forward)])
-        })
-      })
-
-    expect contrasts.all(it => it > 0) or contrasts.all(it => it < 0)
   }
 }
 

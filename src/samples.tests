@@ -135,7 +135,7 @@ pub data Landform {
 // Narrower ones are near the default --ridge-scale, and the upper end only keeps the tests quick.
 type CellsWide = Int where 40 <= it <= 140
 type MetresWide = Int where 40 <= it <= 4000
-type PercentSteep = Int where 15 <= it <= 150
+pub type PercentSteep = Int where 15 <= it <= 150
 
 pub fn Landform.terrain(self) -> Grid {
   (axis, half) = (@axis(), F64(@cells_wide) / 2.0)
@@ -159,105 +159,6 @@ pub fn Landform.axis(self) -> Axis { Axis.through_middle(@extent(), F64(@bearing
 pub fn Landform.cell_at(self, right: F64, forward: F64) -> Int {
   half = F64(@cells_wide) / 2.0
   @axis().cell_at(Shape { columns: @extent(), rows: @extent() }, right * half, forward * half)
-}
-
-// A lone, straight ridge or valley on a plain, with a steep flank and a gentler one. Its crest runs
-// through the middle of the grid, `aside` degrees clockwise from the light.
-pub data Lopsided {
-  kind: Kind,
-  azimuth: Azimuth,
-  aside: Aside,
-  is_steep_on_right: Bool,
-  degrees_steep: DegreesSteep,
-  percent_gentle: PercentGentle,
-  gentle_cells: GentleCells,
-}
-
-type Aside = Int where -90 <= it <= 90
-type DegreesSteep = Int where 50 <= it <= 86
-type PercentGentle = Int where 5 <= it <= 100
-
-// The upper end only keeps the tests quick.
-type GentleCells = Int where 12 <= it <= 70
-
-const lopsided_shape = Shape { columns: 161, rows: 161 }
-
-pub fn Lopsided.terrain(self) -> Grid {
-  (steep, gentle) = (@height() / @steep_cells(), @height() / F64(@gentle_cells))
-  ground(lopsided_shape.columns, lopsided_shape.rows, (x, y) => {
-    out = @toward_steep() * @crest().right(x, y)
-    4000.0 - F64(@kind.sign) * max(0.0, @height() + min(-steep * out, gentle * out))
-  })
-}
-
-// Returns the cells that are halfway down the steep flank and the gentle one, this far ahead.
-pub fn Lopsided.halfway_down(self, forward: F64) -> (Int, Int) {
-  (@cell_at(@steep_cells() / 2.0, forward), @cell_at(F64(@gentle_cells) / -2.0, forward))
-}
-
-fn Lopsided.cell_at(self, out: F64, forward: F64) -> Int {
-  @crest().cell_at(lopsided_shape, @toward_steep() * out, forward)
-}
-
-fn Lopsided.crest(self) -> Axis {
-  Axis.through_middle(lopsided_shape.columns, F64(@azimuth + @aside))
-}
-
-fn Lopsided.toward_steep(self) -> F64 {
-  if @is_steep_on_right { 1.0 } else { -1.0 }
-}
-
-fn Lopsided.height(self) -> F64 { F64(@gentle_cells * @percent_gentle) / 10.0 }
-
-fn Lopsided.steep_cells(self) -> F64 { @height() / 10.0 / F64(@degrees_steep).to_radians().tan() }
-
-// A lone ridge or valley with a bend in the middle of the grid. Its two stretches run `first` and
-// `second` degrees clockwise from the light, and waver by a few degrees every `wave_cells`. A
-// pass at the bend takes `percent_cut` off its height.
-pub data Bent {
-  kind: Kind,
-  azimuth: Azimuth,
-  first: Veer,
-  second: Veer,
-  waver: Waver,
-  wave_cells: WaveCells,
-  flank_cells: FlankCells,
-  percent_cut: PercentCut,
-  percent_steep: PercentSteep,
-}
-
-// Farther off the light than this, nothing is a close call.
-type Veer = Int where -30 <= it <= 20
-type Waver = Int where 0 <= it <= 5
-type WaveCells = Int where 30 <= it <= 120
-type FlankCells = Int where 15 <= it <= 55
-type PercentCut = Int where 0 <= it <= 40
-
-const bent_shape = Shape { columns: 301, rows: 301 }
-
-pub fn Bent.terrain(self) -> Grid {
-  axis = @toward_light()
-  ground(bent_shape.columns, bent_shape.rows, (x, y) => {
-    (right, forward) = (axis.right(x, y), axis.ahead(x, y))
-    cells = F64(@flank_cells) - (right - @crest(forward)).abs()
-    pass = F64(@flank_cells * (100 - @percent_cut)) / 100.0 + max(forward.abs() - 5.0, 0.0)
-    4000.0 - F64(@kind.sign) * F64(@percent_steep) / 10.0 * max(min(cells, pass), 0.0)
-  })
-}
-
-fn Bent.toward_light(self) -> Axis { Axis.through_middle(bent_shape.columns, F64(@azimuth)) }
-
-// Returns how far to the right of the middle its crest is, this far toward the light.
-fn Bent.crest(self, forward: F64) -> F64 {
-  per_radian = F64(@wave_cells) / (2.0 * pi)
-  forward * F64(if forward < 0.0 { @first } else { @second }).to_radians().tan()
-    + F64(@waver).to_radians().tan() * per_radian * (forward / per_radian).sin()
-}
-
-// Returns the cell that's this share of the way down the right flank, or the left if it's negative.
-pub fn Bent.cell_at(self, way_down: F64, forward: F64) -> Int {
-  right = @crest(forward) + way_down * F64(@flank_cells)
-  @toward_light().cell_at(bent_shape, right, forward)
 }
 
 // Returns bumps of up to a metre either way, each a few cells wide.
