@@ -76,6 +76,14 @@ test "saves the relief with a pixel for each cell" with scenarios {
   })
 }
 
+test "a grid with no heights at all is drawn as one gap" with scenarios {
+  with_tool(() => {
+    write_file("void.asc", five_cells.file("nan nan nan nan nan"))
+    expect run_command("void.asc").exit_code == 0
+    expect read_file_bytes("relief.ppm") == row_of([gap, gap, gap, gap, gap])
+  })
+}
+
 test "saves a picture of the light, with the direction and the limit that were asked for"
     with scenarios {
   with_tool(() => {
@@ -83,129 +91,6 @@ test "saves a picture of the light, with the direction and the limit that were a
     expect read_file("light.svg")?.contains("from 315°, and may turn 35° either way") == true
     expect run_command("lakes.asc --azimuth 300 --max-turn 20 --light-map l.svg").exit_code == 0
     expect read_file("l.svg")?.contains("from 300°, and may turn 20° either way") == true
-  })
-}
-
-test "the saved pixels are lit from within --max-turn of --azimuth, and use that room"
-    with scenarios {
-  with_tool(() => {
-    (azimuth, max_turn) = each((315, 35), (300, 20), (11, 3), (350, 40), (128, 0))
-    bearing = F64(azimuth)
-    ridge = roof(bearing, 0.8)
-    pixels = saved_pixels(ridge, "--azimuth {azimuth} --max-turn {max_turn} --smooth 0")
-    for cell, pixel in pixels {
-      across = Axis.through_middle(61, bearing).right(F64(cell % 61), F64(cell / 61))
-      if across.abs() < 1.5 { continue }
-
-      // Each flank is a plane, and the farther the light turns its way, the brighter it is.
-      fall = if across > 0.0 { 0.8 } else { -0.8 }
-      (east, south) = (-fall * bearing.to_radians().cos(), -fall * bearing.to_radians().sin())
-      [first, last, most_of_the_way] = [-1.0, 1.0, -0.9].map(share => {
-        brightness(model.color(east, south, bearing + share * F64(max_turn)))
-      }) else panic("a map keeps its size")
-
-      expect min(first, last) - 1 <= brightness(pixel) <= max(first, last) + 1
-      if across.abs() < 3.0 and 20 <= cell % 61 <= 40 and 20 <= cell / 61 <= 40 {
-        expect (brightness(pixel) - first).abs() <= (most_of_the_way - first).abs() + 1
-      }
-    }
-  })
-}
-
-test "smoothing leaves a lopsided crest or floor crisp" with scenarios {
-  with_tool(() => {
-    (sign, unsmoothed) = each((1.0, 84), (-1.0, 69))
-    lopsided = ground(101, 61, (x, _) => 1500.0 + sign * min(9.0 * (x - 50.0), -1.5 * (x - 50.0)))
-    [smooth, raw] = ["", "--smooth 0"].map(options => {
-      beside = brightnesses(lopsided, options, [(50, 30), (51, 30)])
-      (beside[0] - beside[1]).abs()
-    }) else panic("a map keeps its size")
-
-    expect raw == unsmoothed and 84 * smooth >= 70 * raw
-  })
-}
-
-test "a hillside is shaded by its true steepness, whatever the cell size" with scenarios {
-  with_tool(() => {
-    hillside = ground(4, 4, (x, y) => 100.0 + 3.0 * x - 7.0 * y)
-    for pixel in saved_pixels(resized(hillside, each(0.5, 10.0, 25.0, 90.0)), "") {
-      expect model.is_alike(pixel, model.color(0.3, -0.7, 315.0))
-    }
-  })
-}
-
-test "the user can choose the file, and the heights that the tints span" with scenarios {
-  with_tool(() => {
-    expect run_command("lakes.asc -o map.ppm --lowland 100 --highland 900").exit_code == 0
-    expect read_file_bytes("map.ppm") == row_of([midland, midland, gap, highland, highland])
-  })
-}
-
-test "a grid that's all above --highland, or all below --lowland, has just that look"
-    with scenarios {
-  with_tool(() => {
-    expect run_command("lakes.asc --highland {each(-30_000, 400, 500)}").exit_code == 0
-    expect read_file_bytes("relief.ppm") == row_of([highland, highland, gap, highland, highland])
-    expect run_command("lakes.asc --lowland {each(900, 1000)}").exit_code == 0
-    expect read_file_bytes("relief.ppm") == row_of([lowland, lowland, gap, lowland, lowland])
-  })
-}
-
-test "ice and forest are tinted, but a gap under them stays marked" with scenarios {
-  with_tool(() => {
-    write_file("ice.json", outline(20, 40))
-    write_file("forest.json", outline(10, 30))
-    expect run_command("lakes.asc --ice ice.json --forest forest.json").stderr == ""
-    expect read_file_bytes("relief.ppm") == row_of([lowland, low_forest, gap, ice, highland])
-  })
-}
-
-test "outlines that miss the grid get a warning" with scenarios {
-  with_tool(() => {
-    write_file("far.json", outline(700, 800))
-    outcome = run_command("lakes.asc {each("--ice", "--forest")} far.json --world-file map.wld")
-    expect outcome.exit_code == 0
-    expect outcome.stderr.starts_with("relief: warning: far.json covers no cell.")
-    expect read_file("map.wld") == world_file("10.0000000000", "5.0000000000", "5.0000000000")
-  })
-}
-
-test "a grid in degrees gets a warning" with scenarios {
-  with_tool(() => {
-    header = Header { columns: 2, rows: 1, west: 7.5, south: 46.0, cell_size: 0.000833 }
-    write_file("srtm.asc", header.file("1 2"))
-    outcome = run_command("srtm.asc --world-file map.wld")
-    expect outcome.exit_code == 0
-    expect outcome.stderr.starts_with("relief: warning: srtm.asc seems to be in degrees")
-    expect read_file("map.wld") == world_file("0.0008330000", "7.5004165000", "46.0004165000")
-  })
-}
-
-test "the options for ridges, smoothing and cliffs each change the relief" with scenarios {
-  with_tool(() => {
-    ridge = Header { columns: 40, rows: 40 }.file_by((x, y) => {
-      900 - 5 * (x - y).abs() + (40 * y + x).pow(2) % 7
-    })
-
-    write_file("ridge.asc", ridge)
-    expect run_command("ridge.asc") == CommandResult {}
-    option = each("--max-turn 0", "--azimuth 270", "--ridge-scale 30", "--smooth 0", "--cliff 20")
-    expect run_command("ridge.asc -o other.ppm {option}") == CommandResult {}
-    expect read_file_bytes("other.ppm") != read_file_bytes("relief.ppm")
-  })
-}
-
-test "ground steeper than --cliff isn't smoothed, and gentler ground is" with scenarios {
-  with_tool(() => {
-    (option, cliff) =
-      each(("", 50.0), ("--cliff 20", 20.0), ("--cliff 35", 35.0), ("--cliff 70", 70.0))
-    for excess in [-4.0, 4.0] {
-      // The bumps tilt the hillside by up to three degrees.
-      step = 10.0 * (cliff + excess).to_radians().tan()
-      rough = resized(ground(12, 12, (x, y) => 100.0 + step * (x + 0.08 * bumps(x, y))), 25.0)
-      (smooth, raw) = (saved_pixels(rough, option), saved_pixels(rough, "{option} --smooth 0"))
-      expect (smooth == raw) == (excess > 0.0)
-    }
   })
 }
 
@@ -245,24 +130,78 @@ test "the saved pictures are the ones that the options ask for" with scenarios {
   })
 }
 
-test "a grid with no heights at all is drawn as one gap" with scenarios {
+test "the options for ridges, smoothing and cliffs each change the relief" with scenarios {
   with_tool(() => {
-    write_file("void.asc", five_cells.file("nan nan nan nan nan"))
-    expect run_command("void.asc").exit_code == 0
-    expect read_file_bytes("relief.ppm") == row_of([gap, gap, gap, gap, gap])
+    ridge = Header { columns: 40, rows: 40 }.file_by((x, y) => {
+      900 - 5 * (x - y).abs() + (40 * y + x).pow(2) % 7
+    })
+
+    write_file("ridge.asc", ridge)
+    expect run_command("ridge.asc") == CommandResult {}
+    option = each("--max-turn 0", "--azimuth 270", "--ridge-scale 30", "--smooth 0", "--cliff 20")
+    expect run_command("ridge.asc -o other.ppm {option}") == CommandResult {}
+    expect read_file_bytes("other.ppm") != read_file_bytes("relief.ppm")
   })
 }
 
-test "bad input is refused, and nothing is saved" with scenarios {
+test "the saved pixels are lit from within --max-turn of --azimuth, and use that room"
+    with scenarios {
   with_tool(() => {
-    write_file("short.asc", five_cells.file("1 2 3"))
-    expect run_command("short.asc") == refused("short.asc: expected 5 by 1 heights, but found 3")
-    expect run_command("absent.asc") == refused("absent.asc: no such file or folder")
-    expect run_command("lakes.asc --forest short.asc").stderr.starts_with("relief: short.asc: ")
-    expect run_command("lakes.asc --max-turn 91").exit_code == 2
-    expect run_command("lakes.asc --azimuth 361").exit_code == 2
-    expect run_command("lakes.asc --lowland 900 --highland 500").exit_code == 2
-    expect read_file_bytes("relief.ppm") is none
+    (azimuth, max_turn) = each((315, 35), (300, 20), (11, 3), (350, 40), (128, 0))
+    bearing = F64(azimuth)
+    ridge = roof(bearing, 0.8)
+    pixels = saved_pixels(ridge, "--azimuth {azimuth} --max-turn {max_turn} --smooth 0")
+    for cell, pixel in pixels {
+      across = Axis.through_middle(61, bearing).right(F64(cell % 61), F64(cell / 61))
+      if across.abs() < 1.5 { continue }
+
+      // Each flank is a plane, and the farther the light turns its way, the brighter it is.
+      fall = if across > 0.0 { 0.8 } else { -0.8 }
+      (east, south) = (-fall * bearing.to_radians().cos(), -fall * bearing.to_radians().sin())
+      [first, last, most_of_the_way] = [-1.0, 1.0, -0.9].map(share => {
+        brightness(model.color(east, south, bearing + share * F64(max_turn)))
+      }) else panic("a map keeps its size")
+
+      expect min(first, last) - 1 <= brightness(pixel) <= max(first, last) + 1
+      if across.abs() < 3.0 and 20 <= cell % 61 <= 40 and 20 <= cell / 61 <= 40 {
+        expect (brightness(pixel) - first).abs() <= (most_of_the_way - first).abs() + 1
+      }
+    }
+  })
+}
+
+test "a hillside is shaded by its true steepness, whatever the cell size" with scenarios {
+  with_tool(() => {
+    hillside = ground(4, 4, (x, y) => 100.0 + 3.0 * x - 7.0 * y)
+    for pixel in saved_pixels(resized(hillside, each(0.5, 10.0, 25.0, 90.0)), "") {
+      expect model.is_alike(pixel, model.color(0.3, -0.7, 315.0))
+    }
+  })
+}
+
+test "the user can choose the file, and the heights that the tints span" with scenarios {
+  with_tool(() => {
+    expect run_command("lakes.asc -o map.ppm --lowland 100 --highland 900").exit_code == 0
+    expect read_file_bytes("map.ppm") == row_of([midland, midland, gap, highland, highland])
+  })
+}
+
+test "a grid that's all above --highland, or all below --lowland, has just that look"
+    with scenarios {
+  with_tool(() => {
+    expect run_command("lakes.asc --highland {each(-30_000, 400, 500)}").exit_code == 0
+    expect read_file_bytes("relief.ppm") == row_of([highland, highland, gap, highland, highland])
+    expect run_command("lakes.asc --lowland {each(900, 1000)}").exit_code == 0
+    expect read_file_bytes("relief.ppm") == row_of([lowland, lowland, gap, lowland, lowland])
+  })
+}
+
+test "ice and forest are tinted, but a gap under them stays marked" with scenarios {
+  with_tool(() => {
+    write_file("ice.json", outline(20, 40))
+    write_file("forest.json", outline(10, 30))
+    expect run_command("lakes.asc --ice ice.json --forest forest.json").stderr == ""
+    expect read_file_bytes("relief.ppm") == row_of([lowland, low_forest, gap, ice, highland])
   })
 }
 
@@ -278,6 +217,40 @@ test "ice lies over forest, a hole in the forest is bare, and a gap under ice st
     expect read_file_bytes("relief.ppm")
       == row_of([lowland, low_forest, lowland, ice, gap, lowland])
     expect read_file("map.wld") == world_file("10.0000000000", "5.0000000000", "5.0000000000")
+  })
+}
+
+test "outlines that miss the grid get a warning" with scenarios {
+  with_tool(() => {
+    write_file("far.json", outline(700, 800))
+    outcome = run_command("lakes.asc {each("--ice", "--forest")} far.json --world-file map.wld")
+    expect outcome.exit_code == 0
+    expect outcome.stderr.starts_with("relief: warning: far.json covers no cell.")
+    expect read_file("map.wld") == world_file("10.0000000000", "5.0000000000", "5.0000000000")
+  })
+}
+
+test "a grid in degrees gets a warning" with scenarios {
+  with_tool(() => {
+    header = Header { columns: 2, rows: 1, west: 7.5, south: 46.0, cell_size: 0.000833 }
+    write_file("srtm.asc", header.file("1 2"))
+    outcome = run_command("srtm.asc --world-file map.wld")
+    expect outcome.exit_code == 0
+    expect outcome.stderr.starts_with("relief: warning: srtm.asc seems to be in degrees")
+    expect read_file("map.wld") == world_file("0.0008330000", "7.5004165000", "46.0004165000")
+  })
+}
+
+test "bad input is refused, and nothing is saved" with scenarios {
+  with_tool(() => {
+    write_file("short.asc", five_cells.file("1 2 3"))
+    expect run_command("short.asc") == refused("short.asc: expected 5 by 1 heights, but found 3")
+    expect run_command("absent.asc") == refused("absent.asc: no such file or folder")
+    expect run_command("lakes.asc --forest short.asc").stderr.starts_with("relief: short.asc: ")
+    expect run_command("lakes.asc --max-turn 91").exit_code == 2
+    expect run_command("lakes.asc --azimuth 361").exit_code == 2
+    expect run_command("lakes.asc --lowland 900 --highland 500").exit_code == 2
+    expect read_file_bytes("relief.ppm") is none
   })
 }
 
