@@ -9,9 +9,9 @@ import ../steering { Azimuth }
 
 test "turning the light doesn't hide a cliff, on either side of a ridge" with scenarios {
   with_tool(() => {
-    (side, places) = each((1.0, [(65, 70), (103, 37)]), (-1.0, [(70, 65), (37, 103)]))
+    (mirror, places) = each((1.0, [(65, 70), (103, 37)]), (-1.0, [(70, 65), (37, 103)]))
     ridge = ground(141, 141, (x, y) => {
-      500.0 + max(0.0, 200.0 + min(20.0 * side * (x - y), -1.5 * side * (x - y)))
+      500.0 + max(0.0, 200.0 + min(20.0 * mirror * (x - y), -1.5 * mirror * (x - y)))
     })
 
     halfway = brightnesses(ridge, "", places)
@@ -21,9 +21,9 @@ test "turning the light doesn't hide a cliff, on either side of a ridge" with sc
 
 test "turning the light doesn't hide a valley's steep wall, on either side" with scenarios {
   with_tool(() => {
-    (side, places) = each((1.0, [(115, 50), (60, 50)]), (-1.0, [(25, 50), (80, 50)]))
+    (mirror, places) = each((1.0, [(115, 50), (60, 50)]), (-1.0, [(25, 50), (80, 50)]))
     gorge = ground(141, 101, (x, _) => {
-      across = side * (x - 70.0) - 40.0
+      across = mirror * (x - 70.0) - 40.0
       min(700.0, 550.0 + max(15.0 * across, -1.5 * across))
     })
 
@@ -104,19 +104,41 @@ fn Lopsided.height(self) -> F64 { F64(@gentle_cells * @percent_gentle) / 10.0 }
 
 fn Lopsided.steep_cells(self) -> F64 { @height() / 10.0 / F64(@degrees_steep).to_radians().tan() }
 
+// A thinner cliff is a staircase of cells that face different ways, and one turn can't suit them
+// all.
+type WithWideCliff = Lopsided where it.steep_cells() >= 2.0
+
 test "a lone ridge or valley with a cliff on one side shows at least as well as under plain shading" (
-  lopsided: Lopsided,
+  lopsided: WithWideCliff,
 ) {
   set_time_limit(120s)
 
   expect_no_less_contrast(lopsided)
 }
 
-test "a cliff that's only a cell or two wide can show as well as under plain shading" {
+// No rule covers cliffs this thin, but these do show, and should go on doing so.
+test "a fixed range of cliffs under two cells wide show at least as well as under plain shading" {
+  set_time_limit(120s)
+
+  // These are 0.8, 1.1, 1.4 and 1.8 cells wide.
+  (degrees_steep, percent_gentle, gentle_cells) =
+    each((75, 21, 14), (86, 40, 40), (50, 13, 13), (65, 15, 26))
+  expect_no_less_contrast(Lopsided {
+    kind: each(Kind.all),
+    azimuth: each(0, 315),
+    aside: each(-60, -30, -15, 0, 15, 30, 60, 90),
+    is_steep_on_right: each(true, false),
+    degrees_steep,
+    percent_gentle,
+    gentle_cells,
+  })
+}
+
+test "three thin cliffs that were once hidden show at least as well as under plain shading" {
   (kind, azimuth, aside, degrees_steep, percent_gentle, gentle_cells) = each(
-    (folds.Kind.valley, 24, 10, 50, 13, 13),
-    (folds.Kind.ridge, 315, 1, 75, 21, 14),
-    (folds.Kind.valley, 245, 5, 50, 7, 14),
+    (Kind.valley, 24, 10, 50, 13, 13),
+    (Kind.ridge, 315, 1, 75, 21, 14),
+    (Kind.valley, 245, 5, 50, 7, 14),
   )
   expect_no_less_contrast(Lopsided {
     kind,
