@@ -47,14 +47,18 @@ by 6,000 takes about 12 to 15 seconds on four cores, and 1.4 GB of memory, wheth
 file or 10,000 tiles.
 
 An output never replaces a file that looks like a tile or an outline, even one that you didn't name
-as an input, as in `--world-file tiles/*.asc`. That's an ordinary file which, after any byte order
-mark and white space, begins with `{`, or whose first word is a name from a grid's header, such as
-`ncols`, in any letter case. The run then says "would overwrite", exits with 2 and saves nothing.
-Other files are replaced, and /dev/stdout and /dev/null work as outputs.
+as an input. So it does no harm to forget the file name after `-o`, just before your tiles. Such a
+file is an ordinary one which, after any byte order mark and white space, begins with `{`, or whose
+first word is a name from a grid's header, such as `ncols`, in any letter case. The run then says
+"would overwrite", exits with 2 and saves nothing. Other files are replaced, and /dev/stdout and
+/dev/null work as outputs.
 
 ## Tiles and sheets
 
-    tmp/main tiles/*.asc --sheet 400000,5100000,403000,5103000 -o sheet.ppm --world-file sheet.wld
+A survey often comes as several grids, called tiles. A sheet is the rectangle that one map shows. This
+joins two tiles, and saves a sheet with the world file that places it:
+
+    tmp/main examples/tiles/*.asc --sheet 400500,5100250,402000,5101250 -o sheet.ppm --world-file sheet.wld
 
 The tiles are drawn as one grid, the smallest rectangle that holds them all, and the sheet is then
 cut from that. So sheets join without a seam, as long as each run has the same tiles and options.
