@@ -14,10 +14,11 @@ README.md's limits list the known cases where the program falls short of rules 6
 6. Missing heights never create false cliffs, and neither a gap nor the grid's edge is taken for a
    ridge or a valley.
 7. A main ridge that runs toward the light shows, narrow or broad, as far as my limit and its
-   neighbors allow, unless I nudge the light back toward it. At the default limit and without nudges,
-   a nearly straight stretch of a lone ridge or valley has one lit flank, along its length and from
-   top to bottom. If it's straight and has a cliff on one side that's at least two cells wide, it
-   shows at least as well as under plain shading.
+   neighbors allow, unless I nudge the light back toward it. At the default limit and without
+   nudges, a lone ridge or valley also meets these:
+   - A nearly straight stretch has one lit flank, along its length and from top to bottom.
+   - A straight one with a cliff on one side shows at least as well as under plain shading, unless
+     the cliff is under two cells wide.
 8. No seam shows. With the same options, each cell gets exactly the color it has in one whole grid,
    however that's split into tiles or cut into sheets.
 9. Nudges only turn the light in the cells that they reach, and their order makes no difference. So
@@ -32,10 +33,10 @@ README.md's limits list the known cases where the program falls short of rules 6
 - Heights are rounded to the millimetre, before tiles are compared. A cell where tiles differ counts
   once in the warning, however many of them differ there.
 - A tile has all the cells that its header gives it, even those whose heights are missing.
-- Corners, cell sizes, a sheet's edges and a nudge's place and radius count as the decimals that were
-  written, to 15 digits or more. So a tile that's exactly a hundredth of a cell off is accepted, a
-  center that's exactly a nudge's radius away isn't reached, and it makes no difference whether a
-  header gives a corner or a center.
+- Corners, cell sizes, a sheet's edges and a nudge's place and radius count as the decimals that
+  were written, to 15 digits or more. So a tile that's exactly a hundredth of a cell off is
+  accepted, a center that's exactly a nudge's radius away isn't reached, and it makes no difference
+  whether a header gives a corner or a center.
 - A cell is covered if its center is inside an outline and outside that outline's holes. Ice wins
   over forest, and the mark for a missing height wins over both.
 - Lines and points in an outline file are refused. A feature whose geometry is null is skipped.
@@ -49,8 +50,9 @@ README.md's limits list the known cases where the program falls short of rules 6
   north-south one taken together. So a wall that drops within one cell counts, at its top and foot.
 - Only narrow ridges and valleys keep a sharp crest or floor through smoothing.
 - The sun stands 45° high, and casts no shadows.
-- The lowlands keep 40% of the highlands' contrast. A grid that's wholly at or above `--highland` has
-  the highland look all over, and one that's wholly at or below `--lowland` has the lowland look.
+- The lowlands keep 40% of the highlands' contrast. A grid that's wholly at or above `--highland`
+  has the highland look all over, and one that's wholly at or below `--lowland` has the lowland
+  look.
 
 ### Finding ridges and valleys
 - Somewhere along a narrow one, the flanks reach about 8% within little more than `--ridge-scale` of
@@ -63,19 +65,19 @@ README.md's limits list the known cases where the program falls short of rules 6
 - One is followed through missing heights that are at most twice `--ridge-scale` across, along a row
   or a column. A wider gap cuts it, and each piece has to be long enough. A broad one also passes
   over gaps that are small for its width.
-- The picture of the light draws each stretch where the finest scale found it.
+- The picture of the light draws each stretch once, where the finest scale found it.
 
 ### Turning the light
-- The light is turned until it's 50° off a ridge or a valley, or reaches the limit. A narrow one that
-  a broader one's turn leaves at least that far off keeps that turn. A ridge counts for more than a
-  valley.
+- The light is turned until it's 50° off a ridge or a valley, or reaches the limit. A narrow one
+  that a broader one's turn leaves at least that far off keeps that turn. A ridge counts for more
+  than a valley.
 - A close call goes counterclockwise, and a very close one goes the way that a broader ridge has
   turned the light. But if one flank is much steeper, whatever `--cliff` is, the light turns away
   from the direction that would give both the same shade, and a close call darkens the steeper one.
 - A wiggle of a few degrees doesn't swap the lit flank. A short stretch that veers off may swap it
   near the crest alone.
-- Opposite nudges cancel however large they are, since only their total is held to the limit. A nudge
-  gets no warning if the limit stops it, even a limit of 0, or if it hides a ridge.
+- Opposite nudges cancel however large they are, since only their total is held to the limit. A
+  nudge gets no warning if the limit stops it, even a limit of 0, or if it hides a ridge.
 - A sheet's picture of the light has arrows of its own, spaced to suit its size.
 
 ### Files
