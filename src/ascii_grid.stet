@@ -2,7 +2,7 @@
 // by row from the north.
 import big { Integer }
 import ./exact
-import ./grid { CellSize, Coordinate, Height, Shape, Extent }
+import ./grid { CellSize, Coordinate, Extent, Height, Shape }
 import ./lattice { Lattice }
 import ./tile { Tile }
 

@@ -3,7 +3,7 @@
 import parallel
 import shading { Vec2, vec2 }
 import ./blur
-import ./grid { Grid, Shape, Extent }
+import ./grid { Extent, Grid, Shape }
 import ./slopes { Slope }
 
 // A valley is a ridge upside down. `sign` turns the ground so that either one bends upward.

@@ -7,7 +7,7 @@ import ./grid { Grid }
 import ./light { Light, steps_per_degree }
 import ./nudge { Patch }
 import ./palette { Palette, missing_mark }
-import ./picture { Picture, Pixel }
+import ./picture { Picture }
 import ./skeleton { Line, Skeleton }
 import ./slopes { Bounds, Slope }
 import ./smoothing { Reach }

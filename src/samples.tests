@@ -4,7 +4,7 @@ import shading
 import ./ascii_grid
 import ./cover { Cover }
 import ./folds { Kind }
-import ./grid { CellSize, Grid, Placement, Shape, Extent }
+import ./grid { CellSize, Extent, Grid, Placement, Shape }
 import ./nudge { Nudge, Patch }
 import ./picture { Pixel }
 import ./steering { Azimuth }

@@ -3,7 +3,7 @@ import parallel
 import shading { Vec3, vec2 }
 import ./flanks { Flanks }
 import ./folds { BroadGround, Fold, Kind, Scale }
-import ./grid { Grid, Shape, Extent }
+import ./grid { Extent, Grid, Shape }
 import ./section
 import ./slopes { Slope }
 import ./tracer { Center, Trace }

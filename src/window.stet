@@ -1,5 +1,5 @@
 // Rectangles of cells, which say where a tile or a sheet lies on a grid.
-import ./grid { Shape, Extent }
+import ./grid { Extent, Shape }
 
 // The most cells that no tile has, in the rectangle around the tiles or in a sheet.
 pub const max_empty_cells = 50_000_000
